@@ -1,0 +1,67 @@
+// The soap film that the town is built on. A bubble's seed decides all of its ground.
+import random
+import ./hex { Cell }
+
+pub const seed_count = 100_000_000
+
+pub type Seed = Int where 0 <= it < seed_count
+
+pub table Ground | label: Str {
+  clear          | "clear film"
+  thin           | "thin film"
+  dust           | "dust"
+  rose           | "a rose pool"
+  gold           | "a gold pool"
+}
+
+// The film is clear wherever it has no mark.
+pub data Film { marks: Map<Cell, Ground> = Map() }
+
+pub fn Film.ground_at(self, cell: Cell) -> Ground { @marks.get(cell) else :clear }
+
+// Nothing lands nearer to the center than this, so that every town gets a fair start.
+const first_marked_ring = 2
+
+data Scattering { ground: Ground, patches: Int, smallest: Int, largest: Int }
+
+const scatterings = [
+  Scattering { ground: :rose, patches: 4, smallest: 4, largest: 8 },
+  Scattering { ground: :gold, patches: 4, smallest: 4, largest: 8 },
+  Scattering { ground: :thin, patches: 8, smallest: 1, largest: 3 },
+  Scattering { ground: :dust, patches: 17, smallest: 1, largest: 1 },
+]
+
+pub fn blow(seed: Seed) -> Film {
+  var rng = random.new(seed), film = Film {}
+  cells = hex.all_cells()
+  for scattering in scatterings {
+    for _ in 0..scattering.patches {
+      start = rng.choice(cells.filter(cell => film.has_room_for_patch(cell))) else continue
+      size = rng.between(scattering.smallest, scattering.largest)
+      film.spread(scattering.ground, start, size, edit rng)
+    }
+  }
+
+  film
+}
+
+fn Film.can_mark(self, cell: Cell) -> Bool {
+  cell.ring() >= first_marked_ring and not @marks.has(cell)
+}
+
+// Patches start apart from each other, which spreads them over the whole bubble.
+fn Film.has_room_for_patch(self, cell: Cell) -> Bool {
+  @can_mark(cell) and not cell.neighbors().any(other => @marks.has(other))
+}
+
+// Grows a patch from `start`, a cell at a time. A cell is on the shore once for each of its sides
+// that the patch touches, so hollows fill first and patches come out round.
+fn Film.spread(edit self, ground: Ground, start: Cell, size: Int, edit rng: random.Rng) {
+  var shore: List<Cell> = [start]
+  for _ in 0..size {
+    cell = rng.choice(shore) else return
+    @marks[cell] = ground
+    shore.extend(cell.neighbors())
+    shore.retain(other => @can_mark(other))
+  }
+}
