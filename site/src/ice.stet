@@ -1,0 +1,131 @@
+// The ice that has grown so far. Its type keeps the rule that all of it leads back to the first
+// crystal.
+import ./film { Ground }
+import ./hex { Cell, Direction, center }
+import ./pieces { Piece, Site, Trouble }
+
+// One copy of a placement. Turns count from 1.
+pub data Plan { piece: Piece, turn: Int }
+
+// When a copy froze. Ice spreads through the copies that were waiting for it in waves, which count
+// from 0 in each turn.
+pub data Freeze { turn: Int, wave: Int = 0 }
+
+pub data Tile {
+  plan: Plan,
+  froze: Freeze,
+  // The tile that this one grew from, and how many such steps lead back to the first crystal.
+  parent: Cell = center,
+  depth: Int = 0,
+  // Each tile beside the first crystal starts an arm, and the rest belong to their parent's.
+  arm: Direction = :north,
+  is_knit: Bool = false,
+}
+
+pub type Ice { pub readonly tiles: Map<Cell, Tile> = Map() }
+  claim every cell, tile in @tiles { (cell == center) == (tile.plan.piece == :crystal) }
+  claim every _, tile in @tiles { tile.depth >= 0 and @tiles.has(center) }
+  // Every tile but the first crystal touches ice that's nearer to the first crystal than it is.
+  claim every cell, tile in @tiles {
+    cell == center
+      or (cell.touches(tile.parent)
+        and @tiles.get(tile.parent) is some(parent)
+        and parent.depth < tile.depth)
+  }
+
+pub fn Ice.new() -> Ice { Ice {} }
+
+pub fn Ice.covers(self, cell: Cell) -> Bool { @tiles.has(cell) }
+
+pub fn Ice.piece_at(self, cell: Cell) -> Piece? { @tiles.get(cell)?.plan.piece }
+
+pub fn Ice.is_paved(self, cell: Cell) -> Bool {
+  @piece_at(cell) is some(piece) and piece.is_paved()
+}
+
+pub fn Ice.site_at(self, cell: Cell, ground: Ground) -> Site {
+  neighbors = cell.neighbors()
+  Site {
+    ground,
+    is_center: cell == center,
+    icy_sides: neighbors.count(other => @covers(other)),
+    is_by_street: neighbors.any(other => @is_paved(other)),
+  }
+}
+
+pub fn Ice.trouble_for(self, piece: Piece, cell: Cell, ground: Ground) -> Trouble? {
+  pieces.trouble_for(piece, @site_at(cell, ground))
+}
+
+// Freezes a copy if it takes, and returns whether it did. This is the only way to add ice.
+pub fn Ice.grow(edit self, cell: Cell, ground: Ground, plan: Plan, froze: Freeze) -> Bool {
+  claim result == (not old @covers(cell) and old @trouble_for(plan.piece, cell, ground) is none)
+  claim if result { @tiles.get(cell)?.plan == plan } else { identical(self, old self) }
+  claim every other: Cell {
+    other == cell or @tiles.get(other) == (old @tiles).get(other)
+  }
+
+  if @covers(cell) or @trouble_for(plan.piece, cell, ground) is not none { return false }
+  tile = if plan.piece == :crystal { Tile { plan, froze } } else { @sprout(cell, plan, froze) }
+  @tiles[cell] = tile
+  true
+}
+
+fn Ice.sprout(self, cell: Cell, plan: Plan, froze: Freeze) -> Tile {
+  claim result.plan == plan and cell.touches(result.parent)
+  claim @tiles.get(result.parent) is some(parent) and parent.depth < result.depth
+
+  parent = @icy_neighbors(cell).min_by(other => @rank_as_parent(other, cell))
+    else panic("a copy took with no ice beside it")
+  stem = @tiles[parent]
+  arm = if parent == center { cell.bearing() } else { stem.arm }
+  Tile { plan, froze, parent, depth: stem.depth + 1, arm, is_knit: @would_knit(cell) }
+}
+
+pub fn Ice.icy_neighbors(self, cell: Cell) -> List<Cell> {
+  cell.neighbors().filter(other => @covers(other))
+}
+
+// A tile grows from a street if it can, and then from the one that's nearest the first crystal.
+// Ties are settled by where the two cells lie once they're turned to the north, so that all six
+// copies choose alike.
+fn Ice.rank_as_parent(self, parent: Cell, child: Cell) -> (Bool, Int, Int, Int) {
+  var upright = parent
+  for _ in Int(child.bearing())..Direction.all.size { upright = upright.turned() }
+  (not @is_paved(parent), @tiles[parent].depth, upright.q, upright.r)
+}
+
+// A tile knits if it closes a gap between two arms. One that only fills a notch doesn't.
+fn Ice.would_knit(self, cell: Cell) -> Bool {
+  arms = Set.of(@icy_neighbors(cell).map(other => @tiles[other].arm))
+  is_icy = Direction.all.map(side => cell.toward(side) is some(other) and @covers(other))
+  var shores = 0
+  for side in 0..is_icy.size {
+    if is_icy[side] and not is_icy[(side + 1) % is_icy.size] { shores += 1 }
+  }
+
+  arms.size > 1 and shores > 1
+}
+
+// The way over the ice from a tile back to the first crystal. There always is one.
+pub fn Ice.way_home(self, from: Cell) -> List<Cell> {
+  require @covers(from)
+  claim terminates
+  claim never panics
+  claim result.first() == from and result.last() == center
+  claim every cell in result { @covers(cell) }
+  claim every i in 1..result.size { result[i - 1].touches(result[i]) }
+
+  var way: List<Cell> = [from], cell = from
+  while cell != center {
+    invariant way.first() == from and way.last() == cell and @covers(cell)
+    invariant every step in way { @covers(step) }
+    invariant every i in 1..way.size { way[i - 1].touches(way[i]) }
+    decreases @tiles[cell].depth
+
+    cell = @tiles[cell].parent
+    way.push(cell)
+  }
+
+  way
+}
