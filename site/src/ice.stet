@@ -57,6 +57,17 @@ pub fn Ice.trouble_for(self, piece: Piece, cell: Cell, ground: Ground) -> Troubl
   pieces.trouble_for(piece, @site_at(cell, ground))
 }
 
+// A copy that can take now still can once more ice has grown.
+pub proof fn growth_never_hurts(before: Ice, after: Ice, piece: Piece, cell: Cell, ground: Ground) {
+  require every other, tile in before.tiles { after.tiles.get(other) == tile }
+  claim if before.trouble_for(piece, cell, ground) is none {
+    after.trouble_for(piece, cell, ground) is none
+  }
+
+  prove cell.neighbors().count(other => before.covers(other))
+    <= cell.neighbors().count(other => after.covers(other))
+}
+
 // Freezes a copy if it takes, and returns whether it did. This is the only way to add ice.
 pub fn Ice.grow(edit self, cell: Cell, ground: Ground, plan: Plan, froze: Freeze) -> Bool {
   claim result == (not old @covers(cell) and old @trouble_for(plan.piece, cell, ground) is none)

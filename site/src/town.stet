@@ -1,0 +1,171 @@
+// A town, and what happens when a tile is placed in it.
+import ./film { Film }
+import ./hex { Cell }
+import ./ice { Freeze, Ice, Plan, growth_never_hurts }
+import ./pieces { Piece, Trouble }
+
+pub data Move { piece: Piece, cell: Cell }
+
+// A copy that failed on the turn that it was placed. It may have taken since.
+pub data Setback { cell: Cell, plan: Plan, trouble: Trouble }
+
+pub type Refusal = none_left | nothing_takes
+
+pub type Town {
+  pub readonly film: Film,
+  pub readonly ice: Ice = Ice(),
+  // The copies that have failed, and have not taken or been built over since.
+  pub readonly failed: Map<Cell, Plan> = Map(),
+  pub readonly moves: List<Move> = [],
+  pub readonly setbacks: List<Setback> = [],
+}
+  // A copy is ice exactly when its own ground and its own neighbors let it be.
+  claim all_can_stand(@ice, @film) and none_can_take(@failed, @ice, @film)
+  claim every cell, _ in @failed { not @ice.covers(cell) }
+  // Wherever there's a copy, there's one a sixth of a turn further on, even if it failed.
+  claim every cell: Cell {
+    (plan_in(@ice, @failed, cell) is none) == (plan_in(@ice, @failed, cell.turned()) is none)
+  }
+  claim every piece: Piece { @moves.count(move => move.piece == piece) <= piece.stock }
+
+spec fn all_can_stand(ice: Ice, film: Film) -> Bool {
+  every cell, tile in ice.tiles {
+    ice.trouble_for(tile.plan.piece, cell, film.ground_at(cell)) is none
+  }
+}
+
+spec fn none_can_take(failed: Map<Cell, Plan>, ice: Ice, film: Film) -> Bool {
+  every cell, plan in failed {
+    ice.trouble_for(plan.piece, cell, film.ground_at(cell)) is not none
+  }
+}
+
+fn plan_in(ice: Ice, failed: Map<Cell, Plan>, cell: Cell) -> Plan? {
+  if ice.tiles.get(cell) is some(tile) { tile.plan } else { failed.get(cell) }
+}
+
+pub fn Town.new(take film: Film) -> Town { Town { film } }
+
+// The copy that's in a cell, whether it took or failed.
+pub fn Town.plan_at(self, cell: Cell) -> Plan? { plan_in(@ice, @failed, cell) }
+
+pub fn Town.left_of(self, piece: Piece) -> Int {
+  piece.stock - @moves.count(move => move.piece == piece)
+}
+
+pub fn Town.trouble_for(self, piece: Piece, cell: Cell) -> Trouble? {
+  @ice.trouble_for(piece, cell, @film.ground_at(cell))
+}
+
+pub fn Town.would_take(self, piece: Piece, cell: Cell) -> Bool {
+  not @ice.covers(cell) and @trouble_for(piece, cell) is none
+}
+
+pub fn Town.refusal_of(self, move: Move) -> Refusal? {
+  if @left_of(move.piece) <= 0 { return :none_left }
+  if not move.cell.copies().any(cell => @would_take(move.piece, cell)) { return :nothing_takes }
+  none
+}
+
+pub fn Town.place(edit self, move: Move) {
+  spec copies = move.cell.copies()
+  claim succeeds
+    == (old @left_of(move.piece) > 0 and any cell in copies { old @would_take(move.piece, cell) })
+  claim if fails { identical(self, old self) } else { @moves == old @moves + [move] }
+  claim identical(@film, old @film)
+
+  // Each of the symmetric cells that's free gets a copy, and no other cell does.
+  claim if succeeds {
+    every cell: Cell {
+      if copies.has(cell) and not old @ice.covers(cell) {
+        @plan_at(cell) == Plan { piece: move.piece, turn: @moves.size }
+      } else {
+        @plan_at(cell) == old @plan_at(cell)
+      }
+    }
+  }
+
+  // A placement never harms ice that has already grown.
+  claim every cell, tile in old @ice.tiles { @ice.tiles.get(cell) == tile }
+
+  if @refusal_of(move) is some(refusal) { fail refusal }
+  plan = Plan { piece: move.piece, turn: @moves.size + 1 }
+  free_cells = move.cell.copies().filter(cell => not @ice.covers(cell))
+  prove every cell: Cell {
+    free_cells.has(cell) == (copies.has(cell) and not @ice.covers(cell))
+  }
+
+  prove every cell: Cell { copies.has(cell) == copies.has(cell.turned()) }
+  lay_out(edit @failed, free_cells, plan)
+  settle(edit @ice, edit @failed, @film, plan.turn)
+  @moves.push(move)
+  @setbacks.append(setbacks_among(free_cells, plan, @ice, @film))
+}
+
+fn lay_out(edit waiting: Map<Cell, Plan>, cells: [Cell], plan: Plan) {
+  claim every cell: Cell {
+    waiting.get(cell) == if cells.has(cell) { some(plan) } else { (old waiting).get(cell) }
+  }
+
+  for cell in cells { waiting[cell] = plan }
+}
+
+// Ice has only been added, and each copy is still where it was, frozen or not.
+spec fn only_froze(
+  before: Ice,
+  waited: Map<Cell, Plan>,
+  ice: Ice,
+  waiting: Map<Cell, Plan>,
+) -> Bool {
+  (every cell, tile in before.tiles { ice.tiles.get(cell) == tile })
+    and (every cell: Cell { plan_in(ice, waiting, cell) == plan_in(before, waited, cell) })
+    and (every cell, _ in waiting { not ice.covers(cell) })
+}
+
+// Freezes every waiting copy that can take, and then those that can take because of them.
+fn settle(edit ice: Ice, edit waiting: Map<Cell, Plan>, film: Film, turn: Int) {
+  proved require all_can_stand(ice, film) and every cell, _ in waiting { not ice.covers(cell) }
+  claim all_can_stand(ice, film) and none_can_take(waiting, ice, film)
+  claim only_froze(old ice, old waiting, ice, waiting)
+
+  var wave = 0
+  loop {
+    invariant all_can_stand(ice, film) and only_froze(old ice, old waiting, ice, waiting)
+
+    ready = waiting.keys().filter(cell => {
+      ice.trouble_for(waiting[cell].piece, cell, film.ground_at(cell)) is none
+    })
+
+    if ready.is_empty() { return }
+    for cell in ready {
+      invariant all_can_stand(ice, film) and only_froze(old ice, old waiting, ice, waiting)
+
+      plan = waiting.get(cell) else continue
+      spec before = ice
+      if ice.grow(cell, film.ground_at(cell), plan, Freeze { turn, wave }) {
+        _ = waiting.swap_remove(cell)
+      }
+
+      prove every other, tile in ice.tiles {
+        ice.trouble_for(tile.plan.piece, other, film.ground_at(other)) is none
+      } by {
+        growth_never_hurts(before, ice, tile.plan.piece, other, film.ground_at(other))
+      }
+    }
+
+    wave += 1
+  }
+}
+
+fn setbacks_among(cells: [Cell], plan: Plan, ice: Ice, film: Film) -> List<Setback> {
+  cells.filter_map(cell => {
+    trouble = try ice.trouble_for(plan.piece, cell, film.ground_at(cell))
+    Setback { cell, plan, trouble }
+  })
+}
+
+// Whether any tile that's left can go anywhere.
+pub fn Town.can_grow(self) -> Bool {
+  cells = hex.all_cells()
+  Piece.all.any(piece => @left_of(piece) > 0 and cells.any(cell => @would_take(piece, cell)))
+}
