@@ -25,8 +25,8 @@ const first_marked_ring = 2
 data Scattering { ground: Ground, patches: Int, smallest: Int, largest: Int }
 
 const scatterings = [
-  Scattering { ground: :rose, patches: 4, smallest: 4, largest: 8 },
-  Scattering { ground: :gold, patches: 4, smallest: 4, largest: 8 },
+  Scattering { ground: :rose, patches: 5, smallest: 3, largest: 6 },
+  Scattering { ground: :gold, patches: 5, smallest: 3, largest: 6 },
   Scattering { ground: :thin, patches: 8, smallest: 1, largest: 3 },
   Scattering { ground: :dust, patches: 17, smallest: 1, largest: 1 },
 ]
@@ -51,15 +51,18 @@ fn Film.can_mark(self, cell: Cell) -> Bool {
 
 // Patches start apart from each other, which spreads them over the whole bubble.
 fn Film.has_room_for_patch(self, cell: Cell) -> Bool {
-  @can_mark(cell) and not cell.neighbors().any(other => @marks.has(other))
+  @can_mark(cell) and @marked_sides(cell) == 0
 }
 
-// Grows a patch from `start`, a cell at a time. A cell is on the shore once for each of its sides
-// that the patch touches, so hollows fill first and patches come out round.
+fn Film.marked_sides(self, cell: Cell) -> Int { cell.neighbors().count(other => @marks.has(other)) }
+
+// Grows a patch from `start`, a cell at a time. It fills the cells beside `start` before it goes
+// further, so that it comes out round.
 fn Film.spread(edit self, ground: Ground, start: Cell, size: Int, edit rng: random.Rng) {
   var shore: List<Cell> = [start]
   for _ in 0..size {
-    cell = rng.choice(shore) else return
+    rng.shuffle(edit shore)
+    cell = shore.min_by(other => (other.steps_to(start), -@marked_sides(other))) else return
     @marks[cell] = ground
     shore.extend(cell.neighbors())
     shore.retain(other => @can_mark(other))
