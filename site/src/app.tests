@@ -1,11 +1,49 @@
-import test_tabs { css, open_tab, wait }
+import test_tabs { css, wait }
+import ./player { bubble, build_spokes, choose, click_cell, color_of, open_game, tiles_left }
+import ./rules/hex { Cell }
 
 with test_tabs
 
 test "the bubble is round, and the night shows around it" {
-  tab = open_tab("/")
-  wait(100ms)
-  size = tab.bounding_box(css("#bubble")).width
-  expect tab.color_at(css("#bubble"), size / 2.0, size / 4.0).a == 255
-  expect tab.color_at(css("#bubble"), size / 10.0, size / 10.0).a == 0
+  tab = open_game()
+  wait(1s)
+  size = tab.bounding_box(bubble).width
+  expect tab.color_at(bubble, size / 2.0, size / 4.0).a == 255
+  expect tab.color_at(bubble, size / 10.0, size / 10.0).a == 0
+}
+
+test "each kind of ground is drawn in its own cells" {
+  tab = open_game()
+  wait(1s)
+  (rose, gold, thin) = (color_of(tab, 8, -8), color_of(tab, -9, 8), color_of(tab, 0, -6))
+  expect rose.r > rose.g + 40 and rose.b > rose.g + 40
+  expect gold.r > gold.b + 30 and gold.g > gold.b + 10
+  expect thin.r < 30 and thin.g < 40 and thin.b < 50
+  expect color_of(tab, -6, 5).r > color_of(tab, -6, 4).r + 30
+}
+
+test "a spire is drawn on the four copies that take, and not on the two that are spoiled" {
+  tab = open_game()
+  build_spokes(tab, 5)
+  choose(tab, "Spire")
+  click_cell(tab, 0, -6)
+  wait(2s)
+  expect tiles_left(tab) == ["10 left", "3 left", "7 left"]
+
+  // A spire has a lit window in its middle. The north copy is on thin film, and the south in rose.
+  is_lit = Cell { q: 0, r: -6 }.copies().map(cell => color_of(tab, cell.q, cell.r).g > 150)
+  expect is_lit == [false, true, true, false, true, true]
+}
+
+test "a click away from the ice, on the ice or off the bubble costs nothing" {
+  tab = open_game()
+  click_cell(tab, 0, -1)
+  expect tab.is_disabled(css(".tile", showing: "Street"))
+  build_spokes(tab, 1)
+  click_cell(tab, 0, -1)
+  click_cell(tab, 0, -4)
+  tab.point_at(bubble, 20.0, 20.0)
+  tab.pointer_down()
+  tab.pointer_up()
+  expect tiles_left(tab) == ["14 left", "4 left", "7 left"]
 }

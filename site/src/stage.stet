@@ -1,16 +1,18 @@
 // The canvas that the bubble is drawn on.
 import browser
 import ./art/painter { Painter }
-import ./rules/film
+import ./art/lens { Point }
+import ./game
+import ./rules/hex { Cell }
 
 const max_canvas_pixels = 1800
 
 fn animate(canvas: HTMLCanvasElement) {
-  var painter = Painter(film.blow(7))
+  var painter = Painter()
   loop {
     now = await Window.next_frame()
     fit_to_screen(canvas)
-    painter.paint(canvas, now / 1000.0)
+    painter.paint(canvas, game.town, now / 1000.0)
   }
 }
 
@@ -22,12 +24,18 @@ fn fit_to_screen(canvas: HTMLCanvasElement) {
   canvas.height = size
 }
 
+fn cell_under(event: PointerEvent) -> Cell? {
+  share = Point { x: event.x / event.width - 0.5, y: event.y / event.height - 0.5 }
+  lens.cell_under(share * lens.picture_size)
+}
+
 pub view Stage() {
   <div class="stage">
     <canvas
       id="bubble"
       role="img"
       aria-label="The bubble"
+      on.click={if cell_under(event) is some(cell) { game.place_at(cell) }}
       on.mount={await animate(element)}
     ></canvas>
   </div>

@@ -1,36 +1,48 @@
 // Puts the picture together. What seldom changes is kept in layers between frames.
 import browser
 import ../rules/film { Film }
+import ../rules/town { Move, Town }
 import ./bubble
-import ./pen { new_layer, show_layer, start_picture }
+import ./pen { layer_from, new_layer, show_layer, start_picture }
+import ./tiles
 
 pub type Painter {
   sheen: HTMLCanvasElement,
   patches: HTMLCanvasElement,
   // Everything that's still, at the canvas's own size.
   still: HTMLCanvasElement,
-  film: Film,
+  // What the layers were last drawn from.
+  film: Film = Film {},
+  moves: List<Move> = [],
 }
 
-pub fn Painter.new(film: Film) -> Painter {
-  Painter {
-    sheen: bubble.new_sheen(),
-    patches: bubble.new_patches(film),
-    still: new_layer(1),
-    film,
+pub fn Painter.new() -> Painter {
+  Painter { sheen: bubble.new_sheen(), patches: new_layer(1), still: new_layer(1) }
+}
+
+pub fn Painter.paint(edit self, canvas: HTMLCanvasElement, town: Town, seconds: F64) {
+  is_new_bubble = town.film != @film
+  if is_new_bubble {
+    @film = town.film
+    @patches = bubble.new_patches(town.film)
   }
-}
 
-pub fn Painter.paint(edit self, canvas: HTMLCanvasElement, seconds: F64) {
-  if @still.width != canvas.width { @paint_still(canvas.width) }
+  if is_new_bubble or town.moves != @moves or @still.width != canvas.width {
+    @moves = town.moves
+    @paint_still(town, canvas.width)
+  }
+
   pen = start_picture(canvas)
   bubble.draw_sheen(pen, @sheen, seconds)
   show_layer(pen, @still)
 }
 
-fn Painter.paint_still(edit self, size: Int) {
-  @still = new_layer(size)
+fn Painter.paint_still(edit self, town: Town, size: Int) {
+  @still.width = size
+  @still.height = size
   pen = start_picture(@still)
-  bubble.draw_ground(pen, @film, @patches)
+  bubble.draw_ground(pen, town.film, @patches)
   bubble.draw_grid(pen)
+  tiles.draw_tiles(pen, town, town.ice.tiles.keys(), _ => 1.0)
+  tiles.draw_failures(pen, town)
 }

@@ -27,7 +27,8 @@ data Scattering { ground: Ground, patches: Int, smallest: Int, largest: Int }
 const scatterings = [
   Scattering { ground: :rose, patches: 5, smallest: 3, largest: 6 },
   Scattering { ground: :gold, patches: 5, smallest: 3, largest: 6 },
-  Scattering { ground: :thin, patches: 8, smallest: 1, largest: 3 },
+  // A thin spot is one cell wide, so that one tile beside it is enough to brace a bridge.
+  Scattering { ground: :thin, patches: 11, smallest: 1, largest: 1 },
   Scattering { ground: :dust, patches: 17, smallest: 1, largest: 1 },
 ]
 
@@ -49,9 +50,9 @@ fn Film.can_mark(self, cell: Cell) -> Bool {
   cell.ring() >= first_marked_ring and not @marks.has(cell)
 }
 
-// Patches start apart from each other, which spreads them over the whole bubble.
+// Patches start apart from each other and inside the rim, which spreads them over the bubble.
 fn Film.has_room_for_patch(self, cell: Cell) -> Bool {
-  @can_mark(cell) and @marked_sides(cell) == 0
+  @can_mark(cell) and cell.ring() < hex.reach and @marked_sides(cell) == 0
 }
 
 fn Film.marked_sides(self, cell: Cell) -> Int { cell.neighbors().count(other => @marks.has(other)) }

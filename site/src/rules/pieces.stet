@@ -1,11 +1,11 @@
 // What can be built, and the rule that decides whether one copy takes.
 import ./film { Ground }
 
-pub table Piece | label: Str      | stock: Int {
-  crystal       | "first crystal" | 1
-  street        | "street"        | 15
-  spire         | "spire"         | 4
-  fern          | "fern garden"   | 7
+pub table Piece | title: Str      | label: Str      | stock: Int {
+  crystal       | "First crystal" | "first crystal" | 1
+  street        | "Street"        | "street"        | 15
+  spire         | "Spire"         | "spire"         | 4
+  fern          | "Fern garden"   | "fern garden"   | 7
 }
 
 // Spires and gardens need a door onto a street. The first crystal is the town square, so it counts.

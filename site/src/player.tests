@@ -1,0 +1,45 @@
+// What the page tests do as a player would.
+import test_tabs { BrowserTab, TestColor, css, open_tab, wait }
+import ./art/lens
+import ./rules/hex { Cell, Coordinate }
+
+pub const bubble = css("#bubble")
+
+pub fn open_game() -> BrowserTab {
+  tab = open_tab("/")
+  tab.set_frame_rate(4)
+  tab.resize(1366, 820)
+  tab
+}
+
+// Where a cell is on the canvas, in the screen's pixels.
+pub fn spot_of(tab: BrowserTab, q: Coordinate, r: Coordinate) -> (F64, F64) {
+  size = tab.bounding_box(bubble).width
+  point = lens.point_of(Cell { q, r }) / lens.picture_size
+  ((point.x + 0.5) * size, (point.y + 0.5) * size)
+}
+
+pub fn point_to(tab: BrowserTab, q: Coordinate, r: Coordinate) {
+  (x, y) = spot_of(tab, q, r)
+  tab.point_at(bubble, x, y)
+}
+
+pub fn click_cell(tab: BrowserTab, q: Coordinate, r: Coordinate) {
+  point_to(tab, q, r)
+  tab.pointer_down()
+  tab.pointer_up()
+}
+
+pub fn choose(tab: BrowserTab, title: Str) { tab.click(css(".tile", showing: title)) }
+
+// Places the first crystal, and runs streets along the spokes out to this ring.
+pub fn build_spokes(tab: BrowserTab, length: Coordinate) {
+  for ring in 0..=length { click_cell(tab, 0, -ring) }
+}
+
+pub fn tiles_left(tab: BrowserTab) -> List<Text> { tab.texts(css(".tile small")) }
+
+pub fn color_of(tab: BrowserTab, q: Coordinate, r: Coordinate) -> TestColor {
+  (x, y) = spot_of(tab, q, r)
+  tab.color_at(bubble, x, y)
+}

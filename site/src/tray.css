@@ -1,0 +1,30 @@
+.tray {
+  display: grid;
+  grid-template-columns: repeat(3, 1fr);
+  gap: 0.5rem;
+}
+
+.tile {
+  display: grid;
+  gap: 0;
+  justify-content: center;
+  justify-items: center;
+  padding: 0.4rem 0.25rem 0.5rem;
+  border: 1px solid var(--edge);
+  border-radius: var(--radius);
+  background: var(--glass);
+  text-align: center;
+  transition: background 0.15s, border-color 0.15s;
+}
+
+.tile:hover:enabled { border-color: var(--mist) }
+.tile:disabled { opacity: 0.45 }
+.tile small { color: var(--mist) }
+
+.tile[aria-pressed="true"]:enabled {
+  border-color: #a9dcff;
+  background: rgb(124 196 245 / 0.2);
+  box-shadow: 0 0 1.2rem rgb(124 196 245 / 0.25);
+}
+
+.emblem { width: 3.25rem; height: 3.25rem }

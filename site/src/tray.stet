@@ -1,0 +1,45 @@
+// The pieces to choose from.
+import browser
+import math { pi }
+import ./art/pen
+import ./art/shapes
+import ./game
+import ./rules/pieces { Piece }
+
+pub view Tray() {
+  <div class="tray" role="group" aria-label="Tiles">
+    for piece in [Piece.street, :spire, :fern] {
+      left = game.town.left_of(piece)
+      <button
+        class="plain tile"
+        aria-label="{piece.title}, {left} left"
+        aria-pressed={game.piece_in_hand == piece}
+        disabled={left == 0 or game.town.moves.is_empty()}
+        on.click={game.choose(piece)}
+      >
+        <Emblem piece={piece}/>
+        <strong>{piece.title}</strong>
+        <small>"{left} left"</small>
+      </button>
+    }
+  </div>
+}
+
+pub view Emblem(piece: Piece) {
+  <canvas
+    class="emblem"
+    width="160"
+    height="160"
+    aria-hidden="true"
+    on.mount={draw_emblem(element, piece)}
+  ></canvas>
+}
+
+fn draw_emblem(canvas: HTMLCanvasElement, piece: Piece) {
+  brush = pen.start_picture(canvas)
+  brush.rotate(-pi / 2.0)
+  scale = if piece == :street { 780.0 } else { 540.0 }
+  brush.scale(scale, scale)
+  brush.translate(if piece == :street { 0.36 } else { 0.02 }, 0)
+  shapes.draw_piece(brush, piece, false)
+}
