@@ -47,6 +47,10 @@ main {
   width: 100%;
   height: auto;
   aspect-ratio: 1;
+  border-radius: 50%;
+  outline-offset: -0.4rem;
+  touch-action: manipulation;
+  -webkit-tap-highlight-color: transparent;
 }
 
 .panel {
@@ -72,4 +76,26 @@ main {
   }
 
   .panel { padding: 0.25rem 1rem 2rem }
+}
+
+/* A sample of each kind of ground. */
+.swatch {
+  display: inline-block;
+  flex: none;
+  width: 0.85rem;
+  height: 0.85rem;
+  border-radius: 50%;
+  background: #27386b;
+}
+
+.swatch-thin { background: #02040c; box-shadow: inset 0 0 0 1.5px #8d9fc0 }
+.swatch-rose { background: #d1509b }
+.swatch-gold { background: #d6a032 }
+
+.swatch-dust {
+  background:
+    radial-gradient(circle at 30% 35%, #e2d0b2 12%, transparent 15%),
+    radial-gradient(circle at 70% 45%, #e2d0b2 10%, transparent 13%),
+    radial-gradient(circle at 45% 72%, #e2d0b2 11%, transparent 14%),
+    #4d5068;
 }

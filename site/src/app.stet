@@ -1,3 +1,4 @@
+import ./outlook { Outlook }
 import ./stage { Stage }
 import ./tray { Tray }
 
@@ -7,6 +8,7 @@ view Page() {
     <div class="panel">
       <h1>"Six Sided Frost Town"</h1>
       <Tray/>
+      <Outlook/>
     </div>
   </main>
 }

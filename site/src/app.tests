@@ -27,6 +27,7 @@ test "a spire is drawn on the four copies that take, and not on the two that are
   build_spokes(tab, 5)
   choose(tab, "Spire")
   click_cell(tab, 0, -6)
+  tab.hover(css("h1"))
   wait(2s)
   expect tiles_left(tab) == ["10 left", "3 left", "7 left"]
 
@@ -42,7 +43,7 @@ test "a click away from the ice, on the ice or off the bubble costs nothing" {
   build_spokes(tab, 1)
   click_cell(tab, 0, -1)
   click_cell(tab, 0, -4)
-  tab.point_at(bubble, 20.0, 20.0)
+  tab.point_at(bubble, 6.0, tab.bounding_box(bubble).height / 2.0)
   tab.pointer_down()
   tab.pointer_up()
   expect tiles_left(tab) == ["14 left", "4 left", "7 left"]

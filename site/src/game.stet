@@ -1,5 +1,6 @@
 // The town that's being built, and what the player has in hand.
 import ./rules/film
+import ./rules/forecast { Forecast }
 import ./rules/hex { Cell }
 import ./rules/pieces { Piece }
 import ./rules/record { Record }
@@ -7,6 +8,9 @@ import ./rules/town { Move }
 
 var current = Record { seed: 7 }
 var chosen = Piece.street
+
+// The cell that the player is aiming at.
+pub var aim: Cell? = none
 
 live seed = @current.seed
 live ground = film.blow(@seed)
@@ -19,9 +23,22 @@ pub live piece_in_hand: Piece? = if @town.moves.is_empty() {
   [@chosen, :street, :spire, :fern].first_where(piece => @town.left_of(piece) > 0)
 }
 
+pub live openings = hex.all_cells().filter(cell => {
+  @piece_in_hand is some(piece) and @town.would_take(piece, cell)
+})
+
+live aimed_move = move_at(@aim)
+pub live outlook: Forecast? = @aimed_move.map(move => forecast.of(@town, move))
+
+fn move_at(cell: Cell?) -> Move? { Move { piece: try @piece_in_hand, cell: try cell } }
+
+pub fn aim_at(cell: Cell?) {
+  if cell != @aim { @aim = cell }
+}
+
 pub fn choose(piece: Piece) { @chosen = piece }
 
-pub fn place_at(cell: Cell) {
-  move = Move { piece: @piece_in_hand else return, cell }
+pub fn place() {
+  move = @aimed_move else return
   if @town.refusal_of(move) is none { @current.moves = @town.moves + [move] }
 }

@@ -1,14 +1,16 @@
 // What the page tests do as a player would.
-import test_tabs { BrowserTab, TestColor, css, open_tab, wait }
+import test_tabs { BrowserTab, TestColor, css, open_blank_tab, wait }
 import ./art/lens
 import ./rules/hex { Cell, Coordinate }
 
 pub const bubble = css("#bubble")
 
-pub fn open_game() -> BrowserTab {
-  tab = open_tab("/")
+pub fn open_game(is_phone: Bool = false) -> BrowserTab {
+  tab = open_blank_tab()
   tab.set_frame_rate(4)
-  tab.resize(1366, 820)
+  if is_phone { tab.add_touch_screen() }
+  if is_phone { tab.resize(360, 740) } else { tab.resize(1366, 820) }
+  tab.visit("/")
   tab
 }
 

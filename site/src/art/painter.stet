@@ -3,7 +3,7 @@ import browser
 import ../rules/film { Film }
 import ../rules/town { Move, Town }
 import ./bubble
-import ./pen { layer_from, new_layer, show_layer, start_picture }
+import ./pen { Pen, new_layer, show_layer, start_picture }
 import ./tiles
 
 pub type Painter {
@@ -20,7 +20,8 @@ pub fn Painter.new() -> Painter {
   Painter { sheen: bubble.new_sheen(), patches: new_layer(1), still: new_layer(1) }
 }
 
-pub fn Painter.paint(edit self, canvas: HTMLCanvasElement, town: Town, seconds: F64) {
+// Returns the pen, for drawing over the picture.
+pub fn Painter.paint(edit self, canvas: HTMLCanvasElement, town: Town, seconds: F64) -> Pen {
   is_new_bubble = town.film != @film
   if is_new_bubble {
     @film = town.film
@@ -35,6 +36,7 @@ pub fn Painter.paint(edit self, canvas: HTMLCanvasElement, town: Town, seconds: 
   pen = start_picture(canvas)
   bubble.draw_sheen(pen, @sheen, seconds)
   show_layer(pen, @still)
+  pen
 }
 
 fn Painter.paint_still(edit self, town: Town, size: Int) {

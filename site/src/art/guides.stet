@@ -1,0 +1,78 @@
+// Draws what helps the player to aim: where a tile can go, and what would become of its copies.
+import browser
+import ../rules/forecast { Forecast, Landing }
+import ../rules/hex { Cell }
+import ../rules/pieces
+import ./shapes
+import ./lens { Point, corners_of, point_of }
+import ./pen { Pen, fill, stroke, trace_circle, trace_polygon }
+import ./tiles
+
+const takes_color = "#b9ffe9"
+const thrives_color = "#ffd473"
+
+// `openings` are the cells where the tile in hand would take.
+pub fn draw_openings(pen: Pen, openings: [Cell], seconds: F64) {
+  pulse = 0.5 + 0.5 * (seconds * 2.5).sin()
+  if openings == [hex.center] {
+    trace_polygon(pen, corners_of(hex.center, size: 0.9 + 0.2 * pulse))
+    fill(pen, "rgb(200 235 255 / 0.25)")
+    stroke(pen, "white", 2.5)
+  }
+
+  for cell in openings {
+    trace_circle(pen, point_of(cell), 2.6)
+    fill(pen, "rgb(215 240 255 / {0.35 + 0.25 * pulse})")
+  }
+}
+
+pub fn draw_forecast(pen: Pen, forecast: Forecast) {
+  taking = forecast.landings.filter(landing => landing.fate == :takes).map(landing => landing.cell)
+  pen.global_alpha = 0.6
+  tiles.draw_tiles(pen, forecast.after, taking + forecast.woken, _ => 1.0)
+  pen.global_alpha = 1.0
+  for landing in forecast.landings { draw_landing(pen, landing, forecast) }
+}
+
+fn draw_landing(pen: Pen, landing: Landing, forecast: Forecast) {
+  middle = point_of(landing.cell)
+  thrives = pieces.helps(landing.ground, forecast.move.piece)
+  color = match landing.fate {
+    :takes => if thrives { thrives_color } else { takes_color }
+    :fails_by(:spoiled) => tiles.ember
+    :fails_by(_) => tiles.dew
+    :already_ice(_) => "rgb(255 255 255 / 0.5)"
+  }
+
+  trace_polygon(pen, corners_of(landing.cell, size: 0.98))
+  if landing.fate is :fails_by(_) { pen.set_line_dash([4.0, 6.0]) }
+  stroke(pen, color, if landing.cell == forecast.move.cell { 3.4 } else { 1.8 })
+  pen.set_line_dash(List<F64>())
+  match landing.fate {
+    :takes => draw_label(pen, "+{landing.sprites}", middle + Point { y: -35.0 }, color)
+    :fails_by(:spoiled) => draw_cross(pen, middle)
+    :fails_by(_) if forecast.taking() > 0 => tiles.draw_dew(pen, middle)
+    else => {}
+  }
+}
+
+fn draw_cross(pen: Pen, middle: Point) {
+  pen.begin_path()
+  for arm in [Point { x: 9.0, y: 9.0 }, Point { x: 9.0, y: -9.0 }] {
+    shapes.add_line(pen, middle - arm, middle + arm)
+  }
+
+  stroke(pen, "rgb(10 10 35 / 0.7)", 8.0)
+  stroke(pen, tiles.ember, 3.5)
+}
+
+fn draw_label(pen: Pen, text: Str, middle: Point, color: Str) {
+  pen.font = "bold 20px system-ui, sans-serif"
+  pen.text_align = :center
+  pen.text_baseline = :middle
+  pen.line_width = 5
+  pen.stroke_style = "rgb(8 14 36 / 0.9)"
+  pen.stroke_text(text, middle.x, middle.y)
+  pen.fill_style = color
+  pen.fill_text(text, middle.x, middle.y)
+}

@@ -1,0 +1,53 @@
+// Lists what would become of each copy of the tile that's being aimed.
+import ./game
+import ./rules/forecast { Forecast, Landing }
+import ./rules/pieces
+import ./words
+
+pub view Outlook() {
+  <section class="outlook" aria-label="Where the copies land">
+    if game.outlook is some(forecast) {
+      <h2>
+        <span>{words.forecast_headline(forecast)}</span>
+        if forecast.taking() > 0 { <span class="gain">{words.signed(forecast.gain)}</span> }
+      </h2>
+      <ul>
+        for i, landing in forecast.landings key i {
+          <Copy landing={landing} forecast={forecast}/>
+        }
+      </ul>
+    } else {
+      <p class="idle">
+        "Point at a cell, or tap one, to see the ground that each copy would land on."
+      </p>
+    }
+  </section>
+}
+
+type Tone = built | takes | thrives | waits | spoiled
+
+fn tone_of(landing: Landing, forecast: Forecast) -> Tone {
+  match landing.fate {
+    :already_ice(_) => :built
+    :takes => if pieces.helps(landing.ground, forecast.move.piece) { :thrives } else { :takes }
+    :fails_by(:spoiled) => :spoiled
+    :fails_by(_) => :waits
+  }
+}
+
+view Copy(landing: Landing, forecast: Forecast) {
+  <li class="copy {tone_of(landing, forecast).name}">
+    <span class="place">{words.capitalized(words.place_name(landing.cell))}</span>
+    <span class="ground">
+      <i class="swatch swatch-{landing.ground.name}"></i>{landing.ground.title}
+    </span>
+    <span class="fate">{words.fate_text(landing, forecast)}</span>
+    <span class="sprites">
+      match landing.fate {
+        :takes => "+{landing.sprites}"
+        :already_ice(_) => "{landing.sprites}"
+        :fails_by(_) => ""
+      }
+    </span>
+  </li>
+}

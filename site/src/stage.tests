@@ -1,0 +1,75 @@
+import test_tabs { BrowserTab, css, wait }
+import ./player { bubble, build_spokes, choose, open_game, point_to, spot_of, tiles_left }
+import ./rules/hex { Coordinate }
+
+with test_tabs
+
+fn headline(tab: BrowserTab) -> List<Text> { tab.texts(css(".outlook h2 span")) }
+
+test "pointing at the center forecasts one copy" {
+  tab = open_game()
+  point_to(tab, 0, 0)
+  expect headline(tab) == ["The center is one copy", "+1"]
+  expect tab.texts(css(".copy .place")) == ["Center"]
+}
+
+test "pointing at a cell lists each copy's ground and fate, until the pointer leaves" {
+  tab = open_game()
+  build_spokes(tab, 1)
+  choose(tab, "Spire")
+  point_to(tab, 2, 0)
+  expect headline(tab) == ["4 of 6 would take", "+16"]
+  expect tab.texts(css(".copy .place"))
+    == ["North", "Northeast", "Southeast", "South", "Southwest", "Northwest"]
+  expect tab.texts(css(".copy .ground"))
+    == ["Rose pool", "Clear film", "Dust", "Rose pool", "Clear film", "Gold pool"]
+  expect tab.texts(css(".copy .fate")) == ["sinks", "takes", "takes", "sinks", "takes", "is gilded"]
+  expect tab.texts(css(".takes .sprites, .thrives .sprites")) == ["+3", "+3", "+3", "+7"]
+
+  point_to(tab, 0, -4)
+  expect headline(tab) == ["No copy would take"]
+  tab.hover(css("h1"))
+  expect tab.count(css(".copy")) == 0
+}
+
+test "the keyboard aims, stays on the bubble, and places" {
+  tab = open_game()
+  tab.press_in(bubble, "enter")
+  tab.press("enter")
+  tab.press("right")
+  tab.press("space")
+  expect tiles_left(tab)[0] == "14 left"
+
+  // Two steps to the left of the center is the cell that's level with it.
+  for _ in 0..3 { tab.press("left") }
+  expect tab.texts(css(".copy .ground"))
+    == ["Gold pool", "Rose pool", "Clear film", "Clear film", "Rose pool", "Clear film"]
+  for _ in 0..12 { tab.press("up") }
+  expect headline(tab) == ["No copy would take"]
+}
+
+fn touch(tab: BrowserTab, q: Coordinate, r: Coordinate) {
+  (x, y) = spot_of(tab, q, r)
+  tab.finger_down(bubble, x, y)
+}
+
+fn tap(tab: BrowserTab, q: Coordinate, r: Coordinate) {
+  touch(tab, q, r)
+  tab.finger_up()
+  wait(500ms)
+}
+
+test "a finger aims with one tap and places with another, unless that's interrupted" {
+  tab = open_game(is_phone: true)
+  tap(tab, 0, 0)
+  tap(tab, 0, 0)
+  tap(tab, 0, -1)
+  tap(tab, 1, -1)
+  expect headline(tab) == ["6 of 6 would take", "+12"]
+  touch(tab, 1, -1)
+  tab.cancel_touch()
+  expect tiles_left(tab)[0] == "15 left"
+  tap(tab, 1, -1)
+  expect tiles_left(tab)[0] == "14 left"
+  expect not tab.overflows_horizontally(css("html"))
+}
