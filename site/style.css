@@ -53,10 +53,12 @@ main {
   -webkit-tap-highlight-color: transparent;
 }
 
+h1 { margin: 0; font-size: 1.5rem; font-weight: 400; letter-spacing: 0.01em }
+
 .panel {
   display: flex;
   flex-direction: column;
-  gap: 1rem;
+  gap: 0.8rem;
   justify-content: center;
   min-width: 0;
   padding-block: 1rem;
@@ -77,6 +79,8 @@ main {
 
   .panel { padding: 0.25rem 1rem 2rem }
 }
+
+.report { min-height: 2.8rem; margin: 0; line-height: 1.4rem }
 
 /* A sample of each kind of ground. */
 .swatch {

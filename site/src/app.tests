@@ -1,5 +1,7 @@
-import test_tabs { css, wait }
-import ./player { bubble, build_spokes, choose, click_cell, color_of, open_game, tiles_left }
+import test_tabs { css, role, wait }
+import ./player {
+  bubble, build_spokes, choose, click_cell, color_of, open_game, point_to, sprites, tiles_left,
+}
 import ./rules/hex { Cell }
 
 with test_tabs
@@ -47,4 +49,36 @@ test "a click away from the ice, on the ice or off the bubble costs nothing" {
   tab.pointer_down()
   tab.pointer_up()
   expect tiles_left(tab) == ["14 left", "4 left", "7 left"]
+}
+
+test "an arm waits at thin film until it's braced, and the count follows" {
+  tab = open_game()
+  expect tab.texts(role(:status)) == ["Set the first crystal in the middle of the bubble."]
+  click_cell(tab, 0, 0)
+  expect sprites(tab) == "1 sprite"
+
+  // Each street on a spoke houses 2. Two are on dust, for 4 more each, and one fails.
+  build_spokes(tab, 6)
+  expect tab.texts(role(:status))
+    == ["5 streets took. 1 didn't. To bridge thin film, grow a second tile beside it."]
+  expect sprites(tab) == "79 sprites"
+  expect tab.texts(css(".rank")) == ["A hamlet. 171 more for a village"]
+  click_cell(tab, 0, -7)
+  expect tab.texts(role(:status)) == ["5 streets took. The north one was cut off from the ice."]
+
+  // The six streets add 10, as one is on dust. The bridge adds 6, and the street beyond it 2.
+  point_to(tab, 1, -6)
+  expect tab.texts(css(".outlook h2 span")) == ["6 of 6 would take, and wake 2", "+18"]
+  click_cell(tab, 1, -6)
+  expect tab.texts(role(:status)) == ["6 streets took. 2 waiting copies froze."]
+  expect sprites(tab) == "107 sprites"
+}
+
+test "the legend says what each ground helps and spoils" {
+  expect open_game().texts(css(".legend p")) == [
+    "helps ferns, spoils spires",
+    "helps spires, spoils ferns",
+    "helps streets, spoils ferns",
+    "helps bridges, spoils spires",
+  ]
 }

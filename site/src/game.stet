@@ -1,4 +1,5 @@
 // The town that's being built, and what the player has in hand.
+import ./rules/census
 import ./rules/film
 import ./rules/forecast { Forecast }
 import ./rules/hex { Cell }
@@ -22,6 +23,8 @@ pub live piece_in_hand: Piece? = if @town.moves.is_empty() {
 } else {
   [@chosen, :street, :spire, :fern].first_where(piece => @town.left_of(piece) > 0)
 }
+
+pub live sprites = census.sprites_in(@town)
 
 pub live openings = hex.all_cells().filter(cell => {
   @piece_in_hand is some(piece) and @town.would_take(piece, cell)

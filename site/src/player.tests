@@ -45,3 +45,5 @@ pub fn color_of(tab: BrowserTab, q: Coordinate, r: Coordinate) -> TestColor {
   (x, y) = spot_of(tab, q, r)
   tab.color_at(bubble, x, y)
 }
+
+pub fn sprites(tab: BrowserTab) -> Text { tab.texts(css(".count")).join("") }

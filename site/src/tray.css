@@ -28,3 +28,5 @@
 }
 
 .emblem { width: 3.25rem; height: 3.25rem }
+
+.rule { min-height: 2.5rem; margin: -0.3rem 0 -0.2rem; color: var(--mist); font-size: 0.875rem; line-height: 1.25rem }

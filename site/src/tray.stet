@@ -5,6 +5,7 @@ import ./art/pen
 import ./art/shapes
 import ./game
 import ./rules/pieces { Piece }
+import ./words
 
 pub view Tray() {
   <div class="tray" role="group" aria-label="Tiles">
@@ -23,6 +24,7 @@ pub view Tray() {
       </button>
     }
   </div>
+  if game.piece_in_hand is some(piece) { <p class="rule">{words.rule_for(piece)}</p> }
 }
 
 pub view Emblem(piece: Piece) {

@@ -3,6 +3,7 @@ import ./rules/film { Ground }
 import ./rules/forecast { Forecast, Landing }
 import ./rules/hex { Cell }
 import ./rules/pieces { Piece, Trouble }
+import ./rules/town { Setback, Town }
 
 pub fn capitalized(text: Str) -> Text {
   if text.is_empty() { "" } else { text[..1].upper_ascii() + text[1..] }
@@ -56,4 +57,62 @@ pub fn forecast_headline(forecast: Forecast) -> Text {
   if forecast.landings.size == 1 { return "The center is one copy" }
   taking = "{forecast.taking()} of 6 would take"
   if forecast.woken.is_empty() { taking } else { "{taking}, and wake {forecast.woken.size}" }
+}
+
+// What went wrong for a copy, in the past tense.
+pub fn mishap(trouble: Trouble, ground: Ground) -> Str {
+  match (trouble, ground) {
+    (:spoiled, :thin) => "fell through thin film"
+    (:spoiled, :dust) => "choked on dust"
+    (:spoiled, :rose) => "sank in a rose pool"
+    (:spoiled, _) => "wilted in a gold pool"
+    (:cut_off, _) => "was cut off from the ice"
+    (:no_street, _) => "had no street beside it"
+    (:unbraced, _) => "couldn't bridge thin film"
+  }
+}
+
+// What came of the latest placement, or what to do first.
+pub fn turn_report(town: Town) -> Text {
+  move = town.moves.last() else return "Set the first crystal in the middle of the bubble."
+  if move.piece == :crystal {
+    return "Now lay a street beside it. It will be copied six ways."
+  }
+
+  turn = town.moves.size
+  fresh = town.ice.tiles.values().filter(tile => tile.froze.turn == turn)
+  woken = fresh.count(tile => tile.plan.turn < turn)
+  knits = fresh.count(tile => tile.is_knit)
+  label = move.piece.label
+  var report = "{(fresh.size - woken).with_noun(label, "{label}s")} took."
+  report += setbacks_report(town, town.setbacks.filter(setback => setback.plan.turn == turn))
+  if woken > 0 {
+    report += " {woken.with_noun("waiting copy", "waiting copies")} froze."
+  }
+
+  if knits > 0 {
+    report += " The arms knit in {knits.with_noun("place", "places")}."
+  }
+
+  report
+}
+
+fn setbacks_report(town: Town, setbacks: [Setback]) -> Text {
+  if setbacks.any(setback => setback.trouble == :unbraced) {
+    return " {setbacks.size} didn't. To bridge thin film, grow a second tile beside it."
+  }
+
+  match setbacks {
+    [] => ""
+    [only] =>
+      " The {place_name(only.cell)} one {mishap(only.trouble, town.film.ground_at(only.cell))}."
+    else => " {setbacks.size} didn't."
+  }
+}
+
+pub table rule_for(piece: Piece) -> Str {
+  :crystal => "All ice grows from the first crystal. The center is one cell, so it's never copied."
+  :street  => "A street grows from any ice, and houses 1 sprite. Spires and gardens need one beside them."
+  :spire   => "A spire needs a street beside it. It houses 1 sprite for each step from the center."
+  :fern    => "A garden needs a street beside it. It houses 1 sprite for each side that's free of ice."
 }
