@@ -47,11 +47,24 @@ main {
   width: 100%;
   height: auto;
   aspect-ratio: 1;
+}
+
+.globe { position: relative; display: grid }
+
+/* This has to cover the canvas exactly, since the pointer is measured against it. */
+.surface {
+  position: absolute;
+  inset: 0;
   border-radius: 50%;
-  outline-offset: -0.4rem;
+  outline-color: rgb(170 205 255 / 0.25);
+  outline-offset: -0.3rem;
   touch-action: manipulation;
   -webkit-tap-highlight-color: transparent;
 }
+
+button:not(.primary, .plain, .ghost, .danger) { border: 1px solid var(--edge); background: var(--glass) }
+button:not(.primary, .plain, .danger):hover:enabled { background: var(--edge) }
+dialog { border: 1px solid var(--edge); background: #101b38 }
 
 h1 { margin: 0; font-size: 1.5rem; font-weight: 400; letter-spacing: 0.01em }
 
@@ -80,6 +93,7 @@ h1 { margin: 0; font-size: 1.5rem; font-weight: 400; letter-spacing: 0.01em }
   .panel { padding: 0.25rem 1rem 2rem }
 }
 
+.seed { color: var(--mist); font-variant-numeric: lining-nums }
 .report { min-height: 2.8rem; margin: 0; line-height: 1.4rem }
 
 /* A sample of each kind of ground. */

@@ -1,21 +1,27 @@
-import ./game
-import ./legend { Legend }
-import ./outlook { Outlook }
-import ./population { Population }
+import widgets/dialog
+import widgets/shortcuts
+import ./building { Building }
+import ./commands
+import ./scene
 import ./stage { Stage }
-import ./tray { Tray }
-import ./words
+import ./welcome { Welcome }
 
 view Page() {
-  <main class="dark">
+  var listener = shortcuts.Listener()
+
+  fn press_key(event: KeyEvent) {
+    if scene.screen != :building { return }
+    if @listener.press(event, commands.while_building) is some(action) { commands.run(action) }
+  }
+
+  <main class="dark" on.keydown={press_key(event)}>
     <Stage/>
     <div class="panel">
-      <h1>"Six Sided Frost Town"</h1>
-      <Population sprites={game.sprites}/>
-      <p class="report" role="status">{words.turn_report(game.town)}</p>
-      <Tray/>
-      <Outlook/>
-      <Legend/>
+      match scene.screen {
+        :welcome => <Welcome/>
+        :building => <Building/>
+      }
     </div>
+    <dialog.ConfirmDialog/>
   </main>
 }

@@ -1,6 +1,7 @@
 import test_tabs { css, role, wait }
 import ./player {
-  bubble, build_spokes, choose, click_cell, color_of, open_game, point_to, sprites, tiles_left,
+  bubble, build_spokes, choose, click_cell, color_of, open_game, point_to, sprites, surface,
+  tiles_left,
 }
 import ./rules/hex { Cell }
 
@@ -45,7 +46,7 @@ test "a click away from the ice, on the ice or off the bubble costs nothing" {
   build_spokes(tab, 1)
   click_cell(tab, 0, -1)
   click_cell(tab, 0, -4)
-  tab.point_at(bubble, 6.0, tab.bounding_box(bubble).height / 2.0)
+  tab.point_at(surface, 6.0, tab.bounding_box(bubble).height / 2.0)
   tab.pointer_down()
   tab.pointer_up()
   expect tiles_left(tab) == ["14 left", "4 left", "7 left"]

@@ -5,11 +5,20 @@ import ./rules/hex { Cell, Coordinate }
 
 pub const bubble = css("#bubble")
 
-pub fn open_game(is_phone: Bool = false) -> BrowserTab {
+pub const surface = css(".surface")
+
+pub fn new_tab(is_phone: Bool = false) -> BrowserTab {
   tab = open_blank_tab()
   tab.set_frame_rate(4)
   if is_phone { tab.add_touch_screen() }
   if is_phone { tab.resize(360, 740) } else { tab.resize(1366, 820) }
+  tab
+}
+
+// Opens bubble 7. Its spokes cross thin film at (0, -6), and dust at (2, 0), (6, 0) and (0, -9).
+pub fn open_game(is_phone: Bool = false) -> BrowserTab {
+  tab = new_tab(is_phone: is_phone)
+  tab.store(:local, "frost-town", `{"building": {"seed": 7}}`)
   tab.visit("/")
   tab
 }
@@ -23,7 +32,7 @@ pub fn spot_of(tab: BrowserTab, q: Coordinate, r: Coordinate) -> (F64, F64) {
 
 pub fn point_to(tab: BrowserTab, q: Coordinate, r: Coordinate) {
   (x, y) = spot_of(tab, q, r)
-  tab.point_at(bubble, x, y)
+  tab.point_at(surface, x, y)
 }
 
 pub fn click_cell(tab: BrowserTab, q: Coordinate, r: Coordinate) {

@@ -5,6 +5,7 @@ import ./art/guides
 import ./art/lens { Point }
 import ./game
 import ./rules/hex { Cell }
+import ./scene
 
 const max_canvas_pixels = 1800
 
@@ -14,7 +15,9 @@ fn animate(canvas: HTMLCanvasElement) {
     now = await Window.next_frame()
     fit_to_screen(canvas)
     seconds = now / 1000.0
-    pen = painter.paint(canvas, game.town, seconds)
+    is_building = scene.screen == :building
+    pen = painter.paint(canvas, scene.town, is_building, seconds)
+    if not is_building { continue }
     guides.draw_openings(pen, game.openings, seconds)
     if game.outlook is some(forecast) { guides.draw_forecast(pen, forecast) }
   }
@@ -34,7 +37,7 @@ fn cell_under(event: PointerEvent) -> Cell? {
 }
 
 // A finger can't hover, so its first tap on a cell only aims, and a second one places the tile.
-fn press(cell: Cell?, aims_first: Bool = false) {
+fn press(cell: Cell, aims_first: Bool = false) {
   was_aimed = game.aim == cell
   game.aim_at(cell)
   if was_aimed or not aims_first { game.place() }
@@ -63,20 +66,40 @@ fn step(across: Int, down: Int) {
 }
 
 pub view Stage() {
-  var is_finger = false
-
   <div class="stage">
-    <canvas
-      id="bubble"
-      role="application"
-      tabindex="0"
-      aria-label="The bubble. Aim with the arrow keys, and place a tile with Enter."
-      on.pointerdown={@is_finger = event.touch}
-      on.pointermove={if not event.touch { game.aim_at(cell_under(event)) }}
-      on.pointerleave={if not event.touch { game.aim_at(none) }}
-      on.click={press(cell_under(event), aims_first: @is_finger)}
-      on.keydown={press_key(event)}
-      on.mount={await animate(element)}
-    ></canvas>
+    <div class="globe">
+      <canvas
+        id="bubble"
+        role="img"
+        aria-label="A snowflake of {scene.town.ice.tiles.size.with_noun("tile", "tiles")} on a soap bubble"
+        on.mount={await animate(element)}
+      ></canvas>
+      if scene.screen == :building { <BuildingSite/> }
+    </div>
   </div>
+}
+
+// This lies over the canvas, and takes the player's aim.
+view BuildingSite() {
+  var pressed: Cell? = none
+
+  // A mouse that's dragged to another cell places nothing. A finger is allowed to wobble.
+  fn release(event: PointerEvent) {
+    cell = @pressed.take() else return
+    if event.touch or cell_under(event) == cell { press(cell, aims_first: event.touch) }
+  }
+
+  <div
+    class="surface"
+    role="application"
+    tabindex="0"
+    autofocus
+    aria-label="The bubble. Aim with the arrow keys, and place a tile with Enter."
+    on.pointerdown={@pressed = if event.button == 0 { cell_under(event) } else { none }}
+    on.pointermove={if not event.touch { game.aim_at(cell_under(event)) }}
+    on.pointerleave={if not event.touch { game.aim_at(none) }}
+    on.pointerup={release(event)}
+    on.pointercancel={@pressed = none}
+    on.keydown={press_key(event)}
+  ></div>
 }

@@ -1,5 +1,5 @@
 import test_tabs { BrowserTab, css, wait }
-import ./player { bubble, build_spokes, choose, open_game, point_to, spot_of, tiles_left }
+import ./player { build_spokes, choose, open_game, point_to, spot_of, sprites, surface, tiles_left }
 import ./rules/hex { Coordinate }
 
 with test_tabs
@@ -34,7 +34,7 @@ test "pointing at a cell lists each copy's ground and fate, until the pointer le
 
 test "the keyboard aims, stays on the bubble, and places" {
   tab = open_game()
-  tab.press_in(bubble, "enter")
+  tab.press_in(surface, "enter")
   tab.press("enter")
   tab.press("right")
   tab.press("space")
@@ -48,9 +48,21 @@ test "the keyboard aims, stays on the bubble, and places" {
   expect headline(tab) == ["No copy would take"]
 }
 
+test "a press that's dragged away, or made with the right button, places nothing" {
+  tab = open_game()
+  point_to(tab, 0, -1)
+  tab.pointer_down()
+  point_to(tab, 0, 0)
+  tab.pointer_up()
+  tab.right_click(surface)
+  expect sprites(tab) == "0 sprites"
+  tab.click(surface)
+  expect sprites(tab) == "1 sprite"
+}
+
 fn touch(tab: BrowserTab, q: Coordinate, r: Coordinate) {
   (x, y) = spot_of(tab, q, r)
-  tab.finger_down(bubble, x, y)
+  tab.finger_down(surface, x, y)
 }
 
 fn tap(tab: BrowserTab, q: Coordinate, r: Coordinate) {

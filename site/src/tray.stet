@@ -40,8 +40,8 @@ pub view Emblem(piece: Piece) {
 fn draw_emblem(canvas: HTMLCanvasElement, piece: Piece) {
   brush = pen.start_picture(canvas)
   brush.rotate(-pi / 2.0)
-  scale = if piece == :street { 780.0 } else { 540.0 }
+  scale = if piece == :street { 720.0 } else { 500.0 }
   brush.scale(scale, scale)
-  brush.translate(if piece == :street { 0.36 } else { 0.02 }, 0)
+  brush.translate(if piece == :street { 0.42 } else { 0.1 }, 0)
   shapes.draw_piece(brush, piece, false)
 }

@@ -33,8 +33,6 @@ pub fn draw_ground(pen: Pen, film: Film, patches: HTMLCanvasElement) {
   for cell, ground in film.marks {
     if ground == :dust { draw_dust(pen, cell) }
   }
-
-  draw_highlights(pen)
 }
 
 fn draw_dust(pen: Pen, cell: Cell) {
@@ -48,7 +46,7 @@ fn draw_dust(pen: Pen, cell: Cell) {
 }
 
 // The rim, and the moon's reflection.
-fn draw_highlights(pen: Pen) {
+pub fn draw_highlights(pen: Pen) {
   trace_circle(pen, Point {}, bubble_radius)
   stroke(pen, "rgb(190 225 255 / 0.1)", 12.0)
   stroke(pen, "rgb(225 240 255 / 0.7)", 1.6)

@@ -14,6 +14,7 @@ pub type Painter {
   // What the layers were last drawn from.
   film: Film = Film {},
   moves: List<Move> = [],
+  is_building: Bool = false,
 }
 
 pub fn Painter.new() -> Painter {
@@ -21,14 +22,24 @@ pub fn Painter.new() -> Painter {
 }
 
 // Returns the pen, for drawing over the picture.
-pub fn Painter.paint(edit self, canvas: HTMLCanvasElement, town: Town, seconds: F64) -> Pen {
+pub fn Painter.paint(
+  edit self,
+  canvas: HTMLCanvasElement,
+  town: Town,
+  is_building: Bool,
+  seconds: F64,
+) -> Pen {
   is_new_bubble = town.film != @film
   if is_new_bubble {
     @film = town.film
     @patches = bubble.new_patches(town.film)
   }
 
-  if is_new_bubble or town.moves != @moves or @still.width != canvas.width {
+  if is_new_bubble
+      or town.moves != @moves
+      or is_building != @is_building
+      or @still.width != canvas.width {
+    @is_building = is_building
     @moves = town.moves
     @paint_still(town, canvas.width)
   }
@@ -43,8 +54,13 @@ fn Painter.paint_still(edit self, town: Town, size: Int) {
   @still.width = size
   @still.height = size
   pen = start_picture(@still)
+
+  // Once a town is finished, its ground fades so that the snowflake stands out.
+  pen.global_alpha = if @is_building { 1.0 } else { 0.5 }
   bubble.draw_ground(pen, town.film, @patches)
-  bubble.draw_grid(pen)
+  pen.global_alpha = 1.0
+  bubble.draw_highlights(pen)
+  if @is_building { bubble.draw_grid(pen) }
   tiles.draw_tiles(pen, town, town.ice.tiles.keys(), _ => 1.0)
   tiles.draw_failures(pen, town)
 }

@@ -79,7 +79,7 @@ fn draw_street(pen: Pen, thrives: Bool) {
   }
 
   pen.begin_path()
-  add_line(pen, at(-0.86, 0.0), Point {})
+  add_line(pen, at(-1.0, 0.0), Point {})
   stroke(pen, frost, 0.09)
   trace_hexagon(pen, if thrives { 0.24 } else { 0.14 })
   fill(pen, wall)
@@ -103,7 +103,7 @@ fn draw_house(pen: Pen) {
 
 fn draw_spire(pen: Pen, thrives: Bool) {
   pen.begin_path()
-  add_line(pen, at(-0.86, 0.0), at(-0.4, 0.0))
+  add_line(pen, at(-1.0, 0.0), at(-0.4, 0.0))
   stroke(pen, frost, 0.09)
   for (angle, size) in [
     (-branch, 0.62),
@@ -152,7 +152,7 @@ const fronds = [
 
 fn draw_fern(pen: Pen, thrives: Bool) {
   pen.begin_path()
-  add_line(pen, at(-0.86, 0.0), at(0.56, 0.0))
+  add_line(pen, at(-1.0, 0.0), at(0.56, 0.0))
   stroke(pen, leaf, 0.045)
   pen.begin_path()
   for (x, length) in fronds {

@@ -1,4 +1,5 @@
 // The grid of six-sided cells on the bubble's face, and its symmetry.
+import json { Json }
 
 // A cell is on the bubble if its middle is no more than this many cell widths from the center.
 pub const reach = 10
@@ -10,6 +11,7 @@ pub type Coordinate = Int where -max_coordinate <= it <= max_coordinate
 
 // These are axial coordinates: r counts cells to the south, and q counts cells to the southeast.
 pub data Cell { q: Coordinate, r: Coordinate } where q * q + q * r + r * r <= reach * reach
+pub Cell is Json
 
 pub const center = Cell { q: 0, r: 0 }
 

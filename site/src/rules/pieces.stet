@@ -1,4 +1,5 @@
 // What can be built, and the rule that decides whether one copy takes.
+import json { Json }
 import ./film { Ground }
 
 pub table Piece | title: Str      | label: Str      | stock: Int {
@@ -7,6 +8,8 @@ pub table Piece | title: Str      | label: Str      | stock: Int {
   spire         | "Spire"         | "spire"         | 4
   fern          | "Fern garden"   | "fern garden"   | 7
 }
+
+pub Piece is Json
 
 // Spires and gardens need a door onto a street. The first crystal is the town square, so it counts.
 pub fn Piece.is_paved(self) -> Bool { self == :street or self == :crystal }

@@ -1,10 +1,12 @@
 // A town, and what happens when a tile is placed in it.
+import json { Json }
 import ./film { Film }
 import ./hex { Cell }
 import ./ice { Freeze, Ice, Plan, growth_never_hurts }
 import ./pieces { Piece, Trouble }
 
 pub data Move { piece: Piece, cell: Cell }
+pub Move is Json
 
 // A copy that failed on the turn that it was placed. It may have taken since.
 pub data Setback { cell: Cell, plan: Plan, trouble: Trouble }

@@ -1,0 +1,39 @@
+// The panel beside a town that's being built.
+import icons { Icon }
+import widgets/dialog
+import ./game
+import ./legend { Legend }
+import ./outlook { Outlook }
+import ./population { Population }
+import ./tray { Tray }
+import ./words
+
+pub view Building() {
+  <h1>"Bubble " <span class="seed">"{game.seed}"</span></h1>
+  <Population sprites={game.sprites}/>
+  <p class="report" role="status">{words.turn_report(game.town)}</p>
+  <Tray/>
+  <Outlook/>
+  <Legend/>
+  <div class="row">
+    <button disabled={game.town.moves.is_empty()} on.click={game.undo()}>
+      <Icon name={icons.undo_2}/>
+      "Undo"
+    </button>
+    <button class="ghost" on.click={if await may_replace_town() { game.abandon() }}>
+      "Pop the bubble"
+    </button>
+  </div>
+}
+
+// Asks before anything that would lose a town that isn't finished.
+pub fn may_replace_town() -> Bool {
+  if game.town.moves.size <= 1 { return true }
+  await dialog.confirm(
+    "Pop the bubble that you're building on?",
+    detail: "Its town of {game.sprites} sprites isn't finished, and will be lost.",
+    accept: "Pop it",
+    decline: "Keep it",
+    is_destructive: true,
+  )
+}

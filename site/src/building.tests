@@ -1,0 +1,78 @@
+import test_tabs { css, wait }
+import ./player { build_spokes, choose, click_cell, new_tab, open_game, sprites, tiles_left }
+
+with test_tabs
+
+test "today's bubble is named for the date where the player is" {
+  tab = new_tab()
+  tab.set_time_zone("Pacific/Honolulu")
+  tab.visit("/")
+  tab.click("Play today's bubble")
+  expect tab.texts(css("h1")) == ["Bubble 20270228"]
+  tab.click("Pop the bubble")
+  tab.click("Blow a bubble")
+  expect tab.texts(css("h1")) != ["Bubble 20270228"] and sprites(tab) == "0 sprites"
+}
+
+test "a town outlasts a reload, and can be undone to bare film" {
+  tab = open_game()
+  build_spokes(tab, 1)
+  tab.press("2")
+  click_cell(tab, 0, -2)
+  tab.reload()
+  expect sprites(tab) == "29 sprites" and tiles_left(tab) == ["14 left", "3 left", "7 left"]
+  tab.click("Undo")
+  expect sprites(tab) == "13 sprites"
+  expect tab.texts(css(".tile[aria-pressed=true] strong")) == ["Spire"]
+  for _ in 0..3 { tab.press("ctrl+z") }
+  expect sprites(tab) == "0 sprites" and tab.is_disabled("Undo")
+}
+
+test "when the last spire is placed, a street is picked up" {
+  tab = open_game()
+  build_spokes(tab, 4)
+  choose(tab, "Spire")
+  for row in 2..=5 { click_cell(tab, 1, -row) }
+  tab.press("2")
+  expect tiles_left(tab)[1] == "0 left"
+  expect tab.texts(css(".tile[aria-pressed=true] strong")) == ["Street"]
+}
+
+test "popping a bubble that has a town on it asks first" {
+  tab = open_game()
+  build_spokes(tab, 1)
+  tab.click("Pop the bubble")
+  tab.click("Keep it")
+  expect sprites(tab) == "13 sprites"
+  tab.click("Pop the bubble")
+  tab.click("Pop it")
+  tab.reload()
+  expect tab.is_visible("Blow a bubble")
+}
+
+test "two tabs build the same town" {
+  first = open_game()
+  second = new_tab()
+  second.visit("/")
+  build_spokes(first, 1)
+  click_cell(second, 0, -2)
+  click_cell(first, 0, -2)
+  click_cell(first, 0, -3)
+  wait(1s)
+  expect sprites(first) == "41 sprites" and sprites(second) == "41 sprites"
+}
+
+test "a saved town that's off the bubble is set aside" {
+  tab = new_tab()
+  move = `{"piece": "street", "cell": {"q": 11, "r": 11}}`
+  tab.store(:local, "frost-town", `{"building": {"seed": 7, "moves": [` + move + "]}}")
+  tab.visit("/")
+  expect tab.is_visible("Blow a bubble")
+}
+
+test "a town can still be built when nothing can be saved" {
+  tab = open_game()
+  tab.set_storage_full(true)
+  build_spokes(tab, 1)
+  expect sprites(tab) == "13 sprites"
+}

@@ -1,0 +1,20 @@
+// The keyboard's shortcuts. The keys that aim and place belong to the canvas.
+import widgets/shortcuts { Command }
+import ./game
+import ./rules/pieces { Piece }
+
+pub type Action = choose(Piece) | undo
+
+pub const while_building: List<Command<Action>> = [
+  Command { id: :choose(:street), label: "Pick up a street", keys: "1" },
+  Command { id: :choose(:spire), label: "Pick up a spire", keys: "2" },
+  Command { id: :choose(:fern), label: "Pick up a fern garden", keys: "3" },
+  Command { id: :undo, label: "Undo", keys: "mod+z" },
+]
+
+pub fn run(action: Action) {
+  match action {
+    :choose(piece) => game.choose(piece)
+    :undo => game.undo()
+  }
+}
