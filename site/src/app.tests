@@ -1,7 +1,7 @@
 import test_tabs { css, role, wait }
 import ./player {
-  bubble, build_spokes, choose, click_cell, color_of, open_game, point_to, sprites, surface,
-  tiles_left,
+  bubble, build_spokes, choose, click_cell, color_of, is_street, new_tab, open_game, point_to,
+  sprites, surface, tiles_left,
 }
 import ./rules/hex { Cell }
 
@@ -82,4 +82,33 @@ test "the legend says what each ground helps and spoils" {
     "helps streets, spoils ferns",
     "helps bridges, spoils spires",
   ]
+}
+
+test "the showcase grows to its full size, or starts there for someone who prefers stillness" {
+  tab = new_tab(is_moving: true)
+  tab.visit("/")
+  expect tab.name_of(bubble) == "A snowflake of 67 tiles on a soap bubble"
+  wait(5s)
+  expect tab.name_of(bubble) == "A snowflake of 149 tiles on a soap bubble"
+
+  still = new_tab()
+  still.visit("/")
+  expect still.name_of(bubble) == "A snowflake of 149 tiles on a soap bubble"
+}
+
+test "a tile that has grown stays on the canvas, and one that's undone as it grows goes" {
+  tab = open_game()
+  tab.set_reduced_motion(false)
+  click_cell(tab, 0, 0)
+  wait(1s)
+  click_cell(tab, 0, -1)
+  wait(250ms)
+  tab.click("Undo")
+  wait(1s)
+  expect color_of(tab, 0, 0).r > 200
+  expect not is_street(tab, 0, 1)
+  click_cell(tab, 0, -1)
+  tab.hover(css("h1"))
+  wait(1s)
+  expect is_street(tab, 0, 1)
 }

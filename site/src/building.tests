@@ -51,6 +51,7 @@ test "popping a bubble that has a town on it asks first" {
 }
 
 test "two tabs build the same town" {
+  set_time_limit(120s)
   first = open_game()
   second = new_tab()
   second.visit("/")

@@ -7,9 +7,11 @@ pub const bubble = css("#bubble")
 
 pub const surface = css(".surface")
 
-pub fn new_tab(is_phone: Bool = false) -> BrowserTab {
+// The picture stands still unless it `is_moving`, so that its colors can be read.
+pub fn new_tab(is_phone: Bool = false, is_moving: Bool = false) -> BrowserTab {
   tab = open_blank_tab()
   tab.set_frame_rate(4)
+  tab.set_reduced_motion(not is_moving)
   if is_phone { tab.add_touch_screen() }
   if is_phone { tab.resize(360, 740) } else { tab.resize(1366, 820) }
   tab
@@ -56,3 +58,9 @@ pub fn color_of(tab: BrowserTab, q: Coordinate, r: Coordinate) -> TestColor {
 }
 
 pub fn sprites(tab: BrowserTab) -> Text { tab.texts(css(".count")).join("") }
+
+// Whether a street is drawn in a cell. Its middle is a plain blue, which no ground is.
+pub fn is_street(tab: BrowserTab, q: Coordinate, r: Coordinate) -> Bool {
+  color = color_of(tab, q, r)
+  color.b >= 180 and color.b - color.r > 80
+}

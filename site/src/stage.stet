@@ -1,6 +1,6 @@
 // The canvas that the bubble is drawn on.
 import browser
-import ./art/painter { Painter }
+import ./art/painter { Frame, Painter }
 import ./art/guides
 import ./art/lens { Point }
 import ./game
@@ -14,11 +14,11 @@ fn animate(canvas: HTMLCanvasElement) {
   loop {
     now = await Window.next_frame()
     fit_to_screen(canvas)
-    seconds = now / 1000.0
+    seconds = if scene.prefers_stillness() { none } else { some(now / 1000.0) }
     is_building = scene.screen == :building
-    pen = painter.paint(canvas, scene.town, is_building, seconds)
+    pen = painter.paint(canvas, scene.town, Frame { is_building, seconds })
     if not is_building { continue }
-    guides.draw_openings(pen, game.openings, seconds)
+    guides.draw_openings(pen, game.openings, seconds else 0.0)
     if game.outlook is some(forecast) { guides.draw_forecast(pen, forecast) }
   }
 }
