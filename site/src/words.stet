@@ -1,5 +1,6 @@
 // The sentences that tell the player what the rules decided.
 import ./rules/film { Ground }
+import ./rules/flaws { Flaw }
 import ./rules/forecast { Forecast, Landing }
 import ./rules/hex { Cell }
 import ./rules/pieces { Piece, Trouble }
@@ -115,4 +116,19 @@ pub table rule_for(piece: Piece) -> Str {
   :street  => "A street grows from any ice, and houses 1 sprite. Spires and gardens need one beside them."
   :spire   => "A spire needs a street beside it. It houses 1 sprite for each step from the center."
   :fern    => "A garden needs a street beside it. It houses 1 sprite for each side that's free of ice."
+}
+
+pub fn story_of(flaw: Flaw) -> Text {
+  mishaps = flaw.setbacks.map(setback => {
+    "On turn {setback.plan.turn}, a {setback.plan.piece.label} {mishap(setback.trouble, flaw.ground)}."
+  })
+
+  tile = flaw.tile else return mishaps.join(" ")
+  ending = if flaw.setbacks.last()?.plan == tile.plan {
+    "It froze at last on turn {tile.froze.turn}."
+  } else {
+    "A {tile.plan.piece.label} filled the gap on turn {tile.froze.turn}."
+  }
+
+  "{mishaps.join(" ")} {ending}"
 }

@@ -1,3 +1,4 @@
+import ./rules/flaws { flaws_in }
 import ./rules/helpers { at, build, build_spokes, town_on }
 
 test "a report names the one copy that failed, and counts them if there are more" {
@@ -18,6 +19,20 @@ test "a report tells of a knit" {
   build(edit town, :street, 1, -3)
   build(edit town, :street, 2, -3)
   expect turn_report(town) == "6 streets took. The arms knit in 6 places."
+}
+
+test "each flaw tells what went wrong, and how it ended" {
+  var town = town_on([(at(0, 2), :thin), (at(1, -2), :dust), (at(1, 1), :gold), (at(0, -3), :rose)])
+  build_spokes(edit town, 2)
+  build(edit town, :fern, 1, -2)
+  build(edit town, :spire, 0, -3)
+  build(edit town, :street, 0, -3)
+  expect flaws_in(town).map(story_of) == [
+    "On turn 3, a street couldn't bridge thin film. It froze at last on turn 4.",
+    "On turn 4, a fern garden choked on dust.",
+    "On turn 4, a fern garden wilted in a gold pool.",
+    "On turn 5, a spire sank in a rose pool. A street filled the gap on turn 6.",
+  ]
 }
 
 expect [-3, 0, 12].map(signed) == ["−3", "+0", "+12"]

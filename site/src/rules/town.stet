@@ -28,6 +28,8 @@ pub type Town {
   claim every cell: Cell {
     (plan_in(@ice, @failed, cell) is none) == (plan_in(@ice, @failed, cell.turned()) is none)
   }
+  // Every gap has a history.
+  claim every cell, plan in @failed { is_recorded(@setbacks, cell, plan) }
   claim every piece: Piece { @moves.count(move => move.piece == piece) <= piece.stock }
 
 spec fn all_can_stand(ice: Ice, film: Film) -> Bool {
@@ -40,6 +42,10 @@ spec fn none_can_take(failed: Map<Cell, Plan>, ice: Ice, film: Film) -> Bool {
   every cell, plan in failed {
     ice.trouble_for(plan.piece, cell, film.ground_at(cell)) is not none
   }
+}
+
+spec fn is_recorded(setbacks: [Setback], cell: Cell, plan: Plan) -> Bool {
+  any setback in setbacks { setback.cell == cell and setback.plan == plan }
 }
 
 fn plan_in(ice: Ice, failed: Map<Cell, Plan>, cell: Cell) -> Plan? {
@@ -101,7 +107,11 @@ pub fn Town.place(edit self, move: Move) {
   lay_out(edit @failed, free_cells, plan)
   settle(edit @ice, edit @failed, @film, plan.turn)
   @moves.push(move)
-  @setbacks.append(setbacks_among(free_cells, plan, @ice, @film))
+  prove every cell, other in @failed {
+    if free_cells.has(cell) { other == plan } else { (old @failed).get(cell) == other }
+  }
+
+  note_setbacks(edit @setbacks, free_cells, plan, @ice, @film)
 }
 
 fn lay_out(edit waiting: Map<Cell, Plan>, cells: [Cell], plan: Plan) {
@@ -121,7 +131,7 @@ spec fn only_froze(
 ) -> Bool {
   (every cell, tile in before.tiles { ice.tiles.get(cell) == tile })
     and (every cell: Cell { plan_in(ice, waiting, cell) == plan_in(before, waited, cell) })
-    and (every cell, _ in waiting { not ice.covers(cell) })
+    and (every cell, plan in waiting { not ice.covers(cell) and waited.get(cell) == plan })
 }
 
 // Freezes every waiting copy that can take, and then those that can take because of them.
@@ -159,11 +169,22 @@ fn settle(edit ice: Ice, edit waiting: Map<Cell, Plan>, film: Film, turn: Int) {
   }
 }
 
-fn setbacks_among(cells: [Cell], plan: Plan, ice: Ice, film: Film) -> List<Setback> {
-  cells.filter_map(cell => {
+fn note_setbacks(edit setbacks: List<Setback>, cells: [Cell], plan: Plan, ice: Ice, film: Film) {
+  claim every cell in cells {
+    ice.trouble_for(plan.piece, cell, film.ground_at(cell)) is none
+      or is_recorded(setbacks, cell, plan)
+  }
+
+  claim every cell: Cell {
+    every other: Plan {
+      if is_recorded(old setbacks, cell, other) { is_recorded(setbacks, cell, other) }
+    }
+  }
+
+  setbacks.append(cells.filter_map(cell => {
     trouble = try ice.trouble_for(plan.piece, cell, film.ground_at(cell))
     Setback { cell, plan, trouble }
-  })
+  }))
 }
 
 // Whether any tile that's left can go anywhere.
