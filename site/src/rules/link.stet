@@ -1,0 +1,46 @@
+// A town as a short code that fits in a link, such as "7-cllslk". The seed comes first. Then each
+// move is a letter for its piece, and a letter for each of its coordinates.
+import ./film { Seed }
+import ./hex { max_coordinate }
+import ./pieces { Piece }
+import ./record { Record }
+import ./town { Move }
+
+table letter_for(piece: Piece) -> u8 {
+  :crystal => 'c'
+  :street  => 's'
+  :spire   => 't'
+  :fern    => 'f'
+}
+
+pub fn code_for(record: Record) -> Text {
+  var code = "{record.seed}-"
+  for move in record.moves {
+    code.push(letter_for(move.piece))
+    for coordinate in [move.cell.q, move.cell.r] {
+      code.push('a' + u8(coordinate + max_coordinate))
+    }
+  }
+
+  code
+}
+
+// Returns none unless the code is for a town that the rules allow, move for move.
+pub fn read(code: Str) -> Record? {
+  (digits, some(letters)) = code.cut('-') else return none
+  seed = try Seed.of(try digits.parse_digits(10))
+  var moves = List<Move>()
+  for move_letters in letters.bytes.chunks(3) { moves.push(try read_move(move_letters)) }
+  if moves.is_empty() or record.replay(film.blow(seed), moves).moves != moves { return none }
+  Record { seed, moves }
+}
+
+fn read_move(letters: [u8]) -> Move? {
+  [letter, q, r] = letters else return none
+  Move {
+    piece: try Piece.all.first_where(piece => letter_for(piece) == letter),
+    cell: try hex.cell_at(coordinate_for(q), coordinate_for(r)),
+  }
+}
+
+fn coordinate_for(letter: u8) -> Int { Int(letter) - Int('a') - max_coordinate }

@@ -1,0 +1,31 @@
+import ./helpers { at, choose_move }
+import ./town { Town }
+
+test "a code spells out the seed and the moves" {
+  moves = [Move { piece: :crystal, cell: at(0, 0) }, Move { piece: :street, cell: at(0, -1) }]
+  expect code_for(Record { seed: 7, moves }) == "7-cllslk"
+}
+
+test "any town comes back from its code" (seed: Seed, choices: [u16; 16]) {
+  var town = Town(film.blow(seed))
+  for choice in choices { town.place(choose_move(town, choice) else continue) }
+  built = Record { seed, moves: town.moves }
+  expect read(code_for(built)) == built
+}
+
+test "a code that's damaged, or that breaks the rules, isn't read" {
+  damaged = ["", "7", "7-", "-cll", "7-cllsl", "7-cllxlk", "7-cllsww", "7-cllsé", "100000000-cll"]
+  illegal = ["7-slk", "7-cllslj", "7-cllcll", "7-cllslkslk"]
+  expect read(each(damaged)) is none
+  expect read(each(illegal)) is none
+}
+
+test "no text makes the reader panic" (text: Text) {
+  if read("7-cll{text}") is some(found) { expect found.seed == 7 }
+}
+
+// Links and saved towns only hold a seed, so a change to how film is blown would ruin them.
+test "a seed's film stays as it was when links were first made" {
+  marks = film.blow(7).marks.map((cell, ground) => (cell.q, cell.r, ground))
+  expect marks.size == 77 and marks[0] == (3, 2, :rose) and marks.last() == (6, -3, :dust)
+}
