@@ -2,6 +2,7 @@ import widgets/dialog
 import widgets/shortcuts
 import ./building { Building }
 import ./commands
+import ./finished { Finished }
 import ./scene
 import ./stage { Stage }
 import ./welcome { Welcome }
@@ -17,9 +18,15 @@ view Page() {
   <main class="dark" on.keydown={press_key(event)}>
     <Stage/>
     <div class="panel">
+      if scene.is_link_broken {
+        <p class="alert warning" role="alert">
+          "The town in that link couldn't be read. Part of the link may be missing."
+        </p>
+      }
       match scene.screen {
         :welcome => <Welcome/>
         :building => <Building/>
+        :finished => <Finished/>
       }
     </div>
     <dialog.ConfirmDialog/>

@@ -5,25 +5,50 @@ import ./game
 import ./legend { Legend }
 import ./outlook { Outlook }
 import ./population { Population }
+import ./rules/pieces { Piece }
+import ./scene
 import ./tray { Tray }
 import ./words
 
 pub view Building() {
   <h1>"Bubble " <span class="seed">"{game.seed}"</span></h1>
   <Population sprites={game.sprites}/>
-  <p class="report" role="status">{words.turn_report(game.town)}</p>
+  <p class="report" role="status">
+    {words.turn_report(game.town)}
+    if game.is_complete { " There's nothing left to place." }
+  </p>
   <Tray/>
-  <Outlook/>
-  <Legend/>
   <div class="row">
     <button disabled={game.town.moves.is_empty()} on.click={game.undo()}>
       <Icon name={icons.undo_2}/>
       "Undo"
     </button>
-    <button class="ghost" on.click={if await may_replace_town() { game.abandon() }}>
+    <button
+      class.primary={game.is_complete}
+      disabled={game.town.moves.size <= 1}
+      on.click={await finish()}
+    >
+      <Icon name={icons.snowflake}/>
+      "Finish"
+    </button>
+    <button class="ghost end" on.click={if await may_replace_town() { game.abandon() }}>
       "Pop the bubble"
     </button>
   </div>
+  <Outlook/>
+  <Legend/>
+}
+
+fn finish() {
+  left = Piece.all.sum(piece => game.town.left_of(piece))
+  is_sure = game.is_complete
+    or await dialog.confirm(
+      "Finish with {left.with_noun("tile", "tiles")} left?",
+      detail: "A finished town is frozen solid, and can't be changed.",
+      accept: "Finish now",
+      decline: "Keep building",
+    )
+  if is_sure { scene.finish() }
 }
 
 // Asks before anything that would lose a town that isn't finished.

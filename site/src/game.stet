@@ -9,7 +9,8 @@ import ./rules/pieces { Piece }
 import ./rules/record { Record }
 import ./rules/town { Move }
 
-data Saved { building: Record? = none }
+// The album has the finished towns, newest first.
+data Saved { building: Record? = none, album: List<Record> = [] }
 Saved is Json
 
 live saved = storage.slot("frost-town", Saved {})
@@ -23,6 +24,7 @@ pub live seed: Seed = @saved.value.building?.seed else 0
 live ground = film.blow(@seed)
 pub live town = record.replay(@ground, @saved.value.building?.moves else [])
 pub live sprites = census.sprites_in(@town)
+pub live is_complete = not @town.can_grow()
 
 // This is the piece that was chosen, for as long as there's one to place.
 pub live piece_in_hand: Piece? = if @town.moves.is_empty() {
@@ -48,6 +50,19 @@ pub fn start(on_bubble: Seed) {
 }
 
 pub fn abandon() { @saved.change(it => it.building = none) }
+
+// Moves the town to the album, and returns it.
+pub fn finish() -> Record? {
+  if @town.moves.is_empty() { return none }
+  seen = @saved.value.building
+  finished = Record { seed: @seed, moves: @town.moves }
+  @saved.change(it => {
+    if it.building == seen { it.building = none }
+    if not it.album.has(finished) { it.album.insert(0, copy finished) }
+  })
+
+  finished
+}
 
 pub fn aim_at(cell: Cell?) {
   if cell != @aim { @aim = cell }

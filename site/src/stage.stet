@@ -17,9 +17,12 @@ fn animate(canvas: HTMLCanvasElement) {
     seconds = if scene.prefers_stillness() { none } else { some(now / 1000.0) }
     is_building = scene.screen == :building
     pen = painter.paint(canvas, scene.town, Frame { is_building, seconds })
-    if not is_building { continue }
-    guides.draw_openings(pen, game.openings, seconds else 0.0)
-    if game.outlook is some(forecast) { guides.draw_forecast(pen, forecast) }
+    if is_building {
+      guides.draw_openings(pen, game.openings, seconds else 0.0)
+      if game.outlook is some(forecast) { guides.draw_forecast(pen, forecast) }
+    } else if scene.spotlight is some(cell) {
+      guides.draw_spotlight(pen, cell)
+    }
   }
 }
 

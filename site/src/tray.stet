@@ -1,7 +1,7 @@
 // The pieces to choose from.
 import browser
 import math { pi }
-import ./art/pen
+import ./art/drawing
 import ./art/shapes
 import ./game
 import ./rules/pieces { Piece }
@@ -38,10 +38,10 @@ pub view Emblem(piece: Piece) {
 }
 
 fn draw_emblem(canvas: HTMLCanvasElement, piece: Piece) {
-  brush = pen.start_picture(canvas)
-  brush.rotate(-pi / 2.0)
+  pen = drawing.start_picture(canvas)
+  pen.rotate(-pi / 2.0)
   scale = if piece == :street { 720.0 } else { 500.0 }
-  brush.scale(scale, scale)
-  brush.translate(if piece == :street { 0.42 } else { 0.1 }, 0)
-  shapes.draw_piece(brush, piece, false)
+  pen.scale(scale, scale)
+  pen.translate(if piece == :street { 0.42 } else { 0.1 }, 0)
+  shapes.draw_piece(pen, piece, false)
 }

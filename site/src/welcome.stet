@@ -1,7 +1,7 @@
 // The first screen.
 import time
-import ./game
 import ./rules/film { Seed }
+import ./scene
 
 pub view Welcome() {
   <h1 class="title">"Six Sided" <br/> "Frost Town"</h1>
@@ -12,10 +12,10 @@ pub view Welcome() {
     "Pools of color, dust and thin spots help one copy and spoil another, so your snowflake will be nearly perfect, with a history in every flaw."
   </p>
   <div class="row">
-    <button class="primary" on.click={game.start(Random.below(film.seed_count))}>
+    <button class="primary" on.click={scene.start(Random.below(film.seed_count))}>
       "Blow a bubble"
     </button>
-    <button on.click={game.start(todays_seed())}>"Play today's bubble"</button>
+    <button on.click={scene.start(todays_seed())}>"Play today's bubble"</button>
   </div>
 }
 

@@ -5,7 +5,7 @@ import random
 import ../rules/film { Film }
 import ../rules/hex { Cell }
 import ./lens { Point, bubble_radius, polar }
-import ./pen { Pen, fill, glow, layer_from, show_layer, stroke, trace_circle, trace_polygon }
+import ./drawing { Pen, fill, glow, layer_from, show_layer, stroke, trace_circle, trace_polygon }
 import ./pigment
 
 // Soap film is soft, so it can be worked out at a low resolution and stretched.

@@ -5,7 +5,7 @@ import ../rules/hex { Cell }
 import ../rules/pieces
 import ./shapes
 import ./lens { Point, corners_of, point_of }
-import ./pen { Pen, fill, stroke, trace_circle, trace_polygon }
+import ./drawing { Pen, fill, stroke, trace_circle, trace_polygon }
 import ./tiles
 
 const takes_color = "#b9ffe9"
@@ -53,6 +53,25 @@ fn draw_landing(pen: Pen, landing: Landing, forecast: Forecast) {
     :fails_by(:spoiled) => draw_cross(pen, middle)
     :fails_by(_) if forecast.taking() > 0 => tiles.draw_dew(pen, middle)
     else => {}
+  }
+}
+
+// Dims the bubble but for a flaw, and rings its five fellows for comparison.
+pub fn draw_spotlight(pen: Pen, flaw: Cell) {
+  middle = point_of(flaw)
+  shade = pen.create_radial_gradient(middle.x, middle.y, 35, middle.x, middle.y, 110)
+  shade.add_color_stop(0, "rgb(5 10 25 / 0)")
+  shade.add_color_stop(1, "rgb(5 10 25 / 0.55)")
+  trace_circle(pen, Point {}, lens.bubble_radius)
+  pen.fill_style = shade
+  pen.fill()
+  for cell in flaw.copies() {
+    trace_circle(pen, point_of(cell), 34.0)
+    if cell == flaw {
+      stroke(pen, thrives_color, 3.0)
+    } else {
+      stroke(pen, "rgb(255 255 255 / 0.6)", 1.5)
+    }
   }
 }
 

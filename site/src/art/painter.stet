@@ -6,7 +6,7 @@ import ../rules/ice { Tile }
 import ../rules/town { Move, Town }
 import ./bubble
 import ./lens
-import ./pen { Pen, glow, new_layer, show_layer, start_picture }
+import ./drawing { Pen, glow, new_layer, show_layer, start_picture }
 import ./sprites { Errand }
 import ./tiles
 

@@ -4,7 +4,7 @@ import browser
 import math { pi, tau }
 import ../rules/pieces { Piece }
 import ./lens { Point, polar }
-import ./pen { Pen, fill, glow, stroke, trace_circle, trace_polygon }
+import ./drawing { Pen, fill, glow, stroke, trace_circle, trace_polygon }
 
 pub const frost = "#eef8ff"
 pub const frost_light = "150 210 255"

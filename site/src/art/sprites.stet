@@ -3,7 +3,7 @@ import browser
 import math
 import ../rules/town { Town }
 import ./lens { Point, point_of }
-import ./pen { Pen, fill, glow, new_layer, start_picture, trace_circle }
+import ./drawing { Pen, fill, glow, new_layer, start_picture, trace_circle }
 
 const cells_a_second = 0.55
 const sprite_size = 36.0

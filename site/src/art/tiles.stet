@@ -6,7 +6,7 @@ import ../rules/ice { Tile }
 import ../rules/pieces
 import ../rules/town { Town }
 import ./lens { Point, point_of, polar }
-import ./pen { Pen, fill, glow, stroke, trace_circle, trace_polygon }
+import ./drawing { Pen, fill, glow, stroke, trace_circle, trace_polygon }
 import ./shapes { add_line }
 
 pub const ember = "#ff9a85"

@@ -1,0 +1,104 @@
+import json
+import test_tabs { BrowserTab, css, role, wait }
+import ./player {
+  bubble, build_spokes, choose, click_cell, color_of, is_street, new_tab, open_game, sprites,
+}
+import ./rules/link
+import ./showcase { showcase }
+
+with test_tabs
+
+// This is five streets along the spokes of bubble 7, and then a spire on each tip.
+const short_town = "/?town=7-cllslksljslislhslgtlf"
+
+fn open_town(address: Str, is_moving: Bool = false) -> BrowserTab {
+  tab = new_tab(is_moving: is_moving)
+  tab.visit(address)
+  tab
+}
+
+test "finishing early asks first, and then shows the town's figures and flaws" {
+  tab = open_game()
+  expect tab.is_disabled("Finish")
+  build_spokes(tab, 5)
+  choose(tab, "Spire")
+  click_cell(tab, 0, -6)
+  tab.click("Finish")
+  expect tab.is_visible("Finish with 20 tiles left?")
+  tab.click("Keep building")
+  tab.click("Finish")
+  tab.click("Finish now")
+  expect tab.address() == short_town
+
+  // Two of the six spires are lost, so 35 of the 37 copies took. One street is on dust.
+  expect tab.texts(css(".summary")) == ["A hamlet of 93 sprites on bubble 7, and 94% perfect"]
+  expect tab.texts(css(".census dd")) == ["1", "30", "24", "0", "4", "34", "0"]
+  expect tab.texts(css(".story strong")) == ["North, 6 steps out", "South, 6 steps out"]
+  expect tab.texts(css(".story small"))
+    == ["On turn 7, a spire fell through thin film.", "On turn 7, a spire sank in a rose pool."]
+  tab.back()
+  expect tab.is_visible("Blow a bubble")
+}
+
+test "the last tile leaves nothing to place, and the town is finished without a question" {
+  tab = new_tab()
+  tab.store(:local, "frost-town", "\{\"building\": {json.encode(showcase)}}")
+  tab.visit("/")
+  choose(tab, "Fern garden")
+  click_cell(tab, 1, -6)
+  expect tab.has_text(role(:status), "There's nothing left to place.")
+  before = sprites(tab)
+  click_cell(tab, -1, -5)
+  expect sprites(tab) == before
+  tab.click("Finish")
+  expect tab.is_visible("Turn 27 of 27")
+}
+
+test "a finished town grows again, and can be paused or wound back" {
+  tab = open_town(short_town, is_moving: true)
+  expect tab.is_visible("Turn 1 of 7")
+  wait(1s)
+  tab.click("Pause")
+  wait(1s)
+  expect tab.is_visible("Turn 4 of 7")
+  expect tab.name_of(bubble) == "A snowflake of 19 tiles on a soap bubble"
+  tab.type("Turn", "7")
+  tab.click("Watch it grow")
+  expect tab.is_visible("Turn 1 of 7")
+  wait(3s)
+  expect tab.is_visible("Turn 7 of 7") and tab.is_visible("Watch it grow")
+}
+
+test "a flaw's story picks it out on the bubble, and goes back to its turn" {
+  tab = open_town(short_town)
+  tab.type("Turn", "6")
+  wait(1s)
+  expect is_street(tab, 0, -5) and is_street(tab, 0, 5)
+  tab.hover(css(".story", showing: "North"))
+  wait(1s)
+  expect color_of(tab, 0, -5).b > color_of(tab, 0, 5).b + 50
+  tab.click(css(".story", showing: "North"))
+  expect tab.is_visible("Turn 7 of 7")
+}
+
+test "a friend's link leaves the town that's being built alone" {
+  tab = open_game()
+  build_spokes(tab, 1)
+  tab.visit("/?town={link.code_for(showcase)}")
+  tab.press("ctrl+z")
+  tab.click("Build on this bubble")
+  tab.click("Keep it")
+  tab.click("Back to my town")
+  expect sprites(tab) == "13 sprites"
+  tab.back()
+  tab.click("Build on this bubble")
+  tab.click("Pop it")
+  expect tab.texts(css("h1")) == ["Bubble 840"] and sprites(tab) == "0 sprites"
+}
+
+test "a broken link says so, until a bubble is blown" {
+  tab = open_town("/?town=7-cllsl")
+  expect tab.has_text(role(:alert), "couldn't be read")
+  tab.click("Blow a bubble")
+  expect tab.count(css(".alert")) == 0 and sprites(tab) == "0 sprites"
+}
