@@ -1,5 +1,6 @@
 import widgets/dialog
 import widgets/shortcuts
+import widgets/toasts
 import ./building { Building }
 import ./commands
 import ./finished { Finished }
@@ -30,5 +31,6 @@ view Page() {
       }
     </div>
     <dialog.ConfirmDialog/>
+    <toasts.ToastList/>
   </main>
 }

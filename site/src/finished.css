@@ -17,8 +17,8 @@ p { margin: 0; color: var(--mist) }
   font-size: 0.875rem;
 }
 
-.census div { display: flex; justify-content: space-between }
-dt { margin: 0; color: var(--mist); font-weight: 400 }
+.census div { display: flex; align-items: baseline; justify-content: space-between }
+dt { margin: 0; color: var(--mist); font-size: inherit; font-weight: 400 }
 dd { margin: 0; font-variant-numeric: tabular-nums }
 
 .timeline { display: flex; gap: 0.75rem; align-items: center }
@@ -36,7 +36,7 @@ dd { margin: 0; font-variant-numeric: tabular-nums }
 h2 { font: 600 0.95rem/1.5 var(--font-sans); letter-spacing: 0 }
 
 ul {
-  max-height: max(9rem, 100dvh - 33rem);
+  max-height: max(9rem, 100dvh - 31rem);
   margin: 0;
   padding: 0;
   overflow-y: auto;
@@ -64,3 +64,5 @@ li { margin: 0 }
 .story strong { font-weight: 600 }
 .story em { margin-inline-start: 0.5rem; color: #b9ffe9 }
 .story small { display: block; color: var(--mist); font-size: 0.8125rem }
+
+.actions { display: grid; grid-template-columns: 1fr 1fr; gap: 0.5rem }

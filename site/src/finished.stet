@@ -7,6 +7,7 @@ import ./rules/census { Attraction }
 import ./rules/film { Seed }
 import ./rules/flaws { Flaw }
 import ./scene
+import ./sharing { Sharing }
 import ./words
 
 pub view Finished() {
@@ -29,7 +30,8 @@ pub view Finished() {
   </dl>
   <Timeline/>
   <Flaws flaws={flaws.flaws_in(@town)}/>
-  <div class="row">
+  <div class="actions">
+    <Sharing/>
     if game.is_building {
       <button class="primary" on.click={scene.go_home()}>"Back to my town"</button>
     } else {

@@ -1,5 +1,5 @@
 import json
-import test_tabs { BrowserTab, css, role, wait }
+import test_tabs { BrowserTab, becomes_true, css, role, wait }
 import ./player {
   bubble, build_spokes, choose, click_cell, color_of, is_street, new_tab, open_game, sprites,
 }
@@ -101,4 +101,22 @@ test "a broken link says so, until a bubble is blown" {
   expect tab.has_text(role(:alert), "couldn't be read")
   tab.click("Blow a bubble")
   expect tab.count(css(".alert")) == 0 and sprites(tab) == "0 sprites"
+}
+
+test "the picture and the link are of the whole town, even while it's wound back" {
+  tab = open_town(short_town)
+  name = tab.texts(css("h1"))[0]
+  tab.click("Save a picture")
+  expect becomes_true(10s, () => tab.downloads().size == 1)
+  tab.type("Turn", "2")
+  tab.click("Save a picture")
+  expect becomes_true(10s, () => tab.downloads().size == 2)
+  picture = tab.downloads()[1]
+  expect picture.name == "{name.lower_ascii()}.png" and picture.body == tab.downloads()[0].body
+  expect picture.body.be32(16) == 1600 and picture.body.be32(20) == 1860
+
+  tab.click("Copy a link")
+  expect tab.copied() is some(copied)
+    and copied.starts_with("http")
+    and copied.ends_with(short_town)
 }

@@ -125,7 +125,7 @@ pub fn story_of(flaw: Flaw) -> Text {
 
   tile = flaw.tile else return mishaps.join(" ")
   ending = if flaw.setbacks.last()?.plan == tile.plan {
-    "It froze at last on turn {tile.froze.turn}."
+    "It froze on turn {tile.froze.turn}."
   } else {
     "A {tile.plan.piece.label} filled the gap on turn {tile.froze.turn}."
   }

@@ -28,7 +28,7 @@ test "each flaw tells what went wrong, and how it ended" {
   build(edit town, :spire, 0, -3)
   build(edit town, :street, 0, -3)
   expect flaws_in(town).map(story_of) == [
-    "On turn 3, a street couldn't bridge thin film. It froze at last on turn 4.",
+    "On turn 3, a street couldn't bridge thin film. It froze on turn 4.",
     "On turn 4, a fern garden choked on dust.",
     "On turn 4, a fern garden wilted in a gold pool.",
     "On turn 5, a spire sank in a rose pool. A street filled the gap on turn 6.",

@@ -1,0 +1,34 @@
+// Ways to take a finished town away from the page.
+import browser
+import icons { Icon }
+import widgets/toasts
+import ./art/postcard
+import ./names
+import ./rules/census
+import ./rules/flaws
+import ./rules/link
+import ./scene
+
+pub view Sharing() {
+  <button on.click={await save_picture()}><Icon name={icons.download}/>"Save a picture"</button>
+  <button on.click={await copy_link()}><Icon name={icons.link}/>"Copy a link"</button>
+}
+
+fn save_picture() {
+  town = scene.whole_exhibit
+  name = names.name_of(scene.exhibit)
+  sprites = census.sprites_in(town).with_noun("sprite", "sprites")
+  caption = "{sprites}  ·  {flaws.perfection(town)}% perfect  ·  Six Sided Frost Town"
+  picture = await postcard.draw(town, name, caption).blob("image/png")
+    else return toasts.show("This browser couldn't make the picture.", kind: :error)
+  Files.download(File([picture], "{name.lower_ascii()}.png", type: "image/png"))
+}
+
+fn copy_link() {
+  address = "{window.origin}{window.location.pathname}?town={link.code_for(scene.exhibit)}"
+  if await Clipboard.write(address) {
+    toasts.show("The link is copied. Whoever opens it will see this town grow.", kind: :success)
+  } else {
+    toasts.show("This browser wouldn't copy it. The page's address is the same link.", kind: :error)
+  }
+}
