@@ -65,8 +65,12 @@ main {
 button:not(.primary, .plain, .ghost, .danger) { border: 1px solid var(--edge); background: var(--glass) }
 button:not(.primary, .plain, .danger):hover:enabled { background: var(--edge) }
 dialog { border: 1px solid var(--edge); background: #101b38 }
+dialog header { display: flex; align-items: center; justify-content: space-between }
+dialog h2 { margin: 0; font-size: 1.4rem; font-weight: 400 }
 
 h1 { margin: 0; font-size: 1.5rem; font-weight: 400; letter-spacing: 0.01em }
+
+.sidebar { display: grid; grid-template: auto 1fr / minmax(0, 1fr); padding-top: 0.6rem }
 
 .panel {
   display: flex;
@@ -74,7 +78,7 @@ h1 { margin: 0; font-size: 1.5rem; font-weight: 400; letter-spacing: 0.01em }
   gap: 0.8rem;
   justify-content: center;
   min-width: 0;
-  padding-block: 1rem;
+  padding-block: 0.25rem 1.25rem;
 }
 
 @media (max-width: 820px) {
@@ -90,6 +94,9 @@ h1 { margin: 0; font-size: 1.5rem; font-weight: 400; letter-spacing: 0.01em }
     padding: 0.25rem 0 0;
   }
 
+  /* The toolbar goes above the bubble, and the panel below it. */
+  .sidebar { display: contents }
+  .sidebar > nav { order: -1; padding: 0.4rem 0.5rem 0 1rem }
   .panel { padding: 0.25rem 1rem 2rem }
 }
 

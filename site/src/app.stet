@@ -1,11 +1,13 @@
 import widgets/dialog
 import widgets/shortcuts
 import widgets/toasts
+import widgets/tooltips
 import ./building { Building }
 import ./commands
 import ./finished { Finished }
 import ./scene
 import ./stage { Stage }
+import ./toolbar { Toolbar }
 import ./welcome { Welcome }
 
 view Page() {
@@ -18,18 +20,22 @@ view Page() {
 
   <main class="dark" on.keydown={press_key(event)}>
     <Stage/>
-    <div class="panel">
-      if scene.is_link_broken {
-        <p class="alert warning" role="alert">
-          "The town in that link couldn't be read. Part of the link may be missing."
-        </p>
-      }
-      match scene.screen {
-        :welcome => <Welcome/>
-        :building => <Building/>
-        :finished => <Finished/>
-      }
+    <div class="sidebar">
+      <Toolbar/>
+      <div class="panel">
+        if scene.is_link_broken {
+          <p class="alert warning" role="alert">
+            "The town in that link couldn't be read. Part of the link may be missing."
+          </p>
+        }
+        match scene.screen {
+          :welcome => <Welcome/>
+          :building => <Building/>
+          :finished => <Finished/>
+        }
+      </div>
     </div>
+    <tooltips.Tooltips/>
     <dialog.ConfirmDialog/>
     <toasts.ToastList/>
   </main>

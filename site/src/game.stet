@@ -19,6 +19,7 @@ var chosen = Piece.street
 // The cell that the player is aiming at.
 pub var aim: Cell? = none
 
+pub live album = @saved.value.album
 pub live is_building = @saved.value.building is not none
 pub live seed: Seed = @saved.value.building?.seed else 0
 live ground = film.blow(@seed)
@@ -62,6 +63,16 @@ pub fn finish() -> Record? {
   })
 
   finished
+}
+
+pub fn remove_from_album(finished: Record) {
+  @saved.change(it => it.album.retain(other => other != finished))
+}
+
+pub fn restore_to_album(finished: Record, position: Int) {
+  @saved.change(it => {
+    if not it.album.has(finished) { it.album.insert(min(position, it.album.size), copy finished) }
+  })
 }
 
 pub fn aim_at(cell: Cell?) {

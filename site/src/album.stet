@@ -1,0 +1,75 @@
+// The player's finished towns.
+import icons { Icon }
+import widgets/dialog
+import widgets/toasts
+import ./art/lens
+import ./game
+import ./names
+import ./rules/census
+import ./rules/film
+import ./rules/flaws
+import ./rules/link
+import ./rules/record { Record }
+import ./rules/town { Town }
+import ./scene
+
+pub view Album(on.close) {
+  <dialog.Dialog aria-label="Your snowflakes" class="album" on.close={on.close()}>
+    <header>
+      <h2>"Your snowflakes"</h2>
+      <button class="ghost icon" aria-label="Close" on.click={on.close()}>
+        <Icon name={icons.x}/>
+      </button>
+    </header>
+    if game.album.is_empty() {
+      <p class="muted">"Each town that you finish is kept here, in this browser."</p>
+    }
+    <ul tabindex="-1">
+      for finished in game.album key link.code_for(finished) {
+        <Entry finished={finished} on.open={on.close()}/>
+      }
+    </ul>
+  </dialog.Dialog>
+}
+
+view Entry(finished: Record, on.open) {
+  live town = record.replay(film.blow(finished.seed), finished.moves)
+  live name = names.name_of(finished)
+  live half = lens.picture_size / 2.0
+
+  <li>
+    <a href={scene.address_of(finished)} on.click={on.open()}>
+      <svg viewBox="{-@half} {-@half} {lens.picture_size} {lens.picture_size}" aria-hidden="true">
+        <circle r={lens.bubble_radius}/>
+        <path d={skeleton(@town)}/>
+      </svg>
+      <strong>{@name}</strong>
+      <small>
+        "{census.sprites_in(@town).with_noun("sprite", "sprites")}, {flaws.perfection(@town)}% perfect"
+      </small>
+    </a>
+    <button class="ghost icon small" aria-label="Melt {@name}" on.click={melt(finished)}>
+      <Icon name={icons.trash_2}/>
+    </button>
+  </li>
+}
+
+action melt(finished: Record) {
+  overlap if running
+
+  position = game.album.find(finished) else return
+  game.remove_from_album(finished)
+  if await toasts.show_with_button("{names.name_of(finished)} has melted.", "Bring it back") {
+    game.restore_to_album(finished, position)
+  }
+}
+
+// An SVG path with a line from each tile to the one that it grew from.
+fn skeleton(town: Town) -> Text {
+  lines = town.ice.tiles.map((cell, tile) => {
+    (from, to) = (lens.point_of(tile.parent), lens.point_of(cell))
+    "M{from.x.to_fixed(0)} {from.y.to_fixed(0)}L{to.x.to_fixed(0)} {to.y.to_fixed(0)}"
+  })
+
+  lines.join("")
+}

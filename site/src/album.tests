@@ -1,0 +1,44 @@
+import test_tabs { BrowserTab, css }
+import ./player { build_spokes, open_game }
+import ./rules/hex { Coordinate }
+
+with test_tabs
+
+fn build_and_finish(tab: BrowserTab, length: Coordinate) {
+  build_spokes(tab, length)
+  tab.click("Finish")
+  tab.click("Finish now")
+}
+
+fn captions(tab: BrowserTab) -> List<Text> { tab.texts(css(".album small")) }
+
+test "the album keeps each finished town once, newest first, and opens it" {
+  set_time_limit(120s)
+  tab = open_game()
+  tab.click("Your snowflakes")
+  expect tab.is_visible("Each town that you finish is kept here, in this browser.")
+  tab.press("escape")
+  build_and_finish(tab, 1)
+  for _ in 0..2 {
+    tab.click("Build on this bubble")
+    build_and_finish(tab, 2)
+  }
+
+  tab.reload()
+  tab.click("Your snowflakes")
+  expect captions(tab) == ["29 sprites, 100% perfect", "13 sprites, 100% perfect"]
+  tab.click(css(".album a", showing: "13 sprites"))
+  expect tab.count(css(".album")) == 0 and tab.is_visible("No flaws")
+  expect tab.texts(css(".summary")) == ["A camp of 13 sprites on bubble 7, and 100% perfect"]
+}
+
+test "a town that's melted by mistake can be brought back" {
+  tab = open_game()
+  build_and_finish(tab, 1)
+  name = tab.texts(css("h1"))[0]
+  tab.click("Your snowflakes")
+  tab.click("Melt {name}")
+  expect captions(tab).is_empty()
+  tab.click("Bring it back")
+  expect captions(tab) == ["13 sprites, 100% perfect"]
+}
