@@ -112,3 +112,15 @@ test "a tile that has grown stays on the canvas, and one that's undone as it gro
   wait(1s)
   expect is_street(tab, 0, 1)
 }
+
+test "the keys don't reach the town while the rules are open" {
+  tab = open_game()
+  build_spokes(tab, 1)
+  tab.click("How to play")
+  expect tab.has_text(role(:dialog), "adds 4 to each copy that it helps")
+  tab.press("ctrl+z")
+  tab.press("escape")
+  expect sprites(tab) == "13 sprites"
+  tab.press("ctrl+z")
+  expect sprites(tab) == "1 sprite"
+}

@@ -27,6 +27,6 @@
   box-shadow: 0 0 1.2rem rgb(124 196 245 / 0.25);
 }
 
-.emblem { width: 3.25rem; height: 3.25rem }
+.emblem { flex: none; width: 3.25rem; height: 3.25rem }
 
 .rule { min-height: 2.5rem; margin: -0.3rem 0 -0.2rem; color: var(--mist); font-size: 0.875rem; line-height: 1.25rem }

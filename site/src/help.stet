@@ -1,0 +1,54 @@
+// The rules, in the player's words.
+import icons { Icon }
+import widgets/dialog
+import widgets/shortcuts
+import ./commands
+import ./legend { Legend }
+import ./rules/census
+import ./rules/pieces { Piece }
+import ./tray { Emblem }
+import ./words
+
+pub view Help(on.close) {
+  <dialog.Dialog aria-label="How to play" class="help" on.close={on.close()}>
+    <header>
+      <h2>"How to play"</h2>
+      <button class="ghost icon" aria-label="Close" on.click={on.close()}>
+        <Icon name={icons.x}/>
+      </button>
+    </header>
+    <p>
+      "House as many sprites as you can, or just make something beautiful. Each tile is copied six ways, and each copy takes or fails by its own ground and neighbors. Ice only grows from ice."
+    </p>
+    <ul class="pieces">
+      for piece in [Piece.street, :spire, :fern] {
+        <li><Emblem piece={piece}/><span>{words.rule_for(piece)}</span></li>
+      }
+    </ul>
+    <h3>"The ground"</h3>
+    <Legend/>
+    <h3>"When a copy fails"</h3>
+    <p>
+      "A spoiled copy leaves shards, and you can spend another tile to fill the gap. Any other waits as a drop of dew, and freezes by itself once it has the neighbors that it needs. A street bridges thin film when it has ice on two sides."
+    </p>
+    <h3>"More sprites"</h3>
+    <ul>
+      <li>
+        <strong>"Good ground"</strong> " adds {census.ground_bonus} to each copy that it helps."
+      </li>
+      <li>
+        <strong>"A reflection"</strong>
+        " adds {census.reflection_bonus} if the same piece faces it across its arm. A tile on a spoke is its own reflection."
+      </li>
+      <li>
+        <strong>"A knit"</strong>
+        " is a tile that closes the gap between two arms. It adds 1 for each step from the center."
+      </li>
+    </ul>
+    <h3>"Keys"</h3>
+    <p>
+      "The arrows aim, and Enter places. On a touch screen, tap once to aim and again to place."
+    </p>
+    <shortcuts.Sheet commands={commands.while_building}/>
+  </dialog.Dialog>
+}
