@@ -124,3 +124,10 @@ test "the keys don't reach the town while the rules are open" {
   tab.press("ctrl+z")
   expect sprites(tab) == "1 sprite"
 }
+
+test "sound stays off after a reload" {
+  tab = open_game()
+  tab.click("Turn sound off")
+  tab.reload()
+  expect tab.is_visible("Turn sound on")
+}

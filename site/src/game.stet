@@ -8,6 +8,8 @@ import ./rules/hex { Cell }
 import ./rules/pieces { Piece }
 import ./rules/record { Record }
 import ./rules/town { Move }
+import ./sound
+import ./tune
 
 // The album has the finished towns, newest first.
 data Saved { building: Record? = none, album: List<Record> = [] }
@@ -85,7 +87,9 @@ pub fn choose(piece: Piece) {
 
 pub fn place() {
   move = @aimed_move else return
-  if @town.refusal_of(move) is none { save_moves(@town.moves + [move]) }
+  if @town.refusal_of(move) is not none { return }
+  save_moves(@town.moves + [move])
+  sound.play(tune.of_latest_turn(@town))
 }
 
 // Takes back the latest tile, and puts it in the player's hand.

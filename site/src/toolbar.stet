@@ -3,6 +3,7 @@ import icons { Icon }
 import ./album { Album }
 import ./help { Help }
 import ./scene
+import ./sound
 
 type Sheet = album | help
 
@@ -15,6 +16,12 @@ pub view Toolbar() {
       <Icon name={icons.circle_question_mark}/>
     </Tool>
     <Tool label="Your snowflakes" on.click={@open = :album}><Icon name={icons.images}/></Tool>
+    <Tool
+      label={if sound.is_muted { "Turn sound on" } else { "Turn sound off" }}
+      on.click={sound.toggle()}
+    >
+      <Icon name={if sound.is_muted { icons.volume_x } else { icons.volume_2 }}/>
+    </Tool>
   </nav>
   if @open == :help { <Help on.close={@open = none}/> }
   if @open == :album { <Album on.close={@open = none}/> }
