@@ -21,6 +21,25 @@ body {
     linear-gradient(#050a19, #0b1531) fixed;
   background-color: #070d1f;
   min-height: 100dvh;
+  isolation: isolate;
+}
+
+/* Snow falls behind everything. The layer is one tile too tall, and slides down by that much. */
+body::before {
+  content: "";
+  position: fixed;
+  inset: -420px 0 0;
+  z-index: -1;
+  background:
+    radial-gradient(circle at 20% 30%, rgb(220 235 255 / 0.35) 1px, transparent 2.5px) 0 0 / 310px 420px,
+    radial-gradient(circle at 65% 75%, rgb(220 235 255 / 0.2) 1px, transparent 4px) 0 0 / 470px 420px,
+    radial-gradient(circle at 45% 10%, rgb(220 235 255 / 0.22) 0.5px, transparent 1.5px) 0 0 / 190px 210px;
+}
+
+@keyframes snowfall { to { transform: translateY(420px) } }
+
+@media (prefers-reduced-motion: no-preference) {
+  body::before { animation: snowfall 30s linear infinite }
 }
 
 main {
@@ -62,13 +81,27 @@ main {
   -webkit-tap-highlight-color: transparent;
 }
 
+.tap-again {
+  position: absolute;
+  bottom: 0;
+  left: 50%;
+  margin: 0;
+  padding: 0.2rem 0.8rem;
+  border-radius: 1rem;
+  color: #0b1531;
+  background: var(--lamp);
+  font-weight: 600;
+  translate: -50%;
+  pointer-events: none;
+}
+
 button:not(.primary, .plain, .ghost, .danger) { border: 1px solid var(--edge); background: var(--glass) }
 button:not(.primary, .plain, .danger):hover:enabled { background: var(--edge) }
 dialog { border: 1px solid var(--edge); background: #101b38 }
 dialog header { display: flex; align-items: center; justify-content: space-between }
-dialog h2 { margin: 0; font-size: 1.4rem; font-weight: 400 }
+dialog h2 { margin: 0; font: 400 1.5rem/1.25 var(--font-heading); letter-spacing: 0 }
 
-h1 { margin: 0; font-size: 1.5rem; font-weight: 400; letter-spacing: 0.01em }
+h1 { margin: 0; font-weight: 400; letter-spacing: 0.01em }
 
 .sidebar { display: grid; grid-template: auto 1fr / minmax(0, 1fr); padding-top: 0.6rem }
 
@@ -81,9 +114,9 @@ h1 { margin: 0; font-size: 1.5rem; font-weight: 400; letter-spacing: 0.01em }
   padding-block: 0.25rem 1.25rem;
 }
 
-@media (max-width: 820px) {
+@media (orientation: portrait), (max-width: 640px) {
   main {
-    grid-template-columns: minmax(0, 36rem);
+    grid-template-columns: minmax(0, min(44rem, max(65dvh, 24rem)));
     align-content: start;
     padding: 0;
   }
@@ -99,9 +132,6 @@ h1 { margin: 0; font-size: 1.5rem; font-weight: 400; letter-spacing: 0.01em }
   .sidebar > nav { order: -1; padding: 0.4rem 0.5rem 0 1rem }
   .panel { padding: 0.25rem 1rem 2rem }
 }
-
-.seed { color: var(--mist); font-variant-numeric: lining-nums }
-.report { min-height: 2.8rem; margin: 0; line-height: 1.4rem }
 
 /* A sample of each kind of ground. */
 .swatch {

@@ -8,6 +8,7 @@ import ./names
 import ./rules/census
 import ./rules/film
 import ./rules/flaws
+import ./rules/hex { Cell }
 import ./rules/link
 import ./rules/record { Record }
 import ./rules/town { Town }
@@ -64,12 +65,18 @@ action melt(finished: Record) {
   }
 }
 
-// An SVG path with a line from each tile to the one that it grew from.
+// An SVG path with a line from each tile to the one that it grew from, and to any that it knits.
 fn skeleton(town: Town) -> Text {
-  lines = town.ice.tiles.map((cell, tile) => {
-    (from, to) = (lens.point_of(tile.parent), lens.point_of(cell))
-    "M{from.x.to_fixed(0)} {from.y.to_fixed(0)}L{to.x.to_fixed(0)} {to.y.to_fixed(0)}"
-  })
+  var path = ""
+  for cell, tile in town.ice.tiles {
+    joined: List<Cell> = if tile.is_knit { town.ice.icy_neighbors(cell) } else { [tile.parent] }
+    for other in joined { path += "M{coordinates(other)}L{coordinates(cell)}" }
+  }
 
-  lines.join("")
+  path
+}
+
+fn coordinates(cell: Cell) -> Text {
+  point = lens.point_of(cell)
+  "{point.x.to_fixed(0)} {point.y.to_fixed(0)}"
 }

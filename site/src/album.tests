@@ -27,6 +27,8 @@ test "the album keeps each finished town once, newest first, and opens it" {
   tab.reload()
   tab.click("Your snowflakes")
   expect captions(tab) == ["29 sprites, 100% perfect", "13 sprites, 100% perfect"]
+  lines = tab.attribute(css(".album li:last-child a path"), "d") else ""
+  expect lines.bytes.count(letter => letter == 'L') == 7 and lines.contains("M0 0L0 -50")
   tab.click(css(".album a", showing: "13 sprites"))
   expect tab.count(css(".album")) == 0 and tab.is_visible("No flaws")
   expect tab.texts(css(".summary")) == ["A camp of 13 sprites on bubble 7, and 100% perfect"]

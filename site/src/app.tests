@@ -131,3 +131,11 @@ test "sound stays off after a reload" {
   tab.reload()
   expect tab.is_visible("Turn sound on")
 }
+
+test "random clicks, keys and reloads break nothing" {
+  set_time_limit(180s)
+  tab = open_game()
+  build_spokes(tab, 2)
+  tab.run_random_steps(50)
+  expect tab.is_visible(bubble)
+}

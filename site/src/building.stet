@@ -11,7 +11,7 @@ import ./tray { Tray }
 import ./words
 
 pub view Building() {
-  <h1>"Bubble " <span class="seed">"{game.seed}"</span></h1>
+  <h1>"Bubble {game.seed}"</h1>
   <Population sprites={game.sprites}/>
   <p class="report" role="status">
     {words.turn_report(game.town)}

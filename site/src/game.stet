@@ -82,7 +82,7 @@ pub fn aim_at(cell: Cell?) {
 }
 
 pub fn choose(piece: Piece) {
-  if @town.left_of(piece) > 0 { @chosen = piece }
+  if not @town.moves.is_empty() and @town.left_of(piece) > 0 { @chosen = piece }
 }
 
 pub fn place() {

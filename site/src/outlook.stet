@@ -5,7 +5,7 @@ import ./rules/pieces
 import ./words
 
 pub view Outlook() {
-  <section class="outlook" aria-label="Where the copies land">
+  <section class="outlook" aria-label="Where the copies land" aria-live="polite">
     if game.outlook is some(forecast) {
       <h2>
         <span>{words.forecast_headline(forecast)}</span>
@@ -16,6 +16,8 @@ pub view Outlook() {
           <Copy landing={landing} forecast={forecast}/>
         }
       </ul>
+    } else if game.is_complete {
+      <p class="idle">"Finish the town to learn its name, and the history of its flaws."</p>
     } else {
       <p class="idle">
         "Point at a cell, or tap one, to see the ground that each copy would land on."

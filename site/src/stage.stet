@@ -85,10 +85,12 @@ pub view Stage() {
 // This lies over the canvas, and takes the player's aim.
 view BuildingSite() {
   var pressed: Cell? = none
+  var is_by_finger = false
 
   // A mouse that's dragged to another cell places nothing. A finger is allowed to wobble.
   fn release(event: PointerEvent) {
     cell = @pressed.take() else return
+    @is_by_finger = event.touch
     if event.touch or cell_under(event) == cell { press(cell, aims_first: event.touch) }
   }
 
@@ -105,4 +107,7 @@ view BuildingSite() {
     on.pointercancel={@pressed = none}
     on.keydown={press_key(event)}
   ></div>
+  if @is_by_finger and game.outlook is some(forecast) and forecast.taking() > 0 {
+    <p class="tap-again">"Tap again to place"</p>
+  }
 }

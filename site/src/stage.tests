@@ -78,10 +78,12 @@ test "a finger aims with one tap and places with another, unless that's interrup
   tap(tab, 0, -1)
   tap(tab, 1, -1)
   expect headline(tab) == ["6 of 6 would take", "+12"]
+  expect tab.is_visible("Tap again to place")
   touch(tab, 1, -1)
   tab.cancel_touch()
   expect tiles_left(tab)[0] == "15 left"
   tap(tab, 1, -1)
   expect tiles_left(tab)[0] == "14 left"
+  expect not tab.is_visible("Tap again to place")
   expect not tab.overflows_horizontally(css("html"))
 }

@@ -40,8 +40,8 @@ pub view Emblem(piece: Piece) {
 fn draw_emblem(canvas: HTMLCanvasElement, piece: Piece) {
   pen = drawing.start_picture(canvas)
   pen.rotate(-pi / 2.0)
-  scale = if piece == :street { 720.0 } else { 500.0 }
+  scale = if piece == :street { 720.0 } else { 460.0 }
   pen.scale(scale, scale)
-  pen.translate(if piece == :street { 0.42 } else { 0.1 }, 0)
+  pen.translate(if piece == :street { 0.42 } else { -0.04 }, 0)
   shapes.draw_piece(pen, piece, false)
 }

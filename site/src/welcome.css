@@ -7,5 +7,5 @@
 p { margin: 0 }
 .lead { margin-top: 0.4rem; font-size: 1.125rem; line-height: 1.55 }
 .muted { color: var(--mist) }
-.row { margin-top: 0.6rem }
+.row { margin-block: 0.4rem }
 .row button { min-height: 2.75rem; padding-inline: 1.25rem; font-size: 1rem }

@@ -8,15 +8,15 @@ pub view Welcome() {
   <p class="lead">
     "Build a town for frost sprites on a freezing soap bubble. Every tile you place is copied six ways, and each copy lands on different ground."
   </p>
-  <p class="muted">
-    "Pools of color, dust and thin spots help one copy and spoil another, so your snowflake will be nearly perfect, with a history in every flaw."
-  </p>
   <div class="row">
     <button class="primary" on.click={scene.start(Random.below(film.seed_count))}>
       "Blow a bubble"
     </button>
     <button on.click={scene.start(todays_seed())}>"Play today's bubble"</button>
   </div>
+  <p class="muted">
+    "Pools of color, dust and thin spots help one copy and spoil another, so your snowflake will be nearly perfect, with a history in every flaw."
+  </p>
 }
 
 // Everyone gets the same bubble on the same date, such as bubble 20270108.
