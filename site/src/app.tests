@@ -64,6 +64,9 @@ test "an arm waits at thin film until it's braced, and the count follows" {
     == ["5 streets took. 1 didn't. To bridge thin film, grow a second tile beside it."]
   expect sprites(tab) == "79 sprites"
   expect tab.texts(css(".rank")) == ["A hamlet. 171 more for a village"]
+  wait(1s)
+  meter = tab.bounding_boxes(css(".meter i")).map(bar => bar.width)
+  expect meter[0] > 70.0 and meter[1].is_near(meter[0] * 0.02, 0.1)
   click_cell(tab, 0, -7)
   expect tab.texts(role(:status)) == ["5 streets took. The north one was cut off from the ice."]
 

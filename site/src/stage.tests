@@ -1,6 +1,9 @@
-import test_tabs { BrowserTab, css, wait }
-import ./player { build_spokes, choose, open_game, point_to, spot_of, sprites, surface, tiles_left }
-import ./rules/hex { Coordinate }
+import test_tabs { BrowserTab, TestColor, css, wait }
+import ./player {
+  build_spokes, choose, color_of, is_street, new_tab, open_game, point_to, spot_of, sprites,
+  surface, tiles_left,
+}
+import ./rules/hex { Cell, Coordinate }
 
 with test_tabs
 
@@ -86,4 +89,28 @@ test "a finger aims with one tap and places with another, unless that's interrup
   expect tiles_left(tab)[0] == "14 left"
   expect not tab.is_visible("Tap again to place")
   expect not tab.overflows_horizontally(css("html"))
+}
+
+test "the canvas marks where a tile could go, and crosses out a copy that would be spoiled" {
+  tab = open_game()
+  build_spokes(tab, 1)
+  choose(tab, "Spire")
+  wait(1s)
+  expect color_of(tab, 2, -2).g > 120 and color_of(tab, 3, -3).g < 90
+
+  point_to(tab, 2, -2)
+  wait(1s)
+  ember = TestColor { r: 255, g: 154, b: 133, a: 255 }
+  is_crossed = Cell { q: 0, r: -2 }.copies().map(cell => color_of(tab, cell.q, cell.r) == ember)
+  expect is_crossed == [true, false, false, true, false, false]
+}
+
+test "a waiting copy is drawn as dew, a spoiled one isn't, and a helped one glitters" {
+  // The spokes run out to thin film at (0, -6), and then a garden wilts at (0, 7).
+  tab = new_tab()
+  tab.visit("/?town=7-cllslksljslislhslgslffle")
+  wait(1s)
+  expect color_of(tab, 0, -6).b > 100 and color_of(tab, 0, -7).b > 130
+  expect color_of(tab, 0, 7).b < 110
+  expect is_street(tab, 0, 6) and color_of(tab, 6, 0).r > 230
 }
