@@ -34,13 +34,16 @@ test "the album keeps each finished town once, newest first, and opens it" {
   expect tab.texts(css(".summary")) == ["A camp of 13 sprites on bubble 7, and 100% perfect"]
 }
 
-test "a town that's melted by mistake can be brought back" {
+test "a town that's melted by mistake can be brought back to its place" {
+  set_time_limit(120s)
   tab = open_game()
   build_and_finish(tab, 1)
   name = tab.texts(css("h1"))[0]
+  tab.click("Build on this bubble")
+  build_and_finish(tab, 2)
   tab.click("Your snowflakes")
   tab.click("Melt {name}")
-  expect captions(tab).is_empty()
+  expect captions(tab) == ["29 sprites, 100% perfect"]
   tab.click("Bring it back")
-  expect captions(tab) == ["13 sprites, 100% perfect"]
+  expect captions(tab) == ["29 sprites, 100% perfect", "13 sprites, 100% perfect"]
 }
