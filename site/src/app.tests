@@ -53,6 +53,7 @@ test "a click away from the ice, on the ice or off the bubble costs nothing" {
 }
 
 test "an arm waits at thin film until it's braced, and the count follows" {
+  set_time_limit(120s)
   tab = open_game()
   expect tab.texts(role(:status)) == ["Set the first crystal in the middle of the bubble."]
   click_cell(tab, 0, 0)

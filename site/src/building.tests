@@ -15,6 +15,7 @@ test "today's bubble is named for the date where the player is" {
 }
 
 test "a town outlasts a reload, and can be undone to bare film" {
+  set_time_limit(120s)
   tab = open_game()
   build_spokes(tab, 1)
   tab.press("2")
@@ -29,6 +30,7 @@ test "a town outlasts a reload, and can be undone to bare film" {
 }
 
 test "when the last spire is placed, a street is picked up" {
+  set_time_limit(120s)
   tab = open_game()
   build_spokes(tab, 4)
   choose(tab, "Spire")

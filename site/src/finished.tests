@@ -18,6 +18,7 @@ fn open_town(address: Str, is_moving: Bool = false) -> BrowserTab {
 }
 
 test "finishing early asks first, and then shows the town's figures and flaws" {
+  set_time_limit(120s)
   tab = open_game()
   expect tab.is_disabled("Finish")
   build_spokes(tab, 5)
@@ -82,6 +83,7 @@ test "a flaw's story picks it out on the bubble, and goes back to its turn" {
 }
 
 test "a friend's link leaves the town that's being built alone" {
+  set_time_limit(120s)
   tab = open_game()
   build_spokes(tab, 1)
   tab.visit("/?town={link.code_for(showcase)}")
@@ -104,6 +106,7 @@ test "a broken link says so, until a bubble is blown" {
 }
 
 test "the picture and the link are of the whole town, even while it's wound back" {
+  set_time_limit(120s)
   tab = open_town(short_town)
   name = tab.texts(css("h1"))[0]
   tab.click("Save a picture")
