@@ -32,13 +32,17 @@ const scatterings = [
   Scattering { ground: :dust, patches: 17, smallest: 1, largest: 1 },
 ]
 
+// Old links rest on these draws. So it only uses `below` and `shuffle`, whose results Stet promises
+// to keep from one release to the next. It makes no such promise of `choice` or `between`.
 pub fn blow(seed: Seed) -> Film {
   var rng = random.new(seed), film = Film {}
   cells = hex.all_cells()
   for scattering in scatterings {
     for _ in 0..scattering.patches {
-      start = rng.choice(cells.filter(cell => film.has_room_for_patch(cell))) else continue
-      size = rng.between(scattering.smallest, scattering.largest)
+      starts = cells.filter(cell => film.has_room_for_patch(cell))
+      if starts.is_empty() { continue }
+      start = starts[rng.below(starts.size)]
+      size = scattering.smallest + rng.below(scattering.largest - scattering.smallest + 1)
       film.spread(scattering.ground, start, size, edit rng)
     }
   }
