@@ -69,7 +69,8 @@ pub fn trouble_for(piece: Piece, site: Site) -> Trouble? {
   none
 }
 
-// More ice never makes a copy fail, so it can't matter which of two copies freezes first.
+// More ice never makes a copy fail, so the order in which copies freeze can't change which of them
+// take. It can change their arms and knits.
 pub proof fn more_ice_never_hurts(piece: Piece, site: Site, icy_sides: Int, is_by_street: Bool) {
   require icy_sides >= site.icy_sides and (is_by_street or not site.is_by_street)
   claim if trouble_for(piece, site) is none {

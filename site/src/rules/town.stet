@@ -135,6 +135,8 @@ spec fn only_froze(
 }
 
 // Freezes every waiting copy that can take, and then those that can take because of them.
+// The order of `waiting` is README.md's queue. It can decide a knit, so old links rest on it, down
+// to how `swap_remove` moves the last copy into the gap.
 fn settle(edit ice: Ice, edit waiting: Map<Cell, Plan>, film: Film, turn: Int) {
   proved require all_can_stand(ice, film) and every cell, _ in waiting { not ice.covers(cell) }
   claim all_can_stand(ice, film) and none_can_take(waiting, ice, film)

@@ -1,0 +1,201 @@
+// Whole games, which are played by the real rules and by the slow model side by side.
+import random
+import ./census { Attraction }
+import ./film { Film, Ground, Seed }
+import ./flaws
+import ./forecast { Fate }
+import ./hex { Cell, center }
+import ./link
+import ./model { Attempt, Frost, Model, Spot }
+import ./pieces { Piece, Trouble }
+import ./town { Move, Town }
+
+fn spot_of(cell: Cell) -> Spot { (cell.q, cell.r) }
+
+data Game { town: Town, model: Model }
+
+fn game_on(film: Film) -> Game {
+  marks = Map.of(film.marks.keys(), cell => (spot_of(cell), film.marks[cell]))
+  Game { town: Town(film), model: Model { marks } }
+}
+
+fn Game.play(edit self, move: Move) {
+  before = copy @model
+  foreseen = forecast.of(@town, move)
+  is_accepted = @model.place(move.piece, spot_of(move.cell))
+  if is_accepted { @town.place(move) } else { expect @town.place(move) fails _ }
+  expect foreseen.after == @town
+  if before.has_left(move.piece) { expect_forecast(foreseen, before, @model) }
+  if is_accepted {
+    expect_same_ice(@town, @model)
+    expect_same_sprites(@town, @model)
+    expect_same_flaws(@town, @model)
+  }
+}
+
+fn expect_same_ice(town: Town, model: Model) {
+  expect model.ice == town.ice.tiles.map((cell, tile) => Frost {
+    spot: spot_of(cell),
+    piece: tile.plan.piece,
+    placed_on: tile.plan.turn,
+    froze_on: tile.froze.turn,
+    wave: tile.froze.wave,
+    parent: spot_of(tile.parent),
+    is_knit: tile.is_knit,
+  })
+
+  expect town.ice.tiles.map((_, tile) => Int(tile.arm))
+    == model.ice.map(frost => model.arm(frost.spot))
+  expect model.queue == town.failed.map((cell, plan) => {
+    Attempt { spot: spot_of(cell), piece: plan.piece, turn: plan.turn }
+  })
+}
+
+fn expect_same_sprites(town: Town, model: Model) {
+  by_tile = model.ice.map(frost => model.sprites(frost))
+  expect town.ice.tiles.map((cell, _) => census.sprites_at(town, cell))
+    == by_tile.map(sprites => sprites.sum())
+  for i, attraction in Attraction.all {
+    expect census.sprites_from(town, attraction) == by_tile.sum(sprites => sprites[i])
+  }
+
+  expect census.sprites_in(town) == by_tile.sum(sprites => sprites.sum())
+}
+
+fn expect_same_flaws(town: Town, model: Model) {
+  setbacks = model.setbacks()
+  var spots = List<Spot>()
+  for setback in setbacks {
+    if not spots.has(setback.spot) { spots.push(setback.spot) }
+  }
+
+  found = flaws.flaws_in(town)
+  expect found.map(flaw => spot_of(flaw.cell)) == spots
+  for flaw in found {
+    spot = spot_of(flaw.cell)
+    expect flaw.setbacks.map(
+      setback => (setback.plan.piece, setback.plan.turn, some(setback.trouble))
+    ) == setbacks.filter(other => other.spot == spot).map(it => (it.piece, it.turn, it.trouble))
+    expect flaw.tile.map(tile => (tile.plan.piece, tile.plan.turn, tile.froze.turn))
+      == model.frost_at(spot).map(frost => (frost.piece, frost.placed_on, frost.froze_on))
+    expect flaw.ground == model.ground(spot) and flaw.has_healed() == model.is_as_first_placed(spot)
+  }
+
+  expect flaws.perfection(town) == model.perfection()
+}
+
+fn expect_forecast(foreseen: forecast.Forecast, before: Model, after: Model) {
+  expect foreseen.gain == after.population() - before.population()
+  expect Set.of(foreseen.woken.map(spot_of))
+    == Set.of(after.ice[before.ice.size..].filter_map(frost => if frost.placed_on < frost.froze_on {
+      frost.spot
+    } else {
+      none
+    }))
+
+  for i, landing in foreseen.landings {
+    spot = spot_of(landing.cell)
+    fate: Fate = match (before.frost_at(spot), after.frost_at(spot)) {
+      (some(standing), _) => :already_ice(standing.piece)
+      (none, some(_)) => :takes
+      (none, none) => :fails_by(after.trouble(foreseen.move.piece, spot) else panic("it takes"))
+    }
+
+    expect (model.nearest_spoke(spot), landing.ground, landing.fate)
+      == (i, after.ground(spot), fate)
+    expect landing.sprites == (after.frost_at(spot).map(frost => after.sprites(frost).sum()) else 0)
+  }
+}
+
+// A film with far more marks than a bubble has, even at the center, so that many copies wait.
+fn rough_film(edit rng: random.Rng) -> Film {
+  grounds = [Ground.thin, :thin, :thin, :dust, :rose, :gold]
+  var film = Film {}
+  for cell in hex.all_cells() {
+    if rng.below(3) == 0 { film.marks[cell] = grounds[rng.below(grounds.size)] }
+  }
+
+  film
+}
+
+// Most moves are aimed at one of the six copies of a cell where they'd take. The rest go anywhere.
+fn random_move(town: Town, reaches_out: Bool, edit rng: random.Rng) -> Move {
+  cells = hex.all_cells()
+  if rng.below(8) == 0 {
+    return Move { piece: Piece.all[rng.below(4)], cell: cells[rng.below(cells.size)] }
+  }
+
+  if town.moves.is_empty() { return Move { piece: :crystal, cell: center } }
+  piece = [Piece.street, :street, :street, :spire, :fern, :fern][rng.below(6)]
+  openings = cells.filter(cell => town.would_take(piece, cell))
+  picks = rng.sample(openings, if reaches_out { 6 } else { 1 })
+  copies = (picks.max_by(cell => cell.ring()) else center).copies()
+  Move { piece, cell: copies[rng.below(copies.size)] }
+}
+
+fn play_a_game(seed: Seed, is_rough: Bool) -> Model {
+  var rng = random.stream(seed, 1)
+  var game = game_on(if is_rough { rough_film(edit rng) } else { film.blow(seed) })
+  reaches_out = rng.below(3) == 0
+  for _ in 0..40 { game.play(random_move(game.town, reaches_out, edit rng)) }
+  game.model
+}
+
+test "any game goes as the model says" (seed: Seed, is_rough: Bool) {
+  set_time_limit(180s)
+  _ = play_a_game(seed, is_rough)
+}
+
+test "so do these games, in which each of the rarer things happens" {
+  set_time_limit(180s)
+  var seen = Set<Text>()
+  for seed in 0..12 {
+    ended = play_a_game(seed, seed % 3 != 0)
+    for attempt in ended.setbacks() {
+      seen.add(attempt.trouble?.name else "")
+      if ended.setbacks().count(other => other.spot == attempt.spot) > 1 { seen.add("fails twice") }
+      if ended.frost_at(attempt.spot) is none { continue }
+      seen.add(if ended.is_as_first_placed(attempt.spot) { "heals" } else { "is filled" })
+    }
+
+    for frost in ended.ice {
+      if frost.is_knit and frost.wave > 1 { seen.add("knits in a late wave") }
+      if ended.arm(frost.spot) != model.nearest_spoke(frost.spot) { seen.add("strays") }
+      cell = hex.cell_at(frost.spot.0, frost.spot.1) else panic("it's off the bubble")
+      if cell.neighbors().size < 6 and frost.piece == :fern { seen.add("a garden on the rim") }
+    }
+  }
+
+  rarities: List<Text> = [
+    "spoiled", "cut_off", "no_street", "unbraced", "fails twice", "heals", "is filled",
+    "knits in a late wave", "strays", "a garden on the rim",
+  ]
+  expect seen == Set.of(rarities)
+}
+
+fn play_link(code: Str) -> Model {
+  found = link.read(code) else panic("the link can't be read")
+  var game = game_on(film.blow(found.seed))
+  for move in found.moves { game.play(move) }
+  game.model
+}
+
+// It would have 239 if each wave froze in the order that its copies were placed.
+test "a town whose knits turn on the order within a wave has 244 sprites" {
+  expect play_link("2397735-clltlmsnlskktimsnnfpiskqtlqfogsjqsoisipshq").population() == 244
+}
+
+// The second town has the first one's moves, but each is aimed a third of a turn further around.
+test "the copy that's aimed at joins the queue first, which can change a knit" {
+  set_time_limit(120s)
+  first = "89-cllskmfnkfjltjlsilsplfoksmosmgsfqsnnfqksrmsojssmsndfiqsuftsotlssmqfhufnetjhshtsng"
+  second = "89-cllslkfknfnjtnjsoishpfjoshmspmsmfshnfhqserskosdssrnfjisiutbstelsfmfghfqntrjshhson"
+  expect play_link(first).population() == 409 and play_link(second).population() == 414
+}
+
+test "every cell has the model's nearest spoke and mirror cell" {
+  for cell in hex.all_cells() {
+    expect Int(cell.bearing()) == model.nearest_spoke(spot_of(cell))
+    expect spot_of(cell.mirrored()) == model.mirror_of(spot_of(cell))
+  }
+}
