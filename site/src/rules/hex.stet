@@ -51,7 +51,14 @@ pub fn Cell.steps_to(self, other: Cell) -> Int {
 // How many steps the cell is from the center.
 pub fn Cell.ring(self) -> Int { @steps_to(center) }
 
-pub fn Cell.touches(self, other: Cell) -> Bool { @steps_to(other) == 1 }
+pub fn Cell.touches(self, other: Cell) -> Bool {
+  // Two cells touch if their middles are one cell width apart.
+  claim result == (squared_length(@q - other.q, @r - other.r) == 1)
+
+  @steps_to(other) == 1
+}
+
+spec fn squared_length(q: Int, r: Int) -> Int { q * q + q * r + r * r }
 
 pub fn Cell.toward(self, direction: Direction) -> Cell? {
   cell_at(@q + direction.q, @r + direction.r)
@@ -59,6 +66,7 @@ pub fn Cell.toward(self, direction: Direction) -> Cell? {
 
 pub fn Cell.neighbors(self) -> List<Cell> {
   claim every other: Cell { result.has(other) == @touches(other) }
+  claim result.all_distinct(other => other) and result.size <= 6
 
   Direction.all.filter_map(direction => @toward(direction))
 }

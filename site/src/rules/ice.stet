@@ -44,13 +44,37 @@ pub fn Ice.is_paved(self, cell: Cell) -> Bool {
 }
 
 pub fn Ice.site_at(self, cell: Cell, ground: Ground) -> Site {
+  claim result.ground == ground and result.is_center == (cell == center)
+  claim result.icy_sides == @tiles.keys().count(other => cell.touches(other))
+  claim result.is_by_street == any other, tile in @tiles {
+    cell.touches(other) and (tile.plan.piece == :street or tile.plan.piece == :crystal)
+  }
+
   neighbors = cell.neighbors()
+  spec icy = neighbors.filter(other => @covers(other))
+  spec touching = @tiles.keys().filter(other => cell.touches(other))
+  prove every other: Cell { icy.has(other) == (cell.touches(other) and @covers(other)) }
+  prove every other: Cell { @tiles.keys().has(other) == @covers(other) }
+  prove every other: Cell {
+    touching.has(other) == (cell.touches(other) and @covers(other))
+  }
+
+  proof counts_agree(icy, touching)
   Site {
     ground,
     is_center: cell == center,
     icy_sides: neighbors.count(other => @covers(other)),
     is_by_street: neighbors.any(other => @is_paved(other)),
   }
+}
+
+proof fn counts_agree(these: [Cell], those: [Cell]) {
+  require these.all_distinct(cell => cell) and those.all_distinct(cell => cell)
+  require every cell: Cell { these.has(cell) == those.has(cell) }
+  claim these.size == those.size
+
+  pigeonhole(these, cell => cell, those)
+  pigeonhole(those, cell => cell, these)
 }
 
 pub fn Ice.trouble_for(self, piece: Piece, cell: Cell, ground: Ground) -> Trouble? {

@@ -83,7 +83,13 @@ pub fn Model.trouble(self, piece: Piece, spot: Spot) -> Trouble? {
 }
 
 pub fn Model.has_left(self, piece: Piece) -> Bool {
-  stock = match piece { :crystal => 1; :street => 15; :spire => 4; :fern => 7 }
+  stock = match piece {
+    :crystal => 1
+    :street => 15
+    :spire => 4
+    :fern => 7
+  }
+
   @played.count(other => other == piece) < stock
 }
 
@@ -155,7 +161,8 @@ fn Model.closes_a_gap(self, spot: Spot) -> Bool {
   around.any(one => {
     var joined: List<Spot> = [one]
     for _ in around {
-      joined = around.filter(next => joined.any(old_one => old_one == next or are_touching(old_one, next)))
+      joined =
+        around.filter(next => joined.any(old_one => old_one == next or are_touching(old_one, next)))
     }
 
     around.any(other => not joined.has(other) and @arm(other) != @arm(one))
@@ -165,8 +172,8 @@ fn Model.closes_a_gap(self, spot: Spot) -> Bool {
 // The sprites from the crystal, streets, spires, gardens, good ground, reflections and knits.
 pub fn Model.sprites(self, frost: Frost) -> List<Int> {
   (spot, piece) = (frost.spot, frost.piece)
-  is_helped = (piece, @ground(spot))
-    is (:fern, :rose) | (:spire, :gold) | (:street, :dust) | (:street, :thin)
+  is_helped =
+    (piece, @ground(spot)) is (:fern, :rose) | (:spire, :gold) | (:street, :dust) | (:street, :thin)
   is_mirrored = piece != :crystal and @frost_at(mirror_of(spot))?.piece == piece
   [
     Int(piece == :crystal),

@@ -43,17 +43,56 @@ claim every ground: Ground {
   ground == :clear or any bad: Piece { spoils(ground, bad) }
 }
 
+// README.md's rule for a copy. It shares no table or helper with the code that it checks.
+pub spec fn is_spoiled(piece: Piece, ground: Ground) -> Bool {
+  (piece == :spire and (ground == :rose or ground == :thin))
+    or (piece == :fern and (ground == :gold or ground == :dust))
+}
+
+pub spec fn is_helped(piece: Piece, ground: Ground) -> Bool {
+  (piece == :street and (ground == :dust or ground == :thin))
+    or (piece == :spire and ground == :gold)
+    or (piece == :fern and ground == :rose)
+}
+
+pub spec fn may_take(piece: Piece, site: Site) -> Bool {
+  match piece {
+    :crystal => site.is_center
+    :street => site.icy_sides >= if site.ground == :thin { 2 } else { 1 }
+    :spire | :fern =>
+      site.icy_sides >= 1 and site.is_by_street and not is_spoiled(piece, site.ground)
+  }
+}
+
+claim every ground: Ground {
+  every piece: Piece {
+    spoils(ground, piece) == is_spoiled(piece, ground)
+      and helps(ground, piece) == is_helped(piece, ground)
+  }
+}
+
 // A street needs ice on this many sides to bridge thin film.
 const bridge_supports = 2
 
 // Returns none if the copy takes.
 pub fn trouble_for(piece: Piece, site: Site) -> Trouble? {
+  claim (result is none) == may_take(piece, site)
+
   // Only the first crystal can form where there's no ice to grow from.
   claim if result is none {
     site.icy_sides >= 1 or (piece == :crystal and site.is_center)
   }
 
+  // The player is never given a reason that isn't so.
   claim (result == some(Trouble.spoiled)) == spoils(site.ground, piece)
+  claim if result == some(Trouble.cut_off) { site.icy_sides < 1 or piece == :crystal }
+  claim if result == some(Trouble.no_street) {
+    piece != :street and site.icy_sides >= 1 and not site.is_by_street
+  }
+
+  claim if result == some(Trouble.unbraced) {
+    piece == :street and site.ground == :thin and site.icy_sides == 1
+  }
 
   if spoils(site.ground, piece) { return :spoiled }
   if piece == :crystal {
