@@ -35,6 +35,9 @@ const scatterings = [
 // Old links rest on these draws. So it only uses `below` and `shuffle`, whose results Stet promises
 // to keep from one release to the next. It makes no such promise of `choice` or `between`.
 pub fn blow(seed: Seed) -> Film {
+  claim terminates
+  claim never panics
+
   var rng = random.new(seed), film = Film {}
   cells = hex.all_cells()
   for scattering in scatterings {

@@ -24,7 +24,7 @@ pub data Tile {
 
 pub type Ice { pub readonly tiles: Map<Cell, Tile> = Map() }
   claim every cell, tile in @tiles { (cell == center) == (tile.plan.piece == :crystal) }
-  claim every _, tile in @tiles { tile.depth >= 0 and @tiles.has(center) }
+  claim every _, tile in @tiles { 0 <= tile.depth < @tiles.size and @tiles.has(center) }
   // Every tile but the first crystal touches ice that's nearer to the first crystal than it is.
   claim every cell, tile in @tiles {
     cell == center
@@ -107,8 +107,9 @@ pub fn Ice.grow(edit self, cell: Cell, ground: Ground, plan: Plan, froze: Freeze
 }
 
 fn Ice.sprout(self, cell: Cell, plan: Plan, froze: Freeze) -> Tile {
+  proved require cell.neighbors().any(other => @covers(other))
   claim result.plan == plan and cell.touches(result.parent)
-  claim @tiles.get(result.parent) is some(parent) and parent.depth < result.depth
+  claim @tiles.get(result.parent) is some(parent) and result.depth == parent.depth + 1
 
   parent = @icy_neighbors(cell).min_by(other => @rank_as_parent(other, cell))
     else panic("a copy took with no ice beside it")
@@ -125,6 +126,8 @@ pub fn Ice.icy_neighbors(self, cell: Cell) -> List<Cell> {
 // Ties are settled by where the two cells lie once they're turned to the north, so that all six
 // copies choose alike.
 fn Ice.rank_as_parent(self, parent: Cell, child: Cell) -> (Bool, Int, Int, Int) {
+  proved require @covers(parent)
+
   var upright = parent
   for _ in Int(child.bearing())..Direction.all.size { upright = upright.turned() }
   (not @is_paved(parent), @tiles[parent].depth, upright.q, upright.r)

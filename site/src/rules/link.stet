@@ -27,6 +27,9 @@ pub fn code_for(record: Record) -> Text {
 
 // Returns none unless the code is for a town that the rules allow, move for move.
 pub fn read(code: Str) -> Record? {
+  claim terminates
+  claim never panics
+
   (digits, some(letters)) = code.cut('-') else return none
   seed = try Seed.of(try digits.parse_digits(10))
   var moves = List<Move>()

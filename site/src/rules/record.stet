@@ -8,6 +8,9 @@ pub Record is Json
 
 // A record may have been changed by hand, so it's only followed up to a move that's refused.
 pub fn replay(film: film.Film, moves: [Move]) -> Town {
+  claim terminates
+  claim never panics
+
   var town = Town(film)
   for move in moves {
     town.place(move) catch _ { break }

@@ -77,6 +77,8 @@ pub fn Town.refusal_of(self, move: Move) -> Refusal? {
 
 pub fn Town.place(edit self, move: Move) {
   spec copies = move.cell.copies()
+  claim terminates
+  claim never panics
   claim succeeds
     == (old @left_of(move.piece) > 0 and any cell in copies { old @would_take(move.piece, cell) })
   claim if fails { identical(self, old self) } else { @moves == old @moves + [move] }
@@ -145,14 +147,24 @@ fn settle(edit ice: Ice, edit waiting: Map<Cell, Plan>, film: Film, turn: Int) {
   var wave = 0
   loop {
     invariant all_can_stand(ice, film) and only_froze(old ice, old waiting, ice, waiting)
+    invariant wave + waiting.size <= (old waiting).size
+    decreases waiting.size
 
+    prove every cell in waiting.keys() { waiting.has(cell) }
     ready = waiting.keys().filter(cell => {
       ice.trouble_for(waiting[cell].piece, cell, film.ground_at(cell)) is none
     })
 
     if ready.is_empty() { return }
-    for cell in ready {
+    spec waited = waiting
+    spec at_start = ice
+    for done, cell in ready {
       invariant all_can_stand(ice, film) and only_froze(old ice, old waiting, ice, waiting)
+      invariant if done == 0 {
+        identical(ice, at_start) and identical(waiting, waited)
+      } else {
+        waiting.size < waited.size
+      }
 
       plan = waiting.get(cell) else continue
       spec before = ice
