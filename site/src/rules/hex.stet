@@ -33,6 +33,8 @@ pub fn cell_at(q: Int, r: Int) -> Cell? {
 }
 
 pub fn all_cells() -> List<Cell> {
+  claim every cell: Cell { result.has(cell) }
+
   var cells = List<Cell>()
   for q in -max_coordinate..=max_coordinate {
     for r in -max_coordinate..=max_coordinate {
@@ -72,7 +74,13 @@ pub fn Cell.neighbors(self) -> List<Cell> {
 }
 
 // The cell that's a sixth of a turn clockwise around the center.
-pub fn Cell.turned(self) -> Cell { Cell { q: -@r, r: @q + @r } }
+pub fn Cell.turned(self) -> Cell {
+  claim every direction: Direction {
+    along(result, clockwise_from(direction)) == along(self, direction)
+  }
+
+  Cell { q: -@r, r: @q + @r }
+}
 
 // The cells that a placement here is copied to, going clockwise from this one.
 pub fn Cell.copies(self) -> List<Cell> {
@@ -95,6 +103,9 @@ fn Cell.opposite(self) -> Cell { Cell { q: -@q, r: -@r } }
 // The spoke that the cell is nearest to. One that's halfway between two belongs to the clockwise
 // one, so the six copies of a cell always have six different bearings.
 pub fn Cell.bearing(self) -> Direction {
+  claim every other: Direction { along(self, result) >= along(self, other) }
+  claim self == center or along(self, result) > along(self, clockwise_from(result))
+
   var cell = self
   for direction in reverse Direction.all {
     cell = cell.turned()
@@ -104,15 +115,50 @@ pub fn Cell.bearing(self) -> Direction {
   :north
 }
 
+// How far out a cell lies in a direction, in half cell widths.
+spec fn along(cell: Cell, direction: Direction) -> Int {
+  (2 * cell.q + cell.r) * direction.q + (cell.q + 2 * cell.r) * direction.r
+}
+
+spec fn clockwise_from(direction: Direction) -> Direction {
+  Direction.all[(Int(direction) + 1) % 6]
+}
+
+spec fn is_halfway(cell: Cell) -> Bool {
+  any other: Direction {
+    other != cell.bearing() and along(cell, other) == along(cell, cell.bearing())
+  }
+}
+
 fn Cell.is_northern(self) -> Bool { @r <= @q and 2 * @q + @r < 0 }
 
 // The cell's reflection across the spoke that it's nearest to.
 pub fn Cell.mirrored(self) -> Cell {
+  // The point midway between the two is on the spoke, and as far along it as the cell is.
+  spec spoke = @bearing()
+  claim @q + result.q == along(self, spoke) * spoke.q
+    and @r + result.r == along(self, spoke) * spoke.r
+
   match @bearing() {
     :north | :south => Cell { q: -@q, r: @q + @r }
     :northeast | :southwest => Cell { q: -@r, r: -@q }
     :southeast | :northwest => Cell { q: @q + @r, r: -@r }
   }
+}
+
+// Two cells are each other's mirror, unless they're halfway between two spokes. There each one's
+// mirror is its next copy clockwise.
+pub proof fn reflection_is_mutual_unless_halfway(cell: Cell) {
+  claim if is_halfway(cell) {
+    cell.mirrored() == cell.turned()
+  } else {
+    cell.mirrored().mirrored() == cell
+  }
+}
+
+// No arm is favored: the copies of a cell have mirrors that are copies of each other.
+pub proof fn reflection_turns_with_the_snowflake(cell: Cell) {
+  claim cell.turned().mirrored() == cell.mirrored().turned()
 }
 
 // A turn moves the whole snowflake as one piece, and six turns bring it back.
