@@ -32,6 +32,13 @@ pub type Ice { pub readonly tiles: Map<Cell, Tile> = Map() }
         and @tiles.get(tile.parent) is some(parent)
         and parent.depth < tile.depth)
   }
+  // Each tile beside the first crystal starts its own spoke's arm, and the rest are of their
+  // parent's.
+  claim every cell, tile in @tiles {
+    if cell != center and @tiles.get(tile.parent) is some(parent) {
+      tile.arm == if tile.parent == center { cell.bearing() } else { parent.arm }
+    }
+  }
 
 pub fn Ice.new() -> Ice { Ice {} }
 
@@ -96,6 +103,11 @@ pub proof fn growth_never_hurts(before: Ice, after: Ice, piece: Piece, cell: Cel
 pub fn Ice.grow(edit self, cell: Cell, ground: Ground, plan: Plan, froze: Freeze) -> Bool {
   claim result == (not old @covers(cell) and old @trouble_for(plan.piece, cell, ground) is none)
   claim if result { @tiles.get(cell)?.plan == plan } else { identical(self, old self) }
+  claim if result {
+    @tiles[cell].froze == froze
+      and @tiles[cell].is_knit == (cell != center and closes_a_gap(old self, cell))
+  }
+
   claim every other: Cell {
     other == cell or @tiles.get(other) == (old @tiles).get(other)
   }
@@ -108,7 +120,10 @@ pub fn Ice.grow(edit self, cell: Cell, ground: Ground, plan: Plan, froze: Freeze
 
 fn Ice.sprout(self, cell: Cell, plan: Plan, froze: Freeze) -> Tile {
   proved require cell.neighbors().any(other => @covers(other))
-  claim result.plan == plan and cell.touches(result.parent)
+  claim result.plan == plan and result.froze == froze and cell.touches(result.parent)
+  claim result.is_knit == closes_a_gap(self, cell)
+  claim result.arm
+    == if result.parent == center { cell.bearing() } else { @tiles[result.parent].arm }
   claim @tiles.get(result.parent) is some(parent) and result.depth == parent.depth + 1
 
   parent = @icy_neighbors(cell).min_by(other => @rank_as_parent(other, cell))
@@ -135,14 +150,67 @@ fn Ice.rank_as_parent(self, parent: Cell, child: Cell) -> (Bool, Int, Int, Int) 
 
 // A tile knits if it closes a gap between two arms. One that only fills a notch doesn't.
 fn Ice.would_knit(self, cell: Cell) -> Bool {
-  arms = Set.of(@icy_neighbors(cell).map(other => @tiles[other].arm))
-  is_icy = Direction.all.map(side => cell.toward(side) is some(other) and @covers(other))
-  var shores = 0
-  for side in 0..is_icy.size {
-    if is_icy[side] and not is_icy[(side + 1) % is_icy.size] { shores += 1 }
+  claim result == closes_a_gap(self, cell)
+
+  @touches_two_arms(cell) and has_two_stretches(@icy_sides_of(cell))
+}
+
+fn Ice.touches_two_arms(self, cell: Cell) -> Bool {
+  claim result == is_between_arms(self, cell)
+
+  neighbors = @icy_neighbors(cell)
+  prove every other: Cell {
+    neighbors.has(other) == (cell.touches(other) and @covers(other))
   }
 
-  arms.size > 1 and shores > 1
+  arms = neighbors.map(other => @tiles[other].arm)
+  arms.any(one => arms.any(other => one != other))
+}
+
+fn Ice.icy_sides_of(self, cell: Cell) -> List<Bool> {
+  Direction.all.map(side => cell.toward(side) is some(other) and @covers(other))
+}
+
+fn has_two_stretches(is_icy: [Bool]) -> Bool {
+  proved require is_icy.size == 6
+  claim result == alternates_twice(is_icy)
+
+  var shores = 0
+  for side in 0..6 {
+    if is_icy[side] and not is_icy[(side + 1) % 6] { shores += 1 }
+  }
+
+  shores > 1
+}
+
+// The ice around the cell is of more than one arm, and lies in more than one stretch.
+spec fn closes_a_gap(ice: Ice, cell: Cell) -> Bool {
+  opaque
+
+  is_between_arms(ice, cell)
+    and alternates_twice(
+      Direction.all.map(side => cell.toward(side) is some(other) and ice.tiles.has(other))
+    )
+}
+
+spec fn is_between_arms(ice: Ice, cell: Cell) -> Bool {
+  any here, one in ice.tiles {
+    cell.touches(here)
+      and any there, other in ice.tiles { cell.touches(there) and one.arm != other.arm }
+  }
+}
+
+// There's ice, a gap, ice and another gap, in that order, or the same starting at a gap.
+spec fn alternates_twice(sides: [Bool]) -> Bool {
+  any a in 0..3 {
+    any b in 1..4 {
+      any c in 2..5 {
+        any d in 3..6 {
+          a < b < c < d and sides[a] != sides[b] and sides[b] != sides[c] and sides[c] != sides[d]
+        }
+      }
+    }
+  }
 }
 
 // The way over the ice from a tile back to the first crystal. There always is one.

@@ -150,10 +150,11 @@ fn settle(edit ice: Ice, edit waiting: Map<Cell, Plan>, film: Film, turn: Int) {
     invariant wave + waiting.size <= (old waiting).size
     decreases waiting.size
 
-    prove every cell in waiting.keys() { waiting.has(cell) }
-    ready = waiting.keys().filter(cell => {
-      ice.trouble_for(waiting[cell].piece, cell, film.ground_at(cell)) is none
-    })
+    ready = waiting
+      .filter((cell, plan) => {
+        ice.trouble_for(plan.piece, cell, film.ground_at(cell)) is none
+      })
+      .keys()
 
     if ready.is_empty() { return }
     spec waited = waiting
@@ -203,6 +204,10 @@ fn note_setbacks(edit setbacks: List<Setback>, cells: [Cell], plan: Plan, ice: I
 
 // Whether any tile that's left can go anywhere.
 pub fn Town.can_grow(self) -> Bool {
+  claim result == any piece: Piece {
+    @left_of(piece) > 0 and any cell: Cell { @would_take(piece, cell) }
+  }
+
   cells = hex.all_cells()
   Piece.all.any(piece => @left_of(piece) > 0 and cells.any(cell => @would_take(piece, cell)))
 }
