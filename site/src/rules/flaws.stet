@@ -9,8 +9,21 @@ pub data Flaw { key cell: Cell, ground: Ground, setbacks: List<Setback>, tile: T
 
 // The flaws are in the order that they appeared.
 pub fn flaws_in(town: Town) -> List<Flaw> {
+  claim every flaw in result { tells_all(flaw, town, town.setbacks) }
+  claim every setback in town.setbacks {
+    any flaw in result { flaw.cell == setback.cell }
+  }
+
+  claim result.all_distinct(flaw => flaw.cell)
+
   var by_cell = Map<Cell, Flaw>()
-  for setback in town.setbacks {
+  for done, setback in town.setbacks {
+    invariant every cell, flaw in by_cell {
+      flaw.cell == cell and tells_all(flaw, town, town.setbacks[..done])
+    }
+
+    invariant every earlier in town.setbacks[..done] { by_cell.has(earlier.cell) }
+
     cell = setback.cell
     flaw = Flaw {
       cell,
@@ -25,12 +38,23 @@ pub fn flaws_in(town: Town) -> List<Flaw> {
   by_cell.values()
 }
 
+// The flaw has each of its cell's setbacks in order, and the ground and ice that are there.
+spec fn tells_all(flaw: Flaw, town: Town, setbacks: [Setback]) -> Bool {
+  flaw.setbacks.size > 0
+    and flaw.setbacks == setbacks.filter(setback => setback.cell == flaw.cell)
+    and flaw.ground == town.film.ground_at(flaw.cell)
+    and flaw.tile == town.ice.tiles.get(flaw.cell)
+}
+
 // A flaw has healed if its cell now has the piece that its five fellows were first given.
 pub fn Flaw.has_healed(self) -> Bool { @tile?.plan.piece == @setbacks[0].plan.piece }
 
 // The share of the copies that came out as they were first placed, in whole percent. It's rounded
 // down, so only a snowflake whose arms all match is 100% perfect.
 pub fn perfection(town: Town) -> Int {
+  claim terminates
+  claim never panics
+
   copies = town.ice.tiles.size + town.failed.size
   if copies == 0 { return 100 }
   (copies - flaws_in(town).count(flaw => not flaw.has_healed())) * 100 / copies

@@ -21,6 +21,9 @@ pub data Forecast {
 }
 
 pub fn of(town: Town, move: Move) -> Forecast {
+  claim terminates
+  claim never panics
+
   var after = copy town
   _ = after.place(move) catch _ {}
   copies = move.cell.copies().sorted_by(cell => Int(cell.bearing()))

@@ -10,9 +10,13 @@ pub Record is Json
 pub fn replay(film: film.Film, moves: [Move]) -> Town {
   claim terminates
   claim never panics
+  claim identical(result.film, film) and result.moves == moves[..result.moves.size]
+  claim if moves.get(result.moves.size) is some(next) { result.refusal_of(next) is not none }
 
   var town = Town(film)
-  for move in moves {
+  for done, move in moves {
+    invariant identical(town.film, film) and town.moves == moves[..done]
+
     town.place(move) catch _ { break }
   }
 

@@ -98,6 +98,14 @@ pub fn Town.place(edit self, move: Move) {
   // A placement never harms ice that has already grown.
   claim every cell, tile in old @ice.tiles { @ice.tiles.get(cell) == tile }
 
+  // History is never rewritten. What's added to it is this turn's failed copies, with true reasons.
+  claim @setbacks[..old @setbacks.size] == old @setbacks
+  claim every setback in @setbacks[old @setbacks.size..] {
+    setback.plan == Plan { piece: move.piece, turn: @moves.size }
+      and @failed.get(setback.cell) == setback.plan
+      and @trouble_for(move.piece, setback.cell) == setback.trouble
+  }
+
   if @refusal_of(move) is some(refusal) { fail refusal }
   plan = Plan { piece: move.piece, turn: @moves.size + 1 }
   free_cells = move.cell.copies().filter(cell => not @ice.covers(cell))
@@ -194,6 +202,13 @@ fn note_setbacks(edit setbacks: List<Setback>, cells: [Cell], plan: Plan, ice: I
     every other: Plan {
       if is_recorded(old setbacks, cell, other) { is_recorded(setbacks, cell, other) }
     }
+  }
+
+  claim setbacks[..(old setbacks).size] == old setbacks
+  claim every setback in setbacks[(old setbacks).size..] {
+    cells.has(setback.cell)
+      and setback.plan == plan
+      and ice.trouble_for(plan.piece, setback.cell, film.ground_at(setback.cell)) == setback.trouble
   }
 
   setbacks.append(cells.filter_map(cell => {
