@@ -38,10 +38,17 @@ pub fn blow(seed: Seed) -> Film {
   claim terminates
   claim never panics
 
+  // Every town gets a fair start.
+  claim every cell, _ in result.marks { cell.ring() >= 2 }
+
   var rng = random.new(seed), film = Film {}
   cells = hex.all_cells()
   for scattering in scatterings {
+    invariant every cell, _ in film.marks { cell.ring() >= 2 }
+
     for _ in 0..scattering.patches {
+      invariant every cell, _ in film.marks { cell.ring() >= 2 }
+
       starts = cells.filter(cell => film.has_room_for_patch(cell))
       if starts.is_empty() { continue }
       start = starts[rng.below(starts.size)]
@@ -67,8 +74,14 @@ fn Film.marked_sides(self, cell: Cell) -> Int { cell.neighbors().count(other => 
 // Grows a patch from `start`, a cell at a time. It fills the cells beside `start` before it goes
 // further, so that it comes out round.
 fn Film.spread(edit self, ground: Ground, start: Cell, size: Int, edit rng: random.Rng) {
+  proved require start.ring() >= 2
+  claim every cell, _ in @marks { cell.ring() >= 2 or (old @marks).has(cell) }
+
   var shore: List<Cell> = [start]
   for _ in 0..size {
+    invariant every other in shore { other.ring() >= 2 }
+    invariant every other, _ in @marks { other.ring() >= 2 or (old @marks).has(other) }
+
     rng.shuffle(edit shore)
     cell = shore.min_by(other => (other.steps_to(start), -@marked_sides(other))) else return
     @marks[cell] = ground

@@ -54,6 +54,8 @@ pub fn Flaw.has_healed(self) -> Bool { @tile?.plan.piece == @setbacks[0].plan.pi
 pub fn perfection(town: Town) -> Int {
   claim terminates
   claim never panics
+  claim (result == 100)
+    == every flaw in flaws_in(town) { flaw.tile?.plan.piece == flaw.setbacks[0].plan.piece }
 
   copies = town.ice.tiles.size + town.failed.size
   if copies == 0 { return 100 }

@@ -24,12 +24,34 @@ pub fn of(town: Town, move: Move) -> Forecast {
   claim terminates
   claim never panics
 
+  // The page only asks about a tile that the player has.
+  claim if town.left_of(move.piece) > 0 {
+    every landing in result.landings {
+      (landing.fate == :takes)
+        == (not town.ice.covers(landing.cell) and result.after.ice.covers(landing.cell))
+    }
+  }
+
+  claim is_permutation(result.landings.map(landing => landing.cell), move.cell.copies())
+  claim result.after.moves
+    == if town.refusal_of(move) is none { town.moves + [move] } else { town.moves }
+
   var after = copy town
   _ = after.place(move) catch _ {}
+
+  // Each free copy is now ice just if its site lets it be, even if the move was refused.
+  prove every cell in move.cell.copies() {
+    if town.left_of(move.piece) > 0 and not town.ice.covers(cell) {
+      after.ice.covers(cell) == (after.trouble_for(move.piece, cell) is none)
+    }
+  }
+
   copies = move.cell.copies().sorted_by(cell => Int(cell.bearing()))
+  landings = copies.map(cell => landing(town, after, move.piece, cell))
+  prove landings.map(landing => landing.cell) == copies
   Forecast {
     move,
-    landings: copies.map(cell => landing(town, after, move.piece, cell)),
+    landings,
     woken: town.failed.keys().filter(cell => after.ice.covers(cell) and not copies.has(cell)),
     gain: census.sprites_in(after) - census.sprites_in(town),
     after,
@@ -37,6 +59,10 @@ pub fn of(town: Town, move: Move) -> Forecast {
 }
 
 fn landing(before: Town, after: Town, piece: Piece, cell: Cell) -> Landing {
+  claim result.cell == cell
+  claim (result.fate == :takes)
+    == (not before.ice.covers(cell) and after.trouble_for(piece, cell) is none)
+
   fate: Fate = if before.ice.piece_at(cell) is some(standing) {
     :already_ice(standing)
   } else if after.trouble_for(piece, cell) is some(trouble) {

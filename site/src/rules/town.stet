@@ -30,6 +30,7 @@ pub type Town {
   }
   // Every gap has a history.
   claim every cell, plan in @failed { is_recorded(@setbacks, cell, plan) }
+  claim every setback in @setbacks { plan_in(@ice, @failed, setback.cell) is not none }
   claim every piece: Piece { @moves.count(move => move.piece == piece) <= piece.stock }
 
 spec fn all_can_stand(ice: Ice, film: Film) -> Bool {
