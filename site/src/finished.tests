@@ -105,6 +105,13 @@ test "a broken link says so, until a bubble is blown" {
   expect tab.count(css(".alert")) == 0 and sprites(tab) == "0 sprites"
 }
 
+test "a link can hold a town of just the first crystal" {
+  tab = open_town("/?town=7-cll", is_moving: true)
+  wait(1s)
+  expect tab.texts(css(".summary")) == ["A camp of 1 sprite on bubble 7, and 100% perfect"]
+  expect tab.is_visible("Turn 1 of 1") and tab.is_visible("No flaws")
+}
+
 test "the picture and the link are of the whole town, even while it's wound back" {
   set_time_limit(120s)
   tab = open_town(short_town)

@@ -35,4 +35,30 @@ test "each flaw tells what went wrong, and how it ended" {
   ]
 }
 
+test "a flaw that's built over tells of each try, and of which one froze" {
+  var town = town_on([(at(0, 2), :thin), (at(0, -2), :rose)])
+  build_spokes(edit town, 1)
+  build(edit town, :spire, 0, -2)
+  build(edit town, :street, 0, -2)
+  build(edit town, :fern, 1, -2)
+  expect flaws_in(town).map(story_of) == [
+    "On turn 3, a spire sank in a rose pool. A street filled the gap on turn 4.",
+    "On turn 3, a spire fell through thin film. On turn 4, a street couldn't bridge thin film. It froze on turn 5.",
+  ]
+}
+
+test "a flaw tells what its copy was waiting for" {
+  var town = town_on([(at(0, 2), :thin)])
+  build_spokes(edit town, 3)
+  build(edit town, :street, 0, -4)
+  expect story_of(flaws_in(town)[2]) == "On turn 5, a street was cut off from the ice."
+
+  // A garden fills the thin spot, but a spire can't grow from one.
+  var other = town_on([(at(0, 2), :thin)])
+  build_spokes(edit other, 2)
+  build(edit other, :fern, 0, 2)
+  build(edit other, :spire, 0, -3)
+  expect story_of(flaws_in(other)[1]) == "On turn 5, a spire had no street beside it."
+}
+
 expect [-3, 0, 12].map(signed) == ["−3", "+0", "+12"]

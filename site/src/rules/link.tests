@@ -13,6 +13,22 @@ test "any town comes back from its code" (seed: Seed, choices: [u16; 16]) {
   expect read(code_for(built)) == built
 }
 
+test "every move has letters of its own, which are safe in a link" {
+  for piece in Piece.all {
+    for cell in hex.all_cells() {
+      move = Move { piece, cell }
+      letters = code_for(Record { seed: 7, moves: [move] }).bytes[2..]
+      expect letters.all(letter => letter is 'a'..='z') and read_move(letters) == move
+    }
+  }
+}
+
+test "a code isn't read if it goes on after the last tile, however far" {
+  full = "0-clltlmsmmsjltmishnfogtgotoisoksoofhsfhiffnfkifnffhoskrsrksphsmesfrslssmrsigslgssm"
+  expect read(full)?.moves.size == 27
+  expect read(full + "slb".repeat(each(1, 100_000))) is none
+}
+
 test "a code that's damaged, or that breaks the rules, isn't read" {
   damaged = ["", "7", "7-", "-cll", "7-cllsl", "7-cllxlk", "7-cllsww", "7-cllsé", "100000000-cll"]
   illegal = ["7-slk", "7-cllslj", "7-cllcll", "7-cllslkslk"]
