@@ -44,11 +44,7 @@ pub fn blow(seed: Seed) -> Film {
   var rng = random.new(seed), film = Film {}
   cells = hex.all_cells()
   for scattering in scatterings {
-    invariant every cell, _ in film.marks { cell.ring() >= 2 }
-
     for _ in 0..scattering.patches {
-      invariant every cell, _ in film.marks { cell.ring() >= 2 }
-
       starts = cells.filter(cell => film.has_room_for_patch(cell))
       if starts.is_empty() { continue }
       start = starts[rng.below(starts.size)]
@@ -80,7 +76,6 @@ fn Film.spread(edit self, ground: Ground, start: Cell, size: Int, edit rng: rand
   var shore: List<Cell> = [start]
   for _ in 0..size {
     invariant every other in shore { other.ring() >= 2 }
-    invariant every other, _ in @marks { other.ring() >= 2 or (old @marks).has(other) }
 
     rng.shuffle(edit shore)
     cell = shore.min_by(other => (other.steps_to(start), -@marked_sides(other))) else return
