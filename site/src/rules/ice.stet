@@ -95,8 +95,14 @@ pub proof fn growth_never_hurts(before: Ice, after: Ice, piece: Piece, cell: Cel
     after.trouble_for(piece, cell, ground) is none
   }
 
-  prove cell.neighbors().count(other => before.covers(other))
-    <= cell.neighbors().count(other => after.covers(other))
+  covers_no_fewer(before, after, cell.neighbors())
+}
+
+proof fn covers_no_fewer(before: Ice, after: Ice, cells: [Cell]) {
+  require every cell in cells { after.covers(cell) or not before.covers(cell) }
+  claim cells.count(cell => before.covers(cell)) <= cells.count(cell => after.covers(cell))
+
+  if cells.size > 0 { covers_no_fewer(before, after, cells[..cells.size - 1]) }
 }
 
 // Freezes a copy if it takes, and returns whether it did. This is the only way to add ice.

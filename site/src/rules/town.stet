@@ -3,7 +3,7 @@ import json { Json }
 import ./film { Film }
 import ./hex { Cell }
 import ./ice { Freeze, Ice, Plan, growth_never_hurts }
-import ./pieces { Piece, Trouble }
+import ./pieces { Piece, Site, Trouble }
 
 pub data Move { piece: Piece, cell: Cell }
 pub Move is Json
@@ -68,6 +68,26 @@ pub fn Town.trouble_for(self, piece: Piece, cell: Cell) -> Trouble? {
 
 pub fn Town.would_take(self, piece: Piece, cell: Cell) -> Bool {
   not @ice.covers(cell) and @trouble_for(piece, cell) is none
+}
+
+// README.md's rule, read straight from the film's marks and the tiles. The other claims here go by
+// `trouble_for` and `would_take`, so they would still hold if those were given the wrong site.
+spec fn is_allowed(town: Town, piece: Piece, cell: Cell) -> Bool {
+  pieces.may_take(piece, Site {
+    ground: town.film.marks.get(cell) else :clear,
+    is_center: cell.q == 0 and cell.r == 0,
+    icy_sides: town.ice.tiles.keys().count(other => cell.touches(other)),
+    is_by_street: any other, tile in town.ice.tiles {
+      cell.touches(other) and (tile.plan.piece == :street or tile.plan.piece == :crystal)
+    },
+  })
+}
+
+pub proof fn each_copy_follows_the_rule(town: Town, piece: Piece, cell: Cell) {
+  claim if town.ice.tiles.get(cell)?.plan.piece == piece { is_allowed(town, piece, cell) }
+  claim if town.failed.get(cell)?.piece == piece { not is_allowed(town, piece, cell) }
+  claim town.would_take(piece, cell)
+    == (not town.ice.tiles.has(cell) and is_allowed(town, piece, cell))
 }
 
 pub fn Town.refusal_of(self, move: Move) -> Refusal? {
