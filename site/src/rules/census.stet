@@ -70,6 +70,9 @@ pub fn sprites_at(town: Town, cell: Cell) -> Int {
 }
 
 pub fn sprites_from(town: Town, attraction: Attraction) -> Int {
+  claim terminates
+  claim never panics
+
   town.ice.tiles.keys().sum(cell => drawn_to(town, cell, town.ice.tiles[cell], attraction))
 }
 

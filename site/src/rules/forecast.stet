@@ -23,6 +23,7 @@ pub data Forecast {
 pub fn of(town: Town, move: Move) -> Forecast {
   claim terminates
   claim never panics
+  claim identical(result.after, once_placed(town, move))
 
   // The page only asks about a tile that the player has.
   claim if town.left_of(move.piece) > 0 {
@@ -56,6 +57,13 @@ pub fn of(town: Town, move: Move) -> Forecast {
     gain: census.sprites_in(after) - census.sprites_in(town),
     after,
   }
+}
+
+// What a real placement leaves. Only the claim above uses this.
+fn once_placed(take town: Town, move: Move) -> Town {
+  var placed = town
+  _ = placed.place(move) catch _ {}
+  placed
 }
 
 fn landing(before: Town, after: Town, piece: Piece, cell: Cell) -> Landing {

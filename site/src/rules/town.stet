@@ -240,6 +240,8 @@ fn note_setbacks(edit setbacks: List<Setback>, cells: [Cell], plan: Plan, ice: I
 
 // Whether any tile that's left can go anywhere.
 pub fn Town.can_grow(self) -> Bool {
+  claim terminates
+  claim never panics
   claim result == any piece: Piece {
     @left_of(piece) > 0 and any cell: Cell { @would_take(piece, cell) }
   }
