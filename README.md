@@ -36,10 +36,11 @@ The brief left these open, so they're choices:
 
 ### The fine print
 
-These only settle knits, reflections and how the ice is drawn.
+None of this changes which copies take. It settles the score, and how the ice is drawn.
 
+- **A garden on the rim** counts its sides that face off the bubble as free of ice.
 - **The nearest spoke.** Six spokes run out from the center. A cell that's halfway between two belongs to the clockwise one.
-- **The mirror cell** of a cell on a spoke is itself. A halfway cell is reflected across its clockwise spoke, onto its own next copy clockwise. There a reflection isn't mutual: the tile earns its sprite from that next copy, which looks to the one after. Everywhere else, two cells are each other's mirror.
+- **The mirror cell** of a cell on a spoke is itself, though the first crystal earns nothing by that. A halfway cell is reflected across its clockwise spoke, onto its own next copy clockwise. There a reflection isn't mutual: the tile earns its sprite from that next copy, which looks to the one after. Everywhere else, two cells are each other's mirror.
 - **Waves.** After a placement, ice grows in waves. A wave is all the copies, new or waiting, that can take when it starts. They freeze one at a time, in the order that they had in the queue when it started.
 - **The queue** holds every copy that isn't ice, even a spoiled one. New copies join its end, clockwise from the cell that was aimed at, but one that replaces a failed copy takes its place. When a copy freezes, the last in the queue moves into its place. So it isn't always the order in which they were placed.
 - **Arms.** A tile grows from one of the tiles that are beside it when it freezes. It prefers a street or the first crystal, and then the tile that's the fewest growths from the first crystal. If that's a tie, turn the bubble until the new tile's spoke points north, and take the westernmost, and then the northernmost. A tile that grows from the first crystal starts its own spoke's arm. Any other belongs to the arm of the tile that it grew from, however far it has strayed. The first crystal counts as part of the north arm, which makes no difference on a real bubble.
@@ -55,23 +56,35 @@ These hold for every film and every sequence of placements. The claims are in si
 
 - **One copy for each distinct cell.** A cell's copies are six different cells, each a sixth of a turn from the last, or just the center. A placement puts a copy in each of those that has no ice, and in no other cell. (hex.stet, town.stet)
 - **All ice connects to the first crystal.** From every tile there's a way over touching tiles to the center, which is the only place where a crystal can be. (ice.stet)
-- **Each copy is judged by its own site.** Every tile passes the rule for its own ground and its own neighbors, and every failed copy doesn't. More ice never makes a copy fail. (town.stet, pieces.stet)
-- **A placement is accepted exactly when** there's a tile left and some copy would take. One that's refused changes nothing, and none changes the film or ice that has already grown. (town.stet)
-- **Every gap has a history.** Wherever one copy is ice and the next one around isn't, that one is a failed copy whose setback is on record. (town.stet)
+- **Each copy is judged by its own site, by the rules above.** That covers which ground spoils which piece, the need for a street, and bridges, given the film's mark in that cell and the tiles that touch it, each counted once. Every tile passes, and every failed copy doesn't. More ice never makes a copy fail. (pieces.stet, ice.stet, town.stet)
+- **A placement is accepted exactly when** there's a tile left and some copy would take. One that's refused changes nothing, and none changes the film or ice that has already grown. A town is called complete exactly when no tile that's left would take anywhere. (town.stet)
+- **Every gap has a true history.** Wherever one copy is ice and the next one around isn't, that one is a failed copy whose setback is on record. A placement only adds setbacks, for its own failed copies, with reasons that are so. Each cell that has had a setback is listed as one flaw, with all of its setbacks in order. A town is 100% perfect exactly when every flaw has healed. (town.stet, pieces.stet, flaws.stet)
+- **Arms and knits.** A tile belongs to the arm of the tile that it grew from, or starts its own spoke's. It's a knit exactly when the ice around it, as it freezes, is in separate stretches and isn't all of one arm. Which neighbor it grows from, and the order of freezing, are only tested. (ice.stet)
+- **Mirrors.** A cell's spoke is the nearest one, or the clockwise one of two, and its mirror cell is its reflection across that. Reflection is mutual except halfway between spokes, and is the same for all six copies. (hex.stet)
+- **Each tile houses the sprites that the rules give it.** Adding them up is only tested. (census.stet)
+- **The forecast comes true.** It lists each copy once, and for a tile that the player has, says that a copy takes exactly when placing it would freeze that copy. The rest of the forecast is only tested. (forecast.stet)
+- **No link can crash or hang the rules.** Reading any text as a link, blowing a film, making or replaying any moves, and working out the score, the percentage and the forecast all end without a panic. That says nothing about how long they take, running out of memory, or the code that words and draws the result. A replay follows its moves up to the first that's refused. (link.stet, film.stet, town.stet, record.stet, census.stet, flaws.stet, forecast.stet)
+- **Every town gets a fair start.** A bubble's center and the six cells around it are clear. (film.stet)
 
-Most of these claims are about calls that return. That a placement never panics or hangs is only tested.
+No claim is about the page, so the proofs stop where it hands the rules a seed and moves, and shows their answers.
+
+## What's checked as it runs
+
+- A link only opens if the rules accept every one of its moves. A saved town is followed up to its first refused move, and a save that names a cell off the bubble is set aside.
+- The page loads from and sends to no site but its own.
 
 ## What's only tested
 
-- The details of the rule for a copy: which ground spoils which piece, the need for a street, and bridges. So is the counting of a cell's neighbors that feeds it. Generated games are compared with a slow model.
-- Making the film, knits, the count of sprites, the forecast, the percentage, the wording of each history, and links.
+- **Whole games, against a slow model** that shares no code with the rules (rules/model.tests, rules/games.tests). They're generated on real bubbles and on much rougher film, and include refused moves. After each move, the test compares every tile's wave, parent, arm and knit, the queue, the sprites of each tile and of each kind, each flaw's history, the percentage and the forecast. It's what checks the number of each tile, and that no copy leans on ice that froze after it.
+- **That old links and albums stay as they were** (old_towns.tests). It pins every cell of 301 films, and the name, figures, tiles and setbacks of six towns. One link and one save are opened on the page too. Other seeds and towns aren't pinned.
+- That a town comes back from its link, that a 100% perfect town looks the same when it's turned, the mix of ground on a film, the ranks, and the wording of each history.
 - The page, in Chromium: the mouse, touch and keys, Undo, saving, two tabs, the album, the figures and lists, and sample pixels of the canvas.
 
 The notes that a placement plays are tested, but not how they sound. How the shapes and the saved picture look was checked by eye.
 
 ## The code
 
-- site/src/rules/ has the rules, with no vars or views. A town is saved as a seed and its moves, and built again from those. So a change to film.stet or to the rules changes the towns in old links and albums.
+- site/src/rules/ has the rules, with no vars or views. A town is saved as a seed and its moves, and built again from those. So a change to film.stet or to the rules would change the towns in old links and albums, which old_towns.tests is there to catch.
 - site/src/art/ draws on the canvas.
 - game.stet has the town that's being built, and scene.stet says which screen is up. The rest of site/src/ is the views and their words.
 
