@@ -1,7 +1,10 @@
 // What the page tests do as a player would.
+import json
 import test_tabs { BrowserTab, TestColor, css, open_blank_tab, wait }
 import ./art/lens
 import ./rules/hex { Cell, Coordinate }
+import ./rules/link
+import ./rules/record { Record }
 
 pub const bubble = css("#bubble")
 
@@ -22,6 +25,21 @@ pub fn open_game(is_phone: Bool = false) -> BrowserTab {
   tab = new_tab(is_phone: is_phone)
   tab.store(:local, "frost-town", `{"building": {"seed": 7}}`)
   tab.visit("/")
+  tab
+}
+
+pub fn record_of(code: Str) -> Record { link.read(code) else panic("the link can't be read") }
+
+// What the page saves for these towns, which are given as the codes of their links.
+pub fn save_of(building: Str? = none, album: [Str] = []) -> Text {
+  town = json.encode(building.map(code => record_of(code)))
+  "\{\"building\": {town}, \"album\": {json.encode(album.map(code => record_of(code)))}}"
+}
+
+pub fn open_save(save: Str, address: Str = "/", is_phone: Bool = false) -> BrowserTab {
+  tab = new_tab(is_phone: is_phone)
+  tab.store(:local, "frost-town", save)
+  tab.visit(address)
   tab
 }
 
