@@ -1,6 +1,6 @@
 // What one tab may do to a town that's been changed in another.
-import test_tabs { css }
-import ./player { build_spokes, new_tab, open_save, save_of, sprites }
+import test_tabs { css, wait }
+import ./player { build_spokes, click_cell, new_tab, open_save, save_of, sprites, surface }
 
 with test_tabs
 
@@ -20,4 +20,54 @@ test "a question about one town doesn't pop the next, which another tab has begu
   first.click("Pop it")
   second.reload()
   expect sprites(second) == "41 sprites"
+}
+
+// A way to change the saved town. The page opens at `address` with `building` saved, and `asking`
+// is the button that brings up the question, if there is one.
+data Control {
+  label: Text,
+  asking: Text? = none,
+  building: Text? = "7-cllslk",
+  address: Text = "/",
+}
+
+const friends_link = "/?town=9-cllslk"
+
+const controls = [
+  Control { label: "Pop it", asking: "Pop the bubble" },
+  Control { label: "Pop the bubble", building: "7-cll" },
+  Control { label: "Finish now", asking: "Finish" },
+  Control { label: "Pop it", asking: "Build on this bubble", address: friends_link },
+  Control { label: "Build on this bubble", building: none, address: friends_link },
+  Control { label: "Blow a new bubble", building: none, address: friends_link },
+  Control { label: "Blow a bubble", building: none },
+  Control { label: "Play today's bubble", building: none },
+  Control { label: "Undo" },
+  Control { label: surface },
+]
+
+// A tab that's frozen or in the back/forward cache doesn't hear of a save. One that does hear of it
+// draws the new town at once, so only a question that's already up is out of date.
+test "no control changes a town that the player hasn't seen" {
+  set_time_limit(120s)
+  control = each(controls)
+  tab = new_tab()
+  for (theirs, their_sprites) in [("7-cllslkslj", "29 sprites"), ("8-cll", "1 sprite")] {
+    for is_heard in [false, true] {
+      if is_heard and control.asking is none { continue }
+      tab.store(:local, "frost-town", save_of(building: control.building))
+      tab.visit(control.address)
+      if control.asking is some(button) { tab.click(button) }
+      tab.store(:local, "frost-town", save_of(building: theirs), is_heard: is_heard)
+      wait(1s)
+      if control.label == surface { click_cell(tab, 1, -2) } else { tab.click(control.label) }
+      tab.visit("/")
+      expect sprites(tab) == their_sprites
+
+      // The town that the player asked to finish is still kept.
+      tab.click("Your snowflakes")
+      expect tab.texts(css(".album small"))
+        == if control.label == "Finish now" { ["13 sprites, 100% perfect"] } else { [] }
+    }
+  }
 }
