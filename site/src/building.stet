@@ -31,15 +31,14 @@ pub view Building() {
       <Icon name={icons.snowflake}/>
       "Finish"
     </button>
-    <button class="ghost end" on.click={if await may_replace_town() { game.abandon() }}>
-      "Pop the bubble"
-    </button>
+    <button class="ghost end" on.click={await pop()}>"Pop the bubble"</button>
   </div>
   <Outlook/>
   <Legend/>
 }
 
 fn finish() {
+  seen = game.building else return
   left = Piece.all.sum(piece => game.town.left_of(piece))
   is_sure = game.is_complete
     or await dialog.confirm(
@@ -48,7 +47,12 @@ fn finish() {
       accept: "Finish now",
       decline: "Keep building",
     )
-  if is_sure { scene.finish() }
+  if is_sure { scene.finish(seen) }
+}
+
+fn pop() {
+  seen = game.building
+  if await may_replace_town() { game.abandon(seen) }
 }
 
 // Asks before anything that would lose a town that isn't finished.

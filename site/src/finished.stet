@@ -44,7 +44,8 @@ pub view Finished() {
 }
 
 fn start_on(seed: Seed) {
-  if await may_replace_town() { scene.start(seed) }
+  seen = game.building
+  if await may_replace_town() { scene.start(seed, replacing: seen) }
 }
 
 view Timeline() {

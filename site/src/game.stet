@@ -1,6 +1,7 @@
 // The town that's being built, and what the player has in hand.
 import json { Json }
 import storage
+import widgets/toasts
 import ./rules/census
 import ./rules/film { Seed }
 import ./rules/forecast { Forecast }
@@ -22,10 +23,11 @@ var chosen = Piece.street
 pub var aim: Cell? = none
 
 pub live album = @saved.value.album
-pub live is_building = @saved.value.building is not none
-pub live seed: Seed = @saved.value.building?.seed else 0
+pub live building = @saved.value.building
+pub live is_building = @building is not none
+pub live seed: Seed = @building?.seed else 0
 live ground = film.blow(@seed)
-pub live town = record.replay(@ground, @saved.value.building?.moves else [])
+pub live town = record.replay(@ground, @building?.moves else [])
 pub live sprites = census.sprites_in(@town)
 pub live is_complete = not @town.can_grow()
 
@@ -46,19 +48,32 @@ pub live outlook: Forecast? = @aimed_move.map(move => forecast.of(@town, move))
 
 fn move_at(cell: Cell?) -> Move? { Move { piece: try @piece_in_hand, cell: try cell } }
 
-pub fn start(on_bubble: Seed) {
-  @saved.change(it => it.building = Record { seed: on_bubble })
-  @chosen = :street
-  @aim = none
+// Another tab can change the town while a question is up, or without this tab hearing of it. So
+// `seen` is the town that the player had in front of them, and any other is left alone.
+fn replace_town(seen: Record?, next: Record?) -> Bool {
+  is_replaced = @saved.change(it => {
+    if it.building is not none and it.building != seen { return false }
+    it.building = copy next
+    true
+  })
+
+  if not is_replaced { toasts.show("Your town has changed in another tab, so it's been kept.") }
+  is_replaced
 }
 
-pub fn abandon() { @saved.change(it => it.building = none) }
+// Returns false if that would lose any town but `seen`.
+pub fn start(on_bubble: Seed, seen: Record?) -> Bool {
+  if not replace_town(seen, Record { seed: on_bubble }) { return false }
+  @chosen = :street
+  @aim = none
+  true
+}
 
-// Moves the town to the album, and returns it.
-pub fn finish() -> Record? {
-  if @town.moves.is_empty() { return none }
-  seen = @saved.value.building
-  finished = Record { seed: @seed, moves: @town.moves }
+pub fn abandon(seen: Record?) { _ = replace_town(seen, none) }
+
+// Moves `seen` to the album, and returns it. Any other town that's being built is left alone.
+pub fn finish(seen: Record) -> Record {
+  finished = Record { ..seen, moves: record.replay(film.blow(seen.seed), seen.moves).moves }
   @saved.change(it => {
     if it.building == seen { it.building = none }
     if not it.album.has(finished) { it.album.insert(0, copy finished) }
@@ -101,7 +116,7 @@ pub fn undo() {
 
 // If another tab has changed the town since this one drew it, the other tab's change stands.
 fn save_moves(moves: [Move]) {
-  seen = @saved.value.building
+  seen = @building
   changed = Record { seed: @seed, moves }
   @saved.change(it => if it.building is not none and it.building == seen {
     it.building = copy changed

@@ -49,14 +49,12 @@ pub fn go_home() {
   if @code is not none { router.push("?") }
 }
 
-pub fn start(seed: Seed) {
-  game.start(seed)
-  go_home()
+// `replacing` is the unfinished town that the player has agreed to lose.
+pub fn start(seed: Seed, replacing: Record? = none) {
+  if game.start(seed, replacing) { go_home() }
 }
 
-pub fn finish() {
-  if game.finish() is some(finished) { router.push(address_of(finished)) }
-}
+pub fn finish(seen: Record) { router.push(address_of(game.finish(seen))) }
 
 pub fn show_turn(chosen: Int) {
   @is_playing = false

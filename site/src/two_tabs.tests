@@ -18,8 +18,27 @@ test "a question about one town doesn't pop the next, which another tab has begu
   build_spokes(second, 3)
 
   first.click("Pop it")
+  expect first.is_visible("Your town has changed in another tab, so it's been kept.")
   second.reload()
   expect sprites(second) == "41 sprites"
+}
+
+test "a question is still answered if the other tab has only finished the town" {
+  set_time_limit(120s)
+  finished = save_of(album: ["7-cllslk"])
+  tab = open_save(save_of(building: "7-cllslk"), address: friends_link)
+  tab.click("Build on this bubble")
+  tab.store(:local, "frost-town", finished)
+  tab.click("Pop it")
+  expect tab.texts(css("h1")) == ["Bubble 9"]
+
+  tab.store(:local, "frost-town", save_of(building: "7-cllslk"))
+  tab.click("Finish")
+  tab.store(:local, "frost-town", finished)
+  tab.click("Finish now")
+  expect tab.address() == "/?town=7-cllslk"
+  tab.click("Your snowflakes")
+  expect tab.texts(css(".album small")) == ["13 sprites, 100% perfect"]
 }
 
 // A way to change the saved town. The page opens at `address` with `building` saved, and `asking`
@@ -61,7 +80,11 @@ test "no control changes a town that the player hasn't seen" {
       tab.store(:local, "frost-town", save_of(building: theirs), is_heard: is_heard)
       wait(1s)
       if control.label == surface { click_cell(tab, 1, -2) } else { tab.click(control.label) }
-      tab.visit("/")
+
+      // This tab catches up, so that the player can try again.
+      if tab.address() != "/" { tab.click("Back to my town") }
+      expect sprites(tab) == their_sprites
+      tab.reload()
       expect sprites(tab) == their_sprites
 
       // The town that the player asked to finish is still kept.
