@@ -1,7 +1,7 @@
 import test_tabs { BrowserTab, TestColor, css, wait }
 import ./player {
-  build_spokes, choose, color_of, is_street, new_tab, open_game, point_to, spot_of, sprites,
-  surface, tiles_left,
+  build_spokes, choose, color_of, is_street, new_tab, open_game, open_save, point_to, save_of,
+  spot_of, sprites, surface, tiles_left,
 }
 import ./rules/hex { Cell, Coordinate }
 
@@ -61,6 +61,18 @@ test "a press that's dragged away, or made with the right button, places nothing
   expect sprites(tab) == "0 sprites"
   tab.click(surface)
   expect sprites(tab) == "1 sprite"
+}
+
+// This has five streets along the spokes of bubble 7, and one spire left. At (0, -6), two copies of
+// a spire are spoiled, and leave gaps that another piece could fill.
+const one_spire_left = "7-cllslksljslislhslgtmjtmitmh"
+
+test "a double click with the last spire doesn't spend a street too" {
+  tab = open_save(save_of(building: one_spire_left))
+  choose(tab, "Spire")
+  point_to(tab, 0, -6)
+  tab.double_click(surface)
+  expect tiles_left(tab) == ["10 left", "0 left", "7 left"]
 }
 
 fn touch(tab: BrowserTab, q: Coordinate, r: Coordinate) {
