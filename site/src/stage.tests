@@ -1,7 +1,7 @@
 import test_tabs { BrowserTab, TestColor, css, wait }
 import ./player {
-  build_spokes, choose, color_of, is_street, new_tab, open_game, open_save, point_to, save_of,
-  spot_of, sprites, surface, tiles_left,
+  bubble, build_spokes, choose, click_cell, color_of, is_street, new_tab, open_game, open_save,
+  point_to, save_of, spot_of, sprites, surface, tiles_left,
 }
 import ./rules/hex { Cell, Coordinate }
 
@@ -101,6 +101,69 @@ test "a finger aims with one tap and places with another, unless that's interrup
   expect tiles_left(tab)[0] == "14 left"
   expect not tab.is_visible("Tap again to place")
   expect not tab.overflows_horizontally(css("html"))
+}
+
+// Each town has one of the piece left, and some of its copies fail at (0, -6).
+const last_pieces: List<(Str, Str)> = [
+  ("Spire", one_spire_left),
+  ("Fern garden", "7-cllslksljslislhslgfmjfmifmhfmgfkjfki"),
+  ("Street", "7-cllslksljslislhslgtmjtmitmhtmgskjskiskhsnhsngsjisofsnfsjh"),
+]
+
+fn tiles_in_all(tab: BrowserTab) -> Int {
+  tiles_left(tab).sum(text => text.cut(' ').0.to_int() else panic("that isn't a count"))
+}
+
+test "a double click or tap spends one tile, and a later press can spend the next" {
+  set_time_limit(120s)
+  (title, code) = each(last_pieces)
+  is_by_finger = each(false, true)
+  tab = open_save(save_of(building: code), is_phone: is_by_finger)
+  choose(tab, title)
+  before = tiles_in_all(tab)
+  if is_by_finger {
+    tap(tab, 0, -6)
+    for _ in 0..2 {
+      touch(tab, 0, -6)
+      tab.finger_up()
+    }
+  } else {
+    point_to(tab, 0, -6)
+    tab.double_click(surface)
+  }
+
+  expect tiles_in_all(tab) == before - 1
+  wait(1s)
+  if is_by_finger { tap(tab, 0, -6) } else { click_cell(tab, 0, -6) }
+  expect tiles_in_all(tab) == before - 2
+}
+
+test "a double click that closes a dialog doesn't reach the bubble behind it" {
+  set_time_limit(120s)
+  (opener, closer) = each(
+    ("Pop the bubble", "Keep it"),
+    ("Finish", "Keep building"),
+    ("How to play", ""),
+    ("Your snowflakes", ""),
+  )
+
+  // A street would take in the cell behind each button, and at (-9, 4), which is outside the
+  // dialog.
+  tab = open_save(save_of(building: "7-cllslksljslislhslgslfslesldslcsuksujsui"))
+  tab.click(opener)
+  wait(1s)
+  if closer == "" {
+    (x, y) = spot_of(tab, -9, 4)
+    (globe, sheet) = (tab.bounding_box(bubble), tab.bounding_box(css("dialog")))
+    tab.point_at(css("dialog"), globe.x + x - sheet.x, globe.y + y - sheet.y)
+  }
+
+  tab.double_click(if closer == "" { css("dialog") } else { closer })
+  expect tab.count(css("dialog[open]")) == 0 and tiles_left(tab)[0] == "3 left"
+  wait(1s)
+  tab.pointer_down()
+  tab.pointer_up()
+  expect tiles_left(tab)[0] == "2 left"
 }
 
 test "the canvas marks where a tile could go, and crosses out a copy that would be spoiled" {
