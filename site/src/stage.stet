@@ -91,7 +91,11 @@ view BuildingSite() {
   fn release(event: PointerEvent) {
     cell = @pressed.take() else return
     @is_by_finger = event.touch
+    held = game.piece_in_hand
     if event.touch or cell_under(event) == cell { press(cell, aims_first: event.touch) }
+
+    // If that was the last of a piece, a finger has to aim the next one before it can place it.
+    if event.touch and game.piece_in_hand != held { game.aim_at(none) }
   }
 
   <div
@@ -101,6 +105,8 @@ view BuildingSite() {
     autofocus
     aria-label="The bubble. Aim with the arrow keys, and place a tile with Enter."
     on.pointerdown={@pressed = if event.button == 0 { cell_under(event) } else { none }}
+    // The first half of a double click may have closed a dialog, or used the last of a piece.
+    on.mousedown={if event.click_count > 1 { @pressed = none }}
     on.pointermove={if not event.touch { game.aim_at(cell_under(event)) }}
     on.pointerleave={if not event.touch { game.aim_at(none) }}
     on.pointerup={release(event)}
