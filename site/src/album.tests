@@ -1,5 +1,5 @@
 import test_tabs { BrowserTab, css }
-import ./player { build_spokes, open_game }
+import ./player { build_spokes, open_game, open_save, save_of }
 import ./rules/hex { Coordinate }
 
 with test_tabs
@@ -46,4 +46,23 @@ test "a town that's melted by mistake can be brought back to its place" {
   expect captions(tab) == ["29 sprites, 100% perfect"]
   tab.click("Bring it back")
   expect captions(tab) == ["29 sprites, 100% perfect", "13 sprites, 100% perfect"]
+}
+
+// These use the keyboard, since a pile of toasts can cover the album.
+fn melt_named(tab: BrowserTab, name: Str) { tab.press_in("Melt {name}", "enter") }
+
+fn bring_back(tab: BrowserTab, name: Str) {
+  toasts = tab.texts(css("[data-kind]"))
+  row = toasts.find_where(text => text.starts_with(name)) else panic("{name} has no toast")
+  tab.press_in(css("[data-kind]:nth-child({row + 1}) button", text: "Bring it back"), "enter")
+}
+
+fn names_in_album(tab: BrowserTab) -> List<Text> { tab.texts(css(".album strong")) }
+
+test "two towns that are melted and brought back don't change places" {
+  tab = open_save(save_of(album: ["7-cllslk", "7-cllslkslj", "7-cllslksljsli"]))
+  tab.click("Your snowflakes")
+  for name in ["Flurryfell", "Lacegate"] { melt_named(tab, name) }
+  for name in ["Flurryfell", "Lacegate"] { bring_back(tab, name) }
+  expect names_in_album(tab) == ["Flurryfell", "Lacegate", "Lacebridge"]
 }
