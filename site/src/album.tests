@@ -1,5 +1,7 @@
+import random
 import test_tabs { BrowserTab, css }
-import ./player { build_spokes, open_game, open_save, save_of }
+import ./names
+import ./player { build_spokes, open_game, open_save, record_of, save_of }
 import ./rules/hex { Coordinate }
 
 with test_tabs
@@ -65,4 +67,28 @@ test "two towns that are melted and brought back don't change places" {
   for name in ["Flurryfell", "Lacegate"] { melt_named(tab, name) }
   for name in ["Flurryfell", "Lacegate"] { bring_back(tab, name) }
   expect names_in_album(tab) == ["Flurryfell", "Lacegate", "Lacebridge"]
+}
+
+test "the album stays newest first as towns are melted, brought back and finished elsewhere" {
+  set_time_limit(120s)
+  var rng = random.new(each(0..3))
+  var codes = List.filled_by(4, seed => "{seed}-cllslk"), melted = List<Text>()
+  tab = open_save(save_of(album: codes))
+  tab.click("Your snowflakes")
+  for _ in 0..24 {
+    code = copy codes[rng.below(codes.size)]
+    if rng.below(8) == 0 {
+      codes.insert(0, "{codes.size}-cllslk")
+      tab.store(:local, "frost-town", save_of(album: codes.filter(other => not melted.has(other))))
+    } else if melted.has(code) {
+      bring_back(tab, names.name_of(record_of(code)))
+      melted.retain(other => other != code)
+    } else {
+      melt_named(tab, names.name_of(record_of(code)))
+      melted.push(code)
+    }
+
+    expect names_in_album(tab)
+      == codes.filter(other => not melted.has(other)).map(other => names.name_of(record_of(other)))
+  }
 }

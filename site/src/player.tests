@@ -31,7 +31,7 @@ pub fn open_game(is_phone: Bool = false) -> BrowserTab {
 pub fn record_of(code: Str) -> Record { link.read(code) else panic("the link can't be read") }
 
 // What the page saves for these towns, which are given as the codes of their links.
-pub fn save_of(building: Str? = none, album: [Str] = []) -> Text {
+pub fn save_of(building: Str? = none, album: [Text] = []) -> Text {
   town = json.encode(building.map(code => record_of(code)))
   "\{\"building\": {town}, \"album\": {json.encode(album.map(code => record_of(code)))}}"
 }
