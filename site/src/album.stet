@@ -58,10 +58,10 @@ view Entry(finished: Record, on.open) {
 action melt(finished: Record) {
   overlap if running
 
-  position = game.album.find(finished) else return
+  if not game.album.has(finished) { return }
   game.remove_from_album(finished)
   if await toasts.show_with_button("{names.name_of(finished)} has melted.", "Bring it back") {
-    game.restore_to_album(finished, position)
+    game.restore_to_album(finished)
   }
 }
 

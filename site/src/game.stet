@@ -19,6 +19,9 @@ Saved is Json
 live saved = storage.slot("frost-town", Saved {})
 var chosen = Piece.street
 
+// The album as of the latest melt, with each town that this tab has melted still in its place.
+var order_with_melted: List<Record> = []
+
 // The cell that the player is aiming at.
 pub var aim: Cell? = none
 
@@ -83,13 +86,22 @@ pub fn finish(seen: Record) -> Record {
 }
 
 pub fn remove_from_album(finished: Record) {
+  var order = copy @album
+  for other in @order_with_melted { put_back(edit order, other, @order_with_melted) }
+  @order_with_melted = order
   @saved.change(it => it.album.retain(other => other != finished))
 }
 
-pub fn restore_to_album(finished: Record, position: Int) {
-  @saved.change(it => {
-    if not it.album.has(finished) { it.album.insert(min(position, it.album.size), copy finished) }
-  })
+pub fn restore_to_album(finished: Record) {
+  order = @order_with_melted
+  @saved.change(it => put_back(edit it.album, finished, order))
+}
+
+// Puts a town that's missing ahead of those that come after it in `order`.
+fn put_back(edit towns: List<Record>, missing: Record, order: [Record]) {
+  if towns.has(missing) { return }
+  older = order[(order.find(missing) else panic("the town was never in the album"))..]
+  towns.insert(towns.find_where(other => older.has(other)) else towns.size, copy missing)
 }
 
 pub fn aim_at(cell: Cell?) {
