@@ -1,5 +1,5 @@
 // That the page's words have room.
-import test_tabs { css }
+import test_tabs { css, wait }
 import ./player { open_save, save_of }
 
 with test_tabs
@@ -8,4 +8,16 @@ test "the warning about a town that will be lost is clear of its question" {
   tab = open_save(save_of(building: "7-cllslk"))
   tab.click("Pop the bubble")
   expect not tab.bounding_box(css("dialog h2")).overlaps(tab.bounding_box(css("dialog p")))
+}
+
+test "no two parts of a dialog overlap" {
+  set_time_limit(120s)
+  tab = open_save(save_of(building: "7-cllslk"), is_phone: each(false, true))
+  for opener in ["Pop the bubble", "Finish", "How to play", "Your snowflakes"] {
+    tab.click(opener)
+    boxes = tab.bounding_boxes(css("dialog :is(h2, h3, button, p:not(li p), li)"))
+    for i, box in boxes { expect not boxes[..i].any(earlier => earlier.overlaps(box)) }
+    tab.press("escape")
+    wait(1s)
+  }
 }
