@@ -99,7 +99,8 @@ button:not(.primary, .plain, .ghost, .danger) { border: 1px solid var(--edge); b
 button:not(.primary, .plain, .danger):hover:enabled { background: var(--edge) }
 dialog { border: 1px solid var(--edge); background: #101b38 }
 dialog header { display: flex; align-items: center; justify-content: space-between }
-dialog h2 { margin: 0; font: 400 1.5rem/1.25 var(--font-heading); letter-spacing: 0 }
+dialog header h2 { margin: 0 }
+dialog h2 { font: 400 1.5rem/1.25 var(--font-heading); letter-spacing: 0 }
 
 h1 { margin: 0; font-weight: 400; letter-spacing: 0.01em }
 
