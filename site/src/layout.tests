@@ -1,6 +1,6 @@
 // That the page's words have room.
 import test_tabs { css, wait }
-import ./player { open_save, save_of }
+import ./player { choose, open_save, point_to, save_of }
 
 with test_tabs
 
@@ -20,4 +20,13 @@ test "no two parts of a dialog overlap" {
     tab.press("escape")
     wait(1s)
   }
+}
+
+test "a long reason in the forecast fits a narrow phone" {
+  tab = open_save(save_of(building: "7-cllflk"))
+  tab.resize(320, 700)
+  choose(tab, "Spire")
+  point_to(tab, 0, -2)
+  expect tab.has_text(css(".fate"), "no street beside it")
+  expect not tab.overflows_horizontally(css("html"))
 }
