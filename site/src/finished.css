@@ -65,4 +65,9 @@ li { margin: 0 }
 .story em { margin-inline-start: 0.5rem; color: #b9ffe9 }
 .story small { display: block; color: var(--mist); font-size: 0.8125rem }
 
-.actions { display: grid; grid-template-columns: 1fr 1fr; gap: 0.5rem }
+/* There are two columns, or one where the labels need it. */
+.actions {
+  display: grid;
+  grid-template-columns: repeat(auto-fit, minmax(max(9.5rem, 40%), 1fr));
+  gap: 0.5rem;
+}

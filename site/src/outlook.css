@@ -35,6 +35,7 @@ ul { margin: 0; padding: 0; list-style: none }
 
 .place, .built { color: var(--mist) }
 .ground { display: flex; gap: 0.4rem; align-items: center }
+.fate { white-space: normal }
 .sprites { font-variant-numeric: tabular-nums }
 .takes :is(.fate, .sprites) { color: #b9ffe9 }
 .thrives :is(.fate, .sprites) { color: var(--lamp) }
