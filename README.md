@@ -13,7 +13,7 @@ It's a web page with no server, drawn on a 2D canvas and written in Stet. Stet's
 
 Blow a bubble, or play today's, which is the same for everyone. Set the first crystal in the middle, and build outward with 15 streets, 4 spires and 7 fern gardens. Point at a cell to see what would become of each copy, and click to place it. On a touch screen, tap once to aim and again to place. The arrows and Enter work too, 1, 2 and 3 pick a tile, and Ctrl+Z undoes.
 
-Finish the town to learn its name, watch it grow again, and save a picture or a link. Your town and your album are kept in the browser.
+Finish the town to learn its name, watch it grow again, and save a picture or a link. Your town and your album are kept in the browser, and every tab shares them. A tab only pops, replaces or finishes the town that it was showing when you pressed the button, so whatever you've built in another tab since then is kept.
 
 ## The rules
 
@@ -46,9 +46,15 @@ None of this changes which copies take. It settles the score, and how the ice is
 - **Arms.** A tile grows from one of the tiles that are beside it when it freezes. It prefers a street or the first crystal, and then the tile that's the fewest growths from the first crystal. If that's a tie, turn the bubble until the new tile's spoke points north, and take the westernmost, and then the northernmost. A tile that grows from the first crystal starts its own spoke's arm. Any other belongs to the arm of the tile that it grew from, however far it has strayed. The first crystal counts as part of the north arm, which makes no difference on a real bubble.
 - **A knit** is a tile that, as it freezes, has ice around it in two or more separate stretches, which isn't all of one arm. It stays a knit, and no tile becomes one later.
 
-### An open question
+### Open questions
 
-Should a knit depend on the queue? Aiming the same tiles at other copies changed the score of 3 in 1,200 random games, by up to 7 sprites. A fairer rule would judge a whole wave at once, but any change would rescore old links and albums. For instance, `?town=2397735-clltlmsnlskktimsnnfpiskqtlqfogsjqsoisipshq` has 244 sprites, and would have 239 if each wave froze in the order that its copies were placed. So the order stays as it was, and tests hold it there.
+**Should a knit depend on the queue?** Aiming the same tiles at other copies changed the score of 3 in 1,200 random games, by up to 7 sprites. A fairer rule would judge a whole wave at once, but any change would rescore old links and albums. For instance, `?town=2397735-clltlmsnlskktimsnnfpiskqtlqfogsjqsoisipshq` has 244 sprites, and would have 239 if each wave froze in the order that its copies were placed. So the order stays as it was, and tests hold it there.
+
+**Should a link that's cut short be refused?** If the cut falls between two moves, as one in three does, it opens a smaller town with another name and no warning. A check letter would catch that in new links, but old ones have none and still have to open.
+
+**Should there be a Redo?** Holding Ctrl+Z takes back one tile after another, down to bare film, and only placing them again brings them back.
+
+**Should a save that can't be read be rescued?** The town and the album are one save. So one bad cell, which takes a hand edit or damage, hides them all, and the page says nothing. The next save keeps the old text under `frost-town.unread`, but the page can't bring it back. It could say so, and keep the towns that can be read.
 
 ## What's proved
 
@@ -70,7 +76,7 @@ No claim is about the page, so the proofs stop where it hands the rules a seed a
 
 ## What's checked as it runs
 
-- A link only opens if the rules accept every one of its moves. A saved town is followed up to its first refused move, and a save that names a cell off the bubble is set aside.
+- A link only opens if the rules accept every one of its moves. A saved town is followed up to its first refused move, and a save that names a cell off the bubble is set aside, with its whole album.
 - The page loads from and sends to no site but its own.
 
 ## What's only tested
@@ -78,7 +84,8 @@ No claim is about the page, so the proofs stop where it hands the rules a seed a
 - **Whole games, against a slow model** that shares no code with the rules (rules/model.tests, rules/games.tests). They're generated on real bubbles and on much rougher film, and include refused moves. After each move, the test compares every tile's wave, parent, arm and knit, the queue, the sprites of each tile and of each kind, each flaw's history, the percentage and the forecast. It's what checks the number of each tile, and that no copy leans on ice that froze after it.
 - **That old links and albums stay as they were** (old_towns.tests). It pins every cell of 301 films, and the name, figures, tiles and setbacks of six towns. One link and one save are opened on the page too. Other seeds and towns aren't pinned.
 - That a town comes back from its link, that a 100% perfect town looks the same when it's turned, the mix of ground on a film, the ranks, and the wording of each history.
-- The page, in Chromium: the mouse, touch and keys, Undo, saving, two tabs, the album, the figures and lists, and sample pixels of the canvas.
+- That no control loses another tab's town (two_tabs.tests), that a double click spends at most one tile, and that melted towns come back to their places in the album.
+- The rest of the page, in Chromium: the mouse, touch and keys, Undo, saving, the figures and lists, that its words fit a phone, and sample pixels of the canvas.
 
 The notes that a placement plays are tested, but not how they sound. How the shapes and the saved picture look was checked by eye.
 
