@@ -60,7 +60,10 @@ fn replace_town(seen: Record?, next: Record?) -> Bool {
     true
   })
 
-  if not is_replaced { toasts.show("Your town has changed in another tab, so it's been kept.") }
+  if not is_replaced {
+    toasts.show("Your town has changed in another tab, so it's been kept.")
+  }
+
   is_replaced
 }
 
