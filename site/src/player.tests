@@ -10,6 +10,13 @@ pub const bubble = css("#bubble")
 
 pub const surface = css(".surface")
 
+// These two links are in the form that the page first made.
+pub const sleethollow =
+  "7-cllslksljslislhflgslfslesldslctmbskgtkcskismhsjjfjhsjitlbsmffnfsngfkefmdfkktmcfne"
+
+pub const rimecombe =
+  "14-cllflksljfmifkjtlitkjslhtlgtkhfmgskifjisngfiislffmeskgsmfslesldskeslcslbsmdsjesnc"
+
 // The picture stands still unless it `is_moving`, so that its colors can be read.
 pub fn new_tab(is_phone: Bool = false, is_moving: Bool = false) -> BrowserTab {
   tab = open_blank_tab()
