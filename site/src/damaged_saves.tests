@@ -1,6 +1,11 @@
 // What the page makes of a save that it can't wholly read.
+import json
+import random
 import test_tabs { BrowserTab, css, role }
-import ./player { click_cell, new_tab, open_save, rimecombe, save_of, sleethollow, sprites }
+import ./names
+import ./player {
+  click_cell, new_tab, open_save, record_of, rimecombe, save_of, sleethollow, sprites,
+}
 
 with test_tabs
 
@@ -53,4 +58,63 @@ test "a save in which nothing can be read says so, and no save says nothing" {
   tab.click("Blow a bubble")
   expect sprites(tab) == "0 sprites" and tab.count(css(".alert")) == 0
   expect tab.stored(:local, "frost-town.unread") == `{"building": {"se`
+}
+
+// Ways to spoil a town's text. With the last four, the save isn't even JSON.
+fn spoilings(town: Str) -> List<Text> {
+  [
+    town.replace_first(`"seed":`, `"seed":-`),
+    town.replace_first(`"seed":`, `"seed":99999999999999999999`),
+    town.replace_first("seed", "sééd"),
+    town.replace_first("street", "moat"),
+    town.replace_first(`"q":0`, `"q":11`),
+    town.replace_first(`"q":0`, `"q":0,"q":1`),
+    "\{}",
+    `"a town"`,
+    town.replace_first(`"q":0`, `"q":`),
+    town.replace_first(`"street"`, `"street`),
+    town[1..],
+    town[..town.size / 2],
+  ]
+}
+
+test "whichever towns are damaged, and however, the others are shown in order and kept" {
+  set_time_limit(120s)
+  var rng = random.new(each(0..2))
+  towns = List.filled_by(4, i => record_of("{i + 1}-cllslk"))
+  tab = open_save(save_of())
+  tab.click("Your snowflakes")
+  for way in 0..spoilings("town").size {
+    // At least one town is whole, and at least one isn't.
+    var is_whole = [true, false, rng.below(2) == 0, rng.below(2) == 0]
+    rng.shuffle(edit is_whole)
+    var texts = List<Text>(), album = List<Text>()
+    for i, town in towns {
+      texts.push(if is_whole[i] { json.encode(town) } else { spoilings(json.encode(town))[way] })
+      if i > 0 and is_whole[i] { album.push(names.name_of(town)) }
+    }
+
+    damaged = "\{\"building\": {texts[0]}, \"album\": [{texts[1..].join(", ")}]}"
+    tab.store(:local, "frost-town", damaged)
+    left_out = is_whole.count(it => not it).with_noun("saved town", "saved towns")
+    title = if is_whole[0] { "Bubble 1" } else { "Six Sided Frost Town" }
+    expect tab.texts(css("h1")) == [title] and tab.texts(css(".album strong")) == album
+    expect tab.texts(css(".alert")) == ["{left_out} couldn't be read."]
+
+    tab.press_in("Melt {album.pop() else continue}", "enter")
+    expect tab.texts(css("h1")) == [title] and tab.texts(css(".album strong")) == album
+    expect tab.stored(:local, "frost-town")?.count("seed") == is_whole.count(it => it) - 1
+    expect tab.stored(:local, "frost-town.unread") == damaged
+  }
+}
+
+test "a tab that hasn't heard of a damaged save keeps its other towns too" {
+  set_time_limit(120s)
+  tab = open_save(save_of(building: "7-cllslkslj"))
+  damaged = whole_save().replace(`"seed":14`, `"seed":-14`)
+  tab.store(:local, "frost-town", damaged, is_heard: false)
+  click_cell(tab, 0, -3)
+  tab.reload()
+  expect sprites(tab) == "41 sprites" and names_in_album(tab) == ["Sleethollow"]
+  expect tab.stored(:local, "frost-town.unread") == damaged
 }
