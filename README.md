@@ -15,6 +15,8 @@ Blow a bubble, or play today's, which is the same for everyone. Set the first cr
 
 Finish the town to learn its name, watch it grow again, and save a picture or a link. Your town and your album are kept in the browser, and every tab shares them. A tab only pops, replaces or finishes the town that it was showing when you pressed the button, so whatever you've built in another tab since then is kept.
 
+A saved town that can't be read is left out, and the others are shown in their order. Until it next saves, the page says how many it left out, or that it could read none. That save keeps the damaged text under `frost-town.unread`, in place of any earlier one. If the text isn't even JSON, as when it's cut short, the towns that are still whole are picked out of it, and the count covers only those that have left a trace.
+
 ## The rules
 
 - A placement makes one copy in each distinct symmetric cell. That's six, or one at the center. A cell that already has ice is left alone.
@@ -54,8 +56,6 @@ None of this changes which copies take. It settles the score, and how the ice is
 
 **Should there be a Redo?** Holding Ctrl+Z takes back one tile after another, down to bare film, and only placing them again brings them back.
 
-**Should a save that can't be read be rescued?** The town and the album are one save. So one bad cell, which takes a hand edit or damage, hides them all, and the page says nothing. The next save keeps the old text under `frost-town.unread`, but the page can't bring it back. It could say so, and keep the towns that can be read.
-
 ## What's proved
 
 These hold for every film and every sequence of placements. The claims are in site/src/rules/.
@@ -76,7 +76,7 @@ No claim is about the page, so the proofs stop where it hands the rules a seed a
 
 ## What's checked as it runs
 
-- A link only opens if the rules accept every one of its moves. A saved town is followed up to its first refused move, and a save that names a cell off the bubble is set aside, with its whole album.
+- A link only opens if the rules accept every one of its moves. A saved town is followed up to its first refused move, and one with a bad seed, an unknown piece or a cell off the bubble is left out.
 - The page loads from and sends to no site but its own.
 
 ## What's only tested
@@ -84,6 +84,7 @@ No claim is about the page, so the proofs stop where it hands the rules a seed a
 - **Whole games, against a slow model** that shares no code with the rules (rules/model.tests, rules/games.tests). They're generated on real bubbles and on much rougher film, and include refused moves. After each move, the test compares every tile's wave, parent, arm and knit, the queue, the sprites of each tile and of each kind, each flaw's history, the percentage and the forecast. It's what checks the number of each tile, and that no copy leans on ice that froze after it.
 - **That old links and albums stay as they were** (old_towns.tests). It pins every cell of 301 films, and the name, figures, tiles and setbacks of six towns. One link and one save are opened on the page too. Other seeds and towns aren't pinned.
 - That a town comes back from its link, that a 100% perfect town looks the same when it's turned, the mix of ground on a film, the ranks, and the wording of each history.
+- That a damaged town hides and loses no other, and is counted and kept aside (damaged_saves.tests, rules/save.tests).
 - That no control loses another tab's town (two_tabs.tests), that a double click spends at most one tile, and that melted towns come back to their places in the album.
 - The rest of the page, in Chromium: the mouse, touch and keys, Undo, saving, the figures and lists, that its words fit a phone, and sample pixels of the canvas.
 

@@ -5,10 +5,12 @@ import widgets/tooltips
 import ./building { Building }
 import ./commands
 import ./finished { Finished }
+import ./game
 import ./scene
 import ./stage { Stage }
 import ./toolbar { Toolbar }
 import ./welcome { Welcome }
+import ./words
 
 view Page() {
   var listener = shortcuts.Listener()
@@ -27,6 +29,11 @@ view Page() {
           <p class="alert warning" role="alert">
             "The town in that link couldn't be read. Part of the link may be missing."
           </p>
+        }
+        if game.is_save_unreadable {
+          <p class="alert warning" role="alert">"The saved towns couldn't be read."</p>
+        } else if game.towns_left_out is some(count) {
+          <p class="alert warning" role="alert">{words.damage_report(count)}</p>
         }
         match scene.screen {
           :welcome => <Welcome/>

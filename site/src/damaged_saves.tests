@@ -118,3 +118,16 @@ test "a tab that hasn't heard of a damaged save keeps its other towns too" {
   expect sprites(tab) == "41 sprites" and names_in_album(tab) == ["Sleethollow"]
   expect tab.stored(:local, "frost-town.unread") == damaged
 }
+
+test "the damaged text is still kept aside if there was no room at the first save" {
+  set_time_limit(120s)
+  damaged = whole_save().replace(`"seed":14`, `"seed":-14`)
+  tab = open_save(damaged)
+  tab.set_storage_full(true)
+  click_cell(tab, 0, -3)
+  tab.set_storage_full(false)
+  click_cell(tab, 0, -4)
+  tab.reload()
+  expect sprites(tab) == "53 sprites" and names_in_album(tab) == ["Sleethollow"]
+  expect tab.stored(:local, "frost-town.unread") == damaged
+}

@@ -1,5 +1,4 @@
 // The town that's being built, and what the player has in hand.
-import json { Json }
 import storage
 import widgets/toasts
 import ./rules/census
@@ -8,15 +7,14 @@ import ./rules/forecast { Forecast }
 import ./rules/hex { Cell }
 import ./rules/pieces { Piece }
 import ./rules/record { Record }
+import ./rules/save { Saved }
 import ./rules/town { Move }
 import ./sound
 import ./tune
 
-// The album has the finished towns, newest first.
-data Saved { building: Record? = none, album: List<Record> = [] }
-Saved is Json
+const save_key = "frost-town"
 
-live saved = storage.slot("frost-town", Saved {})
+live saved = storage.slot(save_key, Saved {}, from_text: save.read)
 var chosen = Piece.street
 
 // The album as of the latest melt, with each town that this tab has melted still in its place.
@@ -25,6 +23,8 @@ var order_with_melted: List<Record> = []
 // The cell that the player is aiming at.
 pub var aim: Cell? = none
 
+pub live is_save_unreadable = @saved.is_unreadable
+pub live towns_left_out = @saved.value.left_out
 pub live album = @saved.value.album
 pub live building = @saved.value.building
 pub live is_building = @building is not none
@@ -51,10 +51,22 @@ pub live outlook: Forecast? = @aimed_move.map(move => forecast.of(@town, move))
 
 fn move_at(cell: Cell?) -> Move? { Move { piece: try @piece_in_hand, cell: try cell } }
 
+// Keeps a damaged text aside first, which the slot would only do if none of it could be read.
+fn change_save<R: Owned>(make_change: pure fn(edit Saved) -> R) -> R {
+  if Storage.get(:local, save_key) is some(text) and save.is_damaged(text) {
+    _ = Storage.set(:local, "{save_key}.unread", text)
+  }
+
+  @saved.change(it => {
+    it.left_out = none
+    make_change(edit it)
+  })
+}
+
 // Another tab can change the town while a question is up, or without this tab hearing of it. So
 // `seen` is the town that the player had in front of them, and any other is left alone.
 fn replace_town(seen: Record?, next: Record?) -> Bool {
-  is_replaced = @saved.change(it => {
+  is_replaced = change_save(it => {
     if it.building is not none and it.building != seen { return false }
     it.building = copy next
     true
@@ -80,7 +92,7 @@ pub fn abandon(seen: Record?) { _ = replace_town(seen, none) }
 // Moves `seen` to the album, and returns it. Any other town that's being built is left alone.
 pub fn finish(seen: Record) -> Record {
   finished = Record { ..seen, moves: record.replay(film.blow(seen.seed), seen.moves).moves }
-  @saved.change(it => {
+  change_save(it => {
     if it.building == seen { it.building = none }
     if not it.album.has(finished) { it.album.insert(0, copy finished) }
   })
@@ -92,12 +104,12 @@ pub fn remove_from_album(finished: Record) {
   var order = copy @album
   for other in @order_with_melted { put_back(edit order, other, @order_with_melted) }
   @order_with_melted = order
-  @saved.change(it => it.album.retain(other => other != finished))
+  change_save(it => it.album.retain(other => other != finished))
 }
 
 pub fn restore_to_album(finished: Record) {
   order = @order_with_melted
-  @saved.change(it => put_back(edit it.album, finished, order))
+  change_save(it => put_back(edit it.album, finished, order))
 }
 
 // Puts a town that's missing ahead of those that come after it in `order`.
@@ -133,7 +145,7 @@ pub fn undo() {
 fn save_moves(moves: [Move]) {
   seen = @building
   changed = Record { seed: @seed, moves }
-  @saved.change(it => if it.building is not none and it.building == seen {
+  change_save(it => if it.building is not none and it.building == seen {
     it.building = copy changed
   })
 }

@@ -132,3 +132,8 @@ pub fn story_of(flaw: Flaw) -> Text {
 
   "{mishaps.join(" ")} {ending}"
 }
+
+pub fn damage_report(towns_left_out: Int) -> Text {
+  if towns_left_out == 0 { return "Part of the save couldn't be read." }
+  "{towns_left_out.with_noun("saved town", "saved towns")} couldn't be read."
+}

@@ -62,3 +62,7 @@ test "a flaw tells what its copy was waiting for" {
 }
 
 expect [-3, 0, 12].map(signed) == ["−3", "+0", "+12"]
+
+test "damage that shows no trace of a town isn't reported as 0 towns" {
+  expect damage_report(0) == "Part of the save couldn't be read."
+}
