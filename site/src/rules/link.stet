@@ -38,6 +38,11 @@ pub fn read(code: Str) -> Record? {
   Record { seed, moves }
 }
 
+pub proof fn a_cut_code_opens_nothing(record: Record, cut: Str) {
+  spec code = code_for(record)
+  claim if code.starts_with(cut) and cut != code { read(cut) is none }
+}
+
 fn read_move(letters: [u8]) -> Move? {
   [letter, q, r] = letters else return none
   Move {
