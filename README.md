@@ -15,6 +15,8 @@ Blow a bubble, or play today's, which is the same for everyone. Set the first cr
 
 Finish the town to learn its name, watch it grow again, and save a picture or a link. Your town and your album are kept in the browser, and every tab shares them. A tab only pops, replaces or finishes the town that it was showing when you pressed the button, so whatever you've built in another tab since then is kept.
 
+A link such as `?town=x7ycllslkz` ends with a z, so one that's cut short opens no town, and the page warns of it. Old links, such as `?town=7-cllslk`, still open the same towns. But nothing marks their end, so one that's cut between two moves opens a smaller town, with no warning.
+
 A saved town that can't be read is left out, and the others are shown in their order. Until it next saves, the page says how many it left out, or that it could read none. That save keeps the damaged text under `frost-town.unread`, in place of any earlier one. If the text isn't even JSON, as when it's cut short, the towns that are still whole are picked out of it, and the count covers only those that have left a trace.
 
 ## The rules
@@ -52,8 +54,6 @@ None of this changes which copies take. It settles the score, and how the ice is
 
 **Should a knit depend on the queue?** Aiming the same tiles at other copies changed the score of 3 in 1,200 random games, by up to 7 sprites. A fairer rule would judge a whole wave at once, but any change would rescore old links and albums. For instance, `?town=2397735-clltlmsnlskktimsnnfpiskqtlqfogsjqsoisipshq` has 244 sprites, and would have 239 if each wave froze in the order that its copies were placed. So the order stays as it was, and tests hold it there.
 
-**Should a link that's cut short be refused?** If the cut falls between two moves, as one in three does, it opens a smaller town with another name and no warning. A check letter would catch that in new links, but old ones have none and still have to open.
-
 **Should there be a Redo?** Holding Ctrl+Z takes back one tile after another, down to bare film, and only placing them again brings them back.
 
 ## What's proved
@@ -70,6 +70,7 @@ These hold for every film and every sequence of placements. The claims are in si
 - **Each tile houses the sprites that the rules give it.** Adding them up is only tested. (census.stet)
 - **The forecast comes true.** It lists each copy once, and for a tile that the player has, says that a copy takes exactly when placing it would freeze that copy. The rest of the forecast is only tested. (forecast.stet)
 - **No link can crash or hang the rules.** Reading any text as a link, blowing a film, making or replaying any moves, and working out the score, the percentage and the forecast all end without a panic. That says nothing about how long they take, running out of memory, or the code that words and draws the result. A replay follows its moves up to the first that's refused. (link.stet, film.stet, town.stet, record.stet, census.stet, flaws.stet, forecast.stet)
+- **No new link that's cut short opens a town.** Every shorter beginning of the code that's made for any town is refused. That the whole code opens it, and that the page's three kinds of link use that code, are only tested. (link.stet)
 - **Every town gets a fair start.** A bubble's center and the six cells around it are clear. (film.stet)
 
 No claim is about the page, so the proofs stop where it hands the rules a seed and moves, and shows their answers.

@@ -1,6 +1,7 @@
 // That a link opens the town that was shared, or none.
 import test_tabs { BrowserTab, css, role }
-import ./player { new_tab, open_save, save_of, sleethollow }
+import ./player { new_tab, open_save, rimecombe, save_of, sleethollow }
+import ./rules/link
 
 with test_tabs
 
@@ -10,6 +11,12 @@ const sleethollow_shown: List<Text> = [
   "Sleethollow",
   "A capital of 707 sprites on bubble 7, and 96% perfect",
   "The history of 11 flaws",
+]
+
+const rimecombe_shown: List<Text> = [
+  "Rimecombe",
+  "A town of 481 sprites on bubble 14, and 95% perfect",
+  "The history of 15 flaws",
 ]
 
 // The name and figures of the town that a code opens, or else the page's warning.
@@ -30,6 +37,27 @@ test "a copied link that has lost its last 24 letters opens no town" {
   code = code_in(tab.copied())
   expect opened(tab, code) == sleethollow_shown
   expect opened(tab, code[..code.size - 24]) == [warning]
+  for size in 1..code.size { expect link.read(code[..size]) is none }
+}
+
+test "a full town's link in the album opens it only when it's whole" {
+  set_time_limit(120s)
+  tab = open_save(save_of(album: [rimecombe]))
+  tab.click("Your snowflakes")
+  code = code_in(tab.attribute(css(".album a"), "href"))
+  expect opened(tab, code) == rimecombe_shown
+  for size in 1..code.size { expect link.read(code[..size]) is none }
+}
+
+test "an old link opens as it did, even when it's cut" {
+  set_time_limit(120s)
+  tab = new_tab()
+  expect opened(tab, rimecombe) == rimecombe_shown
+  expect opened(tab, sleethollow[..sleethollow.size - 24]) == [
+    "Silverhaven",
+    "A town of 480 sprites on bubble 7, and 99% perfect",
+    "The history of 6 flaws",
+  ]
 }
 
 test "every link that the page makes opens its town, and no beginning of it opens any" {

@@ -9,7 +9,7 @@ import ./showcase { showcase }
 with test_tabs
 
 // This is five streets along the spokes of bubble 7, and then a spire on each tip.
-const short_town = "/?town=7-cllslksljslislhslgtlf"
+const short_town = "/?town=x7ycllslksljslislhslgtlfz"
 
 fn open_town(address: Str, is_moving: Bool = false) -> BrowserTab {
   tab = new_tab(is_moving: is_moving)

@@ -1,6 +1,7 @@
 // Ways to take a finished town away from the page.
 import browser
 import icons { Icon }
+import router
 import widgets/toasts
 import ./art/postcard
 import ./names
@@ -29,6 +30,8 @@ fn copy_link() {
   if await Clipboard.write(address) {
     toasts.show("The link is copied. Whoever opens it will see this town grow.", kind: :success)
   } else {
+    // The town may have been opened by an old link, which isn't the one to pass on.
+    if scene.screen == :finished { router.replace(scene.address_of(scene.exhibit)) }
     toasts.show("This browser wouldn't copy it. The page's address is the same link.", kind: :error)
   }
 }

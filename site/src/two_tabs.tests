@@ -36,7 +36,7 @@ test "a question is still answered if the other tab has only finished the town" 
   tab.click("Finish")
   tab.store(:local, "frost-town", finished)
   tab.click("Finish now")
-  expect tab.address() == "/?town=7-cllslk"
+  expect tab.address() == "/?town=x7ycllslkz"
   tab.click("Your snowflakes")
   expect tab.texts(css(".album small")) == ["13 sprites, 100% perfect"]
 }

@@ -1,5 +1,8 @@
-// A town as a short code that fits in a link, such as "7-cllslk". The seed comes first. Then each
-// move is a letter for its piece, and a letter for each of its coordinates.
+// A town as a short code that fits in a link, such as "x7ycllslkz". The seed is between x and y.
+// Then each move is a letter for its piece, and a letter for each of its coordinates. No move has a
+// z, so a code that doesn't end with one has been cut short.
+//
+// An old code, such as "7-cllslk", has nothing to mark its end. It's still read, but never made.
 import ./film { Seed }
 import ./hex { max_coordinate }
 import ./pieces { Piece }
@@ -14,7 +17,9 @@ table letter_for(piece: Piece) -> u8 {
 }
 
 pub fn code_for(record: Record) -> Text {
-  var code = "{record.seed}-"
+  claim result.bytes.first() == 'x' and not result.bytes[..result.size - 1].has('z')
+
+  var code = "x{record.seed}y"
   for move in record.moves {
     code.push(letter_for(move.piece))
     for coordinate in [move.cell.q, move.cell.r] {
@@ -22,6 +27,7 @@ pub fn code_for(record: Record) -> Text {
     }
   }
 
+  code.push('z')
   code
 }
 
@@ -29,8 +35,15 @@ pub fn code_for(record: Record) -> Text {
 pub fn read(code: Str) -> Record? {
   claim terminates
   claim never panics
+  claim if result is not none { code.size > 0 and (code[0] != 'x' or code.bytes.last() == 'z') }
 
-  (digits, some(letters)) = code.cut('-') else return none
+  parts = if code.strip_prefix("x") is some(rest) {
+    (try rest.strip_suffix("z")).cut('y')
+  } else {
+    code.cut('-')
+  }
+
+  (digits, some(letters)) = parts else return none
   seed = try Seed.of(try digits.parse_digits(10))
   var moves = List<Move>()
   for move_letters in letters.bytes.chunks(3) { moves.push(try read_move(move_letters)) }

@@ -3,7 +3,8 @@ import ./town { Town }
 
 test "a code spells out the seed and the moves" {
   moves = [Move { piece: :crystal, cell: at(0, 0) }, Move { piece: :street, cell: at(0, -1) }]
-  expect code_for(Record { seed: 7, moves }) == "7-cllslk"
+  expect code_for(Record { seed: 7, moves }) == "x7ycllslkz"
+  expect read(each("x7ycllslkz", "7-cllslk")) == Record { seed: 7, moves }
 }
 
 test "any town comes back from its code" (seed: Seed, choices: [u16; 16]) {
@@ -17,7 +18,7 @@ test "every move has letters of its own, which are safe in a link" {
   for piece in Piece.all {
     for cell in hex.all_cells() {
       move = Move { piece, cell }
-      letters = code_for(Record { seed: 7, moves: [move] }).bytes[2..]
+      letters = code_for(Record { seed: 7, moves: [move] }).bytes[3..6]
       expect letters.all(letter => letter is 'a'..='z') and read_move(letters) == move
     }
   }
@@ -34,6 +35,13 @@ test "a code that's damaged, or that breaks the rules, isn't read" {
   illegal = ["7-slk", "7-cllslj", "7-cllcll", "7-cllslkslk"]
   expect read(each(damaged)) is none
   expect read(each(illegal)) is none
+  for code in damaged { expect read("x{code.replace("-", "y")}z") is none }
+  for code in illegal { expect read("x{code.replace("-", "y")}z") is none }
+}
+
+test "a code that has lost its start, or mixes the two forms, isn't read" {
+  expect read("x14ycllflkz"[each(1..11)..]) is none
+  for code in ["x7-cll", "x7-cllz", "7-cllz", "7ycll", "x7ycllzslk"] { expect read(code) is none }
 }
 
 test "no text makes the reader panic" (text: Text) {
