@@ -1,9 +1,11 @@
 // Putting back the tiles that have been undone.
+import random
 import test_tabs { BrowserTab, css, role, wait }
 import ./player {
-  build_spokes, choose, click_cell, new_tab, open_game, open_save, point_to, save_of, sprites,
-  tiles_left,
+  build_spokes, choose, click_cell, new_tab, open_game, open_save, point_to, record_of, save_of,
+  sprites, tiles_left,
 }
+import ./rules/save
 
 with test_tabs
 
@@ -75,4 +77,97 @@ test "the help tells of Redo" {
   tab.click("How to play")
   expect tab.has_text(role(:dialog), "Redo puts back")
   expect tab.has_text(css("dialog dl"), "Redo") and tab.has_text(css("dialog dl"), "Shift")
+}
+
+type Step = undo | redo | place | dither | album_changes | town_changes
+
+// The model is a link's code, and the letters of the moves that have been taken off its end.
+test "through any mix of steps, Redo puts back just what Undo took from this town" {
+  set_time_limit(180s)
+  var rng = random.new(each(0..2))
+  var code = "7-cllslktmjsljfmi", undone = ""
+  tab = open_save(save_of(building: code))
+  var steps =
+    Step.all.flat_map(step => List.filled(if step is :undo | :redo { 12 } else { 2 }, step))
+  rng.shuffle(edit steps)
+  for i, step in steps {
+    match step {
+      :undo => if code != "7-cll" {
+        tab.press("ctrl+z")
+        undone = code.last_bytes(3) + undone
+        code.truncate(code.size - 3)
+      }
+      :redo => {
+        tab.press("ctrl+shift+z")
+        code += undone.first_bytes(3)
+        undone = undone.trim_prefix(undone.first_bytes(3))
+      }
+      :place => {
+        // This is the next street along the north spoke.
+        ring = code.count("sl") + 1
+        tab.press("1")
+        click_cell(tab, 0, -ring)
+        code += "sl{Char("lkjihg"[ring])}"
+        undone = ""
+      }
+      :dither => {
+        tab.press("2")
+        click_cell(tab, 0, -9)
+      }
+      :album_changes => {
+        changed = save_of(building: code, album: ["{i}-cll"])
+        tab.store(:local, "frost-town", changed, is_heard: rng.below(2) == 0)
+      }
+      :town_changes => {
+        code = if code == "7-cllslkfmjslj" { "7-cllslkslj" } else { "7-cllslkfmjslj" }
+        undone = ""
+        tab.store(:local, "frost-town", save_of(building: code))
+      }
+    }
+
+    expect save.read(tab.stored(:local, "frost-town") else "")?.building == record_of(code)
+    expect tab.is_disabled("Redo") == undone.is_empty()
+  }
+}
+
+test "Redo doesn't carry over to the next town, even if that looks the same" {
+  set_time_limit(120s)
+  bare = `{"building": {"seed": 7}}`
+  tab = open_save(save_of(building: "7-cll", album: ["7-cll"]))
+  tab.click("Undo")
+  tab.click("Your snowflakes")
+  tab.click(css(".album a"))
+  tab.click("Build on this bubble")
+  expect tab.is_disabled("Redo")
+
+  click_cell(tab, 0, 0)
+  tab.click("Undo")
+  tab.click("Pop the bubble")
+  tab.store(:local, "frost-town", bare)
+  expect tab.is_disabled("Redo")
+
+  build_spokes(tab, 2)
+  tab.click("Undo")
+  tab.click("Finish")
+  tab.click("Finish now")
+  tab.store(:local, "frost-town", save_of(building: "7-cllslk"))
+  tab.click("Back to my town")
+  expect tab.is_disabled("Redo")
+
+  // Another tab places a tile, and takes it back.
+  tab.click("Undo")
+  tab.store(:local, "frost-town", save_of(building: "7-cllflk"))
+  tab.store(:local, "frost-town", save_of(building: "7-cll"))
+  expect tab.is_disabled("Redo")
+}
+
+test "Redo outlasts another tab's change to the album" {
+  set_time_limit(120s)
+  tab = open_save(save_of(building: "7-cllslkslj"))
+  tab.click("Undo")
+  changed = save_of(building: "7-cllslk", album: ["8-cll"])
+  tab.store(:local, "frost-town", changed, is_heard: each(true, false))
+  tab.click("Undo")
+  click_times(tab, "Redo", 2)
+  expect sprites(tab) == "29 sprites"
 }
