@@ -11,7 +11,9 @@ It's a web page with no server, drawn on a 2D canvas and written in Stet. Stet's
 
 ## How to play
 
-Blow a bubble, or play today's, which is the same for everyone. Set the first crystal in the middle, and build outward with 15 streets, 4 spires and 7 fern gardens. Point at a cell to see what would become of each copy, and click to place it. On a touch screen, tap once to aim and again to place. The arrows and Enter work too, 1, 2 and 3 pick a tile, and Ctrl+Z undoes.
+Blow a bubble, or play today's, which is the same for everyone. Set the first crystal in the middle, and build outward with 15 streets, 4 spires and 7 fern gardens. Point at a cell to see what would become of each copy, and click to place it. On a touch screen, tap once to aim and again to place. The arrows and Enter work too, 1, 2 and 3 pick a tile, Ctrl+Z undoes, and Ctrl+Shift+Z redoes.
+
+Redo puts back the tile that was most recently taken back, until all are back. What could be redone ends when you place a tile, pop, finish or start a town, or reload, and when another tab changes the town. Aiming, picking a tile, a refused placement and a change to the album don't end it.
 
 Finish the town to learn its name, watch it grow again, and save a picture or a link. Your town and your album are kept in the browser, and every tab shares them. A tab only pops, replaces or finishes the town that it was showing when you pressed the button, so whatever you've built in another tab since then is kept.
 
@@ -54,8 +56,6 @@ None of this changes which copies take. It settles the score, and how the ice is
 
 **Should a knit depend on the queue?** Aiming the same tiles at other copies changed the score of 3 in 1,200 random games, by up to 7 sprites. A fairer rule would judge a whole wave at once, but any change would rescore old links and albums. For instance, `?town=2397735-clltlmsnlskktimsnnfpiskqtlqfogsjqsoisipshq` has 244 sprites, and would have 239 if each wave froze in the order that its copies were placed. So the order stays as it was, and tests hold it there.
 
-**Should there be a Redo?** Holding Ctrl+Z takes back one tile after another, down to bare film, and only placing them again brings them back.
-
 ## What's proved
 
 These hold for every film and every sequence of placements. The claims are in site/src/rules/.
@@ -71,6 +71,7 @@ These hold for every film and every sequence of placements. The claims are in si
 - **The forecast comes true.** It lists each copy once, and for a tile that the player has, says that a copy takes exactly when placing it would freeze that copy. The rest of the forecast is only tested. (forecast.stet)
 - **No link can crash or hang the rules.** Reading any text as a link, blowing a film, making or replaying any moves, and working out the score, the percentage and the forecast all end without a panic. That says nothing about how long they take, running out of memory, or the code that words and draws the result. A replay follows its moves up to the first that's refused. (link.stet, film.stet, town.stet, record.stet, census.stet, flaws.stet, forecast.stet)
 - **No new link that's cut short opens a town.** Every shorter beginning of the code that's made for any town is refused. That the whole code opens it, and that the page's three kinds of link use that code, are only tested. (link.stet)
+- **Undo and Redo lose nothing.** Each takes back or puts back one move, if there is one, and keeps the bubble and the whole run of moves. So as many Redos as Undos give the same town. When the page forgets what could be redone, and that it leaves any other town alone, are only tested. (history.stet)
 - **Every town gets a fair start.** A bubble's center and the six cells around it are clear. (film.stet)
 
 No claim is about the page, so the proofs stop where it hands the rules a seed and moves, and shows their answers.
@@ -87,7 +88,7 @@ No claim is about the page, so the proofs stop where it hands the rules a seed a
 - That a town comes back from its link, that a 100% perfect town looks the same when it's turned, the mix of ground on a film, the ranks, and the wording of each history.
 - That a damaged town hides and loses no other, and is counted and kept aside (damaged_saves.tests, rules/save.tests).
 - That no control loses another tab's town (two_tabs.tests), that a double click spends at most one tile, and that melted towns come back to their places in the album.
-- The rest of the page, in Chromium: the mouse, touch and keys, Undo, saving, the figures and lists, that its words fit a phone, and sample pixels of the canvas.
+- The rest of the page, in Chromium: the mouse, touch and keys, Undo, Redo, saving, the figures and lists, that its words fit a phone, and sample pixels of the canvas.
 
 The notes that a placement plays are tested, but not how they sound. How the shapes and the saved picture look was checked by eye.
 
@@ -101,4 +102,4 @@ The page uses Stet's look, icons, dialogs, toasts, tooltips and shortcuts. It le
 
 - extra/zoomable, because its double click, drag and arrow keys are how a tile is aimed and placed. The browser's own pinch zoom is left on.
 - extra/data_table, because the six copies and the legend are short lists in a fixed order, with no headers and nothing to sort or filter.
-- extra/undo, because dropping the last saved move is simpler, and still works after a reload.
+- extra/undo, because dropping the last saved move is simpler, and still works after a reload, where its history would be empty. Redo only has to keep the dropped moves.

@@ -23,6 +23,10 @@ pub view Building() {
       <Icon name={icons.undo_2}/>
       "Undo"
     </button>
+    <button disabled={not game.can_redo} on.click={game.redo()}>
+      <Icon name={icons.redo_2}/>
+      "Redo"
+    </button>
     <button
       class.primary={game.is_complete}
       disabled={game.town.moves.size <= 1}

@@ -3,18 +3,20 @@ import widgets/shortcuts { Command }
 import ./game
 import ./rules/pieces { Piece }
 
-pub type Action = choose(Piece) | undo
+pub type Action = choose(Piece) | undo | redo
 
 pub const while_building: List<Command<Action>> = [
   Command { id: :choose(:street), label: "Pick up a street", keys: "1" },
   Command { id: :choose(:spire), label: "Pick up a spire", keys: "2" },
   Command { id: :choose(:fern), label: "Pick up a fern garden", keys: "3" },
   Command { id: :undo, label: "Undo", keys: "mod+z" },
+  Command { id: :redo, label: "Redo", keys: "mod+shift+z" },
 ]
 
 pub fn run(action: Action) {
   match action {
     :choose(piece) => game.choose(piece)
     :undo => game.undo()
+    :redo => game.redo()
   }
 }

@@ -5,6 +5,7 @@ import ./rules/census
 import ./rules/film { Seed }
 import ./rules/forecast { Forecast }
 import ./rules/hex { Cell }
+import ./rules/history { History }
 import ./rules/pieces { Piece }
 import ./rules/record { Record }
 import ./rules/save { Saved }
@@ -14,8 +15,11 @@ import ./tune
 
 const save_key = "frost-town"
 
-live saved = storage.slot(save_key, Saved {}, from_text: save.read)
+live saved = storage.slot(save_key, Saved {}, from_text: save.read, on.outside_change: drop_stale_history())
 var chosen = Piece.street
+
+// The town as this tab's latest Undo or Redo left it. It's none once the town changes another way.
+var recent: History? = none
 
 // The album as of the latest melt, with each town that this tab has melted still in its place.
 var order_with_melted: List<Record> = []
@@ -33,6 +37,7 @@ live ground = film.blow(@seed)
 pub live town = record.replay(@ground, @building?.moves else [])
 pub live sprites = census.sprites_in(@town)
 pub live is_complete = not @town.can_grow()
+pub live can_redo = @recent is some(recent) and not recent.undone.is_empty()
 
 // This is the piece that was chosen, for as long as there's one to place.
 pub live piece_in_hand: Piece? = if @town.moves.is_empty() {
@@ -72,6 +77,7 @@ fn replace_town(seen: Record?, next: Record?) -> Bool {
     true
   })
 
+  @recent = none
   if not is_replaced {
     toasts.show("Your town has changed in another tab, so it's been kept.")
   }
@@ -97,6 +103,7 @@ pub fn finish(seen: Record) -> Record {
     if not it.album.has(finished) { it.album.insert(0, copy finished) }
   })
 
+  @recent = none
   finished
 }
 
@@ -130,7 +137,8 @@ pub fn choose(piece: Piece) {
 pub fn place() {
   move = @aimed_move else return
   if @town.refusal_of(move) is not none { return }
-  save_moves(@town.moves + [move])
+  _ = save_town(@building, Record { seed: @seed, moves: @town.moves + [move] })
+  @recent = none
   sound.play(tune.of_latest_turn(@town))
 }
 
@@ -138,14 +146,29 @@ pub fn place() {
 pub fn undo() {
   last = @town.moves.last() else return
   @chosen = if last.piece == :crystal { :street } else { last.piece }
-  save_moves(@town.moves[..@town.moves.size - 1])
+  var next = copy (@recent else History(Record { seed: @seed, moves: @town.moves }))
+  next.undo()
+  @recent = if save_town(@building, next.town) { next } else { none }
 }
 
-// If another tab has changed the town since this one drew it, the other tab's change stands.
-fn save_moves(moves: [Move]) {
-  seen = @building
-  changed = Record { seed: @seed, moves }
-  change_save(it => if it.building is not none and it.building == seen {
+// Puts back the tile that was most recently taken back.
+pub fn redo() {
+  if not @can_redo { return }
+  var next = @recent.take() else return
+  seen = copy next.town
+  next.redo()
+  if save_town(seen, next.town) { @recent = next }
+}
+
+fn drop_stale_history() {
+  if @recent?.town != @building { @recent = none }
+}
+
+// Returns false if another tab has changed the town from `seen`, and that tab's change stands.
+fn save_town(seen: Record?, changed: Record) -> Bool {
+  change_save(it => {
+    if it.building is none or it.building != seen { return false }
     it.building = copy changed
+    true
   })
 }

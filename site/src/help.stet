@@ -45,6 +45,10 @@ pub view Help(on.close) {
         " is a tile that closes the gap between two arms. It adds 1 for each step from the center."
       </li>
     </ul>
+    <h3>"Changing your mind"</h3>
+    <p>
+      "Undo takes back the latest tile. Redo puts back what you've undone, a tile at a time, until you place another or reload the page."
+    </p>
     <h3>"Keys"</h3>
     <p>
       "The arrows aim, and Enter places. On a touch screen, tap once to aim and again to place."

@@ -171,3 +171,17 @@ test "Redo outlasts another tab's change to the album" {
   click_times(tab, "Redo", 2)
   expect sprites(tab) == "29 sprites"
 }
+
+test "a tab that only learns of another town as it melts one forgets its own tiles" {
+  set_time_limit(120s)
+  tab = open_save(save_of(building: "7-cllslkslj", album: ["7-cllslk"]))
+  tab.click("Undo")
+  changed = save_of(building: "9-cllslk", album: ["7-cllslk"])
+  tab.store(:local, "frost-town", changed, is_heard: false)
+  tab.click("Your snowflakes")
+  tab.click("Melt Flurryfell")
+  tab.click("Close")
+  expect tab.is_disabled("Redo")
+  tab.press("ctrl+z")
+  expect tab.texts(css("h1")) == ["Bubble 9"] and sprites(tab) == "1 sprite"
+}
