@@ -1,6 +1,6 @@
-// That the page's words have room.
+// That the page's words have room, and that a phone shows what's needed to play.
 import test_tabs { BrowserTab, css, wait }
-import ./player { choose, open_save, point_to, save_of }
+import ./player { bubble, choose, open_save, point_to, save_of, sprites, tap }
 
 with test_tabs
 
@@ -58,5 +58,38 @@ test "every screen fits a phone" {
   tab.click("Finish")
   expect_to_fit(tab)
   tab.click("Finish now")
+  expect_to_fit(tab)
+}
+
+fn is_on_screen(tab: BrowserTab, target: Str, width: Int, height: Int) -> Bool {
+  tab.bounding_boxes(target).all(box => {
+    0.0 <= box.x <= F64(width) - box.width and 0.0 <= box.y <= F64(height) - box.height
+  })
+}
+
+fn expect_to_be_playable(tab: BrowserTab, width: Int, height: Int) {
+  needed = [bubble, css(".count"), css(".tile"), "Undo", "Redo", css(".outlook h2"), css(".fate")]
+  expect needed.filter(target => not is_on_screen(tab, target, width, height)) == []
+  expect_to_fit(tab)
+}
+
+const five_streets = "7-cllslksljslislhslg"
+
+test "an upright phone shows why a copy would fail, with no scrolling" {
+  tab = open_save(save_of(building: five_streets), is_phone: true)
+  tap(tab, 0, -6)
+  expect sprites(tab) == "65 sprites" and tab.is_visible("5 of 6 would take")
+  expect tab.texts(css(".fate"))
+    == ["needs a brace", "takes", "glitters", "takes", "takes", "takes"]
+  expect tab.bounding_box(bubble).width == 360.0
+  expect_to_be_playable(tab, 360, 740)
+}
+
+test "a sideways phone has a bubble that a finger can aim at" {
+  tab = open_save(save_of(building: five_streets), is_phone: true)
+  tab.resize(667, 375)
+
+  // The bubble fills 96% of its canvas.
+  expect tab.bounding_box(bubble).width * 0.96 >= 320.0 and is_on_screen(tab, bubble, 667, 375)
   expect_to_fit(tab)
 }

@@ -68,6 +68,17 @@ pub fn click_cell(tab: BrowserTab, q: Coordinate, r: Coordinate) {
   tab.pointer_up()
 }
 
+pub fn touch(tab: BrowserTab, q: Coordinate, r: Coordinate) {
+  (x, y) = spot_of(tab, q, r)
+  tab.finger_down(surface, x, y)
+}
+
+pub fn tap(tab: BrowserTab, q: Coordinate, r: Coordinate) {
+  touch(tab, q, r)
+  tab.finger_up()
+  wait(500ms)
+}
+
 pub fn choose(tab: BrowserTab, title: Str) { tab.click(css(".tile", showing: title)) }
 
 // Places the first crystal, and runs streets along the spokes out to this ring.

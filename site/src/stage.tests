@@ -1,9 +1,9 @@
 import test_tabs { BrowserTab, TestColor, css, wait }
 import ./player {
   bubble, build_spokes, choose, click_cell, color_of, is_street, new_tab, open_game, open_save,
-  point_to, save_of, spot_of, sprites, surface, tiles_left,
+  point_to, save_of, spot_of, sprites, surface, tap, tiles_left, touch,
 }
-import ./rules/hex { Cell, Coordinate }
+import ./rules/hex { Cell }
 
 with test_tabs
 
@@ -73,17 +73,6 @@ test "a double click with the last spire doesn't spend a street too" {
   point_to(tab, 0, -6)
   tab.double_click(surface)
   expect tiles_left(tab) == ["10 left", "0 left", "7 left"]
-}
-
-fn touch(tab: BrowserTab, q: Coordinate, r: Coordinate) {
-  (x, y) = spot_of(tab, q, r)
-  tab.finger_down(surface, x, y)
-}
-
-fn tap(tab: BrowserTab, q: Coordinate, r: Coordinate) {
-  touch(tab, q, r)
-  tab.finger_up()
-  wait(500ms)
 }
 
 test "a finger aims with one tap and places with another, unless that's interrupted" {
