@@ -1,6 +1,7 @@
 // That the page's words have room, and that a phone shows what's needed to play.
 import test_tabs { BrowserTab, css, wait }
 import ./player { bubble, choose, open_save, point_to, save_of, sprites, tap }
+import ./rules/hex { Coordinate }
 
 with test_tabs
 
@@ -92,4 +93,42 @@ test "a sideways phone has a bubble that a finger can aim at" {
   // The bubble fills 96% of its canvas.
   expect tab.bounding_box(bubble).width * 0.96 >= 320.0 and is_on_screen(tab, bubble, 667, 375)
   expect_to_fit(tab)
+}
+
+// These have the longest forecasts and reports: the town, the tile's key, and the cell to aim at.
+const wordy_turns: List<(Str, Str, Coordinate, Coordinate)> = [
+  (busy_town, "2", -4, 5),
+  ("7-cllflk", "2", 0, -2),
+  ("7-cllslksljslislhslgslf", "1", 1, -6),
+  ("99999999-cll", "3", 0, 0),
+]
+
+test "on any phone, all that's needed to play shows at once, and aiming moves nothing" {
+  set_time_limit(120s)
+  (width, height) = each((360, 740), (320, 700), (390, 844), (667, 375), (640, 360), (844, 390))
+  tab = open_save(save_of(), is_phone: true)
+  tab.resize(width, height)
+  for (code, tile_key, q, r) in wordy_turns {
+    tab.store(:local, "frost-town", save_of(building: code))
+    tab.press(tile_key)
+    fixed = css("#bubble, main button")
+    before = tab.bounding_boxes(fixed)
+    tap(tab, q, r)
+    expect tab.bounding_boxes(fixed) == before
+    expect tab.bounding_box(bubble).width >= 0.85 * F64(min(width, height))
+    expect_to_be_playable(tab, width, height)
+
+    boxes = tab.bounding_boxes(css("#bubble, h1, .count, .rank, .report, .outlook, main button"))
+    for i, box in boxes { expect not boxes[..i].any(earlier => earlier.overlaps(box)) }
+  }
+}
+
+test "a notice leaves room to play on an upright phone" {
+  set_time_limit(120s)
+  (seed, address) = each(("-14", "/"), ("14", "/?town=x7"))
+  saved = save_of(building: five_streets, album: ["14-cll"]).replace("14", seed)
+  tab = open_save(saved, address: address, is_phone: true)
+  tap(tab, 0, -6)
+  expect is_on_screen(tab, css(".alert"), 360, 740)
+  expect_to_be_playable(tab, 360, 740)
 }
