@@ -13,6 +13,8 @@ It's a web page with no server, drawn on a 2D canvas and written in Stet. Stet's
 
 Blow a bubble, or play today's, which is the same for everyone. Set the first crystal in the middle, and build outward with 15 streets, 4 spires and 7 fern gardens. Point at a cell to see what would become of each copy, and click to place it. On a touch screen, tap once to aim and again to place. The arrows and Enter work too, 1, 2 and 3 pick a tile, Ctrl+Z undoes, and Ctrl+Shift+Z redoes.
 
+On a phone, upright or sideways, the bubble, the count, the tiles, Undo, Redo and the forecast show together. Scroll down for Finish, Pop the bubble and the legend.
+
 Redo puts back the tile that was most recently taken back, until all are back. What could be redone ends when you place a tile, pop, finish or start a town, or reload, and when another tab changes the town. Aiming, picking a tile, a refused placement and a change to the album don't end it.
 
 Finish the town to learn its name, watch it grow again, and save a picture or a link. Your town and your album are kept in the browser, and every tab shares them. A tab only pops, replaces or finishes the town that it was showing when you pressed the button, so whatever you've built in another tab since then is kept.
@@ -88,7 +90,7 @@ No claim is about the page, so the proofs stop where it hands the rules a seed a
 - That a town comes back from its link, that a 100% perfect town looks the same when it's turned, the mix of ground on a film, the ranks, and the wording of each history.
 - That a damaged town hides and loses no other, and is counted and kept aside (damaged_saves.tests, rules/save.tests).
 - That no control loses another tab's town (two_tabs.tests), that a double click spends at most one tile, and that melted towns come back to their places in the album.
-- The rest of the page, in Chromium: the mouse, touch and keys, Undo, Redo, saving, the figures and lists, that its words fit a phone, and sample pixels of the canvas.
+- The rest of the page, in Chromium: the mouse, touch and keys, Undo, Redo, saving, the figures and lists, that its words fit a phone, that six phone screens from 320 by 700 to 844 by 390 show all that's needed for a move, and sample pixels of the canvas.
 
 The notes that a placement plays are tested, but not how they sound. How the shapes and the saved picture look was checked by eye.
 

@@ -91,6 +91,7 @@ main {
   color: #0b1531;
   background: var(--lamp);
   font-weight: 600;
+  white-space: nowrap;
   translate: -50%;
   pointer-events: none;
 }
@@ -115,7 +116,17 @@ h1 { margin: 0; font-weight: 400; letter-spacing: 0.01em }
   padding-block: 0.25rem 1.25rem;
 }
 
-@media (orientation: portrait), (max-width: 640px) {
+/* On a small screen, the panel gives up room to the bubble. */
+@media (orientation: portrait), (max-width: 960px) {
+  main { grid-template-columns: minmax(0, 100dvh) 19rem; gap: 0 0.5rem; padding-inline: 0 0.5rem }
+  .stage { padding: 0.25rem }
+  .sidebar { padding-top: 0 }
+  .panel:has(.building) { gap: 0.375rem }
+  .panel > .alert { margin: 0; padding: 0.3rem 0.65rem; font-size: 0.8125rem; line-height: 1.125rem }
+  .tap-again { padding-block: 0.1rem; font-size: 0.8125rem }
+}
+
+@media (orientation: portrait), (max-width: 600px) {
   main {
     grid-template-columns: minmax(0, min(44rem, max(65dvh, 24rem)));
     align-content: start;

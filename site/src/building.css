@@ -2,3 +2,34 @@ h1 { margin-bottom: -0.5rem; color: var(--mist); font: 400 0.8125rem var(--font-
 
 /* There's room for two lines, so that the tray stays where it is from turn to turn. */
 .report { display: flex; align-items: center; min-height: 2.6rem; margin: -0.3rem 0; line-height: 1.3rem }
+
+.building { display: grid; grid-template-columns: minmax(0, 1fr); gap: 0.8rem }
+.buttons { --gap: 0.4rem }
+.steps, .endings { display: flex; gap: 0.4rem }
+.endings { flex: 1; justify-content: space-between }
+button { padding-inline: 0.65rem; font-size: 0.875rem }
+
+/* On a small screen, what's needed for each move comes first. The other views name their areas. */
+@media (orientation: portrait), (max-width: 960px) {
+  .building {
+    grid-template-columns: minmax(0, 1fr) auto;
+    grid-template-areas:
+      "title steps"
+      "count steps"
+      "progress progress"
+      "tray tray"
+      "outlook outlook"
+      "report report"
+      "rule rule"
+      "endings endings"
+      "legend legend";
+    gap: 0.375rem;
+  }
+
+  h1 { grid-area: title; margin-bottom: -0.375rem; font-size: 0.75rem; line-height: 1rem }
+  .buttons { display: contents }
+  .steps { grid-area: steps; align-items: center }
+  .report { grid-area: report; min-height: 2.25rem; margin: 0; font-size: 0.875rem; line-height: 1.125rem }
+  .endings { grid-area: endings; margin-block: 0.4rem }
+  footer { grid-area: legend }
+}

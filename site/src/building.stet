@@ -11,34 +11,44 @@ import ./tray { Tray }
 import ./words
 
 pub view Building() {
-  <h1>"Bubble {game.seed}"</h1>
-  <Population sprites={game.sprites}/>
-  <p class="report" role="status">
-    {words.turn_report(game.town)}
-    if game.is_complete { " There's nothing left to place." }
-  </p>
-  <Tray/>
-  <div class="row">
-    <button disabled={game.town.moves.is_empty()} on.click={game.undo()}>
-      <Icon name={icons.undo_2}/>
-      "Undo"
-    </button>
-    <button disabled={not game.can_redo} on.click={game.redo()}>
-      <Icon name={icons.redo_2}/>
-      "Redo"
-    </button>
-    <button
-      class.primary={game.is_complete}
-      disabled={game.town.moves.size <= 1}
-      on.click={await finish()}
-    >
-      <Icon name={icons.snowflake}/>
-      "Finish"
-    </button>
-    <button class="ghost end" on.click={await pop()}>"Pop the bubble"</button>
+  <div class="building">
+    <h1>"Bubble {game.seed}"</h1>
+    <Population sprites={game.sprites}/>
+    <p class="report" role="status">
+      {words.turn_report(game.town)}
+      if game.is_complete { " There's nothing left to place." }
+    </p>
+    <Tray/>
+    <Buttons/>
+    <Outlook/>
+    <footer><Legend/></footer>
   </div>
-  <Outlook/>
-  <Legend/>
+}
+
+view Buttons() {
+  <div class="row buttons">
+    <div class="steps">
+      <button disabled={game.town.moves.is_empty()} on.click={game.undo()}>
+        <Icon name={icons.undo_2}/>
+        "Undo"
+      </button>
+      <button disabled={not game.can_redo} on.click={game.redo()}>
+        <Icon name={icons.redo_2}/>
+        "Redo"
+      </button>
+    </div>
+    <div class="endings">
+      <button
+        class.primary={game.is_complete}
+        disabled={game.town.moves.size <= 1}
+        on.click={await finish()}
+      >
+        <Icon name={icons.snowflake}/>
+        "Finish"
+      </button>
+      <button class="ghost" on.click={await pop()}>"Pop the bubble"</button>
+    </div>
+  </div>
 }
 
 fn finish() {

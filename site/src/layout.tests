@@ -34,6 +34,7 @@ test "a long reason in the forecast fits a narrow phone" {
 
 fn expect_to_fit(tab: BrowserTab) {
   expect not tab.overflows_horizontally(css("html, .panel, .panel > *, .copy, dialog"))
+  expect not tab.overflows_horizontally(css("main, .count, .tile, .outlook, .ground, .legend"))
 }
 
 // In this town, the forecast for a spire at (-4, 5) has its longest words beside two digits.

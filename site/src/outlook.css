@@ -41,3 +41,27 @@ ul { margin: 0; padding: 0; list-style: none }
 .thrives :is(.fate, .sprites) { color: var(--lamp) }
 .waits .fate { color: #a9d4ff }
 .spoiled .fate { color: var(--ember) }
+
+@media (orientation: portrait), (max-width: 960px) {
+  .outlook {
+    grid-area: outlook;
+    grid-template-columns: minmax(0, 1fr);
+    gap: 0.1rem;
+    min-height: 9.125rem;
+    padding: 0.4rem 0.65rem;
+    container-type: inline-size;
+  }
+
+  h2 { font-size: 0.875rem; line-height: 1.25rem }
+
+  /* Each copy keeps to one line. If a wide font leaves no room, the ground's name gives way. */
+  .copy {
+    grid-template-columns: 5.4em minmax(0, 6.8em) 1fr auto;
+    font-size: min(0.8125rem, 4.4cqi);
+    line-height: 1.125rem;
+  }
+
+  .ground { overflow: hidden }
+  .ground .swatch { width: 0.75rem; height: 0.75rem; margin-inline-start: 1px }
+  .fate { white-space: nowrap }
+}

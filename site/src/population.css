@@ -7,7 +7,17 @@
 
 p { margin: 0; color: var(--mist); font-size: 0.875rem }
 strong { color: var(--lamp); font: 400 2.2rem/1 var(--font-heading); font-variant-numeric: lining-nums }
+.progress { display: contents }
 .rank { text-align: end }
 .meter { display: flex; grid-column: 1 / -1; gap: 3px }
 .meter span { flex: 1; height: 5px; overflow: hidden; border-radius: 3px; background: var(--edge) }
 .meter i { display: block; height: 100%; background: var(--lamp); transition: width 0.5s }
+
+@media (orientation: portrait), (max-width: 960px) {
+  .population { display: contents }
+  .count { grid-area: count; line-height: 1 }
+  strong { font-size: 1.75rem }
+  .progress { display: flex; grid-area: progress; gap: 0.6rem; align-items: center }
+  .rank { font-size: 0.75rem; line-height: 1rem }
+  .meter { flex: 1 }
+}

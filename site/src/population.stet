@@ -8,16 +8,18 @@ pub view Population(sprites: Int) {
     <p class="count">
       <strong>"{sprites}"</strong> if sprites == 1 { " sprite" } else { " sprites" }
     </p>
-    <p class="rank">
-      "A {@rank.label}"
-      if @rank.next() is some(next) { ". {next.least - sprites} more for a {next.label}" }
-    </p>
-    <div class="meter" aria-hidden="true">
-      for step in census.Rank.all {
-        next = step.next() else continue
-        share = ((sprites - step.least) * 100 / (next.least - step.least)).clamp(0, 100)
-        <span><i style.width="{share}%"></i></span>
-      }
+    <div class="progress">
+      <p class="rank">
+        "A {@rank.label}"
+        if @rank.next() is some(next) { ". {next.least - sprites} more for a {next.label}" }
+      </p>
+      <div class="meter" aria-hidden="true">
+        for step in census.Rank.all {
+          next = step.next() else continue
+          share = ((sprites - step.least) * 100 / (next.least - step.least)).clamp(0, 100)
+          <span><i style.width="{share}%"></i></span>
+        }
+      </div>
     </div>
   </div>
 }
