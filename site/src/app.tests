@@ -81,9 +81,9 @@ test "an arm waits at thin film until it's braced, and the count follows" {
 
 test "the legend says what each ground helps and spoils" {
   expect open_game().texts(css(".legend p")) == [
-    "helps ferns, spoils spires",
-    "helps spires, spoils ferns",
-    "helps streets, spoils ferns",
+    "helps gardens, spoils spires",
+    "helps spires, spoils gardens",
+    "helps streets, spoils gardens",
     "helps bridges, spoils spires",
   ]
 }
