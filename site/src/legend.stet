@@ -2,6 +2,13 @@
 import ./rules/film { Ground }
 import ./rules/pieces { Piece }
 
+table plural_of(piece: Piece) -> Str {
+  :crystal => "crystals"
+  :street  => "streets"
+  :spire   => "spires"
+  :fern    => "gardens"
+}
+
 pub view Legend() {
   <ul class="legend" aria-label="The ground">
     for ground in [Ground.rose, :gold, :dust, :thin] {
@@ -12,11 +19,11 @@ pub view Legend() {
           <p>
             for piece in Piece.all.filter(piece => pieces.helps(ground, piece)) {
               <span class="helps">
-                "helps {if ground == :thin { "bridges" } else { "{piece.name}s" }}"
+                "helps {if ground == :thin { "bridges" } else { plural_of(piece) }}"
               </span>
             }
             for piece in Piece.all.filter(piece => pieces.spoils(ground, piece)) {
-              ", " <span class="spoils">"spoils {piece.name}s"</span>
+              ", " <span class="spoils">"spoils {plural_of(piece)}"</span>
             }
           </p>
         </div>
