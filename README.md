@@ -53,10 +53,7 @@ None of this changes which copies take. It settles the score, and how the ice is
 - **The queue** holds every copy that isn't ice, even a spoiled one. New copies join its end, clockwise from the cell that was aimed at, but one that replaces a failed copy takes its place. When a copy freezes, the last in the queue moves into its place. So it isn't always the order in which they were placed.
 - **Arms.** A tile grows from one of the tiles that are beside it when it freezes. It prefers a street or the first crystal, and then the tile that's the fewest growths from the first crystal. If that's a tie, turn the bubble until the new tile's spoke points north, and take the westernmost, and then the northernmost. A tile that grows from the first crystal starts its own spoke's arm. Any other belongs to the arm of the tile that it grew from, however far it has strayed. The first crystal counts as part of the north arm, which makes no difference on a real bubble.
 - **A knit** is a tile that, as it freezes, has ice around it in two or more separate stretches, which isn't all of one arm. It stays a knit, and no tile becomes one later.
-
-### Open questions
-
-**Should a knit depend on the queue?** Aiming the same tiles at other copies changed the score of 3 in 1,200 random games, by up to 7 sprites. A fairer rule would judge a whole wave at once, but any change would rescore old links and albums. For instance, `?town=2397735-clltlmsnlskktimsnnfpiskqtlqfogsjqsoisipshq` has 244 sprites, and would have 239 if each wave froze in the order that its copies were placed. So the order stays as it was, and tests hold it there.
+- **A knit can depend on the queue,** and so on which copy was aimed at. Old towns keeping their scores matters more than a few sprites in a rare game. For instance, `?town=2397735-clltlmsnlskktimsnnfpiskqtlqfogsjqsoisipshq` has 244 sprites, and would have 239 if each wave froze in the order that its copies were placed.
 
 ## What's proved
 
