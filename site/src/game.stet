@@ -15,7 +15,9 @@ import ./tune
 
 const save_key = "frost-town"
 
-live saved = storage.slot(save_key, Saved {}, from_text: save.read, on.outside_change: drop_stale_history())
+live saved =
+  storage.slot(save_key, Saved {}, from_text: save.read, on.outside_change: drop_stale_history())
+
 var chosen = Piece.street
 
 // The town as this tab's latest Undo or Redo left it. It's none once the town changes another way.

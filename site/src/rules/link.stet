@@ -35,7 +35,9 @@ pub fn code_for(record: Record) -> Text {
 pub fn read(code: Str) -> Record? {
   claim terminates
   claim never panics
-  claim if result is not none { code.size > 0 and (code[0] != 'x' or code.bytes.last() == 'z') }
+  claim if result is not none {
+    code.size > 0 and (code[0] != 'x' or code.bytes.last() == 'z')
+  }
 
   parts = if code.strip_prefix("x") is some(rest) {
     (try rest.strip_suffix("z")).cut('y')
