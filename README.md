@@ -21,7 +21,7 @@ Finish the town to learn its name, watch it grow again, and save a picture or a 
 
 A link such as `?town=x7ycllslkz` ends with a z, so one that's cut short opens no town, and the page warns of it. Old links, such as `?town=7-cllslk`, still open the same towns. But nothing marks their end, so one that's cut between two moves opens a smaller town, with no warning.
 
-A saved town that can't be read is left out, and the others are shown in their order. Until it next saves, the page says how many it left out, or that it could read none. That save keeps the damaged text under `frost-town.unread`, in place of any earlier one. If the text isn't even JSON, as when it's cut short, the towns that are still whole are picked out of it, and the count covers only those that have left a trace.
+A saved town that can't be read is left out, and the others are shown in their order. Until it next saves, the page says how many it left out, or that it could read none. That save keeps the damaged text under `frost-town.unread`, in place of any earlier one, if the browser has room. If the text isn't even JSON, as when it's cut short, the towns that are still whole are picked out of it, and the count covers only those that have left a trace. A field that the page doesn't know is skipped, so a misspelt `building`, `album` or `moves` reads as empty, and not as damage.
 
 ## The rules
 
