@@ -42,6 +42,26 @@ The brief left these open, so they're choices:
 - A placement in which no copy would take is refused, and costs nothing.
 - "97% perfect" is the share of the copies that are now ice of the piece that was first placed there, rounded down.
 
+### Wishes
+
+On each bubble the sprites wish for three things, each in one cell, and not in its other five copies. The cells are chosen in this order:
+
+1. A bridge: a street on thin film, nearest to 6 steps from the center.
+2. A blooming garden: a garden in a rose pool, nearest to 7 steps.
+3. A gilded spire: a spire in a gold pool, nearest to 8 steps.
+
+Any copy of an earlier wish's cell is passed over. A tie goes to the fewer steps, and then to the first clockwise from due north, counting due north first. If there's no cell, there's no such wish.
+
+A wish is *granted* when its piece is ice in its cell, and *lost* when another piece is. Otherwise it's *open*, even with a waiting or spoiled copy there. Each granted wish is a star, in old towns too. Wishes house no sprites, refuse no placement and change no rank.
+
+### A town to beat
+
+More stars is better, and then more sprites. The town to beat is the best of the *rival* and the album's towns on this bubble, as the album is now. A tie goes to the rival, and then to the newest.
+
+The rival is the town on whose page you pressed "Build on this bubble". It outlasts Undo and a reload, and every tab shows it. It ends when your town is finished, popped or replaced. Being a rival puts it in no album or link. One that can't be read is dropped, and costs no other town.
+
+Finish says whether you beat that town, tied with it or fell short. The album marks your best on each bubble where it has two or more towns, the newest on a tie.
+
 ### The fine print
 
 None of this changes which copies take. It settles the score, and how the ice is drawn.
