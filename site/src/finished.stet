@@ -103,9 +103,7 @@ view Story(flaw: Flaw) {
   >
     <i class="swatch swatch-{flaw.ground.name}"></i>
     <span>
-      <strong>
-        "{words.capitalized(words.place_name(flaw.cell))}, {flaw.cell.ring()} steps out"
-      </strong>
+      <strong>{words.heading_for(flaw.cell)}</strong>
       if flaw.has_healed() { <em>"healed"</em> }
       <small>{words.story_of(flaw)}</small>
     </span>

@@ -1,7 +1,8 @@
 import json
 import test_tabs { BrowserTab, becomes_true, css, role, wait }
 import ./player {
-  bubble, build_spokes, choose, click_cell, color_of, is_street, new_tab, open_game, sprites,
+  bubble, build_spokes, choose, click_cell, color_of, is_street, new_tab, open_game, rimecombe,
+  sprites,
 }
 import ./rules/link
 import ./showcase { showcase }
@@ -80,6 +81,12 @@ test "a flaw's story picks it out on the bubble, and goes back to its turn" {
   expect color_of(tab, 0, -5).b > color_of(tab, 0, 5).b + 50
   tab.click(css(".story", showing: "North"))
   expect tab.is_visible("Turn 7 of 7")
+}
+
+test "each of Rimecombe's flaws has a heading of its own" {
+  headings = open_town("/?town={rimecombe}").texts(css(".story strong"))
+  expect headings.size == 15 and Set.of(headings).size == 15
+  expect headings.count(heading => heading.starts_with("Northwest, 5 steps out")) == 3
 }
 
 test "a friend's link leaves the town that's being built alone" {

@@ -14,6 +14,14 @@ pub fn place_name(cell: Cell) -> Str {
   if cell == hex.center { "center" } else { cell.bearing().label }
 }
 
+// Each cell has its own, such as "North, 5 steps out, 1 clockwise".
+pub fn heading_for(cell: Cell) -> Text {
+  on_spoke = "{capitalized(place_name(cell))}, {cell.ring().with_noun("step", "steps")} out"
+  aside = cell.steps_aside()
+  if aside == 0 { return on_spoke }
+  "{on_spoke}, {aside.abs()} {if aside > 0 { "clockwise" } else { "counterclockwise" }}"
+}
+
 pub table spoiling(ground: Ground) -> Str {
   :thin => "falls through"
   :dust => "chokes"

@@ -66,3 +66,18 @@ expect [-3, 0, 12].map(signed) == ["−3", "+0", "+12"]
 test "damage that shows no trace of a town isn't reported as 0 towns" {
   expect damage_report(0) == "Part of the save couldn't be read."
 }
+
+test heading_for {
+  at(0, -6)  => "North, 6 steps out"
+  at(1, -6)  => "North, 6 steps out, 1 clockwise"
+  at(-2, -4) => "North, 6 steps out, 2 counterclockwise"
+  at(3, -6)  => "Northeast, 6 steps out, 3 counterclockwise"
+  at(-1, 8)  => "South, 8 steps out, 1 clockwise"
+}
+
+test "no two cells have the same heading, and copies differ only in their direction" {
+  expect Set.of(hex.all_cells().map(heading_for)).size == 367
+  for cell in hex.all_cells() {
+    expect heading_for(cell).cut(',').1 == heading_for(cell.turned()).cut(',').1
+  }
+}

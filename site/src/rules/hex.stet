@@ -132,6 +132,24 @@ spec fn is_halfway(cell: Cell) -> Bool {
 
 fn Cell.is_northern(self) -> Bool { @r <= @q and 2 * @q + @r < 0 }
 
+// How many steps around its ring the cell is from its spoke, counting clockwise.
+pub fn Cell.steps_aside(self) -> Int {
+  match @bearing() {
+    :north => @q
+    :northeast => @q + @r
+    :southeast => @r
+    :south => -@q
+    :southwest => -@q - @r
+    :northwest => -@r
+  }
+}
+
+pub proof fn no_two_cells_share_an_address(a: Cell, b: Cell) {
+  claim if a.bearing() == b.bearing() and a.ring() == b.ring() {
+    (a.steps_aside() == b.steps_aside()) == (a == b)
+  }
+}
+
 // The cell's reflection across the spoke that it's nearest to.
 pub fn Cell.mirrored(self) -> Cell {
   // The point midway between the two is on the spoke, and as far along it as the cell is.
