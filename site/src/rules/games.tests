@@ -9,6 +9,7 @@ import ./link
 import ./model { Attempt, Frost, Model, Spot }
 import ./pieces { Piece, Trouble }
 import ./town { Move, Town }
+import ./wishes
 
 fn spot_of(cell: Cell) -> Spot { (cell.q, cell.r) }
 
@@ -30,6 +31,7 @@ fn Game.play(edit self, move: Move) {
     expect_same_ice(@town, @model)
     expect_same_sprites(@town, @model)
     expect_same_flaws(@town, @model)
+    expect_same_wishes(@town, @model)
   }
 }
 
@@ -82,6 +84,15 @@ fn expect_same_flaws(town: Town, model: Model) {
   }
 
   expect flaws.perfection(town) == model.perfection()
+}
+
+fn expect_same_wishes(town: Town, model: Model) {
+  settled = model.settled_wishes()
+  expect wishes.stars_in(town) == settled.count(it => it.1)
+  expect settled == wishes.on(town.film).filter(wish => wish.state_in(town) != :open).map(wish => {
+    turn = wish.turn_settled_in(town) else panic("it has no turn")
+    (wish.kind.piece, wish.state_in(town) == :granted, turn)
+  })
 }
 
 fn expect_forecast(foreseen: forecast.Forecast, before: Model, after: Model) {
@@ -158,6 +169,10 @@ test "so do these games, in which each of the rarer things happens" {
       seen.add(if ended.is_as_first_placed(attempt.spot) { "heals" } else { "is filled" })
     }
 
+    for (_, is_granted, _) in ended.settled_wishes() {
+      seen.add(if is_granted { "grants a wish" } else { "loses a wish" })
+    }
+
     for frost in ended.ice {
       if frost.is_knit and frost.wave > 1 { seen.add("knits in a late wave") }
       if ended.arm(frost.spot) != model.nearest_spoke(frost.spot) { seen.add("strays") }
@@ -168,7 +183,7 @@ test "so do these games, in which each of the rarer things happens" {
 
   rarities: List<Text> = [
     "spoiled", "cut_off", "no_street", "unbraced", "fails twice", "heals", "is filled",
-    "knits in a late wave", "strays", "a garden on the rim",
+    "knits in a late wave", "strays", "a garden on the rim", "grants a wish", "loses a wish",
   ]
   expect seen == Set.of(rarities)
 }
@@ -197,5 +212,15 @@ test "every cell has the model's nearest spoke and mirror cell" {
   for cell in hex.all_cells() {
     expect Int(cell.bearing()) == model.nearest_spoke(spot_of(cell))
     expect spot_of(cell.mirrored()) == model.mirror_of(spot_of(cell))
+  }
+}
+
+// A film with only a few marks has wishes far from where they're wanted, or none.
+test "the wishes are where the model puts them" (seed: Seed) {
+  var rng = random.stream(seed, 1)
+  sparse = Film { marks: rough_film(edit rng).marks.filter((_, _) => rng.below(15) == 0) }
+  for marked in [film.blow(seed), rough_film(edit rng), sparse] {
+    expect wishes.on(marked).map(wish => (wish.kind.piece, spot_of(wish.cell)))
+      == game_on(marked).model.wishes()
   }
 }

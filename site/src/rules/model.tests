@@ -203,3 +203,45 @@ pub fn Model.perfection(self) -> Int {
   for spot in spots { matching += Int(@is_as_first_placed(spot)) }
   100 * matching / spots.size
 }
+
+// Runs a finger around a ring, clockwise from due north.
+fn ring_of(steps: Int) -> List<Spot> {
+  var spots = List<Spot>(), spot: Spot = (0, -steps)
+  for side in 0..6 {
+    heading = spokes[(side + 2) % 6]
+    for _ in 0..steps {
+      spots.push(spot)
+      spot = (spot.0 + heading.0, spot.1 + heading.1)
+    }
+  }
+
+  spots
+}
+
+// The piece and the spot of each wish.
+pub fn Model.wishes(self) -> List<(Piece, Spot)> {
+  var wishes = List<(Piece, Spot)>(), taken = List<Spot>()
+  for (piece, ground, ideal) in [(Piece.street, Ground.thin, 6), (:fern, :rose, 7), (:spire, :gold, 8)] {
+    var spots = List<Spot>()
+    for miss in 0..=12 {
+      for steps in [ideal - miss, ideal + miss] {
+        spots.append(if steps == 0 { [middle] } else { ring_of(steps) })
+      }
+    }
+
+    spot = spots.first_where(it => @ground(it) == ground and not taken.has(it)) else continue
+    wishes.push((piece, spot))
+    for sixths in 0..6 { taken.push(turned(spot, sixths)) }
+  }
+
+  wishes
+}
+
+// For each wish whose spot has frozen: the piece that was wished for, whether it's the one that's
+// there, and the turn.
+pub fn Model.settled_wishes(self) -> List<(Piece, Bool, Int)> {
+  @wishes().filter_map(((piece, spot)) => {
+    frost = try @frost_at(spot)
+    (piece, frost.piece == piece, frost.froze_on)
+  })
+}

@@ -1,0 +1,77 @@
+// What the sprites wish for on a bubble, and what has come of it.
+import ./film { Film, Ground }
+import ./hex { Cell }
+import ./pieces { Piece }
+import ./town { Town }
+
+// Their cells are chosen in this order, each as near as it can be to `steps` from the center.
+pub table Kind | title: Str        | piece: Piece | ground: Ground | steps: Int {
+  bridge       | "Bridge"          | :street      | :thin          | 6
+  garden       | "Blooming garden" | :fern        | :rose          | 7
+  spire        | "Gilded spire"    | :spire       | :gold          | 8
+}
+
+pub data Wish { key kind: Kind, cell: Cell }
+
+pub type State = open | granted | lost
+
+pub fn on(film: Film) -> List<Wish> {
+  claim terminates
+  claim never panics
+  claim result.size <= 3
+
+  // No wish is for a piece that its ground would spoil, and granting one never builds on another.
+  claim every wish in result { pieces.is_helped(wish.kind.piece, film.ground_at(wish.cell)) }
+  claim every later in 0..result.size {
+    every earlier in 0..later { not result[earlier].cell.copies().has(result[later].cell) }
+  }
+
+  var chosen = List<Wish>()
+  for kind in Kind.all {
+    if cell_for(kind, film, chosen) is some(cell) { chosen.push(Wish { kind, cell }) }
+  }
+
+  chosen
+}
+
+fn cell_for(kind: Kind, film: Film, earlier: [Wish]) -> Cell? {
+  cells = film.marks.keys().filter(cell => {
+    film.marks[cell] == kind.ground and not earlier.any(wish => wish.cell.copies().has(cell))
+  })
+
+  cells.min_by(cell => ((cell.ring() - kind.steps).abs(), cell.ring(), steps_from_north(cell)))
+}
+
+// How far clockwise the cell is around its ring.
+fn steps_from_north(cell: Cell) -> Int {
+  steps = Int(cell.bearing()) * cell.ring() + cell.steps_aside()
+  if steps < 0 { steps + 6 * cell.ring() } else { steps }
+}
+
+pub fn Wish.state_in(self, town: Town) -> State {
+  claim (result == :granted) == (town.ice.tiles.get(@cell)?.plan.piece == piece_for(@kind))
+  claim (result == :open) == not town.ice.tiles.has(@cell)
+
+  standing = town.ice.piece_at(@cell) else return :open
+  if standing == @kind.piece { :granted } else { :lost }
+}
+
+// README.md's piece for each wish. It shares no table with the code that it checks.
+spec fn piece_for(kind: Kind) -> Piece {
+  match kind {
+    :bridge => :street
+    :garden => :fern
+    :spire => :spire
+  }
+}
+
+// The turn on which the wish was granted or lost, which may be later than its copy was placed.
+pub fn Wish.turn_settled_in(self, town: Town) -> Int? { town.ice.tiles.get(@cell)?.froze.turn }
+
+pub fn stars_in(town: Town) -> Int {
+  claim terminates
+  claim never panics
+  claim 0 <= result <= 3
+
+  on(town.film).count(wish => wish.state_in(town) == :granted)
+}
