@@ -69,13 +69,15 @@ test "an arm waits at thin film until it's braced, and the count follows" {
   meter = tab.bounding_boxes(css(".meter i")).map(bar => bar.width)
   expect meter[0] > 70.0 and meter[1].is_near(meter[0] * 0.02, 0.1)
   click_cell(tab, 0, -7)
-  expect tab.texts(role(:status)) == ["5 streets took. The north one was cut off from the ice."]
+  expect tab.texts(role(:status))
+    == ["You lost the garden. 5 streets took. The north one was cut off from the ice."]
 
   // The six streets add 10, as one is on dust. The bridge adds 6, and the street beyond it 2.
   point_to(tab, 1, -6)
   expect tab.texts(css(".outlook h2 span")) == ["6 of 6 would take, and wake 2", "+18"]
   click_cell(tab, 1, -6)
-  expect tab.texts(role(:status)) == ["6 streets took. 2 waiting copies froze."]
+  expect tab.texts(role(:status))
+    == ["You granted the bridge. 6 streets took. 2 waiting copies froze."]
   expect sprites(tab) == "107 sprites"
 }
 

@@ -6,17 +6,27 @@ import ./legend { Legend }
 import ./outlook { Outlook }
 import ./population { Population }
 import ./rules/pieces { Piece }
+import ./rules/wishes
 import ./scene
 import ./tray { Tray }
 import ./words
 
 pub view Building() {
+  live outcomes = wishes.settled_on_latest_turn(game.town)
+
   <div class="building">
     <h1>"Bubble {game.seed}"</h1>
-    <Population sprites={game.sprites}/>
+    <Population sprites={game.sprites} stars={game.stars} wishes={game.wished.size}/>
     <p class="report" role="status">
-      {words.turn_report(game.town)}
-      if game.is_complete { " There's nothing left to place." }
+      <span>
+        if not @outcomes.is_empty() {
+          <strong class.grants={@outcomes.any(outcome => outcome.is_granted)}>
+            "{words.wish_report(@outcomes)} "
+          </strong>
+        }
+        {words.turn_report(game.town)}
+        if game.is_complete { " There's nothing left to place." }
+      </span>
     </p>
     <Tray/>
     <Buttons/>

@@ -10,6 +10,7 @@ import ./rules/pieces { Piece }
 import ./rules/record { Record }
 import ./rules/save { Saved }
 import ./rules/town { Move }
+import ./rules/wishes
 import ./sound
 import ./tune
 
@@ -38,6 +39,8 @@ pub live seed: Seed = @building?.seed else 0
 live ground = film.blow(@seed)
 pub live town = record.replay(@ground, @building?.moves else [])
 pub live sprites = census.sprites_in(@town)
+pub live wished = wishes.on(@ground)
+pub live stars = wishes.stars_in(@town)
 pub live is_complete = not @town.can_grow()
 pub live can_redo = @recent is some(recent) and not recent.undone.is_empty()
 

@@ -1,6 +1,6 @@
 // That the page's words have room, and that a phone shows what's needed to play.
 import test_tabs { BrowserTab, css, wait }
-import ./player { bubble, choose, open_save, point_to, save_of, sprites, tap }
+import ./player { bubble, choose, nine_streets, open_save, point_to, save_of, sprites, tap }
 import ./rules/hex { Coordinate }
 
 with test_tabs
@@ -72,6 +72,7 @@ fn is_on_screen(tab: BrowserTab, target: Str, width: Int, height: Int) -> Bool {
 fn expect_to_be_playable(tab: BrowserTab, width: Int, height: Int) {
   needed = [bubble, css(".count"), css(".tile"), "Undo", "Redo", css(".outlook h2"), css(".fate")]
   expect needed.filter(target => not is_on_screen(tab, target, width, height)) == []
+  expect is_on_screen(tab, css(".wished"), width, height)
   expect_to_fit(tab)
 }
 
@@ -102,6 +103,7 @@ const wordy_turns: List<(Str, Str, Coordinate, Coordinate)> = [
   ("7-cllflk", "2", 0, -2),
   ("7-cllslksljslislhslgslf", "1", 1, -6),
   ("99999999-cll", "3", 0, 0),
+  (nine_streets, "1", -1, -5),
 ]
 
 test "on any phone, all that's needed to play shows at once, and aiming moves nothing" {
@@ -119,9 +121,34 @@ test "on any phone, all that's needed to play shows at once, and aiming moves no
     expect tab.bounding_box(bubble).width >= 0.85 * F64(min(width, height))
     expect_to_be_playable(tab, width, height)
 
-    boxes = tab.bounding_boxes(css("#bubble, h1, .count, .rank, .report, .outlook, main button"))
+    boxes =
+      tab.bounding_boxes(css("#bubble, h1, .count, .rank, .wished, .report, .outlook, main button"))
     for i, box in boxes { expect not boxes[..i].any(earlier => earlier.overlaps(box)) }
   }
+}
+
+test "a phone shows two wishes and six fates at once, and the report is no lower than it was" {
+  set_time_limit(120s)
+
+  // The report's end was measured on the page as it was before there were wishes.
+  (width, height, report_end) =
+    each((360, 740, 731.2), (667, 375, 360.8), (320, 700, 691.2), (640, 360, 360.8))
+  tab = open_save(save_of(building: nine_streets), is_phone: true)
+  tab.resize(width, height)
+  tap(tab, -1, -5)
+  expect tab.texts(css(".omen")) == ["Grants the bridge, loses the spire"]
+  expect tab.count(css(".fate")) == 6
+  expect is_on_screen(tab, css(".omen, .fate, .wished"), width, height)
+  report = tab.bounding_box(css(".report"))
+  expect (report.y + report.height).is_near(report_end, 0.1)
+}
+
+test "on a wide screen too, a forecast of wishes moves nothing" {
+  tab = open_save(save_of(building: nine_streets))
+  before = tab.bounding_boxes(css("#bubble, main button, .legend"))
+  point_to(tab, -1, -5)
+  expect tab.is_visible("Grants the bridge, loses the spire")
+  expect tab.bounding_boxes(css("#bubble, main button, .legend")) == before
 }
 
 test "a notice leaves room to play on an upright phone" {

@@ -3,7 +3,7 @@
   display: grid;
   align-content: start;
   gap: 0.3rem;
-  min-height: 12rem;
+  min-height: 13.25rem;
   padding: 0.7rem 0.9rem;
   border: 1px solid var(--edge);
   border-radius: var(--radius);
@@ -42,13 +42,17 @@ ul { margin: 0; padding: 0; list-style: none }
 .waits .fate { color: #a9d4ff }
 .spoiled .fate { color: var(--ember) }
 
+/* What the placement would do to the wishes. */
+.omen { margin: -0.3rem 0 0; color: var(--ember); font-weight: 600; line-height: 1.25rem; white-space: nowrap }
+.omen.grants { color: var(--lamp) }
+
 @media (orientation: portrait), (max-width: 960px) {
   .outlook {
     grid-area: outlook;
     grid-template-columns: minmax(0, 1fr);
-    gap: 0.1rem;
+    gap: 0;
     min-height: 9.125rem;
-    padding: 0.4rem 0.65rem;
+    padding: 0.375rem 0.65rem;
     container-type: inline-size;
   }
 
@@ -58,8 +62,10 @@ ul { margin: 0; padding: 0; list-style: none }
   .copy {
     grid-template-columns: 5.4em minmax(0, 6.8em) 1fr auto;
     font-size: min(0.8125rem, 4.4cqi);
-    line-height: 1.125rem;
+    line-height: 1rem;
   }
+
+  .omen { margin: 0; font-size: min(0.8125rem, 4.2cqi); line-height: 1rem }
 
   .ground { overflow: hidden }
   .ground .swatch { width: 0.75rem; height: 0.75rem; margin-inline-start: 1px }

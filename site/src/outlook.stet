@@ -16,6 +16,9 @@ pub view Outlook() {
           <Copy landing={landing} forecast={forecast}/>
         }
       </ul>
+      <p class="omen" class.grants={forecast.outcomes.any(outcome => outcome.is_granted)}>
+        {words.wish_forecast(forecast.outcomes)}
+      </p>
     } else if game.is_complete {
       <p class="idle">"Finish the town to learn its name, and the history of its flaws."</p>
     } else {

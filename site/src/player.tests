@@ -17,6 +17,9 @@ pub const sleethollow =
 pub const rimecombe =
   "14-cllflksljfmifkjtlitkjslhtlgtkhfmgskifjisngfiislffmeskgsmfslesldskeslcslbsmdsjesnc"
 
+// On bubble 22, a street at (-1, -5) would wake the copies that are on two wishes' cells.
+pub const nine_streets = "22-cllslksljslislhslgslfslesldslc"
+
 // The picture stands still unless it `is_moving`, so that its colors can be read.
 pub fn new_tab(is_phone: Bool = false, is_moving: Bool = false) -> BrowserTab {
   tab = open_blank_tab()
@@ -100,3 +103,5 @@ pub fn is_street(tab: BrowserTab, q: Coordinate, r: Coordinate) -> Bool {
   color = color_of(tab, q, r)
   color.b >= 180 and color.b - color.r > 80
 }
+
+pub fn stars(tab: BrowserTab) -> Text { tab.name_of(css(".panel .stars")) }

@@ -1,6 +1,6 @@
 .population {
   display: grid;
-  grid-template-columns: auto 1fr;
+  grid-template-columns: auto auto 1fr;
   gap: 0.3rem 0.5rem;
   align-items: baseline;
 }
@@ -9,6 +9,7 @@ p { margin: 0; color: var(--mist); font-size: 0.875rem }
 strong { color: var(--lamp); font: 400 2.2rem/1 var(--font-heading); font-variant-numeric: lining-nums }
 .progress { display: contents }
 .rank { text-align: end }
+.wished { grid-area: 1 / 2; font-size: 1.125rem; line-height: 1 }
 .meter { display: flex; grid-column: 1 / -1; gap: 3px }
 .meter span { flex: 1; height: 5px; overflow: hidden; border-radius: 3px; background: var(--edge) }
 .meter i { display: block; height: 100%; background: var(--lamp); transition: width 0.5s }
@@ -20,4 +21,5 @@ strong { color: var(--lamp); font: 400 2.2rem/1 var(--font-heading); font-varian
   .progress { display: flex; grid-area: progress; gap: 0.6rem; align-items: center }
   .rank { font-size: 0.75rem; line-height: 1rem }
   .meter { flex: 1 }
+  .wished { display: flex; font-size: 1rem }
 }

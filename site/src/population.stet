@@ -1,7 +1,8 @@
 // The score, and how far it is to the next rank.
 import ./rules/census
+import ./stars { Stars }
 
-pub view Population(sprites: Int) {
+pub view Population(sprites: Int, stars: Int, wishes: Int) {
   live rank = census.rank_for(sprites)
 
   <div class="population">
@@ -20,6 +21,7 @@ pub view Population(sprites: Int) {
           <span><i style.width="{share}%"></i></span>
         }
       </div>
+      <p class="wished"><Stars count={stars} out_of={wishes}/></p>
     </div>
   </div>
 }

@@ -5,6 +5,7 @@ import ./rules/forecast { Forecast, Landing }
 import ./rules/hex { Cell }
 import ./rules/pieces { Piece, Trouble }
 import ./rules/town { Setback, Town }
+import ./rules/wishes { Outcome }
 
 pub fn capitalized(text: Str) -> Text {
   if text.is_empty() { "" } else { text[..1].upper_ascii() + text[1..] }
@@ -66,6 +67,24 @@ pub fn forecast_headline(forecast: Forecast) -> Text {
   if forecast.landings.size == 1 { return "The center is one copy" }
   taking = "{forecast.taking()} of 6 would take"
   if forecast.woken.is_empty() { taking } else { "{taking}, and wake {forecast.woken.size}" }
+}
+
+// This has to fit one line of a phone, even with all three wishes.
+pub fn wish_forecast(outcomes: [Outcome]) -> Text {
+  capitalized(wish_clauses(outcomes, "grants", "loses").join(", "))
+}
+
+pub fn wish_report(outcomes: [Outcome]) -> Text {
+  "You {wish_clauses(outcomes, "granted", "lost").join(", but ")}."
+}
+
+fn wish_clauses(outcomes: [Outcome], granting: Str, losing: Str) -> List<Text> {
+  [(true, granting), (false, losing)].filter_map(((is_granted, verb)) => {
+    kinds = outcomes.filter(it => it.is_granted == is_granted).map(it => it.wish.kind.name)
+    last = try kinds.last()
+    others = kinds[..kinds.size - 1].join(", ")
+    if others.is_empty() { "{verb} the {last}" } else { "{verb} the {others} and {last}" }
+  })
 }
 
 // What went wrong for a copy, in the past tense.

@@ -81,3 +81,20 @@ test "no two cells have the same heading, and copies differ only in their direct
     expect heading_for(cell).cut(',').1 == heading_for(cell.turned()).cut(',').1
   }
 }
+
+// `granted` says what became of the bridge, the garden and the spire, as far as it goes.
+fn outcomes_of(granted: [Bool]) -> List<Outcome> {
+  List.filled_by(granted.size, i => Outcome {
+    wish: wishes.Wish { kind: wishes.Kind.all[i], cell: at(0, -6) },
+    is_granted: granted[i],
+  })
+}
+
+test "each wish that's settled is named" {
+  expect wish_forecast([]) == ""
+  expect wish_forecast(outcomes_of([false])) == "Loses the bridge"
+  expect wish_forecast(outcomes_of([true, true, true])) == "Grants the bridge, garden and spire"
+  expect wish_forecast(outcomes_of([false, true, false]))
+    == "Grants the garden, loses the bridge and spire"
+  expect wish_report(outcomes_of([true, false])) == "You granted the bridge, but lost the garden."
+}

@@ -4,6 +4,7 @@ import ./film { Ground }
 import ./hex { Cell }
 import ./pieces { Piece, Trouble }
 import ./town { Move, Town }
+import ./wishes { Outcome }
 
 pub type Fate = already_ice(Piece) | takes | fails_by(Trouble)
 
@@ -18,6 +19,8 @@ pub data Forecast {
   // Earlier copies that have been waiting, and would freeze now.
   woken: List<Cell>,
   gain: Int,
+  // The wishes that it would settle, by its own copies or by those that it wakes.
+  outcomes: List<Outcome>,
 }
 
 pub fn of(town: Town, move: Move) -> Forecast {
@@ -55,6 +58,7 @@ pub fn of(town: Town, move: Move) -> Forecast {
     landings,
     woken: town.failed.keys().filter(cell => after.ice.covers(cell) and not copies.has(cell)),
     gain: census.sprites_in(after) - census.sprites_in(town),
+    outcomes: wishes.settled_between(town, after),
     after,
   }
 }

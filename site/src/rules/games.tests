@@ -86,8 +86,14 @@ fn expect_same_flaws(town: Town, model: Model) {
   expect flaws.perfection(town) == model.perfection()
 }
 
+fn described(outcomes: [wishes.Outcome]) -> List<(Piece, Bool)> {
+  outcomes.map(outcome => (outcome.wish.kind.piece, outcome.is_granted))
+}
+
 fn expect_same_wishes(town: Town, model: Model) {
   settled = model.settled_wishes()
+  expect described(wishes.settled_on_latest_turn(town))
+    == settled.filter(it => it.2 == model.played.size).map(it => (it.0, it.1))
   expect wishes.stars_in(town) == settled.count(it => it.1)
   expect settled == wishes.on(town.film).filter(wish => wish.state_in(town) != :open).map(wish => {
     turn = wish.turn_settled_in(town) else panic("it has no turn")
@@ -97,6 +103,8 @@ fn expect_same_wishes(town: Town, model: Model) {
 
 fn expect_forecast(foreseen: forecast.Forecast, before: Model, after: Model) {
   expect foreseen.gain == after.population() - before.population()
+  expect described(foreseen.outcomes)
+    == after.settled_wishes().filter(it => it.2 > before.played.size).map(it => (it.0, it.1))
   expect Set.of(foreseen.woken.map(spot_of))
     == Set.of(after.ice[before.ice.size..].filter_map(frost => if frost.placed_on < frost.froze_on {
       frost.spot
@@ -206,6 +214,11 @@ test "the copy that's aimed at joins the queue first, which can change a knit" {
   first = "89-cllskmfnkfjltjlsilsplfoksmosmgsfqsnnfqksrmsojssmsndfiqsuftsotlssmqfhufnetjhshtsng"
   second = "89-cllslkfknfnjtnjsoishpfjoshmspmsmfshnfhqserskosdssrnfjisiutbstelsfmfghfqntrjshhson"
   expect play_link(first).population() == 409 and play_link(second).population() == 414
+}
+
+test "the model agrees about a street that grants one wish and loses another, by what it wakes" {
+  ended = play_link("22-cllslksljslislhslgslfslesldslcskg")
+  expect ended.settled_wishes() == [(:street, true, 11), (:spire, false, 11)]
 }
 
 test "every cell has the model's nearest spoke and mirror cell" {

@@ -68,6 +68,21 @@ spec fn piece_for(kind: Kind) -> Piece {
 // The turn on which the wish was granted or lost, which may be later than its copy was placed.
 pub fn Wish.turn_settled_in(self, town: Town) -> Int? { town.ice.tiles.get(@cell)?.froze.turn }
 
+// A wish that a placement has granted or lost.
+pub data Outcome { wish: Wish, is_granted: Bool }
+
+pub fn settled_between(before: Town, after: Town) -> List<Outcome> {
+  on(before.film)
+    .filter(wish => wish.state_in(before) == :open and wish.state_in(after) != :open)
+    .map(wish => Outcome { wish, is_granted: wish.state_in(after) == :granted })
+}
+
+pub fn settled_on_latest_turn(town: Town) -> List<Outcome> {
+  on(town.film)
+    .filter(wish => wish.turn_settled_in(town) == town.moves.size)
+    .map(wish => Outcome { wish, is_granted: wish.state_in(town) == :granted })
+}
+
 pub fn stars_in(town: Town) -> Int {
   claim terminates
   claim never panics
