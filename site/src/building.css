@@ -5,7 +5,8 @@ h1 { margin-bottom: -0.5rem; color: var(--mist); font: 400 0.8125rem var(--font-
 .report strong { color: var(--ember); font-weight: 600 }
 .report .grants { color: var(--lamp) }
 
-.building { display: grid; grid-template-columns: minmax(0, 1fr); gap: 0.8rem }
+.building { display: grid; grid-template-columns: minmax(0, 1fr); gap: 0.65rem }
+h2 { margin: 0 0 0.15rem; color: var(--mist); font: 400 0.8125rem/1rem var(--font-sans); letter-spacing: 0 }
 .buttons { --gap: 0.4rem }
 .steps, .endings { display: flex; gap: 0.4rem }
 .endings { flex: 1; justify-content: space-between }
@@ -24,6 +25,7 @@ button { padding-inline: 0.65rem; font-size: 0.875rem }
       "report report"
       "rule rule"
       "endings endings"
+      "goals goals"
       "legend legend";
     gap: 0.375rem;
   }
@@ -33,5 +35,6 @@ button { padding-inline: 0.65rem; font-size: 0.875rem }
   .steps { grid-area: steps; align-items: center }
   .report { grid-area: report; min-height: 2.25rem; margin: 0; font-size: 0.875rem; line-height: 1.125rem }
   .endings { grid-area: endings; margin-block: 0.4rem }
+  .goals { grid-area: goals; margin-bottom: 0.4rem }
   footer { grid-area: legend }
 }

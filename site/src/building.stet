@@ -9,6 +9,7 @@ import ./rules/pieces { Piece }
 import ./rules/wishes
 import ./scene
 import ./tray { Tray }
+import ./wish_list { WishList }
 import ./words
 
 pub view Building() {
@@ -31,6 +32,10 @@ pub view Building() {
     <Tray/>
     <Buttons/>
     <Outlook/>
+    <section class="goals">
+      <h2>"The sprites' wishes"</h2>
+      <WishList town={game.town}/>
+    </section>
     <footer><Legend/></footer>
   </div>
 }

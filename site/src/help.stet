@@ -6,7 +6,9 @@ import ./commands
 import ./legend { Legend }
 import ./rules/census
 import ./rules/pieces { Piece }
+import ./rules/wishes
 import ./tray { Emblem }
+import ./wish_list { Charm }
 import ./words
 
 pub view Help(on.close) {
@@ -45,6 +47,23 @@ pub view Help(on.close) {
         " is a tile that closes the gap between two arms. It adds 1 for each step from the center."
       </li>
     </ul>
+    <h3>"The sprites' wishes"</h3>
+    <p>
+      "The sprites wish for three things, each in the one cell that's marked, and not in its five copies."
+    </p>
+    <ul class="pieces">
+      for kind in wishes.Kind.all {
+        <li>
+          <Charm kind={kind}/>
+          <span>
+            <strong>{kind.title}</strong> ": {words.what_grants(kind)}."
+          </span>
+        </li>
+      }
+    </ul>
+    <p>
+      "A wish is granted when its piece is ice in its cell, which earns a star. It's lost, and gets a cross, when another piece is, so mind where the other copies land. Until then it's open, with a hollow star, even if a copy is waiting or spoiled there. Wishes house no sprites, and change no rank."
+    </p>
     <h3>"Changing your mind"</h3>
     <p>
       "Undo takes back the latest tile. Redo puts back what you've undone, a tile at a time, until you place another or reload the page."

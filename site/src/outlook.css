@@ -3,7 +3,7 @@
   display: grid;
   align-content: start;
   gap: 0.3rem;
-  min-height: 13.25rem;
+  min-height: 12.375rem;
   padding: 0.7rem 0.9rem;
   border: 1px solid var(--edge);
   border-radius: var(--radius);
@@ -29,7 +29,7 @@ ul { margin: 0; padding: 0; list-style: none }
   display: grid;
   grid-template-columns: 4.9rem 6.4rem 1fr auto;
   margin: 0;
-  line-height: 1.45rem;
+  line-height: 1.3rem;
   white-space: nowrap;
 }
 

@@ -16,7 +16,7 @@ pub view Outlook() {
           <Copy landing={landing} forecast={forecast}/>
         }
       </ul>
-      <p class="omen" class.grants={forecast.outcomes.any(outcome => outcome.is_granted)}>
+      <p class="omen" class.grants={forecast.outcomes.all(outcome => outcome.is_granted)}>
         {words.wish_forecast(forecast.outcomes)}
       </p>
     } else if game.is_complete {

@@ -1,7 +1,8 @@
 // What the page tests do as a player would.
 import json
 import test_tabs { BrowserTab, TestColor, css, open_blank_tab, wait }
-import ./art/lens
+import ./art/charms
+import ./art/lens { Point }
 import ./rules/hex { Cell, Coordinate }
 import ./rules/link
 import ./rules/record { Record }
@@ -105,3 +106,22 @@ pub fn is_street(tab: BrowserTab, q: Coordinate, r: Coordinate) -> Bool {
 }
 
 pub fn stars(tab: BrowserTab) -> Text { tab.name_of(css(".panel .stars")) }
+
+// The color at a point that's `offset` from a cell's middle, in the picture's units.
+pub fn color_near(tab: BrowserTab, q: Coordinate, r: Coordinate, offset: Point) -> TestColor {
+  (x, y) = spot_of(tab, q, r)
+  scale = tab.bounding_box(bubble).width / lens.picture_size
+  tab.color_at(bubble, x + offset.x * scale, y + offset.y * scale)
+}
+
+// What the badge on a wish's cell is, going by its middle.
+pub fn badge_at(tab: BrowserTab, q: Coordinate, r: Coordinate) -> Str {
+  wait(500ms)
+  color = color_near(tab, q, r, charms.badge_offset)
+  match (color.r, color.g, color.b) {
+    (255, 212, 115) => "full star"
+    (255, 154, 133) => "cross"
+    (0..=40, 0..=40, 0..=60) => "hollow star"
+    else => "nothing"
+  }
+}

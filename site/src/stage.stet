@@ -16,7 +16,9 @@ fn animate(canvas: HTMLCanvasElement) {
     fit_to_screen(canvas)
     seconds = if scene.prefers_stillness() { none } else { some(now / 1000.0) }
     is_building = scene.screen == :building
-    pen = painter.paint(canvas, scene.town, Frame { is_building, seconds })
+    frame = Frame { is_building, seconds }
+    pen = painter.paint(canvas, scene.town, frame)
+    if scene.screen != :welcome { painter.mark_wishes(pen, scene.town, frame) }
     if is_building {
       guides.draw_openings(pen, game.openings, seconds else 0.0)
       if game.outlook is some(forecast) { guides.draw_forecast(pen, forecast) }

@@ -69,6 +69,12 @@ pub fn forecast_headline(forecast: Forecast) -> Text {
   if forecast.woken.is_empty() { taking } else { "{taking}, and wake {forecast.woken.size}" }
 }
 
+pub table what_grants(kind: wishes.Kind) -> Str {
+  :bridge => "a street on thin film"
+  :garden => "a garden in a rose pool"
+  :spire  => "a spire in a gold pool"
+}
+
 // This has to fit one line of a phone, even with all three wishes.
 pub fn wish_forecast(outcomes: [Outcome]) -> Text {
   capitalized(wish_clauses(outcomes, "grants", "loses").join(", "))

@@ -4,13 +4,16 @@ import ../rules/film { Film }
 import ../rules/hex { Cell }
 import ../rules/ice { Tile }
 import ../rules/town { Move, Town }
+import ../rules/wishes
 import ./bubble
+import ./charms
 import ./lens
 import ./drawing { Pen, glow, new_layer, show_layer, start_picture }
 import ./sprites { Errand }
 import ./tiles
 
 const seconds_to_grow = 0.5
+const seconds_to_burst = 1.3
 pub const seconds_a_wave = 0.16
 
 // `seconds` is none if the picture should stand still.
@@ -22,6 +25,9 @@ data Subject { film: Film, moves: List<Move>, is_building: Bool, size: Int }
 // The latest turn's tiles are left out of the still layer while they grow.
 data Growth { cells: List<Cell>, starts_at: F64, ends_at: F64 }
 
+// The stars that fly out of a wish as it's granted.
+data Burst { cell: Cell, starts_at: F64 }
+
 pub type Painter {
   sheen: HTMLCanvasElement,
   stamp: HTMLCanvasElement,
@@ -29,6 +35,7 @@ pub type Painter {
   still: HTMLCanvasElement,
   subject: Subject? = none,
   growth: Growth? = none,
+  bursts: List<Burst> = [],
   errands: List<Errand> = [],
 }
 
@@ -59,6 +66,7 @@ pub fn Painter.paint(edit self, canvas: HTMLCanvasElement, town: Town, frame: Fr
       none
     }
 
+    @bursts = if @growth is some(growth) { bursts_in(town, growth) } else { [] }
     @paint_still(town, subject)
   } else if @growth is some(growth) and (frame.seconds else growth.ends_at) >= growth.ends_at {
     @growth = none
@@ -71,6 +79,26 @@ pub fn Painter.paint(edit self, canvas: HTMLCanvasElement, town: Town, frame: Fr
   if @growth is some(growth) { draw_growth(pen, town, growth, seconds) }
   sprites.draw(pen, @errands, @stamp, seconds)
   pen
+}
+
+// Marks the wishes over the picture that `paint` has just made.
+pub fn Painter.mark_wishes(self, pen: Pen, town: Town, frame: Frame) {
+  charms.draw(pen, town, frame.is_building)
+  now = frame.seconds else return
+  for burst in @bursts {
+    progress = (now - burst.starts_at) / seconds_to_burst
+    if 0.0 < progress < 1.0 { charms.draw_burst(pen, burst.cell, progress) }
+  }
+}
+
+fn bursts_in(town: Town, growth: Growth) -> List<Burst> {
+  wishes.settled_on_latest_turn(town).filter(outcome => outcome.is_granted).map(outcome => {
+    cell = outcome.wish.cell
+    Burst {
+      cell,
+      starts_at: growth.starts_at + F64(town.ice.tiles[cell].froze.wave) * seconds_a_wave,
+    }
+  })
 }
 
 fn Painter.is_one_turn_behind(self, subject: Subject) -> Bool {

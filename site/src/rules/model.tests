@@ -221,7 +221,11 @@ fn ring_of(steps: Int) -> List<Spot> {
 // The piece and the spot of each wish.
 pub fn Model.wishes(self) -> List<(Piece, Spot)> {
   var wishes = List<(Piece, Spot)>(), taken = List<Spot>()
-  for (piece, ground, ideal) in [(Piece.street, Ground.thin, 6), (:fern, :rose, 7), (:spire, :gold, 8)] {
+  for (piece, ground, ideal) in [
+    (Piece.street, Ground.thin, 6),
+    (:fern, :rose, 7),
+    (:spire, :gold, 8),
+  ] {
     var spots = List<Spot>()
     for miss in 0..=12 {
       for steps in [ideal - miss, ideal + miss] {
