@@ -18,6 +18,7 @@ a {
   padding: 0.6rem 0.4rem;
   border-radius: var(--radius);
   color: inherit;
+  justify-items: center;
   text-align: center;
   text-decoration: none;
 }
@@ -27,4 +28,4 @@ svg { width: 100%; height: auto }
 circle { fill: #1b2b5a; stroke: #8a7fe0; stroke-width: 8 }
 path { fill: none; stroke: var(--ice); stroke-width: 16; stroke-linecap: round }
 strong { font: 400 1.15rem/1.6 var(--font-heading) }
-small { color: var(--mist); font-size: 0.75rem }
+small { margin-top: 0.2rem; color: var(--mist); font-size: 0.75rem }

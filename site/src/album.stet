@@ -12,7 +12,9 @@ import ./rules/hex { Cell }
 import ./rules/link
 import ./rules/record { Record }
 import ./rules/town { Town }
+import ./rules/wishes
 import ./scene
+import ./stars { Stars }
 
 pub view Album(on.close) {
   <dialog.Dialog aria-label="Your snowflakes" class="album" on.close={on.close()}>
@@ -45,6 +47,7 @@ view Entry(finished: Record, on.open) {
         <path d={skeleton(@town)}/>
       </svg>
       <strong>{@name}</strong>
+      <Stars count={wishes.stars_in(@town)} out_of={wishes.on(@town.film).size}/>
       <small>
         "{census.sprites_in(@town).with_noun("sprite", "sprites")}, {flaws.perfection(@town)}% perfect"
       </small>

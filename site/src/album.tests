@@ -1,7 +1,7 @@
 import random
 import test_tabs { BrowserTab, css }
 import ./names
-import ./player { build_spokes, open_game, open_save, record_of, save_of }
+import ./player { build_spokes, open_game, open_save, record_of, rimecombe, save_of, silverholt }
 import ./rules/hex { Coordinate }
 
 with test_tabs
@@ -29,7 +29,7 @@ test "the album keeps each finished town once, newest first, and opens it" {
   tab.reload()
   tab.click("Your snowflakes")
   expect captions(tab) == ["29 sprites, 100% perfect", "13 sprites, 100% perfect"]
-  lines = tab.attribute(css(".album li:last-child a path"), "d") else ""
+  lines = tab.attribute(css(".album li:last-child a > svg path"), "d") else ""
   expect lines.bytes.count(letter => letter == 'L') == 7 and lines.contains("M0 0L0 -50")
   tab.click(css(".album a", showing: "13 sprites"))
   expect tab.count(css(".album")) == 0 and tab.is_visible("No flaws")
@@ -91,4 +91,12 @@ test "the album stays newest first as towns are melted, brought back and finishe
     expect names_in_album(tab)
       == codes.filter(other => not melted.has(other)).map(other => names.name_of(record_of(other)))
   }
+}
+
+test "each town in the album shows its stars" {
+  tab = open_save(save_of(album: [silverholt, rimecombe, "7-cllslk"]))
+  tab.click("Your snowflakes")
+  expect [1, 2, 3].map(n => tab.name_of(css(".album li:nth-child({n}) .stars")))
+    == ["3 stars", "1 star", "0 stars"]
+  expect tab.count(css(".album .earned")) == 4
 }

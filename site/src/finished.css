@@ -6,6 +6,7 @@ h1 {
 
 p { margin: 0; color: var(--mist) }
 .summary strong { color: var(--lamp); font-weight: 600; white-space: nowrap }
+.awarded { display: flex; margin-top: 0.2rem; color: var(--lamp); font-size: 1rem; font-weight: 600 }
 
 .census {
   display: grid;
@@ -36,7 +37,7 @@ dd { margin: 0; font-variant-numeric: tabular-nums }
 h2 { font: 600 0.95rem/1.5 var(--font-sans); letter-spacing: 0 }
 
 ul {
-  max-height: max(9rem, 100dvh - 31rem);
+  max-height: max(9rem, 100dvh - 38rem);
   margin: 0;
   padding: 0;
   overflow-y: auto;

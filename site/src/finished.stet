@@ -6,8 +6,11 @@ import ./names
 import ./rules/census { Attraction }
 import ./rules/film { Seed }
 import ./rules/flaws { Flaw }
+import ./rules/wishes
 import ./scene
 import ./sharing { Sharing }
+import ./stars { Stars }
+import ./wish_list { WishList }
 import ./words
 
 pub view Finished() {
@@ -22,6 +25,9 @@ pub view Finished() {
       " on bubble {scene.exhibit.seed}, and "
       <strong>"{flaws.perfection(@town)}% perfect"</strong>
     </p>
+    <p class="awarded">
+      <Stars count={wishes.stars_in(@town)} out_of={wishes.on(@town.film).size} is_worded={true}/>
+    </p>
   </hgroup>
   <dl class="census">
     for attraction in Attraction.all {
@@ -29,6 +35,7 @@ pub view Finished() {
     }
   </dl>
   <Timeline/>
+  <WishList town={@town} is_finished={true}/>
   <Flaws flaws={flaws.flaws_in(@town)}/>
   <div class="actions">
     <Sharing/>

@@ -1,8 +1,8 @@
 import json
 import test_tabs { BrowserTab, becomes_true, css, role, wait }
 import ./player {
-  bubble, build_spokes, choose, click_cell, color_of, is_street, new_tab, open_game, rimecombe,
-  sprites,
+  badge_at, bubble, build_spokes, choose, click_cell, color_of, is_street, new_tab, open_game,
+  rimecombe, silverholt, sleethollow, sprites,
 }
 import ./rules/link
 import ./showcase { showcase }
@@ -81,6 +81,34 @@ test "a flaw's story picks it out on the bubble, and goes back to its turn" {
   expect color_of(tab, 0, -5).b > color_of(tab, 0, 5).b + 50
   tab.click(css(".story", showing: "North"))
   expect tab.is_visible("Turn 7 of 7")
+}
+
+fn figures_and_wishes(tab: BrowserTab) -> List<Text> {
+  tab.texts(css(".summary strong:first-child, hgroup .stars, .wishes .state"))
+}
+
+test "a finished town has its stars, and tells what came of each wish" {
+  set_time_limit(120s)
+  tab = open_town("/?town={sleethollow}")
+  expect figures_and_wishes(tab)
+    == ["707 sprites", "1 star", "granted on turn 12", "lost on turn 8", "lost on turn 9"]
+  expect tab.texts(css(".wishes strong")) == ["Bridge", "Blooming garden", "Gilded spire"]
+  expect tab.count(css(".stars i")) == 3 and tab.count(css(".stars .earned")) == 1
+  tab.visit("/?town={rimecombe}")
+  expect figures_and_wishes(tab)
+    == ["481 sprites", "1 star", "granted on turn 18", "left open", "lost on turn 25"]
+}
+
+test "the marks follow the timeline, and the stars and the list stay those of the whole town" {
+  set_time_limit(120s)
+  tab = open_town("/?town={silverholt}")
+  for (turn, spire) in [("27", "full star"), ("10", "hollow star"), ("11", "full star")] {
+    tab.type("Turn", turn)
+    expect [badge_at(tab, 0, -6), badge_at(tab, 7, -7), badge_at(tab, 0, 8)]
+      == ["full star", "full star", spire]
+    expect figures_and_wishes(tab)
+      == ["741 sprites", "3 stars", "granted on turn 9", "granted on turn 8", "granted on turn 11"]
+  }
 }
 
 test "each of Rimecombe's flaws has a heading of its own" {

@@ -18,6 +18,11 @@ pub const sleethollow =
 pub const rimecombe =
   "14-cllflksljfmifkjtlitkjslhtlgtkhfmgskifjisngfiislffmeskgsmfslesldskeslcslbsmdsjesnc"
 
+pub const silverholt =
+  "x7ycllslksljsliflhslgslffleskgsletldsketjesifthfsmffmifkjsggtpbsocsmdsncfodsnefigfjhz"
+
+pub const driftmere = "x7ycllslksljslislhslgslfsmfflesmesmdtldz"
+
 // On bubble 22, a street at (-1, -5) would wake the copies that are on two wishes' cells.
 pub const nine_streets = "22-cllslksljslislhslgslfslesldslc"
 

@@ -14,6 +14,12 @@ strong { color: var(--lamp); font: 400 2.2rem/1 var(--font-heading); font-varian
 .meter span { flex: 1; height: 5px; overflow: hidden; border-radius: 3px; background: var(--edge) }
 .meter i { display: block; height: 100%; background: var(--lamp); transition: width 0.5s }
 
+@keyframes twinkle { 40% { transform: scale(1.7) rotate(36deg) } }
+
+@media (prefers-reduced-motion: no-preference) {
+  .wished :global(.earned) { animation: twinkle 0.7s }
+}
+
 @media (orientation: portrait), (max-width: 960px) {
   .population { display: contents }
   .count { grid-area: count; line-height: 1 }

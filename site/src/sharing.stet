@@ -8,6 +8,7 @@ import ./names
 import ./rules/census
 import ./rules/flaws
 import ./rules/link
+import ./rules/wishes
 import ./scene
 
 pub view Sharing() {
@@ -19,7 +20,8 @@ fn save_picture() {
   town = scene.whole_exhibit
   name = names.name_of(scene.exhibit)
   sprites = census.sprites_in(town).with_noun("sprite", "sprites")
-  caption = "{sprites}  ·  {flaws.perfection(town)}% perfect  ·  Six Sided Frost Town"
+  stars = wishes.stars_in(town).with_noun("star", "stars")
+  caption = "{stars}  ·  {sprites}  ·  {flaws.perfection(town)}% perfect  ·  Six Sided Frost Town"
   picture = await postcard.draw(town, name, caption).blob("image/png")
     else return toasts.show("This browser couldn't make the picture.", kind: :error)
   Files.download(File([picture], "{name.lower_ascii()}.png", type: "image/png"))

@@ -1,8 +1,10 @@
-// A picture of a finished town to keep, with its name underneath.
+// A picture of a finished town to keep, with its name and its stars underneath.
 import browser
 import random
 import ../rules/town { Town }
-import ./drawing { Pen, glow, new_layer, pen_of }
+import ../rules/wishes
+import ./charms
+import ./drawing { Pen, fill, glow, new_layer, pen_of, stroke }
 import ./lens { Point }
 import ./painter { Frame, Painter }
 
@@ -23,11 +25,22 @@ pub fn draw(town: Town, title: Str, caption: Str) -> HTMLCanvasElement {
   pen.text_align = :center
   pen.fill_style = "#e6f4ff"
   pen.font = `104px "Iowan Old Style", "Palatino Linotype", Georgia, serif`
-  pen.fill_text(title, width / 2, height - 190)
+  pen.fill_text(title, width / 2, height - 210)
   pen.fill_style = "#b4c7e2"
   pen.font = "38px system-ui, sans-serif"
-  pen.fill_text(caption, width / 2, height - 110)
+  pen.fill_text(caption, width / 2, height - 65)
+  draw_stars(pen, wishes.stars_in(town), wishes.on(town.film).size)
   card
+}
+
+fn draw_stars(pen: Pen, earned: Int, out_of: Int) {
+  pen.line_join = :round
+  for i in 0..out_of {
+    x = F64(width / 2 + 38 * (2 * i + 1 - out_of))
+    charms.trace_star(pen, Point { x, y: F64(height - 148) }, 28.0)
+    if i < earned { fill(pen, charms.gold) }
+    stroke(pen, if i < earned { charms.gold } else { "#6f82a6" }, 3.0)
+  }
 }
 
 fn draw_night(pen: Pen) {

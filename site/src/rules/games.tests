@@ -221,6 +221,11 @@ test "the model agrees about a street that grants one wish and loses another, by
   expect ended.settled_wishes() == [(:street, true, 11), (:spire, false, 11)]
 }
 
+test "it gives the turns on which Rimecombe's wishes were settled" {
+  code = "14-cllflksljfmifkjtlitkjslhtlgtkhfmgskifjisngfiislffmeskgsmfslesldskeslcslbsmdsjesnc"
+  expect play_link(code).settled_wishes() == [(:street, true, 18), (:spire, false, 25)]
+}
+
 test "every cell has the model's nearest spoke and mirror cell" {
   for cell in hex.all_cells() {
     expect Int(cell.bearing()) == model.nearest_spoke(spot_of(cell))
