@@ -1,4 +1,6 @@
-h1 { margin-bottom: -0.5rem; color: var(--mist); font: 400 0.8125rem var(--font-sans) }
+header { display: flex; flex-wrap: wrap; gap: 0 0.75rem; justify-content: space-between; margin-bottom: -0.35rem }
+h1, .to-beat { margin: 0; color: var(--mist); font: 400 0.8125rem/1rem var(--font-sans) }
+.to-beat strong { color: var(--ice); font-weight: 600 }
 
 /* There's room for two lines, so that the tray stays where it is from turn to turn. */
 .report { display: flex; align-items: center; min-height: 2.6rem; margin: -0.3rem 0; line-height: 1.3rem }
@@ -25,13 +27,15 @@ button { padding-inline: 0.65rem; font-size: 0.875rem }
       "report report"
       "rule rule"
       "endings endings"
+      "rival rival"
       "goals goals"
       "legend legend";
     gap: 0.375rem;
   }
 
   h1 { grid-area: title; margin-bottom: -0.375rem; font-size: 0.75rem; line-height: 1rem }
-  .buttons { display: contents }
+  header, .buttons { display: contents }
+  .to-beat { grid-area: rival; font-size: 0.875rem; line-height: 1.125rem }
   .steps { grid-area: steps; align-items: center }
   .report { grid-area: report; min-height: 2.25rem; margin: 0; font-size: 0.875rem; line-height: 1.125rem }
   .endings { grid-area: endings; margin-block: 0.4rem }

@@ -3,11 +3,13 @@ import icons { Icon }
 import widgets/dialog
 import ./game
 import ./legend { Legend }
+import ./names
 import ./outlook { Outlook }
 import ./population { Population }
 import ./rules/pieces { Piece }
 import ./rules/wishes
 import ./scene
+import ./standings
 import ./tray { Tray }
 import ./wish_list { WishList }
 import ./words
@@ -16,7 +18,14 @@ pub view Building() {
   live outcomes = wishes.settled_on_latest_turn(game.town)
 
   <div class="building">
-    <h1>"Bubble {game.seed}"</h1>
+    <header>
+      <h1>"Bubble {game.seed}"</h1>
+      if standings.to_beat is some(best) {
+        <p class="to-beat">
+          "To beat: " <strong>{names.name_of(best.town)}</strong> ", {words.score_text(best.score)}"
+        </p>
+      }
+    </header>
     <Population sprites={game.sprites} stars={game.stars} wishes={game.wished.size}/>
     <p class="report" role="status">
       <span>

@@ -4,8 +4,9 @@ import ./building { may_replace_town }
 import ./game
 import ./names
 import ./rules/census { Attraction }
-import ./rules/film { Seed }
+import ./rules/film
 import ./rules/flaws { Flaw }
+import ./rules/record { Record }
 import ./rules/wishes
 import ./scene
 import ./sharing { Sharing }
@@ -46,13 +47,13 @@ pub view Finished() {
         "Blow a new bubble"
       </button>
     }
-    <button on.click={await start_on(scene.exhibit.seed)}>"Build on this bubble"</button>
+    <button on.click={await start_against(scene.exhibit)}>"Build on this bubble"</button>
   </div>
 }
 
-fn start_on(seed: Seed) {
+fn start_against(rival: Record) {
   seen = game.building
-  if await may_replace_town() { scene.start(seed, replacing: seen) }
+  if await may_replace_town() { scene.start(rival.seed, replacing: seen, rival: copy rival) }
 }
 
 view Timeline() {

@@ -6,6 +6,7 @@ import ./rules/film { Seed }
 import ./rules/forecast { Forecast }
 import ./rules/hex { Cell }
 import ./rules/history { History }
+import ./rules/link
 import ./rules/pieces { Piece }
 import ./rules/record { Record }
 import ./rules/save { Saved }
@@ -34,6 +35,8 @@ pub live is_save_unreadable = @saved.is_unreadable
 pub live towns_left_out = @saved.value.left_out
 pub live album = @saved.value.album
 pub live building = @saved.value.building
+live rival_code = @saved.value.rival
+pub live rival: Record? = if @rival_code is some(code) { link.read(code) } else { none }
 pub live is_building = @building is not none
 pub live seed: Seed = @building?.seed else 0
 live ground = film.blow(@seed)
@@ -75,10 +78,11 @@ fn change_save<R: Owned>(make_change: pure fn(edit Saved) -> R) -> R {
 
 // Another tab can change the town while a question is up, or without this tab hearing of it. So
 // `seen` is the town that the player had in front of them, and any other is left alone.
-fn replace_town(seen: Record?, next: Record?) -> Bool {
+fn replace_town(seen: Record?, next: Record?, rival: Record? = none) -> Bool {
   is_replaced = change_save(it => {
     if it.building is not none and it.building != seen { return false }
     it.building = copy next
+    it.rival = rival.map(town => link.code_for(town))
     true
   })
 
@@ -91,8 +95,8 @@ fn replace_town(seen: Record?, next: Record?) -> Bool {
 }
 
 // Returns false if that would lose any town but `seen`.
-pub fn start(on_bubble: Seed, seen: Record?) -> Bool {
-  if not replace_town(seen, Record { seed: on_bubble }) { return false }
+pub fn start(on_bubble: Seed, seen: Record?, rival: Record?) -> Bool {
+  if not replace_town(seen, Record { seed: on_bubble }, rival: rival) { return false }
   @chosen = :street
   @aim = none
   true
@@ -104,7 +108,11 @@ pub fn abandon(seen: Record?) { _ = replace_town(seen, none) }
 pub fn finish(seen: Record) -> Record {
   finished = Record { ..seen, moves: record.replay(film.blow(seen.seed), seen.moves).moves }
   change_save(it => {
-    if it.building == seen { it.building = none }
+    if it.building == seen {
+      it.building = none
+      it.rival = none
+    }
+
     if not it.album.has(finished) { it.album.insert(0, copy finished) }
   })
 

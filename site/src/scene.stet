@@ -50,8 +50,8 @@ pub fn go_home() {
 }
 
 // `replacing` is the unfinished town that the player has agreed to lose.
-pub fn start(seed: Seed, replacing: Record? = none) {
-  if game.start(seed, replacing) { go_home() }
+pub fn start(seed: Seed, replacing: Record? = none, rival: Record? = none) {
+  if game.start(seed, replacing, rival) { go_home() }
 }
 
 pub fn finish(seen: Record) { router.push(address_of(game.finish(seen))) }

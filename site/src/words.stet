@@ -1,4 +1,5 @@
 // The sentences that tell the player what the rules decided.
+import ./rules/contest { Score }
 import ./rules/film { Ground }
 import ./rules/flaws { Flaw }
 import ./rules/forecast { Forecast, Landing }
@@ -164,6 +165,10 @@ pub fn story_of(flaw: Flaw) -> Text {
   }
 
   "{mishaps.join(" ")} {ending}"
+}
+
+pub fn score_text(score: Score) -> Text {
+  "{score.stars.with_noun("star", "stars")} and {score.sprites.with_noun("sprite", "sprites")}"
 }
 
 pub fn damage_report(towns_left_out: Int) -> Text {

@@ -6,6 +6,9 @@ pub data Saved {
   building: Record? = none,
   // The finished towns, newest first.
   album: List<Record> = [],
+  // The town that `building` was begun against. It's kept as its link's code, so that it can't be
+  // taken for one of the player's own, however the save is damaged.
+  rival: Text? = none,
   // How many towns couldn't be read, if the save is damaged. It's 0 if none has left a trace.
   left_out: Int? = none,
 }
@@ -13,7 +16,7 @@ pub data Saved {
 pub Saved is Json { skip left_out }
 
 // A save whose towns are still to be read, one by one.
-data Parts { building: RawJson? = none, album: List<RawJson> = [] }
+data Parts { building: RawJson? = none, album: List<RawJson> = [], rival: RawJson? = none }
 Parts is Json
 
 pub fn is_damaged(text: Str) -> Bool { json.try_decode<Saved>(text) is none }
@@ -32,7 +35,8 @@ fn read_each_town(text: Str) -> Saved? {
   album = parts.album.filter_map(town => json.try_decode<Record>(town.text()))
   var left_out = parts.album.size - album.size
   if building is none and building_text != "null" { left_out += 1 }
-  Saved { building, album, left_out }
+  rival = json.try_decode<Text>(parts.rival?.text() else "null")
+  Saved { building, album, rival, left_out }
 }
 
 // One stray character can stop the whole save being JSON. But a town that's whole still runs from a
@@ -53,7 +57,12 @@ fn search_for_towns(text: Str) -> Saved {
   }
 
   in_all = max(found, max(text.count(`"seed"`), text.count(`"moves"`)))
-  Saved { ..saved, left_out: in_all - found }
+  Saved { ..saved, rival: search_for_rival(text), left_out: in_all - found }
+}
+
+fn search_for_rival(text: Str) -> Text? {
+  rest = try text.cut_text(`"rival"`).1
+  (try rest.cut('"').1).cut('"').0
 }
 
 const separators = ascii_set("\": \t\r\n")

@@ -59,3 +59,23 @@ test "a wrong character anywhere costs at most the town that it's in" {
     expect whole.size >= 2 and towns_in(damaged).filter(town => whole.has(town)) == whole
   }
 }
+
+fn with_rival() -> Text { json.encode(Saved { ..three_towns(), rival: "x1ycllslkz" }) }
+
+test "damage to the rival costs no town, and the rival never joins the album" {
+  text = with_rival()
+  start = text.find_bytes(`"rival"`) else panic("the rival isn't saved")
+  wrong = each("", "\{", "}", "[", "]", `"`, `\`, ",", "é")
+  for place in start..text.size {
+    expect towns_in("{text[..place]}{wrong}{text[place + 1..]}") == towns_in(text)
+    expect towns_in(text[..place]) == towns_in(text)
+  }
+
+  other = each("5", "null", "[]", `{"seed": 1}`)
+  expect towns_in(text.replace(`"x1ycllslkz"`, other)) == towns_in(text)
+}
+
+test "damage to the album doesn't cost the rival" {
+  saved = read(with_rival().replace(`"seed":2`, each(`"seed":-2`, `"seed":`)))
+  expect saved?.rival == "x1ycllslkz" and saved?.left_out == 1
+}

@@ -1,0 +1,49 @@
+// The town to beat. Scoring a town means building it again, which is too slow to do for a large
+// album on each move. So each score is worked out once, between the player's moves, and kept.
+import ./game
+import ./rules/contest { Contender, Score }
+import ./rules/link
+import ./rules/record { Record }
+
+// These are scored in about one frame's time.
+const towns_at_a_time = 4
+
+// The keys are the towns' codes.
+var scores = Map<Text, Score>()
+
+pub live field = if game.is_building {
+  contest.field_for(game.seed, game.rival, game.album)
+} else {
+  []
+}
+
+// This is none for a moment, while the towns are being scored.
+pub live to_beat = contest.best_of(once_scored(@field) else [])
+
+task score_field {
+  restart on @field
+
+  await score(@field)
+}
+
+// Returns none until `score` has got through all of them.
+pub fn once_scored(towns: [Record]) -> List<Contender>? {
+  var scored = List<Contender>()
+  for town in towns {
+    scored.push(Contender { town, score: try @scores.get(link.code_for(town)) })
+  }
+
+  scored
+}
+
+pub fn score(towns: [Record]) {
+  var found = Map<Text, Score>()
+  for town in towns {
+    code = link.code_for(town)
+    if @scores.has(code) { continue }
+    if found.size > 0 and found.size % towns_at_a_time == 0 { await sleep(1ms) }
+    found[code] = contest.score_of(town)
+  }
+
+  for code, figures in found { @scores[code] = figures }
+}

@@ -1,0 +1,142 @@
+import test_tabs { BrowserTab, css, wait }
+import ./names
+import ./player {
+  build_spokes, driftmere, new_tab, open_save, record_of, rimecombe, save_of, silverholt,
+  sleethollow, sprites,
+}
+
+with test_tabs
+
+const beat_sleethollow = "To beat: Sleethollow, 1 star and 707 sprites"
+
+fn target(tab: BrowserTab) -> Text { tab.texts(css(".to-beat")).join("") }
+
+fn saved_text(tab: BrowserTab) -> Text { tab.stored(:local, "frost-town") else "" }
+
+// Starts a town from a link's page.
+fn challenge(code: Str, album: [Text] = []) -> BrowserTab {
+  tab = open_save(save_of(album: album), address: "/?town={code}")
+  tab.click("Build on this bubble")
+  tab
+}
+
+fn melt(tab: BrowserTab, name: Str) {
+  tab.click("Your snowflakes")
+  tab.press_in("Melt {name}", "enter")
+  tab.press_in("Close", "enter")
+}
+
+test "the rival outlasts Undo and a reload, shows in a second tab, and isn't in the album" {
+  set_time_limit(120s)
+  tab = challenge(sleethollow)
+  expect target(tab) == beat_sleethollow and tab.address() == "/"
+  build_spokes(tab, 1)
+  for _ in 0..2 { tab.click("Undo") }
+  tab.reload()
+  second = new_tab()
+  second.visit("/")
+  expect target(tab) == beat_sleethollow and target(second) == beat_sleethollow
+  second.click("Your snowflakes")
+  expect second.is_visible("Each town that you finish is kept here, in this browser.")
+}
+
+test "the rival ends when its town is popped, finished or replaced" {
+  set_time_limit(120s)
+  tab = challenge(sleethollow)
+  tab.click("Pop the bubble")
+  expect not saved_text(tab).contains("rival")
+
+  tab.visit("/?town={silverholt}")
+  tab.click("Build on this bubble")
+  tab.visit("/?town={sleethollow}")
+  expect saved_text(tab).contains(silverholt)
+  tab.click("Build on this bubble")
+  expect target(tab) == beat_sleethollow
+
+  build_spokes(tab, 1)
+  tab.click("Finish")
+  tab.click("Finish now")
+  expect not saved_text(tab).contains("rival")
+}
+
+test "a town that's kept keeps its rival, whether the player or another tab keeps it" {
+  set_time_limit(120s)
+  tab = challenge(sleethollow)
+  build_spokes(tab, 1)
+  second = new_tab()
+  second.visit("/?town={silverholt}")
+  second.click("Build on this bubble")
+  second.click("Keep it")
+  second.click("Build on this bubble")
+  build_spokes(tab, 2)
+  second.click("Pop it")
+  tab.reload()
+  expect sprites(tab) == "29 sprites" and target(tab) == beat_sleethollow
+}
+
+test "the town to beat is the best of the rival and the album as it is now" {
+  set_time_limit(120s)
+  tab = challenge(sleethollow, album: [rimecombe, driftmere, silverholt])
+  expect target(tab) == "To beat: Silverholt, 3 stars and 741 sprites"
+  melt(tab, "Silverholt")
+  expect target(tab) == "To beat: Driftmere, 3 stars and 180 sprites"
+  second = new_tab()
+  second.visit("/")
+  melt(second, "Driftmere")
+  expect target(tab) == beat_sleethollow
+}
+
+// These are the same snowflake, aimed at different copies, so they tie but have different names.
+const twins: List<Text> = ["7-cllslk", "7-cllsmk", "7-cllsml"]
+
+test "a tie goes to the rival, and then to the newest" {
+  set_time_limit(120s)
+  called = twins.map(code => names.name_of(record_of(code)))
+  expect Set.of(called).size == 3
+  tab = challenge(twins[2], album: twins)
+  expect target(tab) == "To beat: {called[2]}, 0 stars and 13 sprites"
+  tab.store(:local, "frost-town", save_of(building: "7-cll", album: twins))
+  expect target(tab) == "To beat: {called[0]}, 0 stars and 13 sprites"
+}
+
+test "a save from before there were rivals opens with no notice, and has a town to beat" {
+  tab = open_save(save_of(building: "7-cllslkslj", album: [rimecombe, sleethollow]))
+  expect tab.count(css(".alert")) == 0 and sprites(tab) == "29 sprites"
+  expect target(tab) == beat_sleethollow
+}
+
+// Sleethollow's moves are allowed on bubble 14 too.
+test "a rival whose seed is damaged is dropped, and costs no other town" {
+  set_time_limit(120s)
+  tab = challenge(sleethollow, album: [rimecombe])
+  build_spokes(tab, 2)
+  whole = saved_text(tab)
+  for damage in ["x-7y", "xy", "x14y", `x"y`] {
+    tab.store(:local, "frost-town", whole.replace("x7y", damage))
+    tab.reload()
+    expect sprites(tab) == "29 sprites" and target(tab) == ""
+    tab.click("Your snowflakes")
+    expect tab.texts(css(".album strong")) == ["Rimecombe"]
+  }
+}
+
+test "the best of 365 towns on one bubble is found, even if it's the oldest" {
+  set_time_limit(120s)
+  var album = List<Text>()
+  letters = ["lk", "mk", "ml", "lm", "km", "kl", "lj", "nj", "nl", "ln", "jn", "jl"]
+  thirds = ["li", "oi", "ol", "lo", "io", "il"]
+  for i in 0..364 {
+    piece = ["s", "t"][i / 216]
+    album.push("7-clls{letters[i % 6]}s{letters[6 + i / 6 % 6]}{piece}{thirds[i / 36 % 6]}")
+  }
+
+  tab = open_save(save_of(building: "7-cll", album: album + [sleethollow]))
+  wait(1s)
+  expect target(tab) == beat_sleethollow
+
+  // No town is scored again, or there would be none to beat until the clock had moved.
+  tab.press("up")
+  tab.press("up")
+  tab.press("enter")
+  expect sprites(tab) == "13 sprites" and target(tab) == beat_sleethollow
+}
