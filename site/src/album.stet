@@ -6,6 +6,7 @@ import ./art/lens
 import ./game
 import ./names
 import ./rules/census
+import ./rules/contest
 import ./rules/film
 import ./rules/flaws
 import ./rules/hex { Cell }
@@ -14,9 +15,19 @@ import ./rules/record { Record }
 import ./rules/town { Town }
 import ./rules/wishes
 import ./scene
+import ./standings
 import ./stars { Stars }
 
 pub view Album(on.close) {
+  live contested = contest.contested_in(game.album)
+  live best = contest.best_on_each_bubble(standings.once_scored(@contested) else [])
+
+  task score_contested {
+    restart on @contested
+
+    await standings.score(@contested)
+  }
+
   <dialog.Dialog aria-label="Your snowflakes" class="album" on.close={on.close()}>
     <header>
       <h2>"Your snowflakes"</h2>
@@ -29,13 +40,13 @@ pub view Album(on.close) {
     }
     <ul tabindex="-1">
       for finished in game.album key link.code_for(finished) {
-        <Entry finished={finished} on.open={on.close()}/>
+        <Entry finished={finished} is_best={@best.has(finished)} on.open={on.close()}/>
       }
     </ul>
   </dialog.Dialog>
 }
 
-view Entry(finished: Record, on.open) {
+view Entry(finished: Record, is_best: Bool, on.open) {
   live town = record.replay(film.blow(finished.seed), finished.moves)
   live name = names.name_of(finished)
   live half = lens.picture_size / 2.0
@@ -51,6 +62,7 @@ view Entry(finished: Record, on.open) {
       <small>
         "{census.sprites_in(@town).with_noun("sprite", "sprites")}, {flaws.perfection(@town)}% perfect"
       </small>
+      if is_best { <span class="best">"Best on bubble {finished.seed}"</span> }
     </a>
     <button class="ghost icon small" aria-label="Melt {@name}" on.click={melt(finished)}>
       <Icon name={icons.trash_2}/>

@@ -77,6 +77,7 @@ view Buttons() {
 
 fn finish() {
   seen = game.building else return
+  seen_field = standings.field
   left = Piece.all.sum(piece => game.town.left_of(piece))
   is_sure = game.is_complete
     or await dialog.confirm(
@@ -85,7 +86,10 @@ fn finish() {
       accept: "Finish now",
       decline: "Keep building",
     )
-  if is_sure { scene.finish(seen) }
+  if not is_sure { return }
+
+  // While the question was up, another tab may have changed the album, or ended this town.
+  scene.finish(seen, if game.building == seen { standings.field } else { seen_field })
 }
 
 fn pop() {

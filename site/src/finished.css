@@ -6,7 +6,9 @@ h1 {
 
 p { margin: 0; color: var(--mist) }
 .summary strong { color: var(--lamp); font-weight: 600; white-space: nowrap }
-.awarded { display: flex; margin-top: 0.2rem; color: var(--lamp); font-size: 1rem; font-weight: 600 }
+.awarded { margin-top: 0.2rem; color: var(--lamp); line-height: 1.25rem }
+.awarded :global(.stars) { margin-inline-end: 0.4rem; font-weight: 600; vertical-align: top }
+.verdict:not(.beat) { color: var(--ice) }
 
 .census {
   display: grid;

@@ -28,6 +28,11 @@ pub view Finished() {
     </p>
     <p class="awarded">
       <Stars count={wishes.stars_in(@town)} out_of={wishes.on(@town.film).size} is_worded={true}/>
+      if scene.result is some(result) {
+        " " <span class="verdict {result.verdict.name}" role="status">
+          {words.verdict_text(result.verdict, result.against)}
+        </span>
+      }
     </p>
   </hgroup>
   <dl class="census">

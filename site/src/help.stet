@@ -64,6 +64,10 @@ pub view Help(on.close) {
     <p>
       "A wish is granted when its piece is ice in its cell, which earns a star. It's lost, and gets a cross, when another piece is, so mind where the other copies land. Until then it's open, with a hollow star, even if a copy is waiting or spoiled there. Wishes house no sprites, and change no rank."
     </p>
+    <h3>"A town to beat"</h3>
+    <p>
+      "More stars is better, and then more sprites. To take on a friend's town, open its link and press “Build on this bubble”. The town to beat is the best of that one and your own on the same bubble."
+    </p>
     <h3>"Changing your mind"</h3>
     <p>
       "Undo takes back the latest tile. Redo puts back what you've undone, a tile at a time, until you place another or reload the page."

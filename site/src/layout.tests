@@ -1,6 +1,6 @@
 // That the page's words have room, and that a phone shows what's needed to play.
 import test_tabs { BrowserTab, css, wait }
-import ./player { bubble, choose, nine_streets, open_save, point_to, save_of, sprites, tap }
+import ./player { bubble, choose, nine_streets, open_save, point_to, save_of, sleethollow, sprites, tap }
 import ./rules/hex { Coordinate }
 
 with test_tabs
@@ -149,6 +149,24 @@ test "on a wide screen too, a forecast of wishes moves nothing" {
   point_to(tab, -1, -5)
   expect tab.is_visible("Grants the bridge, loses the spire")
   expect tab.bounding_boxes(css("#bubble, main button, .legend")) == before
+}
+
+test "a town to beat takes no room from a move on a phone, and its verdict leaves the timeline" {
+  set_time_limit(120s)
+  (width, height) = each((360, 740), (320, 700), (667, 375))
+  tab = open_save(save_of(building: five_streets), is_phone: true)
+  tab.resize(width, height)
+  fixed = css("#bubble, main button, .outlook, .report")
+  before = tab.bounding_boxes(fixed)
+  tab.store(:local, "frost-town", save_of(building: five_streets, album: [sleethollow]))
+  expect tab.is_visible(css(".to-beat")) and tab.bounding_boxes(fixed) == before
+  expect_to_fit(tab)
+  tab.click("Finish")
+  tab.click("Finish now")
+  tab.scroll_by(css("hgroup"), 0.0, -1000.0)
+  wait(1s)
+  expect is_on_screen(tab, css("#bubble, .verdict, .timeline"), width, height)
+  expect_to_fit(tab)
 }
 
 test "a notice leaves room to play on an upright phone" {

@@ -6,6 +6,7 @@ import ./rules/hex { Cell }
 import ./rules/link
 import ./rules/record { Record }
 import ./showcase { showcase }
+import ./standings
 
 pub type Screen = welcome | building | finished
 
@@ -39,6 +40,9 @@ live exhibit_so_far = record.replay(@exhibit_film, @exhibit.moves[..@turn])
 // The flaw that's picked out on the bubble.
 pub var spotlight: Cell? = none
 
+// How the town that's just been finished did. It lasts for as long as that town is on show.
+pub var result: standings.Result? = none
+
 pub live town = if @screen == :building { game.town } else { @exhibit_so_far }
 
 pub fn prefers_stillness() -> Bool { Window.matches_media("(prefers-reduced-motion: reduce)") }
@@ -54,7 +58,12 @@ pub fn start(seed: Seed, replacing: Record? = none, rival: Record? = none) {
   if game.start(seed, replacing, rival) { go_home() }
 }
 
-pub fn finish(seen: Record) { router.push(address_of(game.finish(seen))) }
+// `field` is the towns that `seen` was up against.
+pub fn finish(seen: Record, field: [Record]) {
+  finished = game.finish(seen)
+  @result = standings.result_for(finished, field)
+  router.push(address_of(finished))
+}
 
 pub fn show_turn(chosen: Int) {
   @is_playing = false
@@ -72,6 +81,7 @@ task open_exhibit {
   restart on @screen, @exhibit
 
   @spotlight = none
+  if @result?.finished != @linked { @result = none }
   @is_playing = @screen != :building and not prefers_stillness()
   first_turn = if @screen == :finished { 1 } else { showcase_first_turn }
   @wanted_turn = if @is_playing { first_turn } else { @exhibit.moves.size }

@@ -1,7 +1,8 @@
-// The town to beat. Scoring a town means building it again, which is too slow to do for a large
-// album on each move. So each score is worked out once, between the player's moves, and kept.
+// How towns stand against each other. Scoring a town means building it again, which is too slow to
+// do for a large album on each move. So each score is worked out once, between the player's moves,
+// and kept.
 import ./game
-import ./rules/contest { Contender, Score }
+import ./rules/contest { Contender, Score, Verdict }
 import ./rules/link
 import ./rules/record { Record }
 
@@ -19,6 +20,17 @@ pub live field = if game.is_building {
 
 // This is none for a moment, while the towns are being scored.
 pub live to_beat = contest.best_of(once_scored(@field) else [])
+
+// How `finished` did against the town to beat.
+pub data Result { finished: Record, verdict: Verdict, against: Contender }
+
+// This doesn't wait, so it's right even if the towns are still being scored.
+pub fn result_for(finished: Record, towns: [Record]) -> Result? {
+  against = try contest.best_of(towns.map(town => Contender { town, score: score_now(town) }))
+  Result { finished, verdict: contest.verdict_on(score_now(finished), against.score), against }
+}
+
+fn score_now(town: Record) -> Score { @scores.get(link.code_for(town)) else contest.score_of(town) }
 
 task score_field {
   restart on @field

@@ -1,8 +1,8 @@
 import test_tabs { BrowserTab, css, wait }
 import ./names
 import ./player {
-  build_spokes, driftmere, new_tab, open_save, record_of, rimecombe, save_of, silverholt,
-  sleethollow, sprites,
+  build_spokes, choose, click_cell, driftmere, new_tab, open_save, record_of, rimecombe, save_of,
+  silverholt, sleethollow, sprites,
 }
 
 with test_tabs
@@ -86,6 +86,97 @@ test "the town to beat is the best of the rival and the album as it is now" {
   expect target(tab) == beat_sleethollow
 }
 
+fn make_moves(tab: BrowserTab, code: Str) {
+  for move in record_of(code).moves {
+    if move.piece != :crystal { choose(tab, move.piece.title) }
+    click_cell(tab, move.cell.q, move.cell.r)
+  }
+}
+
+fn finish(tab: BrowserTab) -> List<Text> {
+  tab.click("Finish")
+  tab.click("Finish now")
+  tab.texts(css(".summary strong:first-child, hgroup .stars, .verdict"))
+}
+
+test "three stars beat more sprites, and the next bubble has no town to beat" {
+  set_time_limit(120s)
+  tab = challenge(sleethollow)
+  make_moves(tab, driftmere)
+  expect finish(tab)
+    == ["180 sprites", "3 stars", "You beat Sleethollow, which has 1 star and 707 sprites."]
+  tab.click("Copy a link")
+  expect tab.copied() is some(copied) and copied.ends_with("/?town={driftmere}")
+  tab.click("Your snowflakes")
+  expect tab.texts(css(".album strong")) == ["Driftmere"] and marked(tab) == []
+  tab.press_in("Close", "enter")
+  tab.press_in("Blow a new bubble", "enter")
+  expect sprites(tab) == "0 sprites" and target(tab) == ""
+}
+
+test "a town ties with its own copy in the album" {
+  set_time_limit(120s)
+  tab = challenge(sleethollow, album: [silverholt, driftmere])
+  expect target(tab) == "To beat: Silverholt, 3 stars and 741 sprites"
+  melt(tab, "Silverholt")
+  make_moves(tab, driftmere)
+  expect finish(tab)[2] == "You tied with Driftmere, which has 3 stars and 180 sprites."
+}
+
+const one_star_and_95 = "7-cllslksljslislhslgslfsmf"
+
+test "a town falls short by its sprites, and that's only said until the player moves on" {
+  set_time_limit(120s)
+  tab = challenge(sleethollow, album: [silverholt, driftmere])
+  for name in ["Silverholt", "Driftmere"] { melt(tab, name) }
+  make_moves(tab, one_star_and_95)
+  expect finish(tab)
+    == ["95 sprites", "1 star", "You fell short of Sleethollow, which has 1 star and 707 sprites."]
+  tab.back()
+  tab.forward()
+  expect tab.is_visible("95 sprites") and tab.count(css(".verdict")) == 0
+}
+
+test "a town with none to beat isn't compared with itself" {
+  expect finish(open_save(save_of(building: driftmere, album: [rimecombe])))
+    == ["180 sprites", "3 stars"]
+}
+
+test "the verdict follows another tab's melting, but not its finishing of the same town" {
+  set_time_limit(120s)
+  (meanwhile, verdict) = each(
+    (save_of(building: driftmere, album: [sleethollow]), "You beat Sleethollow"),
+    (save_of(album: [driftmere, silverholt, sleethollow]), "You fell short of Silverholt"),
+  )
+
+  tab = open_save(save_of(building: driftmere, album: [silverholt, sleethollow]))
+  tab.click("Finish")
+  tab.store(:local, "frost-town", meanwhile)
+  tab.click("Finish now")
+  expect tab.has_text(css(".verdict"), verdict)
+}
+
+fn marked(tab: BrowserTab) -> List<Text> {
+  tab.texts(css(".album a:has(.best) :is(strong, .best)"))
+}
+
+test "the album marks the best town on each bubble that has two or more" {
+  set_time_limit(120s)
+  tab = open_save(save_of(album: [
+    driftmere,
+    "14-cll",
+    "9-cllslk",
+    silverholt,
+    rimecombe,
+    sleethollow,
+  ]))
+  tab.click("Your snowflakes")
+  wait(1s)
+  expect marked(tab) == ["Silverholt", "Best on bubble 7", "Rimecombe", "Best on bubble 14"]
+  for name in ["Silverholt", "Rimecombe"] { tab.press_in("Melt {name}", "enter") }
+  expect marked(tab) == ["Driftmere", "Best on bubble 7"]
+}
+
 // These are the same snowflake, aimed at different copies, so they tie but have different names.
 const twins: List<Text> = ["7-cllslk", "7-cllsmk", "7-cllsml"]
 
@@ -97,6 +188,8 @@ test "a tie goes to the rival, and then to the newest" {
   expect target(tab) == "To beat: {called[2]}, 0 stars and 13 sprites"
   tab.store(:local, "frost-town", save_of(building: "7-cll", album: twins))
   expect target(tab) == "To beat: {called[0]}, 0 stars and 13 sprites"
+  tab.click("Your snowflakes")
+  expect marked(tab) == [called[0], "Best on bubble 7"]
 }
 
 test "a save from before there were rivals opens with no notice, and has a town to beat" {

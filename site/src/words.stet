@@ -1,5 +1,6 @@
 // The sentences that tell the player what the rules decided.
-import ./rules/contest { Score }
+import ./names
+import ./rules/contest { Contender, Score, Verdict }
 import ./rules/film { Ground }
 import ./rules/flaws { Flaw }
 import ./rules/forecast { Forecast, Landing }
@@ -169,6 +170,16 @@ pub fn story_of(flaw: Flaw) -> Text {
 
 pub fn score_text(score: Score) -> Text {
   "{score.stars.with_noun("star", "stars")} and {score.sprites.with_noun("sprite", "sprites")}"
+}
+
+pub fn verdict_text(verdict: Verdict, against: Contender) -> Text {
+  verb = match verdict {
+    :beat => "beat"
+    :tied => "tied with"
+    :fell_short => "fell short of"
+  }
+
+  "You {verb} {names.name_of(against.town)}, which has {score_text(against.score)}."
 }
 
 pub fn damage_report(towns_left_out: Int) -> Text {
