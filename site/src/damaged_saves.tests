@@ -131,3 +131,13 @@ test "the damaged text is still kept aside if there was no room at the first sav
   expect sprites(tab) == "53 sprites" and names_in_album(tab) == ["Sleethollow"]
   expect tab.stored(:local, "frost-town.unread") == damaged
 }
+
+test "damage that comes after this tab has saved is kept aside too" {
+  set_time_limit(120s)
+  tab = open_save(whole_save())
+  click_cell(tab, 0, -3)
+  damaged = (tab.stored(:local, "frost-town") else "").replace(`"seed":14`, `"seed":-4`)
+  tab.store(:local, "frost-town", damaged, is_heard: false)
+  click_cell(tab, 0, -4)
+  expect sprites(tab) == "53 sprites" and tab.stored(:local, "frost-town.unread") == damaged
+}

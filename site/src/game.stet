@@ -28,6 +28,9 @@ var recent: History? = none
 // The album as of the latest melt, with each town that this tab has melted still in its place.
 var order_with_melted: List<Record> = []
 
+// The save as this tab last left it, if it was whole. A large album is too slow to check on each move.
+var whole_text: Text? = none
+
 // The cell that the player is aiming at.
 pub var aim: Cell? = none
 
@@ -66,14 +69,19 @@ fn move_at(cell: Cell?) -> Move? { Move { piece: try @piece_in_hand, cell: try c
 
 // Keeps a damaged text aside first, which the slot would only do if none of it could be read.
 fn change_save<R: Owned>(make_change: pure fn(edit Saved) -> R) -> R {
-  if Storage.get(:local, save_key) is some(text) and save.is_damaged(text) {
+  var is_whole = true
+  if Storage.get(:local, save_key) is some(text) and @whole_text != text and save.is_damaged(text) {
     _ = Storage.set(:local, "{save_key}.unread", text)
+    is_whole = false
   }
 
-  @saved.change(it => {
+  answer = @saved.change(it => {
     it.left_out = none
     make_change(edit it)
   })
+
+  if is_whole { @whole_text = Storage.get(:local, save_key) }
+  answer
 }
 
 // Another tab can change the town while a question is up, or without this tab hearing of it. So

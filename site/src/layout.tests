@@ -163,7 +163,6 @@ test "a town to beat takes no room from a move on a phone, and its verdict leave
   expect_to_fit(tab)
   tab.click("Finish")
   tab.click("Finish now")
-  tab.scroll_by(css("hgroup"), 0.0, -1000.0)
   wait(1s)
   expect is_on_screen(tab, css("#bubble, .verdict, .timeline"), width, height)
   expect_to_fit(tab)
