@@ -29,7 +29,8 @@ pub view Finished() {
     <p class="awarded">
       <Stars count={wishes.stars_in(@town)} out_of={wishes.on(@town.film).size} is_worded={true}/>
       if scene.result is some(result) {
-        " " <span class="verdict {result.verdict.name}" role="status">
+        " "
+        <span class="verdict {result.verdict.name}" role="status">
           {words.verdict_text(result.verdict, result.against)}
         </span>
       }

@@ -28,7 +28,8 @@ var recent: History? = none
 // The album as of the latest melt, with each town that this tab has melted still in its place.
 var order_with_melted: List<Record> = []
 
-// The save as this tab last left it, if it was whole. A large album is too slow to check on each move.
+// The save as this tab last left it, if it was whole. A large album is too slow to check on each
+// move.
 var whole_text: Text? = none
 
 // The cell that the player is aiming at.

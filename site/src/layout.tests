@@ -1,6 +1,8 @@
 // That the page's words have room, and that a phone shows what's needed to play.
 import test_tabs { BrowserTab, css, wait }
-import ./player { bubble, choose, nine_streets, open_save, point_to, save_of, sleethollow, sprites, tap }
+import ./player {
+  bubble, choose, nine_streets, open_save, point_to, save_of, sleethollow, sprites, tap,
+}
 import ./rules/hex { Coordinate }
 
 with test_tabs

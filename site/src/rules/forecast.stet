@@ -27,6 +27,7 @@ pub fn of(town: Town, move: Move) -> Forecast {
   claim terminates
   claim never panics
   claim identical(result.after, once_placed(town, move))
+  claim wishes.tells_what_changed(result.outcomes, town, result.after)
 
   // The page only asks about a tile that the player has.
   claim if town.left_of(move.piece) > 0 {
@@ -63,7 +64,14 @@ pub fn of(town: Town, move: Move) -> Forecast {
   }
 }
 
-// What a real placement leaves. Only the claim above uses this.
+// No placement takes away a star, or gives back a wish that's lost.
+pub proof fn a_settled_wish_stays_so(wish: wishes.Wish, town: Town, move: Move) {
+  claim if wish.state_in(town) != :open {
+    wish.state_in(once_placed(town, move)) == wish.state_in(town)
+  }
+}
+
+// What a real placement leaves. Only the claims above use this.
 fn once_placed(take town: Town, move: Move) -> Town {
   var placed = town
   _ = placed.place(move) catch _ {}
