@@ -13,11 +13,13 @@ It's a web page with no server, drawn on a 2D canvas and written in Stet. Stet's
 
 Blow a bubble, or play today's, which is the same for everyone. Set the first crystal in the middle, and build outward with 15 streets, 4 spires and 7 fern gardens. Point at a cell to see what would become of each copy, and click to place it. On a touch screen, tap once to aim and again to place. The arrows and Enter work too, 1, 2 and 3 pick a tile, Ctrl+Z undoes, and Ctrl+Shift+Z redoes.
 
-On a phone, upright or sideways, the bubble, the count, the tiles, Undo, Redo and the forecast show together. Scroll down for Finish, Pop the bubble and the legend.
+The sprites' three wishes are marked on the bubble: an arch for the bridge, a flower for the garden and a steeple for the spire. Each has a hollow star while it's open, a full one once it's granted, and a cross if it's lost. The forecast's last line names each wish that the placement would grant or lose.
+
+On a phone, upright or sideways, the bubble, the count, the stars, the tiles, Undo, Redo and the forecast show together. Scroll down for Finish, Pop the bubble, the town to beat, the list of wishes and the legend.
 
 Redo puts back the tile that was most recently taken back, until all are back. What could be redone ends when you place a tile, pop, finish or start a town, or reload, and when another tab changes the town. Aiming, picking a tile, a refused placement and a change to the album don't end it.
 
-Finish the town to learn its name, watch it grow again, and save a picture or a link. Your town and your album are kept in the browser, and every tab shares them. A tab only pops, replaces or finishes the town that it was showing when you pressed the button, so whatever you've built in another tab since then is kept.
+Finish the town to learn its name, watch it grow again, and save a picture or a link. The wishes' marks follow the timeline, while the stars and the lists are always those of the whole town. The picture has the stars, but no marks. Your town and your album are kept in the browser, and every tab shares them. A tab only pops, replaces or finishes the town that it was showing when you pressed the button, so whatever you've built in another tab since then is kept.
 
 A link such as `?town=x7ycllslkz` ends with a z, so one that's cut short opens no town, and the page warns of it. Old links, such as `?town=7-cllslk`, still open the same towns. But nothing marks their end, so one that's cut between two moves opens a smaller town, with no warning.
 
@@ -58,9 +60,11 @@ A wish is *granted* when its piece is ice in its cell, and *lost* when another p
 
 More stars is better, and then more sprites. The town to beat is the best of the *rival* and the album's towns on this bubble, as the album is now. A tie goes to the rival, and then to the newest.
 
-The rival is the town on whose page you pressed "Build on this bubble". It outlasts Undo and a reload, and every tab shows it. It ends when your town is finished, popped or replaced. Being a rival puts it in no album or link. One that can't be read is dropped, and costs no other town.
+The rival is the town on whose page you pressed "Build on this bubble". It outlasts Undo and a reload, and every tab shows it. It ends when your town is finished, popped or replaced. Being a rival puts it in no album or link. One that can't be read is dropped, and costs no other town. It isn't counted among the saved towns that were left out.
 
-Finish says whether you beat that town, tied with it or fell short. The album marks your best on each bubble where it has two or more towns, the newest on a tie.
+Finish says whether you beat that town, tied with it or fell short, for as long as your town stays on show. The album marks your best on each bubble where it has two or more towns, the newest on a tie. Finishing a town that's already in the album doesn't make it newer.
+
+Each town is scored once after the page loads, a few at a time. So with hundreds on one bubble, the town to beat and the album's marks take a second or two to appear.
 
 ### The fine print
 
@@ -68,6 +72,7 @@ None of this changes which copies take. It settles the score, and how the ice is
 
 - **A garden on the rim** counts its sides that face off the bubble as free of ice.
 - **The nearest spoke.** Six spokes run out from the center. A cell that's halfway between two belongs to the clockwise one.
+- **A cell's heading,** such as "North, 5 steps out, 1 clockwise", gives its nearest spoke, its steps from the center, and its steps around from that spoke, if there are any.
 - **The mirror cell** of a cell on a spoke is itself, though the first crystal earns nothing by that. A halfway cell is reflected across its clockwise spoke, onto its own next copy clockwise. There a reflection isn't mutual: the tile earns its sprite from that next copy, which looks to the one after. Everywhere else, two cells are each other's mirror.
 - **Waves.** After a placement, ice grows in waves. A wave is all the copies, new or waiting, that can take when it starts. They freeze one at a time, in the order that they had in the queue when it started.
 - **The queue** holds every copy that isn't ice, even a spoiled one. New copies join its end, clockwise from the cell that was aimed at, but one that replaces a failed copy takes its place. When a copy freezes, the last in the queue moves into its place. So it isn't always the order in which they were placed.
@@ -87,7 +92,10 @@ These hold for every film and every sequence of placements. The claims are in si
 - **Arms and knits.** A tile belongs to the arm of the tile that it grew from, or starts its own spoke's. It's a knit exactly when the ice around it, as it freezes, is in separate stretches and isn't all of one arm. Which neighbor it grows from, and the order of freezing, are only tested. (ice.stet)
 - **Mirrors.** A cell's spoke is the nearest one, or the clockwise one of two, and its mirror cell is its reflection across that. Reflection is mutual except halfway between spokes, and is the same for all six copies. (hex.stet)
 - **Each tile houses the sprites that the rules give it.** Adding them up is only tested. (census.stet)
-- **The forecast comes true.** It lists each copy once, and for a tile that the player has, says that a copy takes exactly when placing it would freeze that copy. The rest of the forecast is only tested. (forecast.stet)
+- **The forecast comes true.** It lists each copy once, and for a tile that the player has, says that a copy takes exactly when placing it would freeze that copy. It names just the open wishes that placing it would grant or lose, by any copy, and is right about which. The rest of the forecast is only tested. (forecast.stet)
+- **A wish is granted exactly when its piece is ice in its cell,** and is open exactly when there's no ice there. The stars are the granted wishes, and no placement changes a wish that's granted or lost. The turn on which it was settled, and the turn's report, are only tested. (wishes.stet, forecast.stet)
+- **Where a wish is.** Given the earlier wishes, its cell is the one on its ground that's nearest to its steps, or the nearer to the center of two, and it only has none if there's none to have. No wish is on a copy of an earlier one, or on ground that doesn't help its piece. That they're chosen in order, and which cell comes first clockwise, are only tested. (wishes.stet)
+- **The town to beat** is chosen from all of the album's towns on this bubble and the rival, and no others, with the rival first. The best of a list is the first that no other beats, by stars and then by sprites, and the verdict goes by the same rule. The scores that these are given, that the newest comes first, and which towns the album marks, are only tested. (contest.stet)
 - **No link can crash or hang the rules.** Reading any text as a link, blowing a film, making or replaying any moves, and working out the score, the percentage and the forecast all end without a panic. That says nothing about how long they take, running out of memory, or the code that words and draws the result. A replay follows its moves up to the first that's refused. (link.stet, film.stet, town.stet, record.stet, census.stet, flaws.stet, forecast.stet)
 - **No new link that's cut short opens a town.** Every shorter beginning of the code that's made for any town is refused. That the whole code opens it, and that the page's three kinds of link use that code, are only tested. (link.stet)
 - **Undo and Redo lose nothing.** Each takes back or puts back one move, if there is one, and keeps the bubble and the whole run of moves. So as many Redos as Undos give the same town. When the page forgets what could be redone, and that it leaves any other town alone, are only tested. (history.stet)
@@ -102,23 +110,27 @@ No claim is about the page, so the proofs stop where it hands the rules a seed a
 
 ## What's only tested
 
-- **Whole games, against a slow model** that shares no code with the rules (rules/model.tests, rules/games.tests). They're generated on real bubbles and on much rougher film, and include refused moves. After each move, the test compares every tile's wave, parent, arm and knit, the queue, the sprites of each tile and of each kind, each flaw's history, the percentage and the forecast. It's what checks the number of each tile, and that no copy leans on ice that froze after it.
+- **Whole games, against a slow model** that shares no code with the rules (rules/model.tests, rules/games.tests). They're generated on real bubbles and on much rougher film, and include refused moves. After each move, the test compares every tile's wave, parent, arm and knit, the queue, the sprites of each tile and of each kind, each flaw's history, the percentage, the wishes and the forecast. It's what checks the number of each tile, and that no copy leans on ice that froze after it.
 - **That old links and albums stay as they were** (old_towns.tests). It pins every cell of 301 films, and the name, figures, tiles and setbacks of six towns. One link and one save are opened on the page too. Other seeds and towns aren't pinned.
-- That a town comes back from its link, that a 100% perfect town looks the same when it's turned, the mix of ground on a film, the ranks, and the wording of each history.
+- **That all of a bubble's wishes can be granted in one town.** This isn't proved. rules/genie.stet looks for such a town by playing the real rules, and has found one with three stars on every bubble that it's tried: 0 to 4,999,999, and 20270101 to 21001231, which covers each day's bubble to the end of 2100. That's 5.7 million of the 100 million. slow/grant_wishes.stet runs it on any range, at about 6,000 bubbles a second on four cores. The tests try the first 300, and some generated ones.
+- That the rival lasts and ends as it should, that damage to it costs no town, and that it never joins the album (standings.tests, rules/save.tests).
+- That a town comes back from its link, that a 100% perfect town looks the same when it's turned, the mix of ground on a film, the ranks, the wording of each history, and that each of the 367 cells has its own heading.
 - That a damaged town hides and loses no other, and is counted and kept aside (damaged_saves.tests, rules/save.tests).
 - That no control loses another tab's town (two_tabs.tests), that a double click spends at most one tile, and that melted towns come back to their places in the album.
 - The rest of the page, in Chromium: the mouse, touch and keys, Undo, Redo, saving, the figures and lists, that its words fit a phone, that six phone screens from 320 by 700 to 844 by 390 show all that's needed for a move, and sample pixels of the canvas.
 
-The notes that a placement plays are tested, but not how they sound. How the shapes and the saved picture look was checked by eye.
+Speed was measured by hand, in Chromium on a desktop. An album of 365 full towns makes no difference to aiming, even if they're all on this bubble. It adds about 9 ms to a placement, since the whole save is written again.
+
+The notes that a placement plays are tested, but not how they sound. How the shapes and the saved picture look, with its stars, was checked by eye.
 
 ## The code
 
 - site/src/rules/ has the rules, with no vars or views. A town is saved as a seed and its moves, and built again from those. So a change to film.stet or to the rules would change the towns in old links and albums, which old_towns.tests is there to catch.
 - site/src/art/ draws on the canvas.
-- game.stet has the town that's being built, and scene.stet says which screen is up. The rest of site/src/ is the views and their words.
+- game.stet has the town that's being built, standings.stet has the town to beat, and scene.stet says which screen is up. The rest of site/src/ is the views and their words.
 
 The page uses Stet's look, icons, dialogs, toasts, tooltips and shortcuts. It leaves these parts:
 
 - extra/zoomable, because its double click, drag and arrow keys are how a tile is aimed and placed. The browser's own pinch zoom is left on.
-- extra/data_table, because the six copies and the legend are short lists in a fixed order, with no headers and nothing to sort or filter.
+- extra/data_table, because the six copies, the wishes and the legend are short lists in a fixed order, with no headers and nothing to sort or filter.
 - extra/undo, because dropping the last saved move is simpler, and still works after a reload, where its history would be empty. Redo only has to keep the dropped moves.
