@@ -11,13 +11,17 @@ It's a web page with no server, drawn on a 2D canvas and written in Stet. Stet's
 
 ## How to play
 
-Blow a bubble, or play today's, which is the same for everyone. Set the first crystal in the middle, and build outward with 15 streets, 4 spires and 7 fern gardens. Point at a cell to see what would become of each copy, and click to place it. On a touch screen, tap once to aim and again to place. The arrows and Enter work too, 1, 2 and 3 pick a tile, Ctrl+Z undoes, and Ctrl+Shift+Z redoes.
+Blow a bubble, or play today's, which is the same for everyone. Set the first crystal in the middle, and build outward with 15 streets, 4 spires and 7 fern gardens. Point at a cell to see what would become of each copy, and click to place it. On a touch screen, tap once to aim and again to place. The arrows and Enter work too, 1, 2 and 3 pick a tile, 4 turns Lift on or off, Ctrl+Z undoes, and Ctrl+Shift+Z redoes.
 
 The sprites' three wishes are marked on the bubble: an arch for the bridge, a flower for the garden and a steeple for the spire. Each has a hollow star while it's open, a full one once it's granted, and a cross if it's lost. The forecast's last line names each wish that the placement would grant or lose.
 
-On a phone, upright or sideways, the bubble, the count, the stars, the tiles, Undo, Redo and the forecast show together. Scroll down for Finish, Pop the bubble, the town to beat, the list of wishes and the legend.
+On a phone, upright or sideways, the bubble, the count, the stars, the tiles, Lift, Undo, Redo and the forecast show together. Scroll down for Finish, Pop the bubble, the town to beat, the list of wishes and the legend.
 
-Redo puts back the tile that was most recently taken back, until all are back. What could be redone ends when you place a tile, pop, finish or start a town, or reload, and when another tab changes the town. Aiming, picking a tile, a refused placement and a change to the album don't end it.
+Redo puts back the tile that was most recently taken back, until all are back. What could be redone ends when you place or lift a tile, pop, finish or start a town, or reload, and when another tab changes the town. Aiming, picking a tile, a refused placement or lift, and a change to the album don't end it.
+
+To take back an earlier tile, turn Lift on, aim at a street, spire or garden that's ice, and confirm as you would to place. The bubble marks what would change, and the forecast gives the change in sprites and stars, or why the lift would be refused. Lift goes off when a tile comes into your hand, by a lift, by picking one or by Undo, and when you pop, finish or start a town. A finger has to aim afresh once Lift goes on or off.
+
+Undo first puts back what you've just lifted, a lift at a time, each on its old turn. That gives nothing to redo. The chance ends just as Redo's does, except that another lift adds to it.
 
 Finish the town to learn its name, watch it grow again, and save a picture or a link. The wishes' marks follow the timeline, while the stars and the lists are always those of the whole town. The picture has the stars, but no marks. Your town and your album are kept in the browser, and every tab shares them. A tab only pops, replaces or finishes the town that it was showing when you pressed the button, so whatever you've built in another tab since then is kept.
 
@@ -55,6 +59,15 @@ On each bubble the sprites wish for three things, each in one cell, and not in i
 Any copy of an earlier wish's cell is passed over. A tie goes to the fewer steps, and then to the first clockwise from due north, counting due north first. If there's no cell, there's no such wish.
 
 A wish is *granted* when its piece is ice in its cell, and *lost* when another piece is. Otherwise it's *open*, even with a waiting or spoiled copy there. Each granted wish is a star, in old towns too. Wishes house no sprites, refuse no placement and change no rank.
+
+### Lifting
+
+A lift takes back the placement that put the ice in a cell, with all its copies, frozen or failed. The town is then built again from the other placements, in their order, as if that one had never been made. So its flaws go, and later turns count one lower. The first crystal can't be lifted, and nor can a cell with no ice, even if it has dew or shards.
+
+The ticket left these open, so they're choices:
+
+- **A lift is refused if a later placement would have been refused without it,** since that would cost a second tile. Lift the later one first. This goes by the town as it was on the later one's turn, so it holds even if newer ice touches that tile now.
+- **The other placements stay in their cells, but each copy is judged again.** One that leaned on the lifted tile thaws to dew, as a bridge does without its brace. A failed copy that the lifted tile had replaced comes back. A later tile that only filled gaps, whether of the lifted tile or of one that thaws, gets each cell that would have been free on its turn. So a wish that the lifted tile settled is open again, unless another tile now settles it. The forecast shows all the ice and wishes that would change.
 
 ### A town to beat
 
