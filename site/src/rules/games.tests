@@ -5,6 +5,8 @@ import ./film { Film, Ground, Seed }
 import ./flaws
 import ./forecast { Fate }
 import ./hex { Cell, center }
+import ./ice { Plan }
+import ./lift { Lift }
 import ./link
 import ./model { Attempt, Frost, Model, Spot }
 import ./pieces { Piece, Trouble }
@@ -193,6 +195,89 @@ test "so do these games, in which each of the rarer things happens" {
     "spoiled", "cut_off", "no_street", "unbraced", "fails twice", "heals", "is filled",
     "knits in a late wave", "strays", "a garden on the rim", "grants a wish", "loses a wish",
   ]
+  expect seen == Set.of(rarities)
+}
+
+// Lifts the ice in a cell if that's allowed, and returns the words for what happened.
+fn Game.lift(edit self, cell: Cell) -> List<Text> {
+  prospect = lift.at(@town, cell)
+  frost = @model.frost_at(spot_of(cell)) else panic("there's no ice there")
+  if frost.piece == :crystal {
+    expect prospect == :refused(:first_crystal)
+    return []
+  }
+
+  (after, refused) = @model.without(frost.placed_on)
+  if refused.first() is some(turn) {
+    expect prospect == :refused(:needed_by(Plan { piece: @model.played[turn - 1], turn }))
+    return ["is needed"]
+  }
+
+  :allowed(lifted) = prospect else panic("the lift is refused")
+  expect lifted.plan == Plan { piece: frost.piece, turn: frost.placed_on }
+  expect_lift(lifted, @model, after)
+  self = Game { town: lifted.after, model: after }
+  expect_same_ice(@town, @model)
+  expect_same_sprites(@town, @model)
+  expect_same_flaws(@town, @model)
+  expect_same_wishes(@town, @model)
+  happenings: List<(Text, Bool)> = [
+    ("thaws", not lifted.thawing.is_empty()),
+    ("freezes", not lifted.freezing.is_empty()),
+    ("gains", lifted.gain > 0),
+    ("changes a wish", not lifted.wishes.is_empty()),
+  ]
+  happenings.filter(it => it.1).map(it => it.0)
+}
+
+fn expect_lift(foreseen: Lift, before: Model, after: Model) {
+  // Each placement is known by the turn that it had before the lift.
+  lifted = foreseen.plan.turn
+  turns = List.filled_by(before.played.size, i => i + 1).filter(turn => turn != lifted)
+  was = before.ice.map(frost => (frost.spot, frost.placed_on))
+  now = after.ice.map(frost => (frost.spot, turns[frost.placed_on - 1]))
+  copies = was + before.queue.map(attempt => (attempt.spot, attempt.turn))
+  expect foreseen.going.map(spot_of) == copies.filter(it => it.1 == lifted).map(it => it.0)
+  expect foreseen.thawing.map(spot_of)
+    == was.filter(it => it.1 != lifted and not now.has(it)).map(it => it.0)
+  expect foreseen.freezing.map(spot_of) == now.filter(it => not was.has(it)).map(it => it.0)
+  expect foreseen.gain == after.population() - before.population()
+
+  (settled, left) = (before.settled_wishes(), after.settled_wishes())
+  expect foreseen.star_gain == left.count(it => it.1) - settled.count(it => it.1)
+  expect foreseen.wishes.map(wish => wish.kind.piece)
+    == before.wishes().map(it => it.0).filter(piece => {
+      settled.first_where(it => it.0 == piece)?.1 != left.first_where(it => it.0 == piece)?.1
+    })
+}
+
+// After its first 20 tries at a move, a game mixes in lifts.
+fn play_with_lifts(seed: Seed, is_rough: Bool) -> List<Text> {
+  var rng = random.stream(seed, 2), seen = List<Text>()
+  var game = game_on(if is_rough { rough_film(edit rng) } else { film.blow(seed) })
+  reaches_out = rng.below(2) == 0
+  for step in 0..28 {
+    game.play(random_move(game.town, reaches_out, edit rng))
+    if step < 20 { continue }
+    for cell in rng.sample(game.town.ice.tiles.keys(), 1) { seen.append(game.lift(cell)) }
+  }
+
+  seen
+}
+
+test "any lift goes as the model says, and so does the game after it" (seed: Seed, is_rough: Bool) {
+  set_time_limit(180s)
+  _ = play_with_lifts(seed, is_rough)
+}
+
+test "so do these lifts, in which each of the rarer things happens" {
+  set_time_limit(180s)
+  var seen = Set<Text>()
+  for seed in 0..12 {
+    for happening in play_with_lifts(seed, seed % 3 != 0) { seen.add(happening) }
+  }
+
+  rarities: List<Text> = ["is needed", "thaws", "freezes", "gains", "changes a wish"]
   expect seen == Set.of(rarities)
 }
 

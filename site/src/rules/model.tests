@@ -58,6 +58,7 @@ pub data Model {
   queue: List<Attempt> = [],
   attempts: List<Attempt> = [],
   played: List<Piece> = [],
+  aims: List<Spot> = [],
 }
 
 pub fn Model.ground(self, spot: Spot) -> Ground { @marks.get(spot) else :clear }
@@ -103,6 +104,7 @@ pub fn Model.place(edit self, piece: Piece, chosen: Spot) -> Bool {
 
   if not @has_left(piece) or spots.all(spot => @trouble(piece, spot) is not none) { return false }
   @played.push(piece)
+  @aims.push(chosen)
   turn = @played.size
   for spot in spots {
     attempt = Attempt { spot, piece, turn }
@@ -123,6 +125,16 @@ pub fn Model.place(edit self, piece: Piece, chosen: Spot) -> Bool {
   }
 
   true
+}
+
+// The town as if this turn's placement had never been made, and the later turns that are refused.
+pub fn Model.without(self, turn: Int) -> (Model, List<Int>) {
+  var other = Model { marks: @marks }, refused = List<Int>()
+  for i, piece in @played {
+    if i + 1 != turn and not other.place(piece, @aims[i]) { refused.push(i + 1) }
+  }
+
+  (other, refused)
 }
 
 fn Model.freeze(edit self, attempt: Attempt, wave: Int) {
