@@ -9,10 +9,11 @@ h1, .to-beat { margin: 0; color: var(--mist); font: 400 0.8125rem/1rem var(--fon
 
 .building { display: grid; grid-template-columns: minmax(0, 1fr); gap: 0.65rem }
 h2 { margin: 0 0 0.15rem; color: var(--mist); font: 400 0.8125rem/1rem var(--font-sans); letter-spacing: 0 }
-.buttons { --gap: 0.4rem }
-.steps, .endings { display: flex; gap: 0.4rem }
+.buttons { --gap: 0.25rem }
+.steps, .endings { display: flex; gap: 0.25rem }
 .endings { flex: 1; justify-content: space-between }
-button { padding-inline: 0.65rem; font-size: 0.875rem }
+button { gap: 0.25rem; padding-inline: 0.5rem; font-size: 0.875rem }
+.steps button[aria-pressed="true"]:enabled { border-color: var(--lamp); color: #0b1531; background: var(--lamp) }
 
 /* On a small screen, what's needed for each move comes first. The other views name their areas. */
 @media (orientation: portrait), (max-width: 960px) {
@@ -37,6 +38,7 @@ button { padding-inline: 0.65rem; font-size: 0.875rem }
   header, .buttons { display: contents }
   .to-beat { grid-area: rival; font-size: 0.875rem; line-height: 1.125rem }
   .steps { grid-area: steps; align-items: center }
+  .steps button { flex-direction: column; gap: 0; min-width: 3.125rem; padding: 0.15rem 0.25rem; font-size: 0.8125rem; line-height: 1rem }
   .report { grid-area: report; min-height: 2.25rem; margin: 0; font-size: 0.875rem; line-height: 1.125rem }
   .endings { grid-area: endings; margin-block: 0.4rem }
   .goals { grid-area: goals; margin-bottom: 0.4rem }

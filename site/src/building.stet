@@ -29,12 +29,16 @@ pub view Building() {
     <Population sprites={game.sprites} stars={game.stars} wishes={game.wished.size}/>
     <p class="report" role="status">
       <span>
-        if not @outcomes.is_empty() {
-          <strong class.grants={@outcomes.any(outcome => outcome.is_granted)}>
-            "{words.wish_report(@outcomes)} "
-          </strong>
+        if game.latest_lift is some(lifted) {
+          {words.lift_report(lifted)}
+        } else {
+          if not @outcomes.is_empty() {
+            <strong class.grants={@outcomes.any(outcome => outcome.is_granted)}>
+              "{words.wish_report(@outcomes)} "
+            </strong>
+          }
+          {words.turn_report(game.town)}
         }
-        {words.turn_report(game.town)}
         if game.is_complete { " There's nothing left to place." }
       </span>
     </p>
@@ -52,6 +56,14 @@ pub view Building() {
 view Buttons() {
   <div class="row buttons">
     <div class="steps">
+      <button
+        aria-pressed={game.is_lifting}
+        disabled={game.town.moves.is_empty()}
+        on.click={game.toggle_lift()}
+      >
+        <Icon name={icons.arrow_up_from_line}/>
+        "Lift"
+      </button>
       <button disabled={game.town.moves.is_empty()} on.click={game.undo()}>
         <Icon name={icons.undo_2}/>
         "Undo"

@@ -3,12 +3,13 @@ import widgets/shortcuts { Command }
 import ./game
 import ./rules/pieces { Piece }
 
-pub type Action = choose(Piece) | undo | redo
+pub type Action = choose(Piece) | lift | undo | redo
 
 pub const while_building: List<Command<Action>> = [
   Command { id: :choose(:street), label: "Pick up a street", keys: "1" },
   Command { id: :choose(:spire), label: "Pick up a spire", keys: "2" },
   Command { id: :choose(:fern), label: "Pick up a fern garden", keys: "3" },
+  Command { id: :lift, label: "Turn Lift on or off", keys: "4" },
   Command { id: :undo, label: "Undo", keys: "mod+z" },
   Command { id: :redo, label: "Redo", keys: "mod+shift+z" },
 ]
@@ -16,6 +17,7 @@ pub const while_building: List<Command<Action>> = [
 pub fn run(action: Action) {
   match action {
     :choose(piece) => game.choose(piece)
+    :lift => game.toggle_lift()
     :undo => game.undo()
     :redo => game.redo()
   }

@@ -6,6 +6,7 @@ import ./rules/film { Seed }
 import ./rules/forecast { Forecast }
 import ./rules/hex { Cell }
 import ./rules/history { History }
+import ./rules/lift { Prospect }
 import ./rules/link
 import ./rules/pieces { Piece }
 import ./rules/record { Record }
@@ -21,8 +22,10 @@ live saved =
   storage.slot(save_key, Saved {}, from_text: save.read, on.outside_change: drop_stale_history())
 
 var chosen = Piece.street
+var wants_to_lift = false
 
-// The town as this tab's latest Undo or Redo left it. It's none once the town changes another way.
+// The town as this tab's latest Undo, Redo or lift left it. It's none once the town changes another
+// way.
 var recent: History? = none
 
 // The album as of the latest melt, with each town that this tab has melted still in its place.
@@ -50,10 +53,14 @@ pub live wished = wishes.on(@ground)
 pub live stars = wishes.stars_in(@town)
 pub live is_complete = not @town.can_grow()
 pub live can_redo = @recent is some(recent) and not recent.undone.is_empty()
+pub live latest_lift: history.Lifted? = if @recent is some(recent) { recent.lifted.last() } else { none }
+pub live is_lifting = @wants_to_lift and not @town.moves.is_empty()
 
-// This is the piece that was chosen, for as long as there's one to place.
+// This is the piece that was chosen, for as long as there's one to place and Lift is off.
 pub live piece_in_hand: Piece? = if @town.moves.is_empty() {
   Piece.crystal
+} else if @is_lifting {
+  none
 } else {
   [@chosen, :street, :spire, :fern].first_where(piece => @town.left_of(piece) > 0)
 }
@@ -65,6 +72,7 @@ pub live openings = hex.all_cells().filter(cell => {
 
 live aimed_move = move_at(@aim)
 pub live outlook: Forecast? = @aimed_move.map(move => forecast.of(@town, move))
+pub live prospect: Prospect? = if @is_lifting { @aim.map(cell => lift.at(@town, cell)) } else { none }
 
 fn move_at(cell: Cell?) -> Move? { Move { piece: try @piece_in_hand, cell: try cell } }
 
@@ -96,6 +104,7 @@ fn replace_town(seen: Record?, next: Record?, rival: Record? = none) -> Bool {
   })
 
   @recent = none
+  @wants_to_lift = false
   if not is_replaced {
     toasts.show("Your town has changed in another tab, so it's been kept.")
   }
@@ -126,6 +135,7 @@ pub fn finish(seen: Record) -> Record {
   })
 
   @recent = none
+  @wants_to_lift = false
   finished
 }
 
@@ -153,10 +163,22 @@ pub fn aim_at(cell: Cell?) {
 }
 
 pub fn choose(piece: Piece) {
-  if not @town.moves.is_empty() and @town.left_of(piece) > 0 { @chosen = piece }
+  if not @town.moves.is_empty() and @town.left_of(piece) > 0 { pick_up(piece) }
 }
 
-pub fn place() {
+fn pick_up(piece: Piece) {
+  @chosen = piece
+  @wants_to_lift = false
+}
+
+pub fn toggle_lift() { @wants_to_lift = not @is_lifting and not @town.moves.is_empty() }
+
+// Places or lifts at the cell that's aimed at.
+pub fn confirm() {
+  if @is_lifting { lift_tile() } else { place() }
+}
+
+fn place() {
   move = @aimed_move else return
   if @town.refusal_of(move) is not none { return }
   _ = save_town(@building, Record { seed: @seed, moves: @town.moves + [move] })
@@ -164,11 +186,27 @@ pub fn place() {
   sound.play(tune.of_latest_turn(@town))
 }
 
-// Takes back the latest tile, and puts it in the player's hand.
+fn lift_tile() {
+  some(:allowed(shown)) = @prospect else return
+  plan = shown.plan
+  var next = history_so_far()
+  next.lift(plan.turn)
+  if save_town(@building, next.town) {
+    @recent = next
+    pick_up(plan.piece)
+  } else {
+    @recent = none
+    toasts.show("Your town has changed in another tab, so nothing was lifted.")
+  }
+}
+
+fn history_so_far() -> History { @recent else History(Record { seed: @seed, moves: @town.moves }) }
+
+// Puts back the latest lift. If there's none, takes the latest tile back into the player's hand.
 pub fn undo() {
   last = @town.moves.last() else return
-  @chosen = if last.piece == :crystal { :street } else { last.piece }
-  var next = copy (@recent else History(Record { seed: @seed, moves: @town.moves }))
+  if @latest_lift is none { pick_up(if last.piece == :crystal { :street } else { last.piece }) }
+  var next = history_so_far()
   next.undo()
   @recent = if save_town(@building, next.town) { next } else { none }
 }

@@ -41,11 +41,11 @@ fn cell_under(event: PointerEvent) -> Cell? {
   lens.cell_under(share * lens.picture_size)
 }
 
-// A finger can't hover, so its first tap on a cell only aims, and a second one places the tile.
+// A finger can't hover, so its first tap on a cell only aims, and a second one places or lifts.
 fn press(cell: Cell, aims_first: Bool = false) {
   was_aimed = game.aim == cell
   game.aim_at(cell)
-  if was_aimed or not aims_first { game.place() }
+  if was_aimed or not aims_first { game.confirm() }
 }
 
 fn press_key(event: KeyEvent) {

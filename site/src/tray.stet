@@ -25,6 +25,7 @@ pub view Tray() {
     }
   </div>
   if game.piece_in_hand is some(piece) { <p class="rule">{words.rule_for(piece)}</p> }
+  if game.is_lifting { <p class="rule">{words.lift_rule}</p> }
 }
 
 pub view Emblem(piece: Piece) {

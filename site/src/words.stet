@@ -5,6 +5,7 @@ import ./rules/film { Ground }
 import ./rules/flaws { Flaw }
 import ./rules/forecast { Forecast, Landing }
 import ./rules/hex { Cell }
+import ./rules/history { Lifted }
 import ./rules/pieces { Piece, Trouble }
 import ./rules/town { Setback, Town }
 import ./rules/wishes { Outcome }
@@ -151,6 +152,13 @@ pub table rule_for(piece: Piece) -> Str {
   :street  => "A street grows from any ice, and houses 1 sprite. Spires and gardens need one beside them."
   :spire   => "A spire needs a street beside it. It houses 1 sprite for each step from the center."
   :fern    => "A garden needs a street beside it. It houses 1 sprite for each side that's free of ice."
+}
+
+pub const lift_rule =
+  "Lift takes back a tile with all its copies, as if you had never placed it."
+
+pub fn lift_report(lifted: Lifted) -> Text {
+  "You lifted the {lifted.move.piece.label} from turn {lifted.turn}. Undo puts it back."
 }
 
 pub fn story_of(flaw: Flaw) -> Text {

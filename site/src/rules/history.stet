@@ -2,16 +2,36 @@
 import ./record { Record }
 import ./town { Move }
 
-// `undone` is in the order that its moves were made.
-pub type History { pub readonly town: Record, pub readonly undone: List<Move> = [] }
+// A move that's been lifted, and the turn that it had just before.
+pub data Lifted { turn: Int, move: Move }
+
+// `undone` is in the order that its moves were made, and `lifted` in the order of the lifts.
+pub type History {
+  pub readonly town: Record,
+  pub readonly undone: List<Move> = [],
+  pub readonly lifted: List<Lifted> = [],
+}
 
 pub fn History.new(take town: Record) -> History { History { town } }
 
-pub fn History.undo(edit self) {
-  claim is_same_game(self, old self)
-  claim @town.moves.size == max(old @town.moves.size - 1, 0)
+pub fn History.lift(edit self, turn: Int) {
+  require 1 <= turn <= @town.moves.size
 
-  if @town.moves.pop() is some(move) { @undone.insert(0, move) }
+  @lifted.push(Lifted { turn, move: @town.moves.remove(turn - 1) })
+  @undone.clear()
+}
+
+// Puts back the latest lift if there is one, and otherwise takes back the latest move.
+pub fn History.undo(edit self) {
+  claim if old @lifted.is_empty() {
+    is_same_game(self, old self) and @town.moves.size == max(old @town.moves.size - 1, 0)
+  }
+
+  if @lifted.pop() is some(latest) {
+    @town.moves.insert(latest.turn - 1, latest.move)
+  } else if @town.moves.pop() is some(move) {
+    @undone.insert(0, move)
+  }
 }
 
 pub fn History.redo(edit self) {

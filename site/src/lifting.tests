@@ -1,0 +1,199 @@
+// Lifting an earlier tile, and putting it back.
+import test_tabs { BrowserTab, css, role, wait }
+import ./player {
+  build_spokes, choose, click_cell, driftmere, new_tab, open_game, open_save, point_to, record_of,
+  save_of, sleethollow, sprites, stars, surface, tiles_left,
+}
+import ./rules/hex { Coordinate }
+import ./rules/save
+
+with test_tabs
+
+fn figures(tab: BrowserTab) -> Text { "{sprites(tab)}, {stars(tab)}" }
+
+fn report(tab: BrowserTab) -> Text { tab.texts(role(:status)).join("") }
+
+fn states(tab: BrowserTab) -> List<Text> { tab.texts(css(".wishes .state")) }
+
+// The tile that's in hand, or Lift.
+fn held(tab: BrowserTab) -> List<Text> {
+  tab.texts(css(".tile[aria-pressed=true] strong, .steps [aria-pressed=true]"))
+}
+
+fn lift(tab: BrowserTab, q: Coordinate, r: Coordinate) {
+  tab.press("4")
+  click_cell(tab, q, r)
+}
+
+fn is_saved(tab: BrowserTab, code: Str) -> Bool {
+  save.read(tab.stored(:local, "frost-town") else "")?.building == record_of(code)
+}
+
+fn finish(tab: BrowserTab) {
+  tab.click("Finish")
+  tab.click("Finish now")
+}
+
+// The garden of turn 5 has wilted at (-1, -2).
+const wilted_garden = "7-cllslksljslifkjslhslg"
+
+test "a lifted garden is in hand, and the town is told as if it had never been placed" {
+  set_time_limit(120s)
+  tab = open_save(save_of(building: wilted_garden))
+  expect sprites(tab) == "89 sprites" and tiles_left(tab) == ["10 left", "4 left", "6 left"]
+  tab.click("Lift")
+  click_cell(tab, 1, 2)
+  expect sprites(tab) == "65 sprites" and tiles_left(tab) == ["10 left", "4 left", "7 left"]
+  expect held(tab) == ["Fern garden"]
+  expect report(tab) == "You lifted the fern garden from turn 5. Undo puts it back."
+  finish(tab)
+  expect tab.address() == "/?town=x7ycllslksljslislhslgz"
+  expect tab.is_visible("Turn 6 of 6") and tab.is_visible("No flaws")
+  expect tab.texts(css(".summary strong")) == ["65 sprites", "100% perfect"]
+}
+
+test "Lift goes off when it's pressed again, when a tile comes to hand, and with its town" {
+  set_time_limit(120s)
+  tab = open_game()
+  tab.press("4")
+  expect tab.is_disabled("Lift")
+  build_spokes(tab, 3)
+  tab.press("2")
+  for (keys, then) in [("4", "Spire"), ("3", "Fern garden"), ("ctrl+z", "Street")] {
+    tab.press("4")
+    expect held(tab) == ["Lift"]
+    tab.press(keys)
+    expect held(tab) == [then]
+  }
+
+  for (button, answer) in [("Pop the bubble", "Pop it"), ("Finish", "Finish now")] {
+    tab.press("4")
+    tab.click(button)
+    tab.click(answer)
+    tab.store(:local, "frost-town", save_of(building: wilted_garden))
+    if button == "Finish" { tab.click("Back to my town") }
+    expect held(tab) == ["Street"]
+  }
+}
+
+test "lifting reopens a lost wish, and a placement ends the chance to put the lift back" {
+  set_time_limit(120s)
+  tab = open_save(save_of(building: "7-cllslksljslislhslgflfsmi"))
+  expect sprites(tab) == "105 sprites" and states(tab) == ["lost", "open", "open"]
+  lift(tab, 0, -6)
+  expect sprites(tab) == "71 sprites" and states(tab) == ["open", "open", "open"]
+  click_cell(tab, -1, -2)
+  expect sprites(tab) == "105 sprites" and states(tab) == ["open", "open", "open"]
+  tab.click("Undo")
+  expect sprites(tab) == "71 sprites"
+  tab.click("Redo")
+  expect sprites(tab) == "105 sprites" and states(tab) == ["open", "open", "open"]
+}
+
+test "Undo puts back two lifts, each on its old turn, and gives nothing to redo" {
+  set_time_limit(120s)
+  tab = open_save(save_of(building: driftmere))
+  expect figures(tab) == "180 sprites, 3 stars"
+  lift(tab, 7, -7)
+  expect figures(tab) == "160 sprites, 2 stars"
+  expect report(tab) == "You lifted the fern garden from turn 9. Undo puts it back."
+  lift(tab, 0, 8)
+  expect figures(tab) == "107 sprites, 1 star"
+  expect report(tab) == "You lifted the spire from turn 11. Undo puts it back."
+  tab.click("Undo")
+  expect figures(tab) == "160 sprites, 2 stars" and tab.is_disabled("Redo")
+  tab.click("Undo")
+  expect figures(tab) == "180 sprites, 3 stars" and tab.is_disabled("Redo")
+  finish(tab)
+  expect tab.texts(css("h1")) == ["Driftmere"] and tab.address() == "/?town={driftmere}"
+  expect states(tab)[1] == "granted on turn 9"
+}
+
+test "a lift ends what could be redone, but one that's refused doesn't" {
+  set_time_limit(120s)
+  tab = open_save(save_of(building: driftmere))
+  tab.click("Undo")
+  lift(tab, 0, -1)
+  expect sprites(tab) == "131 sprites" and not tab.is_disabled("Redo")
+  click_cell(tab, 7, -7)
+  expect sprites(tab) == "107 sprites" and tab.is_disabled("Redo")
+
+  // Nor does a refused lift or placement end the chance to put a lift back.
+  click_cell(tab, 0, -10)
+  lift(tab, 0, 0)
+  tab.click("Undo")
+  expect is_saved(tab, driftmere.replace("tld", "")) and tab.is_disabled("Redo")
+}
+
+test "a second tab and a reload show the town after a lift, and then Undo takes the latest tile" {
+  set_time_limit(120s)
+  tab = open_save(save_of(building: driftmere))
+  second = new_tab()
+  second.visit("/")
+  lift(tab, 7, -7)
+  wait(1s)
+  expect figures(second) == "160 sprites, 2 stars"
+  tab.reload()
+  expect figures(tab) == "160 sprites, 2 stars"
+  tab.click("Undo")
+  expect sprites(tab) == "107 sprites"
+}
+
+test "a lift can be put back after another tab changes the album, but not the town" {
+  set_time_limit(120s)
+  is_heard = each(true, false)
+  tab = open_save(save_of(building: wilted_garden))
+  lift(tab, 1, 2)
+  changed = save_of(building: "7-cllslksljslislhslg", album: ["8-cll"])
+  tab.store(:local, "frost-town", changed, is_heard: is_heard)
+  tab.click("Undo")
+  expect is_saved(tab, wilted_garden)
+
+  // A tab that hasn't heard only catches up.
+  lift(tab, 1, 2)
+  tab.store(:local, "frost-town", save_of(building: "7-cllslksljslislhslgslf"), is_heard: is_heard)
+  tab.click("Undo")
+  expect sprites(tab) == if is_heard { "65 sprites" } else { "79 sprites" }
+  expect report(tab).starts_with(if is_heard { "6 streets took." } else { "5 streets took." })
+}
+
+test "nothing is lifted from a town that the player hasn't seen" {
+  tab = open_save(save_of(building: wilted_garden))
+  tab.store(:local, "frost-town", save_of(building: driftmere), is_heard: false)
+  lift(tab, 1, 2)
+  expect tab.is_visible("Your town has changed in another tab, so nothing was lifted.")
+  expect sprites(tab) == "180 sprites" and is_saved(tab, driftmere)
+}
+
+test "a tile can be lifted when none is left, and the finished town's link opens the same town" {
+  set_time_limit(120s)
+  tab = open_save(save_of(building: sleethollow))
+  expect tiles_left(tab) == ["0 left", "0 left", "0 left"]
+  lift(tab, 9, 1)
+  expect sprites(tab) == "631 sprites" and tiles_left(tab) == ["0 left", "1 left", "0 left"]
+  expect held(tab) == ["Spire"]
+  finish(tab)
+  friend = new_tab()
+  friend.visit(tab.address())
+  for page in [tab, friend] {
+    expect page.texts(css(".summary strong")) == ["631 sprites", "96% perfect"]
+    expect stars(page) == "1 star" and page.is_visible("Turn 26 of 26")
+    expect page.count(css(".flaws li")) == 10
+    expect states(page)[0] == "granted on turn 11"
+  }
+}
+
+test "a double click lifts a tile, and doesn't place it again" {
+  tab = open_save(save_of(building: wilted_garden))
+  tab.press("4")
+  point_to(tab, 1, 2)
+  tab.double_click(surface)
+  expect sprites(tab) == "65 sprites"
+}
+
+test "the keyboard aims and lifts" {
+  tab = open_save(save_of(building: "7-cllslkflj"))
+  tab.press_in(surface, "up")
+  for keys in ["up", "up", "4", "enter"] { tab.press(keys) }
+  expect is_saved(tab, "7-cllslk")
+}
