@@ -20,6 +20,8 @@ fn held(tab: BrowserTab) -> List<Text> {
   tab.texts(css(".tile[aria-pressed=true] strong, .steps [aria-pressed=true]"))
 }
 
+fn forecast(tab: BrowserTab) -> List<Text> { tab.texts(css(".outlook :is(h2, p)")) }
+
 fn lift(tab: BrowserTab, q: Coordinate, r: Coordinate) {
   tab.press("4")
   click_cell(tab, q, r)
@@ -37,11 +39,20 @@ fn finish(tab: BrowserTab) {
 // The garden of turn 5 has wilted at (-1, -2).
 const wilted_garden = "7-cllslksljslifkjslhslg"
 
+// The street at (1, -6) has braced the bridge.
+const braced_bridge = "7-cllslksljslislhslgslfsmf"
+
+// Then a spire at (0, -7) has sunk at (7, -7), and a garden has filled that gap.
+const filled_gaps = "7-cllslksljslislhslgslfsmftlefse"
+
 test "a lifted garden is in hand, and the town is told as if it had never been placed" {
   set_time_limit(120s)
   tab = open_save(save_of(building: wilted_garden))
   expect sprites(tab) == "89 sprites" and tiles_left(tab) == ["10 left", "4 left", "6 left"]
   tab.click("Lift")
+  point_to(tab, 1, 2)
+  expect forecast(tab)
+    == ["Lift the fern garden from turn 5", "−24 sprites, no change in stars", "6 copies would go"]
   click_cell(tab, 1, 2)
   expect sprites(tab) == "65 sprites" and tiles_left(tab) == ["10 left", "4 left", "7 left"]
   expect held(tab) == ["Fern garden"]
@@ -50,6 +61,53 @@ test "a lifted garden is in hand, and the town is told as if it had never been p
   expect tab.address() == "/?town=x7ycllslksljslislhslgz"
   expect tab.is_visible("Turn 6 of 6") and tab.is_visible("No flaws")
   expect tab.texts(css(".summary strong")) == ["65 sprites", "100% perfect"]
+}
+
+test "a lift that's refused says why, and changes nothing" {
+  set_time_limit(120s)
+  tab = open_save(save_of(building: wilted_garden))
+  tab.click("Lift")
+  expect forecast(tab)[0].ends_with("to see what lifting it would do.")
+  refusals: List<(Coordinate, Coordinate, Str, Str)> = [
+    (0, 0, "This can't be lifted", "All ice grows from the first crystal"),
+    (0, -8, "Nothing to lift", "There's no ice here."),
+    (-1, -2, "Nothing to lift", "There's no ice here."),
+    (0, -4, "This can't be lifted", "Without it, no copy of the street from turn 7 would have"),
+  ]
+  for (q, r, headline, reason) in refusals {
+    click_cell(tab, q, r)
+    expect forecast(tab)[0] == headline and forecast(tab)[1].starts_with(reason)
+    expect sprites(tab) == "89 sprites" and is_saved(tab, wilted_garden) and held(tab) == ["Lift"]
+  }
+
+  tab.press("1")
+  expect held(tab) == ["Street"]
+}
+
+test "the forecast tells of other tiles that would thaw or freeze, and it comes true" {
+  set_time_limit(120s)
+  tab = open_save(save_of(building: braced_bridge))
+  tab.press("4")
+  point_to(tab, 1, -6)
+  expect forecast(tab) == [
+    "Lift the street from turn 8", "−16 sprites, −1 star", "6 copies would go",
+    "1 copy of other tiles would thaw", "Reopens the bridge",
+  ]
+  click_cell(tab, 1, -6)
+  expect figures(tab) == "79 sprites, 0 stars" and states(tab) == ["open", "open", "open"]
+
+  tab.store(:local, "frost-town", save_of(building: filled_gaps))
+  expect figures(tab) == "149 sprites, 2 stars"
+  tab.press("4")
+  point_to(tab, 0, -7)
+  expect forecast(tab) == [
+    "Lift the spire from turn 9",
+    "−20 sprites, no change in stars",
+    "5 copies would go",
+    "4 copies of other tiles would freeze",
+  ]
+  click_cell(tab, 0, -7)
+  expect figures(tab) == "129 sprites, 2 stars"
 }
 
 test "Lift goes off when it's pressed again, when a tile comes to hand, and with its town" {
@@ -94,7 +152,10 @@ test "Undo puts back two lifts, each on its old turn, and gives nothing to redo"
   set_time_limit(120s)
   tab = open_save(save_of(building: driftmere))
   expect figures(tab) == "180 sprites, 3 stars"
-  lift(tab, 7, -7)
+  point_to(tab, 7, -7)
+  tab.press("4")
+  expect forecast(tab)[1..] == ["−20 sprites, −1 star", "6 copies would go", "Reopens the garden"]
+  click_cell(tab, 7, -7)
   expect figures(tab) == "160 sprites, 2 stars"
   expect report(tab) == "You lifted the fern garden from turn 9. Undo puts it back."
   lift(tab, 0, 8)

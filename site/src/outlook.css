@@ -46,6 +46,10 @@ ul { margin: 0; padding: 0; list-style: none }
 .omen { margin: -0.3rem 0 0; color: var(--ember); font-weight: 600; line-height: 1.25rem; white-space: nowrap }
 .omen.grants { color: var(--lamp) }
 
+.lifting p, .refusal { margin: 0; line-height: 1.3rem }
+.cost, .wished-for { color: var(--lamp); font-weight: 600 }
+.refusal { color: var(--ember) }
+
 @media (orientation: portrait), (max-width: 960px) {
   .outlook {
     grid-area: outlook;
@@ -66,6 +70,7 @@ ul { margin: 0; padding: 0; list-style: none }
   }
 
   .omen { margin: 0; font-size: min(0.8125rem, 4.2cqi); line-height: 1rem }
+  .lifting p, .refusal { font-size: 0.8125rem; line-height: 1.125rem }
 
   .ground { overflow: hidden }
   .ground .swatch { width: 0.75rem; height: 0.75rem; margin-inline-start: 1px }

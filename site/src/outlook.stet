@@ -1,6 +1,7 @@
-// Lists what would become of each copy of the tile that's being aimed.
+// Lists what would become of each copy of the tile that's being aimed, or what a lift would do.
 import ./game
 import ./rules/forecast { Forecast, Landing }
+import ./rules/lift { Prospect }
 import ./rules/pieces
 import ./words
 
@@ -19,6 +20,10 @@ pub view Outlook() {
       <p class="omen" class.grants={forecast.outcomes.all(outcome => outcome.is_granted)}>
         {words.wish_forecast(forecast.outcomes)}
       </p>
+    } else if game.prospect is some(prospect) {
+      <Lifting prospect={prospect}/>
+    } else if game.is_lifting {
+      <p class="idle">"Point at a street, spire or garden, or tap one, to see what lifting it would do."</p>
     } else if game.is_complete {
       <p class="idle">"Finish the town to learn its name, and the history of its flaws."</p>
     } else {
@@ -27,6 +32,18 @@ pub view Outlook() {
       </p>
     }
   </section>
+}
+
+view Lifting(prospect: Prospect) {
+  <h2>{words.lift_headline(prospect)}</h2>
+  match prospect {
+    :allowed(it) => <div class="lifting">
+      <p class="cost">{words.lift_cost(it)}</p>
+      for effect in words.lift_effects(it) { <p>{effect}</p> }
+      if not it.wishes.is_empty() { <p class="wished-for">{words.lift_wishes(it)}</p> }
+    </div>
+    :refused(refusal) => <p class="refusal">{words.lift_refusal(refusal)}</p>
+  }
 }
 
 type Tone = built | takes | thrives | waits | spoiled

@@ -6,6 +6,7 @@ import ./rules/flaws { Flaw }
 import ./rules/forecast { Forecast, Landing }
 import ./rules/hex { Cell }
 import ./rules/history { Lifted }
+import ./rules/lift { Lift }
 import ./rules/pieces { Piece, Trouble }
 import ./rules/town { Setback, Town }
 import ./rules/wishes { Outcome }
@@ -89,11 +90,15 @@ pub fn wish_report(outcomes: [Outcome]) -> Text {
 
 fn wish_clauses(outcomes: [Outcome], granting: Str, losing: Str) -> List<Text> {
   [(true, granting), (false, losing)].filter_map(((is_granted, verb)) => {
-    kinds = outcomes.filter(it => it.is_granted == is_granted).map(it => it.wish.kind.name)
-    last = try kinds.last()
-    others = kinds[..kinds.size - 1].join(", ")
-    if others.is_empty() { "{verb} the {last}" } else { "{verb} the {others} and {last}" }
+    wish_clause(verb, outcomes.filter(it => it.is_granted == is_granted).map(it => it.wish))
   })
+}
+
+fn wish_clause(verb: Str, wished: [wishes.Wish]) -> Text? {
+  kinds = wished.map(wish => wish.kind.name)
+  last = try kinds.last()
+  others = kinds[..kinds.size - 1].join(", ")
+  if others.is_empty() { "{verb} the {last}" } else { "{verb} the {others} and {last}" }
 }
 
 // What went wrong for a copy, in the past tense.
@@ -154,8 +159,57 @@ pub table rule_for(piece: Piece) -> Str {
   :fern    => "A garden needs a street beside it. It houses 1 sprite for each side that's free of ice."
 }
 
-pub const lift_rule =
-  "Lift takes back a tile with all its copies, as if you had never placed it."
+pub const lift_rule = "Lift takes back a tile with all its copies, as if you had never placed it."
+
+pub fn lift_headline(prospect: lift.Prospect) -> Text {
+  match prospect {
+    :allowed(it) => "Lift the {it.plan.piece.label} from turn {it.plan.turn}"
+    :refused(:no_ice) => "Nothing to lift"
+    :refused(_) => "This can't be lifted"
+  }
+}
+
+pub fn lift_refusal(refusal: lift.Refusal) -> Text {
+  match refusal {
+    :no_ice => "There's no ice here. To lift dew or shards, aim at a copy of that tile that froze."
+    :first_crystal => "All ice grows from the first crystal, so it has to stay."
+    :needed_by(later) => "Without it, no copy of the {later.piece.label} from turn {later.turn} would have taken. That tile is marked on the bubble. Lift it first."
+  }
+}
+
+pub fn lift_cost(it: Lift) -> Text {
+  "{change_in(it.gain, "sprite", "sprites")}, {change_in(it.star_gain, "star", "stars")}"
+}
+
+fn change_in(change: Int, one: Str, many: Str) -> Text {
+  if change == 0 { return "no change in {many}" }
+  "{signed(change)} {if change.abs() == 1 { one } else { many }}"
+}
+
+// Each of these has to fit one line of a phone.
+pub fn lift_effects(it: Lift) -> List<Text> {
+  [
+    (it.going.size, "would go"),
+    (it.thawing.size, "of other tiles would thaw"),
+    (it.freezing.size, "of other tiles would freeze"),
+  ]
+    .filter(((count, _)) => count > 0)
+    .map(((count, what)) => "{count.with_noun("copy", "copies")} {what}")
+}
+
+table becoming(state: wishes.State) -> Str {
+  :open    => "reopens"
+  :granted => "grants"
+  :lost    => "loses"
+}
+
+pub fn lift_wishes(it: Lift) -> Text {
+  clauses = wishes.State.all.filter_map(state => {
+    wish_clause(becoming(state), it.wishes.filter(wish => wish.state_in(it.after) == state))
+  })
+
+  capitalized(clauses.join(", "))
+}
 
 pub fn lift_report(lifted: Lifted) -> Text {
   "You lifted the {lifted.move.piece.label} from turn {lifted.turn}. Undo puts it back."
