@@ -1,10 +1,11 @@
 // Lifting an earlier tile, and putting it back.
-import test_tabs { BrowserTab, css, role, wait }
+import test_tabs { BrowserTab, TestColor, css, role, wait }
+import ./art/lens { Point }
 import ./player {
-  build_spokes, choose, click_cell, driftmere, new_tab, open_game, open_save, point_to, record_of,
-  save_of, sleethollow, sprites, stars, surface, tiles_left,
+  build_spokes, choose, click_cell, color_near, color_of, driftmere, new_tab, open_game, open_save,
+  point_to, record_of, save_of, sleethollow, sprites, stars, surface, tiles_left,
 }
-import ./rules/hex { Coordinate }
+import ./rules/hex { Cell, Coordinate }
 import ./rules/save
 
 with test_tabs
@@ -257,4 +258,46 @@ test "the keyboard aims and lifts" {
   tab.press_in(surface, "up")
   for keys in ["up", "up", "4", "enter"] { tab.press(keys) }
   expect is_saved(tab, "7-cllslk")
+}
+
+// A copy that would go has an arrow through its middle.
+fn arrows_around(tab: BrowserTab, q: Coordinate, r: Coordinate) -> List<Bool> {
+  wait(500ms)
+  ember = TestColor { r: 255, g: 154, b: 133, a: 255 }
+  Cell { q, r }.copies().map(cell => color_of(tab, cell.q, cell.r) == ember)
+}
+
+test "the bubble marks just the copies that would go, and their shards go with them" {
+  set_time_limit(120s)
+  tab = open_save(save_of(building: filled_gaps))
+  tab.press("4")
+  point_to(tab, 0, -7)
+  expect arrows_around(tab, 0, -7) == [true, false, true, true, true, true]
+  point_to(tab, 7, -7)
+  expect arrows_around(tab, 0, -7) == [false, true, false, false, false, false]
+  point_to(tab, 0, -2)
+  expect not arrows_around(tab, 0, -2).has(true)
+
+  tab.store(:local, "frost-town", save_of(building: wilted_garden))
+  wait(500ms)
+  shards = color_near(tab, -1, -2, Point { x: 8.0, y: 2.0 })
+  point_to(tab, 1, 2)
+  expect not arrows_around(tab, 1, 2).has(false)
+  click_cell(tab, 1, 2)
+  tab.hover(css("h1"))
+  expect not arrows_around(tab, 1, 2).has(true)
+  expect shards.b > 180 and color_near(tab, -1, -2, Point { x: 8.0, y: 2.0 }).b < 130
+}
+
+test "putting back an earlier tile doesn't celebrate the latest one's wish again" {
+  set_time_limit(120s)
+  tab = open_save(save_of(building: "7-cllslksljslifkjslhslgslfsmf"))
+  tab.set_reduced_motion(false)
+  lift(tab, 1, 2)
+  wait(1s)
+  tab.click("Undo")
+  wait(500ms)
+  during = color_of(tab, -2, -5).r
+  wait(2s)
+  expect during <= color_of(tab, -2, -5).r + 20
 }

@@ -22,6 +22,9 @@ fn animate(canvas: HTMLCanvasElement) {
     if is_building {
       guides.draw_openings(pen, game.openings, seconds else 0.0)
       if game.outlook is some(forecast) { guides.draw_forecast(pen, forecast) }
+      if game.prospect is some(prospect) and game.aim is some(aim) {
+        guides.draw_prospect(pen, game.town, prospect, aim)
+      }
     } else if scene.spotlight is some(cell) {
       guides.draw_spotlight(pen, cell)
     }

@@ -1,8 +1,11 @@
-// Draws what helps the player to aim: where a tile can go, and what would become of its copies.
+// Draws what helps the player to aim: where a tile can go, what would become of its copies, and
+// what a lift would change.
 import browser
 import ../rules/forecast { Forecast, Landing }
 import ../rules/hex { Cell }
+import ../rules/lift { Lift, Prospect }
 import ../rules/pieces
+import ../rules/town { Town }
 import ./shapes
 import ./lens { Point, corners_of, point_of }
 import ./drawing { Pen, fill, stroke, trace_circle, trace_polygon }
@@ -54,6 +57,58 @@ fn draw_landing(pen: Pen, landing: Landing, forecast: Forecast) {
     :fails_by(_) if forecast.taking() > 0 => tiles.draw_dew(pen, middle)
     else => {}
   }
+}
+
+pub fn draw_prospect(pen: Pen, town: Town, prospect: Prospect, aim: Cell) {
+  match prospect {
+    :allowed(it) => draw_lift(pen, it)
+    :refused(:needed_by(later)) => for cell in lift.cells_of(town, later) {
+      draw_border(pen, cell, thrives_color, 4.0)
+    }
+    :refused(_) => {}
+  }
+
+  draw_border(pen, aim, "white", 3.4)
+}
+
+// What would leave is shaded, and any ice that would come in its place is drawn faintly over it.
+fn draw_lift(pen: Pen, it: Lift) {
+  for cell in it.going + it.thawing {
+    trace_polygon(pen, corners_of(cell, size: 0.98))
+    fill(pen, "rgb(8 14 36 / 0.6)")
+  }
+
+  pen.global_alpha = 0.6
+  tiles.draw_tiles(pen, it.after, it.freezing, _ => 1.0)
+  pen.global_alpha = 1.0
+  for cell in it.freezing { draw_border(pen, cell, takes_color, 3.0) }
+  pen.set_line_dash([4.0, 6.0])
+  for cell in it.thawing { draw_border(pen, cell, tiles.dew, 3.0) }
+  pen.set_line_dash(List<F64>())
+  for cell in it.thawing {
+    if it.after.failed.has(cell) { tiles.draw_failure(pen, it.after, cell) }
+  }
+
+  for cell in it.going {
+    draw_border(pen, cell, tiles.ember, 3.0)
+    draw_arrow(pen, point_of(cell))
+  }
+}
+
+fn draw_border(pen: Pen, cell: Cell, color: Str, width: F64) {
+  trace_polygon(pen, corners_of(cell, size: 0.98))
+  stroke(pen, color, width)
+}
+
+fn draw_arrow(pen: Pen, middle: Point) {
+  tip = middle + Point { y: -12.0 }
+  pen.begin_path()
+  for end in [Point { y: 12.0 }, Point { x: -9.0, y: -3.0 }, Point { x: 9.0, y: -3.0 }] {
+    shapes.add_line(pen, tip, middle + end)
+  }
+
+  stroke(pen, "rgb(10 10 35 / 0.7)", 9.0)
+  stroke(pen, tiles.ember, 4.5)
 }
 
 // Dims the bubble but for a flaw, and rings its five fellows for comparison.

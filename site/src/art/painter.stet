@@ -101,10 +101,12 @@ fn bursts_in(town: Town, growth: Growth) -> List<Burst> {
   })
 }
 
+// An earlier tile that's put back adds a turn too, but then the latest tiles are already there.
 fn Painter.is_one_turn_behind(self, subject: Subject) -> Bool {
   @subject is some(shown)
     and shown.film == subject.film
     and shown.moves.size + 1 == subject.moves.size
+    and shown.moves == subject.moves[..shown.moves.size]
 }
 
 fn Painter.paint_still(edit self, town: Town, subject: Subject) {

@@ -81,12 +81,14 @@ fn root_of(town: Town, cell: Cell) -> Point {
 }
 
 pub fn draw_failures(pen: Pen, town: Town) {
-  for cell, plan in town.failed {
-    if pieces.spoils(town.film.ground_at(cell), plan.piece) {
-      draw_shards(pen, point_of(cell))
-    } else {
-      draw_dew(pen, point_of(cell))
-    }
+  for cell, _ in town.failed { draw_failure(pen, town, cell) }
+}
+
+pub fn draw_failure(pen: Pen, town: Town, cell: Cell) {
+  if pieces.spoils(town.film.ground_at(cell), town.failed[cell].piece) {
+    draw_shards(pen, point_of(cell))
+  } else {
+    draw_dew(pen, point_of(cell))
   }
 }
 
