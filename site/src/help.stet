@@ -70,11 +70,14 @@ pub view Help(on.close) {
     </p>
     <h3>"Changing your mind"</h3>
     <p>
-      "Undo takes back the latest tile. Redo puts back what you've undone, a tile at a time, until you place another or reload the page."
+      "Undo takes back the latest tile. Redo puts back what you've undone, a tile at a time, until you place or lift one, or reload the page."
+    </p>
+    <p>
+      "Lift takes back an earlier tile. Turn it on, aim at a street, spire or garden that's ice, and confirm as you would to place. All its copies go, the tile is in your hand, and the town is as if you had never placed it. Your other tiles stay, but a copy that leaned on it thaws to dew. You can't lift the first crystal, or a tile that a later one couldn't have taken without. Undo first puts back what you've just lifted, until you place a tile or reload the page."
     </p>
     <h3>"Keys"</h3>
     <p>
-      "The arrows aim, and Enter places. On a touch screen, tap once to aim and again to place."
+      "The arrows aim, and Enter places or lifts. On a touch screen, tap once to aim and again to confirm."
     </p>
     <shortcuts.Sheet commands={commands.while_building}/>
   </dialog.Dialog>

@@ -1,7 +1,7 @@
 // That the page's words have room, and that a phone shows what's needed to play.
 import test_tabs { BrowserTab, css, wait }
 import ./player {
-  bubble, choose, nine_streets, open_save, point_to, save_of, sleethollow, sprites, tap,
+  bubble, choose, driftmere, nine_streets, open_save, point_to, save_of, sleethollow, sprites, tap,
 }
 import ./rules/hex { Coordinate }
 
@@ -71,8 +71,9 @@ fn is_on_screen(tab: BrowserTab, target: Str, width: Int, height: Int) -> Bool {
   })
 }
 
-fn expect_to_be_playable(tab: BrowserTab, width: Int, height: Int) {
-  needed = [bubble, css(".count"), css(".tile"), "Undo", "Redo", css(".outlook h2"), css(".fate")]
+// `lines` are those of the forecast.
+fn expect_to_be_playable(tab: BrowserTab, width: Int, height: Int, lines: Str = css(".fate")) {
+  needed = [bubble, css(".count"), css(".tile"), "Lift", "Undo", "Redo", css(".outlook h2"), lines]
   expect needed.filter(target => not is_on_screen(tab, target, width, height)) == []
   expect is_on_screen(tab, css(".wished"), width, height)
   expect_to_fit(tab)
@@ -178,4 +179,43 @@ test "a notice leaves room to play on an upright phone" {
   tap(tab, 0, -6)
   expect is_on_screen(tab, css(".alert"), 360, 740)
   expect_to_be_playable(tab, 360, 740)
+}
+
+test "on a phone, one tap shows what a lift would do, with no scrolling, and a second lifts" {
+  set_time_limit(120s)
+
+  // The bubble and the report's end were measured on the page as it was before there was Lift.
+  (width, height, bubble_width, report_end) =
+    each((360, 740, 360.0, 731.2), (667, 375, 339.0, 360.8), (320, 700, 320.0, 691.2))
+  tab = open_save(save_of(building: driftmere), is_phone: true)
+  tab.resize(width, height)
+  tab.tap("Lift")
+  tap(tab, 7, -7)
+  expect sprites(tab) == "180 sprites" and tab.is_visible("Tap again to lift")
+  expect tab.texts(css(".lifting p"))
+    == ["−20 sprites, −1 star", "6 copies would go", "Reopens the garden"]
+  expect_to_be_playable(tab, width, height, lines: css(".lifting p"))
+  report = tab.bounding_box(css(".report"))
+  expect (report.y + report.height).is_near(report_end, 0.1)
+  expect tab.bounding_box(bubble).width == bubble_width
+  expect tab.bounding_boxes(css(".steps button"))
+    .all(box => box.width >= 44.0 and box.height >= 44.0)
+  tap(tab, 7, -7)
+  expect sprites(tab) == "160 sprites" and tab.bounding_box(css(".report")) == report
+}
+
+test "with no tiles left, turning Lift on and aiming it moves nothing" {
+  set_time_limit(120s)
+  (width, height) = each((320, 700), (640, 360), (1366, 820))
+  tab = open_save(save_of(building: sleethollow))
+  tab.resize(width, height)
+  fixed = css("#bubble, main button, .outlook, .report")
+  before = tab.bounding_boxes(fixed)
+  tab.click("Lift")
+  cells: List<(Coordinate, Coordinate)> = [(9, 1), (0, -3), (0, 0), (-5, 10)]
+  for (q, r) in cells {
+    point_to(tab, q, r)
+    expect tab.is_visible(css(".outlook h2")) and tab.bounding_boxes(fixed) == before
+    expect_to_fit(tab)
+  }
 }

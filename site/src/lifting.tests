@@ -3,7 +3,7 @@ import test_tabs { BrowserTab, TestColor, css, role, wait }
 import ./art/lens { Point }
 import ./player {
   build_spokes, choose, click_cell, color_near, color_of, driftmere, new_tab, open_game, open_save,
-  point_to, record_of, save_of, sleethollow, sprites, stars, surface, tiles_left,
+  point_to, record_of, save_of, sleethollow, sprites, stars, surface, tap, tiles_left,
 }
 import ./rules/hex { Cell, Coordinate }
 import ./rules/save
@@ -92,7 +92,7 @@ test "the forecast tells of other tiles that would thaw or freeze, and it comes 
   point_to(tab, 1, -6)
   expect forecast(tab) == [
     "Lift the street from turn 8", "−16 sprites, −1 star", "6 copies would go",
-    "1 copy of other tiles would thaw", "Reopens the bridge",
+    "1 other copy would thaw", "Reopens the bridge",
   ]
   click_cell(tab, 1, -6)
   expect figures(tab) == "79 sprites, 0 stars" and states(tab) == ["open", "open", "open"]
@@ -105,7 +105,7 @@ test "the forecast tells of other tiles that would thaw or freeze, and it comes 
     "Lift the spire from turn 9",
     "−20 sprites, no change in stars",
     "5 copies would go",
-    "4 copies of other tiles would freeze",
+    "4 other copies would freeze",
   ]
   click_cell(tab, 0, -7)
   expect figures(tab) == "129 sprites, 2 stars"
@@ -253,6 +253,21 @@ test "a double click lifts a tile, and doesn't place it again" {
   expect sprites(tab) == "65 sprites"
 }
 
+test "a finger's first tap never lifts or places, even where it had aimed before" {
+  set_time_limit(120s)
+  tab = open_save(save_of(building: "7-cllslkslj"), is_phone: true)
+  for _ in 0..2 { tap(tab, 0, -3) }
+  tab.tap("Lift")
+  tap(tab, 0, -3)
+  expect sprites(tab) == "41 sprites"
+  for _ in 0..2 {
+    tap(tab, 0, -3)
+    expect sprites(tab) == "29 sprites"
+  }
+
+  expect tab.is_visible("Tap again to place")
+}
+
 test "the keyboard aims and lifts" {
   tab = open_save(save_of(building: "7-cllslkflj"))
   tab.press_in(surface, "up")
@@ -300,4 +315,12 @@ test "putting back an earlier tile doesn't celebrate the latest one's wish again
   during = color_of(tab, -2, -5).r
   wait(2s)
   expect during <= color_of(tab, -2, -5).r + 20
+}
+
+test "the help explains Lift, and gives its key" {
+  tab = open_game()
+  tab.click("How to play")
+  expect tab.has_text(role(:dialog), "Lift takes back an earlier tile.")
+  expect tab.has_text(css("dialog dl"), "Turn Lift on or off")
+    and tab.has_text(css("dialog dl"), "4")
 }

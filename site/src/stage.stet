@@ -92,6 +92,13 @@ view BuildingSite() {
   var pressed: Cell? = none
   var is_by_finger = false
 
+  // A finger's aim was for a placement or for a lift, and one tap mustn't confirm the other.
+  task aim_afresh {
+    restart on game.is_lifting
+
+    if @is_by_finger { game.aim_at(none) }
+  }
+
   // A mouse that's dragged to another cell places nothing. A finger is allowed to wobble.
   fn release(event: PointerEvent) {
     cell = @pressed.take() else return
@@ -108,7 +115,7 @@ view BuildingSite() {
     role="application"
     tabindex="0"
     autofocus
-    aria-label="The bubble. Aim with the arrow keys, and place a tile with Enter."
+    aria-label="The bubble. Aim with the arrow keys, and place or lift a tile with Enter."
     on.pointerdown={@pressed = if event.button == 0 { cell_under(event) } else { none }}
     // The first half of a double click may have closed a dialog, or used the last of a piece.
     on.mousedown={if event.click_count > 1 { @pressed = none }}
@@ -120,5 +127,7 @@ view BuildingSite() {
   ></div>
   if @is_by_finger and game.outlook is some(forecast) and forecast.taking() > 0 {
     <p class="tap-again">"Tap again to place"</p>
+  } else if @is_by_finger and game.prospect is some(:allowed(_)) {
+    <p class="tap-again">"Tap again to lift"</p>
   }
 }

@@ -25,7 +25,11 @@ pub view Tray() {
     }
   </div>
   if game.piece_in_hand is some(piece) { <p class="rule">{words.rule_for(piece)}</p> }
-  if game.is_lifting { <p class="rule">{words.lift_rule}</p> }
+
+  // This only stands in for a piece's rule, so that the buttons don't move as Lift goes on.
+  if game.is_lifting and Piece.all.any(piece => game.town.left_of(piece) > 0) {
+    <p class="rule">{words.lift_rule}</p>
+  }
 }
 
 pub view Emblem(piece: Piece) {

@@ -188,13 +188,12 @@ fn change_in(change: Int, one: Str, many: Str) -> Text {
 
 // Each of these has to fit one line of a phone.
 pub fn lift_effects(it: Lift) -> List<Text> {
-  [
-    (it.going.size, "would go"),
-    (it.thawing.size, "of other tiles would thaw"),
-    (it.freezing.size, "of other tiles would freeze"),
-  ]
-    .filter(((count, _)) => count > 0)
-    .map(((count, what)) => "{count.with_noun("copy", "copies")} {what}")
+  var effects: List<Text> = ["{it.going.size.with_noun("copy", "copies")} would go"]
+  for (count, verb) in [(it.thawing.size, "thaw"), (it.freezing.size, "freeze")] {
+    if count > 0 { effects.push("{count.with_noun("other copy", "other copies")} would {verb}") }
+  }
+
+  effects
 }
 
 table becoming(state: wishes.State) -> Str {
