@@ -53,7 +53,13 @@ pub live wished = wishes.on(@ground)
 pub live stars = wishes.stars_in(@town)
 pub live is_complete = not @town.can_grow()
 pub live can_redo = @recent is some(recent) and not recent.undone.is_empty()
-pub live latest_lift: history.Lifted? = if @recent is some(recent) { recent.lifted.last() } else { none }
+
+pub live latest_lift: history.Lifted? = if @recent is some(recent) {
+  recent.lifted.last()
+} else {
+  none
+}
+
 pub live is_lifting = @wants_to_lift and not @town.moves.is_empty()
 
 // This is the piece that was chosen, for as long as there's one to place and Lift is off.
@@ -72,7 +78,12 @@ pub live openings = hex.all_cells().filter(cell => {
 
 live aimed_move = move_at(@aim)
 pub live outlook: Forecast? = @aimed_move.map(move => forecast.of(@town, move))
-pub live prospect: Prospect? = if @is_lifting { @aim.map(cell => lift.at(@town, cell)) } else { none }
+
+pub live prospect: Prospect? = if @is_lifting {
+  @aim.map(cell => lift.at(@town, cell))
+} else {
+  none
+}
 
 fn move_at(cell: Cell?) -> Move? { Move { piece: try @piece_in_hand, cell: try cell } }
 
@@ -171,7 +182,9 @@ fn pick_up(piece: Piece) {
   @wants_to_lift = false
 }
 
-pub fn toggle_lift() { @wants_to_lift = not @is_lifting and not @town.moves.is_empty() }
+pub fn toggle_lift() {
+  @wants_to_lift = not @is_lifting and not @town.moves.is_empty()
+}
 
 // Places or lifts at the cell that's aimed at.
 pub fn confirm() {
@@ -200,12 +213,17 @@ fn lift_tile() {
   }
 }
 
-fn history_so_far() -> History { @recent else History(Record { seed: @seed, moves: @town.moves }) }
+fn history_so_far() -> History {
+  @recent else History(Record { seed: @seed, moves: @town.moves })
+}
 
 // Puts back the latest lift. If there's none, takes the latest tile back into the player's hand.
 pub fn undo() {
   last = @town.moves.last() else return
-  if @latest_lift is none { pick_up(if last.piece == :crystal { :street } else { last.piece }) }
+  if @latest_lift is none {
+    pick_up(if last.piece == :crystal { :street } else { last.piece })
+  }
+
   var next = history_so_far()
   next.undo()
   @recent = if save_town(@building, next.town) { next } else { none }

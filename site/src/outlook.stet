@@ -23,7 +23,9 @@ pub view Outlook() {
     } else if game.prospect is some(prospect) {
       <Lifting prospect={prospect}/>
     } else if game.is_lifting {
-      <p class="idle">"Point at a street, spire or garden, or tap one, to see what lifting it would do."</p>
+      <p class="idle">
+        "Point at a street, spire or garden, or tap one, to see what lifting it would do."
+      </p>
     } else if game.is_complete {
       <p class="idle">"Finish the town to learn its name, and the history of its flaws."</p>
     } else {

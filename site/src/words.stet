@@ -190,7 +190,9 @@ fn change_in(change: Int, one: Str, many: Str) -> Text {
 pub fn lift_effects(it: Lift) -> List<Text> {
   var effects: List<Text> = ["{it.going.size.with_noun("copy", "copies")} would go"]
   for (count, verb) in [(it.thawing.size, "thaw"), (it.freezing.size, "freeze")] {
-    if count > 0 { effects.push("{count.with_noun("other copy", "other copies")} would {verb}") }
+    if count > 0 {
+      effects.push("{count.with_noun("other copy", "other copies")} would {verb}")
+    }
   }
 
   effects

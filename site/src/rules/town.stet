@@ -28,6 +28,10 @@ pub type Town {
   claim every cell: Cell {
     (plan_in(@ice, @failed, cell) is none) == (plan_in(@ice, @failed, cell.turned()) is none)
   }
+  // Each copy knows the placement that put it there.
+  claim every cell: Cell {
+    if plan_in(@ice, @failed, cell) is some(plan) { is_placed_by(@moves, plan, cell) }
+  }
   // Every gap has a history.
   claim every cell, plan in @failed { is_recorded(@setbacks, cell, plan) }
   claim every setback in @setbacks { plan_in(@ice, @failed, setback.cell) is not none }
@@ -43,6 +47,12 @@ spec fn none_can_take(failed: Map<Cell, Plan>, ice: Ice, film: Film) -> Bool {
   every cell, plan in failed {
     ice.trouble_for(plan.piece, cell, film.ground_at(cell)) is not none
   }
+}
+
+pub spec fn is_placed_by(moves: [Move], plan: Plan, cell: Cell) -> Bool {
+  1 <= plan.turn <= moves.size
+    and moves[plan.turn - 1].piece == plan.piece
+    and moves[plan.turn - 1].cell.copies().has(cell)
 }
 
 spec fn is_recorded(setbacks: [Setback], cell: Cell, plan: Plan) -> Bool {
