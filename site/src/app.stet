@@ -17,7 +17,10 @@ view Page() {
 
   fn press_key(event: KeyEvent) {
     if scene.screen != :building { return }
-    if @listener.press(event, commands.while_building) is some(action) { commands.run(action) }
+    command = @listener.press(event, commands.while_building) else return
+
+    // A key that's held down would flick Lift on and off.
+    if not (command == :lift and event.repeat) { commands.run(command) }
   }
 
   <main class="dark" on.keydown={press_key(event)}>

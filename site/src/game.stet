@@ -19,7 +19,7 @@ import ./tune
 const save_key = "frost-town"
 
 live saved =
-  storage.slot(save_key, Saved {}, from_text: save.read, on.outside_change: drop_stale_history())
+  storage.slot(save_key, Saved {}, from_text: save.read, on.outside_change: catch_up())
 
 var chosen = Piece.street
 var wants_to_lift = false
@@ -238,8 +238,10 @@ pub fn redo() {
   if save_town(seen, next.town) { @recent = next }
 }
 
-fn drop_stale_history() {
+// Drops what no longer fits the town, once another tab has saved.
+fn catch_up() {
   if @recent?.town != @building { @recent = none }
+  if @town.moves.is_empty() { @wants_to_lift = false }
 }
 
 // Returns false if another tab has changed the town from `seen`, and that tab's change stands.

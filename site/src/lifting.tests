@@ -111,6 +111,17 @@ test "the forecast tells of other tiles that would thaw or freeze, and it comes 
   expect figures(tab) == "129 sprites, 2 stars"
 }
 
+// The garden at (0, -6) lost the bridge, and then a street filled the gaps where it had failed.
+test "a wish that the lifted tile lost can be granted by the tile that takes its cell" {
+  tab = open_save(save_of(building: "7-cllslksljslislhslgflfsmfslf"))
+  expect states(tab)[0] == "lost"
+  tab.press("4")
+  point_to(tab, 0, -6)
+  expect forecast(tab)[1].ends_with(", +1 star") and forecast(tab).last() == "Grants the bridge"
+  click_cell(tab, 0, -6)
+  expect figures(tab) == "95 sprites, 1 star" and states(tab)[0] == "granted"
+}
+
 test "Lift goes off when it's pressed again, when a tile comes to hand, and with its town" {
   set_time_limit(120s)
   tab = open_game()
@@ -133,6 +144,21 @@ test "Lift goes off when it's pressed again, when a tile comes to hand, and with
     if button == "Finish" { tab.click("Back to my town") }
     expect held(tab) == ["Street"]
   }
+}
+
+test "Lift doesn't carry over to a town that another tab begins" {
+  tab = open_save(save_of(building: wilted_garden))
+  tab.press("4")
+  tab.store(:local, "frost-town", `{"building": {"seed": 8}}`)
+  click_cell(tab, 0, 0)
+  expect held(tab) == ["Street"]
+}
+
+test "holding 4 down turns Lift on once" {
+  tab = open_save(save_of(building: wilted_garden))
+  tab.key_down("4")
+  tab.key_repeat("4")
+  expect held(tab) == ["Lift"]
 }
 
 test "lifting reopens a lost wish, and a placement ends the chance to put the lift back" {
