@@ -19,7 +19,7 @@ On a phone, upright or sideways, the bubble, the count, the stars, the tiles, Li
 
 Redo puts back the tile that was most recently taken back, until all are back. What could be redone ends when you place or lift a tile, pop, finish or start a town, or reload, and when another tab changes the town. Aiming, picking a tile, a refused placement or lift, and a change to the album don't end it.
 
-To take back an earlier tile, turn Lift on, aim at a street, spire or garden that's ice, and confirm as you would to place. The bubble marks what would change, and the forecast gives the change in sprites and stars, or why the lift would be refused. Lift goes off when a tile comes into your hand, by a lift, by picking one or by Undo, and when you pop, finish or start a town. A finger has to aim afresh once Lift goes on or off.
+To take back an earlier tile, turn Lift on, aim at a street, spire or garden that's ice, and confirm as you would to place. The bubble marks the copies that would go with arrows, and outlines any other ice that would thaw or freeze. The forecast gives the change in sprites and stars, or why the lift would be refused. Lift goes off when a tile comes into your hand, by a lift, by picking one or by Undo, when you pop, finish or start a town, and when another tab leaves the bubble bare. Putting back a lift, and Redo, leave it as it is. A finger has to aim afresh once Lift goes on or off.
 
 Undo first puts back what you've just lifted, a lift at a time, each on its old turn. That gives nothing to redo. The chance ends just as Redo's does, except that another lift adds to it.
 
@@ -66,7 +66,7 @@ A lift takes back the placement that put the ice in a cell, with all its copies,
 
 The ticket left these open, so they're choices:
 
-- **A lift is refused if a later placement would have been refused without it,** since that would cost a second tile. Lift the later one first. This goes by the town as it was on the later one's turn, so it holds even if newer ice touches that tile now.
+- **A lift is refused if a later placement would have been refused without it,** since that would cost a second tile. The page marks the later one, which has to be lifted first. This goes by the town as it was on the later one's turn, so it holds even if newer ice touches that tile now.
 - **The other placements stay in their cells, but each copy is judged again.** One that leaned on the lifted tile thaws to dew, as a bridge does without its brace. A failed copy that the lifted tile had replaced comes back. A later tile that only filled gaps, whether of the lifted tile or of one that thaws, gets each cell that would have been free on its turn. So a wish that the lifted tile settled is open again, unless another tile now settles it. The forecast shows all the ice and wishes that would change.
 
 ### A town to beat
@@ -109,9 +109,11 @@ These hold for every film and every sequence of placements. The claims are in si
 - **A wish is granted exactly when its piece is ice in its cell,** and is open exactly when there's no ice there. The stars are the granted wishes, and no placement changes a wish that's granted or lost. The turn on which it was settled, and the turn's report, are only tested. (wishes.stet, forecast.stet)
 - **Where a wish is.** Given the earlier wishes, its cell is the one on its ground that's nearest to its steps, or the nearer to the center of two, and it only has none if there's none to have. No wish is on a copy of an earlier one, or on ground that doesn't help its piece. That they're chosen in order, and which cell comes first clockwise, are only tested. (wishes.stet)
 - **The town to beat** is chosen from all of the album's towns on this bubble and the rival, and no others, with the rival first. The best of a list is the first that no other beats, by stars and then by sprites, and the verdict goes by the same rule. The scores that these are given, that the newest comes first, and which towns the album marks, are only tested. (contest.stet)
-- **No link can crash or hang the rules.** Reading any text as a link, blowing a film, making or replaying any moves, and working out the score, the percentage and the forecast all end without a panic. That says nothing about how long they take, running out of memory, or the code that words and draws the result. A replay follows its moves up to the first that's refused. (link.stet, film.stet, town.stet, record.stet, census.stet, flaws.stet, forecast.stet)
+- **No link can crash or hang the rules.** Reading any text as a link, blowing a film, making or replaying any moves, and working out the score, the percentage, the forecast and a lift all end without a panic. That says nothing about how long they take, running out of memory, or the code that words and draws the result. A replay follows its moves up to the first that's refused. (link.stet, film.stet, town.stet, record.stet, census.stet, flaws.stet, forecast.stet, lift.stet)
 - **No new link that's cut short opens a town.** Every shorter beginning of the code that's made for any town is refused. That the whole code opens it, and that the page's three kinds of link use that code, are only tested. (link.stet)
-- **Undo and Redo lose nothing.** Each takes back or puts back one move, if there is one, and keeps the bubble and the whole run of moves. So as many Redos as Undos give the same town. When the page forgets what could be redone, and that it leaves any other town alone, are only tested. (history.stet)
+- **A lift gives back exactly one tile, and costs no other.** It takes out the placement that put the ice in that cell, and leaves the town that the other moves build in their order, by the same replay that a reload and a link use. It's refused exactly when the cell has no ice, or has the first crystal, or a later move would be refused without it, and gives the true reason. That the page saves those moves, and changes nothing on a refusal, are only tested. (lift.stet, town.stet, history.stet)
+- **A lift's forecast comes true.** Its change in sprites and stars, and the wishes that it names, are just how the two towns differ. It lists just the lifted placement's copies as going, and every other change to the ice as thawing or freezing. Its words and its arrows are only tested, and its outlines were checked by eye. (lift.stet)
+- **Undo and Redo lose nothing.** After a lift there's nothing to redo, and Undo gives the moves and the earlier lifts just as they were before it, still with nothing to redo. Otherwise each takes back or puts back one move, if there is one, and keeps the bubble and the whole run of moves. So as many Redos as those Undos give the same town. When the page forgets what could be redone or put back, and that it leaves any other town alone, are only tested. (history.stet)
 - **Every town gets a fair start.** A bubble's center and the six cells around it are clear. (film.stet)
 
 No claim is about the page, so the proofs stop where it hands the rules a seed and moves, and shows their answers.
@@ -123,16 +125,16 @@ No claim is about the page, so the proofs stop where it hands the rules a seed a
 
 ## What's only tested
 
-- **Whole games, against a slow model** that shares no code with the rules (rules/model.tests, rules/games.tests). They're generated on real bubbles and on much rougher film, and include refused moves. After each move, the test compares every tile's wave, parent, arm and knit, the queue, the sprites of each tile and of each kind, each flaw's history, the percentage, the wishes and the forecast. It's what checks the number of each tile, and that no copy leans on ice that froze after it.
+- **Whole games, against a slow model** that shares no code with the rules (rules/model.tests, rules/games.tests). They're generated on real bubbles and on much rougher film, and include refused moves and lifts. After each move, the test compares every tile's wave, parent, arm and knit, the queue, the sprites of each tile and of each kind, each flaw's history, the percentage, the wishes and the forecast. It's what checks the number of each tile, and that no copy leans on ice that froze after it.
 - **That old links and albums stay as they were** (old_towns.tests). It pins every cell of 301 films, and the name, figures, tiles and setbacks of six towns. One link and one save are opened on the page too. Other seeds and towns aren't pinned.
 - **That all of a bubble's wishes can be granted in one town.** This isn't proved. rules/genie.stet looks for such a town by playing the real rules, and has found one with three stars on every bubble that it's tried: 0 to 4,999,999, and 20270101 to 21001231, which covers each day's bubble to the end of 2100. That's 5.7 million of the 100 million. slow/grant_wishes.stet runs it on any range, at about 6,000 bubbles a second on four cores. The tests try the first 300, and some generated ones.
 - That the rival lasts and ends as it should, that damage to it costs no town, and that it never joins the album (standings.tests, rules/save.tests).
 - That a town comes back from its link, that a 100% perfect town looks the same when it's turned, the mix of ground on a film, the ranks, the wording of each history, and that each of the 367 cells has its own heading.
 - That a damaged town hides and loses no other, and is counted and kept aside (damaged_saves.tests, rules/save.tests).
 - That no control loses another tab's town (two_tabs.tests), that a double click spends at most one tile, and that melted towns come back to their places in the album.
-- The rest of the page, in Chromium: the mouse, touch and keys, Undo, Redo, saving, the figures and lists, that its words fit a phone, that six phone screens from 320 by 700 to 844 by 390 show all that's needed for a move, and sample pixels of the canvas.
+- The rest of the page, in Chromium: the mouse, touch and keys, Lift, Undo, Redo, saving, the figures and lists, that its words fit a phone, that six phone screens from 320 by 700 to 844 by 390 show all that's needed for a move, and sample pixels of the canvas.
 
-Speed was measured by hand, in Chromium on a desktop. An album of 365 full towns makes no difference to aiming, even if they're all on this bubble. It adds about 9 ms to a placement, since the whole save is written again.
+Speed was measured by hand, in Chromium on a desktop. An album of 365 full towns makes no difference to aiming, even if they're all on this bubble. It adds about 9 ms to a placement, since the whole save is written again. In a full town, aiming a lift takes about 2 ms, and making one about 4 ms, or 8 with that album.
 
 The notes that a placement plays are tested, but not how they sound. How the shapes and the saved picture look, with its stars, was checked by eye.
 
@@ -146,4 +148,4 @@ The page uses Stet's look, icons, dialogs, toasts, tooltips and shortcuts. It le
 
 - extra/zoomable, because its double click, drag and arrow keys are how a tile is aimed and placed. The browser's own pinch zoom is left on.
 - extra/data_table, because the six copies, the wishes and the legend are short lists in a fixed order, with no headers and nothing to sort or filter.
-- extra/undo, because dropping the last saved move is simpler, and still works after a reload, where its history would be empty. Redo only has to keep the dropped moves.
+- extra/undo, because dropping the last saved move is simpler, and still works after a reload, where its history would be empty. Redo only has to keep the dropped moves, and a lift its move and its turn.
