@@ -95,28 +95,28 @@ None of this changes which copies take. It settles the score, and how the ice is
 
 ## What's proved
 
-These hold for every film and every sequence of placements. The claims are in site/src/rules/.
+These hold for every bubble and every sequence of placements. The claims are in site/src/rules/.
+
+The proofs cover the rules, and not the page. So it's only tested that the page hands the rules the right moves, saves them, puts them in its links, and words and draws the answers correctly. Some of the drawing was only checked by eye.
 
 - **One copy for each distinct cell.** A cell's copies are six different cells, each a sixth of a turn from the last, or just the center. A placement puts a copy in each of those that has no ice, and in no other cell. (hex.stet, town.stet)
 - **All ice connects to the first crystal.** From every tile there's a way over touching tiles to the center, which is the only place where a crystal can be. (ice.stet)
-- **Each copy is judged by its own site, by the rules above.** That covers which ground spoils which piece, the need for a street, and bridges, given the film's mark in that cell and the tiles that touch it, each counted once. Every tile passes, and every failed copy doesn't. More ice never makes a copy fail. (pieces.stet, ice.stet, town.stet)
-- **A placement is accepted exactly when** there's a tile left and some copy would take. One that's refused changes nothing, and none changes the film or ice that has already grown. A town is called complete exactly when no tile that's left would take anywhere. (town.stet)
-- **Every gap has a true history.** Wherever one copy is ice and the next one around isn't, that one is a failed copy whose setback is on record. A placement only adds setbacks, for its own failed copies, with reasons that are so. Each cell that has had a setback is listed as one flaw, with all of its setbacks in order. A town is 100% perfect exactly when every flaw has healed. (town.stet, pieces.stet, flaws.stet)
+- **Each copy takes or fails by its own ground and neighbors.** A copy is ice exactly when the rules above allow it: those for spoiling, for needing a street, and for bridges. More ice never makes a copy fail. (pieces.stet, ice.stet, town.stet)
+- **A placement is accepted exactly when** there's a tile left and some copy would take. One that's refused changes nothing, and none changes the ground or ice that has already grown. There's "nothing left to place" exactly when no tile that's left would take anywhere. (town.stet)
+- **Every gap has a true history.** If one copy is ice and the next one around isn't, that one's failure is on record, with its turn and a true reason. Each cell where a copy has failed is listed as one flaw, with all its failures in order. A town is 100% perfect exactly when each flaw has healed, by becoming ice of the piece that first failed there. Any lower percentage is only tested. (town.stet, pieces.stet, flaws.stet)
 - **Arms and knits.** A tile belongs to the arm of the tile that it grew from, or starts its own spoke's. It's a knit exactly when the ice around it, as it freezes, is in separate stretches and isn't all of one arm. Which neighbor it grows from, and the order of freezing, are only tested. (ice.stet)
-- **Mirrors.** A cell's spoke is the nearest one, or the clockwise one of two, and its mirror cell is its reflection across that. Reflection is mutual except halfway between spokes, and is the same for all six copies. (hex.stet)
-- **Each tile houses the sprites that the rules give it.** Adding them up is only tested. (census.stet)
-- **The forecast comes true.** It lists each copy once, and for a tile that the player has, says that a copy takes exactly when placing it would freeze that copy. It names just the open wishes that placing it would grant or lose, by any copy, and is right about which. The rest of the forecast is only tested. (forecast.stet)
-- **A wish is granted exactly when its piece is ice in its cell,** and is open exactly when there's no ice there. The stars are the granted wishes, and no placement changes a wish that's granted or lost. The turn on which it was settled, and the turn's report, are only tested. (wishes.stet, forecast.stet)
-- **Where a wish is.** Given the earlier wishes, its cell is the one on its ground that's nearest to its steps, or the nearer to the center of two, and it only has none if there's none to have. No wish is on a copy of an earlier one, or on ground that doesn't help its piece. That they're chosen in order, and which cell comes first clockwise, are only tested. (wishes.stet)
-- **The town to beat** is chosen from all of the album's towns on this bubble and the rival, and no others, with the rival first. The best of a list is the first that no other beats, by stars and then by sprites, and the verdict goes by the same rule. The scores that these are given, that the newest comes first, and which towns the album marks, are only tested. (contest.stet)
-- **No link can crash or hang the rules.** Reading any text as a link, blowing a film, making or replaying any moves, and working out the score, the percentage, the forecast and a lift all end without a panic. That says nothing about how long they take, running out of memory, or the code that words and draws the result. A replay follows its moves up to the first that's refused. (link.stet, film.stet, town.stet, record.stet, census.stet, flaws.stet, forecast.stet, lift.stet)
-- **No new link that's cut short opens a town.** Every shorter beginning of the code that's made for any town is refused. That the whole code opens it, and that the page's three kinds of link use that code, are only tested. (link.stet)
-- **A lift gives back exactly one tile, and costs no other.** It takes out the placement that put the ice in that cell, and leaves the town that the other moves build in their order, by the same replay that a reload and a link use. It's refused exactly when the cell has no ice, or has the first crystal, or a later move would be refused without it, and gives the true reason. That the page saves those moves, and changes nothing on a refusal, are only tested. (lift.stet, town.stet, history.stet)
-- **A lift's forecast comes true.** Its change in sprites and stars, and the wishes that it names, are just how the two towns differ. It lists just the lifted placement's copies as going, and every other change to the ice as thawing or freezing. Its words and its arrows are only tested, and its outlines were checked by eye. (lift.stet)
-- **Undo and Redo lose nothing.** After a lift there's nothing to redo, and Undo gives the moves and the earlier lifts just as they were before it, still with nothing to redo. Otherwise each takes back or puts back one move, if there is one, and keeps the bubble and the whole run of moves. So as many Redos as those Undos give the same town. When the page forgets what could be redone or put back, and that it leaves any other town alone, are only tested. (history.stet)
+- **Mirrors.** A cell's mirror is its reflection across the nearest spoke, or the clockwise one of two. Reflection is mutual except halfway between spokes, and is the same for all six copies. (hex.stet)
+- **Each tile houses the sprites that the rules give it.** Adding them up is only tested, wherever a total is used below. (census.stet)
+- **A placement's forecast is right about which copies take, and about wishes.** It lists each copy once, and says that it takes exactly when placing the tile would freeze it. It names just the wishes that would be granted or lost, and is right about which. Its sprites, its reasons for a failure and its count of the copies that would wake are only tested. (forecast.stet)
+- **A wish is granted exactly when its piece is ice in its cell,** and is open exactly when there's no ice there. The stars are the granted wishes, and no placement changes a wish that's granted or lost. The turn on which it was settled is only tested. (wishes.stet, forecast.stet)
+- **Where a wish is.** Each is on ground that helps its piece, and none is on a copy of another's cell. The search for a wish's cell finds the one that the rules above give, if there is one. That all three wishes are searched for, in order, and which cell comes first clockwise, are only tested. (wishes.stet)
+- **The town to beat** is the best, by stars and then sprites, of the rival and the album's towns on this bubble. The rival wins a tie, and Finish's verdict compares towns in the same way. That each town is given its own score, that the newest wins any other tie, and which towns the album marks, are only tested. (contest.stet)
+- **No link can crash or hang the rules.** Reading any text as a link, blowing a bubble, playing any moves, and working out the score, the percentage, a forecast or a lift all come to an end without crashing. That says nothing about how long they take, or running out of memory. A saved town is followed up to its first refused move. (link.stet, film.stet, town.stet, record.stet, census.stet, flaws.stet, forecast.stet, lift.stet)
+- **No new link that's cut short opens a town.** That the whole link opens the right town is only tested. (link.stet)
+- **A lift gives back exactly one tile, and costs no other placement.** It takes out the placement that put the ice in that cell. What's left is the town that the other placements build in their order, as after a reload, so their copies can still thaw or freeze. A lift is refused only for no ice, the first crystal, or a later placement that needs it, and the reason that it gives is true. (lift.stet, town.stet, history.stet)
+- **A lift's forecast comes true.** It has the exact change in sprites and stars, the wishes that would change, and the copies that would go, thaw or freeze. Whether it says "reopens", "grants" or "loses" of a wish is only tested. (lift.stet)
+- **Undo and Redo lose no move.** After a lift, Undo gives back the town as it was, and any earlier lifts can still be put back. Neither the lift nor that Undo leaves anything to redo. Otherwise Undo takes back one move and Redo puts it back, so as many Redos as Undos give the same town. When the chance to redo or put back ends, and that neither changes another tab's town, are only tested. (history.stet)
 - **Every town gets a fair start.** A bubble's center and the six cells around it are clear. (film.stet)
-
-No claim is about the page, so the proofs stop where it hands the rules a seed and moves, and shows their answers.
 
 ## What's checked as it runs
 
@@ -136,7 +136,7 @@ No claim is about the page, so the proofs stop where it hands the rules a seed a
 
 Speed was measured by hand, in Chromium on a desktop. An album of 365 full towns makes no difference to aiming, even if they're all on this bubble. It adds about 9 ms to a placement, since the whole save is written again. In a full town, aiming a lift takes about 2 ms, and making one about 4 ms, or 8 with that album.
 
-The notes that a placement plays are tested, but not how they sound. How the shapes and the saved picture look, with its stars, was checked by eye.
+The notes that a placement plays are tested, but not how they sound. The look of the shapes, of a lift's outlines and of the saved picture, with its stars, was checked by eye.
 
 ## The code
 
