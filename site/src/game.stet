@@ -18,8 +18,7 @@ import ./tune
 
 const save_key = "frost-town"
 
-live saved =
-  storage.slot(save_key, Saved {}, from_text: save.read, on.outside_change: catch_up())
+live saved = storage.slot(save_key, Saved {}, from_text: save.read, on.outside_change: catch_up())
 
 var chosen = Piece.street
 var wants_to_lift = false
