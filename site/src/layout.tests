@@ -1,7 +1,8 @@
 // That the page's words have room, and that a phone shows what's needed to play.
 import test_tabs { BrowserTab, css, wait }
 import ./player {
-  bubble, choose, driftmere, nine_streets, open_save, point_to, save_of, sleethollow, sprites, tap,
+  bubble, choose, driftmere, new_tab, nine_streets, open_save, point_to, save_of, sleethollow,
+  sprites, tap,
 }
 import ./rules/hex { Coordinate }
 
@@ -218,4 +219,47 @@ test "with no tiles left, turning Lift on and aiming it moves nothing" {
     expect tab.is_visible(css(".outlook h2")) and tab.bounding_boxes(fixed) == before
     expect_to_fit(tab)
   }
+}
+
+// Each has the least width of its bubble.
+const short_phones: List<(Int, Int, F64)> = [
+  (375, 667, 300.0),
+  (360, 640, 300.0),
+  (390, 664, 300.0),
+  (375, 553, 210.0),
+  (568, 320, 210.0),
+]
+
+fn open_phone(width: Int, height: Int, save: Str, address: Str = "/") -> BrowserTab {
+  tab = new_tab(is_phone: true)
+  tab.resize(width, height)
+  tab.store(:local, "frost-town", save)
+  tab.visit(address)
+  tab
+}
+
+test "a short phone shows the whole forecast, down to the wish that would be lost" {
+  set_time_limit(120s)
+  (width, height, least_bubble) = each(short_phones)
+  tab = open_phone(width, height, save_of(building: five_streets))
+  choose(tab, "Fern garden")
+  tap(tab, 0, -6)
+  expect sprites(tab) == "65 sprites" and tab.is_visible("5 of 6 would take")
+  expect tab.count(css(".fate")) == 6 and tab.is_visible("Loses the bridge")
+  expect_to_be_playable(tab, width, height, lines: css(".fate, .omen"))
+  expect tab.bounding_box(bubble).width >= least_bubble
+  tap(tab, 0, -6)
+  expect sprites(tab) == "99 sprites"
+
+  tab.store(:local, "frost-town", save_of(building: nine_streets))
+  choose(tab, "Street")
+  tap(tab, -1, -5)
+  expect tab.count(css(".fate")) == 6 and tab.is_visible("Grants the bridge, loses the spire")
+  expect_to_be_playable(tab, width, height, lines: css(".fate, .omen"))
+
+  tab.store(:local, "frost-town", save_of(building: driftmere))
+  tab.tap("Lift")
+  tap(tab, 7, -7)
+  expect tab.is_visible("−20 sprites, −1 star") and tab.is_visible("Reopens the garden")
+  expect_to_be_playable(tab, width, height, lines: css(".lifting p"))
 }
