@@ -1,4 +1,5 @@
 // That the page's words have room, and that a phone shows what's needed to play.
+import random
 import test_tabs { BrowserTab, css, wait }
 import ./player {
   bubble, choose, driftmere, new_tab, nine_streets, open_save, point_to, save_of, sleethollow,
@@ -262,4 +263,112 @@ test "a short phone shows the whole forecast, down to the wish that would be los
   tap(tab, 7, -7)
   expect tab.is_visible("−20 sprites, −1 star") and tab.is_visible("Reopens the garden")
   expect_to_be_playable(tab, width, height, lines: css(".lifting p"))
+}
+
+// The longest of each kind of line in 6,000 random games. The key 4 is Lift.
+const wordiest_turns: List<(Str, Str, Coordinate, Coordinate)> = [
+  ("x45ycllskmtmmsjothmsgmsiqsonsjpsfmsfpsfstdmshofelz", "2", 0, 3),
+  ("x4755yclltkmsjmfoksnnsgnsqksrjskpssitdptlqsootgtsepsnqfgifeqz", "1", 6, -5),
+  (
+    "x0yclltklsnlsoifhosngsnnsgpsmofnffrisoosrjfihsqlspoftgfqetpnsdosjgfmfsugtlhsbrsjftmnz",
+    "4",
+    2,
+    -5,
+  ),
+  (
+    "x0yclltklsnlsoifhosngsnnsgpsmofnffrisoosrjfihsqlspoftgfqetpnsdosjgfmfsugtlhsbrsjftmnz",
+    "4",
+    2,
+    -6,
+  ),
+  (
+    "x863ycllflmsmjsmisjjtolfqjsonsrhfirtiifkpsgjtkrtfjshisndsodslqssmfopsrjfhufksskqsslsqcz",
+    "4",
+    5,
+    -2,
+  ),
+  (
+    "x2212ycllsklsjnsjkflofnhfmnfmjtomsphthmfqhtlqfmpsrhfshtiisgksfksmdsfjsrlsdqsgjscrseisghz",
+    "4",
+    3,
+    1,
+  ),
+]
+
+// The smallest phones that README.md allows, and some others that are upright and sideways.
+fn phones(seed: Int) -> List<(Int, Int)> {
+  var rng = random.new(seed), sizes: List<(Int, Int)> = [(320, 550), (568, 320)]
+  for _ in 0..3 {
+    sizes.push((320 + rng.below(200), 550 + rng.below(300)))
+    sizes.push((568 + rng.below(550), 320 + rng.below(130)))
+  }
+
+  sizes
+}
+
+// Aims at a cell, and then away again.
+fn expect_room_to_aim(tab: BrowserTab, width: Int, height: Int, q: Coordinate, r: Coordinate) {
+  parts = css("#bubble, .alert, .count, .wished, .outlook, .report, main button")
+  before = tab.bounding_boxes(parts)
+  tap(tab, q, r)
+  expect_to_be_playable(tab, width, height, lines: css(".outlook :is(li, p), .alert, nav"))
+  expect tab.bounding_boxes(parts) == before
+  for i, box in before { expect not before[..i].any(earlier => earlier.overlaps(box)) }
+  expect tab.bounding_boxes(css(".tile, .steps button, nav button"))
+    .all(box => box.width >= 44.0 and box.height >= 44.0)
+  tap(tab, 0, 0)
+}
+
+// Upright, a bubble is only short of its column's width if the forecast reaches the screen's foot.
+// Sideways, it's as wide as the panel lets it be, unless it's as high as the room that it has.
+fn expect_a_full_bubble(tab: BrowserTab, width: Int, height: Int) {
+  (globe, outlook) = (tab.bounding_box(bubble), tab.bounding_box(css(".outlook")))
+  if width <= height {
+    expect globe.width.is_near(tab.bounding_box(css(".panel")).width, 0.1)
+      or (outlook.y + outlook.height).is_near(F64(height), 1.0)
+  } else {
+    notices = if tab.count(css(".alert")) > 0 { tab.bounding_boxes(css(".alert")) } else { [] }
+    taken = notices.filter(box => box.x < outlook.x).sum(box => box.height + 6.0)
+    expect globe.width >= min(F64(width) - 328.0, F64(height) - 8.0 - taken) - 1.0
+  }
+}
+
+test "every phone shows every forecast whole, with as large a bubble as that allows" {
+  set_time_limit(120s)
+  number = each(0..wordiest_turns.size)
+  (code, key, q, r) = wordiest_turns[number]
+  tab = open_phone(360, 740, save_of(building: code))
+  tab.press(key)
+  for (width, height) in phones(number) {
+    tab.resize(width, height)
+    expect_room_to_aim(tab, width, height, q, r)
+    expect_a_full_bubble(tab, width, height)
+  }
+}
+
+test "on every phone, notices take their room from the bubble, and not from the forecast" {
+  set_time_limit(120s)
+  (seed, address) = each(("-14", "/"), ("14", "/?town=x7"), ("-14", "/?town=x7"))
+  saved = save_of(building: nine_streets, album: ["14-cll"]).replace("14", seed)
+  tab = open_phone(360, 740, saved, address: address)
+  for (width, height) in phones(seed.size + address.size) + [(740, 360), (667, 375)] {
+    tab.resize(width, height)
+    expect_room_to_aim(tab, width, height, -1, -5)
+    expect_a_full_bubble(tab, width, height)
+  }
+}
+
+// The first two are the shortest of their widths that had room before the bubble could shrink.
+test "a phone that has room for all of it keeps its bubble" {
+  tab = open_save(save_of(building: nine_streets), is_phone: true)
+  for (width, height, bubble_width) in [
+    (360, 683, 360.0),
+    (320, 643, 320.0),
+    (390, 844, 390.0),
+    (768, 1024, 665.6),
+    (844, 390, 382.0),
+  ] {
+    tab.resize(width, height)
+    expect tab.bounding_box(bubble).width.is_near(bubble_width, 0.1)
+  }
 }
