@@ -15,7 +15,7 @@ Blow a bubble, or play today's, which is the same for everyone. Set the first cr
 
 The sprites' three wishes are marked on the bubble: an arch for the bridge, a flower for the garden and a steeple for the spire. Each has a hollow star while it's open, a full one once it's granted, and a cross if it's lost. The forecast's last line names each wish that the placement would grant or lose.
 
-On a phone, upright or sideways, the bubble, the count, the stars, the tiles, Lift, Undo, Redo and the forecast show together. Scroll down for Finish, Pop the bubble, the town to beat, the list of wishes and the legend.
+On an upright phone from 320 pixels wide and 550 high, and on a sideways one from 568 by 320, the whole bubble, the count, the stars, the tiles, Lift, Undo, Redo and the whole forecast show together. The bubble shrinks only as far as that needs, and further while a notice is up. Aiming moves nothing, and the buttons are at least 44 pixels each way. The limits are for the browser's usual size of text. Scroll down for Finish, Pop the bubble, the town to beat, the list of wishes and the legend.
 
 Redo puts back the tile that was most recently taken back, until all are back. What could be redone ends when you place or lift a tile, pop, finish or start a town, or reload, and when another tab changes the town. Aiming, picking a tile, a refused placement or lift, and a change to the album don't end it.
 
@@ -132,7 +132,8 @@ The proofs cover the rules, and not the page. So it's only tested that the page 
 - That a town comes back from its link, that a 100% perfect town looks the same when it's turned, the mix of ground on a film, the ranks, the wording of each history, and that each of the 367 cells has its own heading.
 - That a damaged town hides and loses no other, and is counted and kept aside (damaged_saves.tests, rules/save.tests).
 - That no control loses another tab's town (two_tabs.tests), that a double click spends at most one tile, and that melted towns come back to their places in the album.
-- The rest of the page, in Chromium: the mouse, touch and keys, Lift, Undo, Redo, saving, the figures and lists, that its words fit a phone, that six phone screens from 320 by 700 to 844 by 390 show all that's needed for a move, and sample pixels of the canvas.
+- The rest of the page, in Chromium: the mouse, touch and keys, Lift, Undo, Redo, saving, the figures and lists, that its words fit a phone, and sample pixels of the canvas.
+- That a phone shows all that's needed for a move, with as large a bubble as that allows (layout.tests). It tries the smallest screens and about 60 others, with the wordiest forecasts that 6,000 random games gave, and with notices up.
 
 Speed was measured by hand, in Chromium on a desktop. An album of 365 full towns makes no difference to aiming, even if they're all on this bubble. It adds about 9 ms to a placement, since the whole save is written again. In a full town, aiming a lift takes about 2 ms, and making one about 4 ms, or 8 with that album.
 

@@ -1,3 +1,4 @@
+import browser
 import widgets/dialog
 import widgets/shortcuts
 import widgets/toasts
@@ -14,6 +15,7 @@ import ./words
 
 view Page() {
   var listener = shortcuts.Listener()
+  var notices_height = 0.0
 
   fn press_key(event: KeyEvent) {
     if scene.screen != :building { return }
@@ -23,21 +25,12 @@ view Page() {
     if not (command == :lift and event.repeat) { commands.run(command) }
   }
 
-  <main class="dark" on.keydown={press_key(event)}>
+  <main class="dark" style.--notices="{@notices_height}px" on.keydown={press_key(event)}>
     <Stage/>
     <div class="sidebar">
       <Toolbar/>
       <div class="panel">
-        if scene.is_link_broken {
-          <p class="alert warning" role="alert">
-            "The town in that link couldn't be read. Part of the link may be missing."
-          </p>
-        }
-        if game.is_save_unreadable {
-          <p class="alert warning" role="alert">"The saved towns couldn't be read."</p>
-        } else if game.towns_left_out is some(count) {
-          <p class="alert warning" role="alert">{words.damage_report(count)}</p>
-        }
+        <Notices on.resize={@notices_height = value}/>
         match scene.screen {
           :welcome => <Welcome/>
           :building => <Building/>
@@ -49,4 +42,24 @@ view Page() {
     <dialog.ConfirmDialog/>
     <toasts.ToastList/>
   </main>
+}
+
+// A phone has to make room for these, so they say how high they are.
+view Notices(on.resize: F64) {
+  fn observe(element: HTMLElement) {
+    ResizeObserver(_ => on.resize(element.get_bounding_client_rect().height)).observe(element)
+  }
+
+  <div class="notices" on.mount={observe(element)}>
+    if scene.is_link_broken {
+      <p class="alert warning broken-link" role="alert">
+        "The town in that link couldn't be read. Part of the link may be missing."
+      </p>
+    }
+    if game.is_save_unreadable {
+      <p class="alert warning" role="alert">"The saved towns couldn't be read."</p>
+    } else if game.towns_left_out is some(count) {
+      <p class="alert warning" role="alert">{words.damage_report(count)}</p>
+    }
+  </div>
 }

@@ -16,7 +16,7 @@ button { gap: 0.25rem; padding-inline: 0.5rem; font-size: 0.875rem }
 .steps button[aria-pressed="true"]:enabled { border-color: var(--lamp); color: #0b1531; background: var(--lamp) }
 
 /* On a small screen, what's needed for each move comes first. The other views name their areas. */
-@media (orientation: portrait), (max-width: 960px) {
+@media (orientation: portrait), (max-width: 960px), (pointer: coarse) and (max-height: 592px) {
   .building {
     grid-template-columns: minmax(0, 1fr) auto;
     grid-template-areas:

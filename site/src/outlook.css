@@ -50,7 +50,7 @@ ul { margin: 0; padding: 0; list-style: none }
 .cost, .wished-for { color: var(--lamp); font-weight: 600 }
 .refusal { color: var(--ember) }
 
-@media (orientation: portrait), (max-width: 960px) {
+@media (orientation: portrait), (max-width: 960px), (pointer: coarse) and (max-height: 592px) {
   .outlook {
     grid-area: outlook;
     grid-template-columns: minmax(0, 1fr);

@@ -20,7 +20,7 @@ strong { color: var(--lamp); font: 400 2.2rem/1 var(--font-heading); font-varian
   .wished :global(.earned) { animation: twinkle 0.7s }
 }
 
-@media (orientation: portrait), (max-width: 960px) {
+@media (orientation: portrait), (max-width: 960px), (pointer: coarse) and (max-height: 592px) {
   .population { display: contents }
   .count { grid-area: count; line-height: 1 }
   strong { font-size: 1.75rem }

@@ -31,7 +31,7 @@
 
 .rule { min-height: 2.5rem; margin: -0.3rem 0 -0.2rem; color: var(--mist); font-size: 0.875rem; line-height: 1.25rem }
 
-@media (orientation: portrait), (max-width: 960px) {
+@media (orientation: portrait), (max-width: 960px), (pointer: coarse) and (max-height: 592px) {
   .tray { grid-area: tray; grid-template-columns: repeat(2, minmax(0, 1fr)) minmax(0, 1.4fr); gap: 0.375rem }
 
   .tile {
