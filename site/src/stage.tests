@@ -1,7 +1,7 @@
 import test_tabs { BrowserTab, TestColor, css, wait }
 import ./player {
-  bubble, build_spokes, choose, click_cell, color_of, is_street, new_tab, open_game, open_save,
-  point_to, save_of, spot_of, sprites, surface, tap, tiles_left, touch,
+  bubble, build_spokes, choose, click_cell, color_of, driftmere, is_street, new_tab, open_game,
+  open_save, point_to, save_of, sleethollow, spot_of, sprites, surface, tap, tiles_left, touch,
 }
 import ./rules/hex { Cell }
 
@@ -177,4 +177,36 @@ test "a waiting copy is drawn as dew, a spoiled one isn't, and a helped one glit
   expect color_of(tab, 0, -6).b > 100 and color_of(tab, 0, -7).b > 130
   expect color_of(tab, 0, 7).b < 110
   expect is_street(tab, 0, 6) and color_of(tab, 6, 0).r > 230
+}
+
+fn look_at_sleethollow(tab: BrowserTab) {
+  tab.click("Your snowflakes")
+  tab.click(css(".album a"))
+  tab.click("Back to my town")
+}
+
+test "after a look at another town, a finger's first tap doesn't lift" {
+  set_time_limit(120s)
+  tab = open_save(save_of(building: driftmere, album: [sleethollow]), is_phone: true)
+  tap(tab, 7, -7)
+  look_at_sleethollow(tab)
+  tab.tap("Lift")
+  tap(tab, 7, -7)
+  expect sprites(tab) == "180 sprites" and tab.is_visible("Tap again to lift")
+  tap(tab, 7, -7)
+  expect sprites(tab) == "160 sprites"
+}
+
+test "after a look at another town, a finger's first tap doesn't place" {
+  set_time_limit(120s)
+  was_lifting = each(false, true)
+  tab = open_save(save_of(building: driftmere, album: [sleethollow]), is_phone: true)
+  if was_lifting { tab.tap("Lift") }
+  tap(tab, 1, -3)
+  look_at_sleethollow(tab)
+  if was_lifting { tab.tap("Lift") }
+  tap(tab, 1, -3)
+  expect sprites(tab) == "180 sprites" and tab.is_visible("Tap again to place")
+  tap(tab, 1, -3)
+  expect sprites(tab) == "186 sprites"
 }
