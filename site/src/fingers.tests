@@ -1,0 +1,98 @@
+// That a finger only places or lifts when the page has asked it to tap again.
+import test_tabs { BrowserTab, css }
+import ./player { driftmere, open_save, point_to, save_of, sleethollow, surface, tap, tiles_left }
+import ./rules/hex { Cell }
+import ./rules/save
+
+with test_tabs
+
+// All that can come between two taps.
+type Interlude =
+  | nothing
+  | lift_button
+  | pick_tile
+  | undo
+  | redo
+  | mouse
+  | arrows
+  | help
+  | other_tab
+  | visit
+  | visit_and_back
+  | link_and_back
+  | reload
+
+fn go_through(tab: BrowserTab, interlude: Interlude, cell: Cell) {
+  match interlude {
+    :nothing => {}
+    :lift_button => tab.press("4")
+    :pick_tile => tab.press("2")
+    :undo => tab.press("ctrl+z")
+    :redo => tab.press("ctrl+shift+z")
+    :mouse => point_to(tab, cell.q, cell.r)
+    :arrows => for key in ["up", "down"] { tab.press_in(surface, key) }
+    :help => for button in ["How to play", "Close"] { tab.click(button) }
+    :other_tab => tab.store(:local, "frost-town", both_towns())
+    :visit | :visit_and_back => {
+      tab.click("Your snowflakes")
+      tab.click(css(".album a"))
+      if interlude == :visit { tab.click("Back to my town") } else { tab.back() }
+    }
+    :link_and_back => {
+      tab.visit("/?town={sleethollow}")
+      tab.back()
+    }
+    :reload => tab.reload()
+  }
+
+  if interlude is :visit | :visit_and_back | :link_and_back | :reload { expect prompt(tab) == "" }
+}
+
+fn both_towns() -> Text { save_of(building: driftmere, album: [sleethollow]) }
+
+fn prompt(tab: BrowserTab) -> Text { tab.texts(css(".tap-again")).join("") }
+
+fn moves_made(tab: BrowserTab) -> Int {
+  save.read(tab.stored(:local, "frost-town") else "")?.building?.moves.size else panic("no town")
+}
+
+// In Driftmere, a tile can be placed at (1, -3), and lifted from (7, -7).
+test "whatever came since the last tap, a tap does just what the page was asking for" {
+  set_time_limit(120s)
+  (cell, is_for_lifting) = each((Cell { q: 1, r: -3 }, false), (Cell { q: 7, r: -7 }, true))
+  second = each(Interlude.nothing, :lift_button, :mouse)
+  tab = open_save(both_towns(), is_phone: true)
+  for first in Interlude.all {
+    tab.store(:local, "frost-town", both_towns())
+    is_lifting = tab.attribute("Lift", "aria-pressed") == "true"
+    if is_lifting != (is_for_lifting != (second == :lift_button)) { tab.press("4") }
+    tap(tab, 0, 0)
+    tap(tab, cell.q, cell.r)
+    for interlude in [first, second] { go_through(tab, interlude, cell) }
+
+    change = match prompt(tab) {
+      "Tap again to place" => 1
+      "Tap again to lift" => -1
+      else => 0
+    }
+
+    before = moves_made(tab)
+    tap(tab, cell.q, cell.r)
+    expect moves_made(tab) == before + change
+  }
+}
+
+test "a finger's first tap doesn't confirm what the mouse or the arrows aimed at" {
+  tab = open_save(save_of(building: "7-cll"), is_phone: true)
+  if each(false, true) {
+    point_to(tab, 0, -1)
+  } else {
+    for _ in 0..2 { tab.press_in(surface, "up") }
+  }
+
+  expect tab.is_visible("6 of 6 would take") and prompt(tab) == ""
+  tap(tab, 0, -1)
+  expect tiles_left(tab)[0] == "15 left" and prompt(tab) == "Tap again to place"
+  tap(tab, 0, -1)
+  expect tiles_left(tab)[0] == "14 left"
+}
