@@ -19,7 +19,9 @@ On an upright phone from 320 pixels wide and 550 high, and on a sideways one fro
 
 Redo puts back the tile that was most recently taken back, until all are back. What could be redone ends when you place or lift a tile, pop, finish or start a town, or reload, and when another tab changes the town. Aiming, picking a tile, a refused placement or lift, and a change to the album don't end it.
 
-To take back an earlier tile, turn Lift on, aim at a street, spire or garden that's ice, and confirm as you would to place. The bubble marks the copies that would go with arrows, and outlines any other ice that would thaw or freeze. The forecast gives the change in sprites and stars, or why the lift would be refused. Lift goes off when a tile comes into your hand, by a lift, by picking one or by Undo, when you pop, finish or start a town, and when another tab leaves the bubble bare. Putting back a lift, and Redo, leave it as it is. A finger has to aim afresh once Lift goes on or off.
+To take back an earlier tile, turn Lift on, aim at a street, spire or garden that's ice, and confirm as you would to place. The bubble marks the copies that would go with arrows, and outlines any other ice that would thaw or freeze. The forecast gives the change in sprites and stars, or why the lift would be refused. Lift goes off when a tile comes into your hand, by a lift, by picking one or by Undo, when you pop, finish or start a town, and when another tab leaves the bubble bare. Putting back a lift, and Redo, leave it as it is.
+
+A finger places or lifts only while the page is saying "Tap again" for that move. Any other tap just aims, even at a cell that the mouse or the arrows had aimed at. A finger has to aim afresh once Lift goes on or off, and when you come back from another town's page.
 
 Undo first puts back what you've just lifted, a lift at a time, each on its old turn. That gives nothing to redo. The chance ends just as Redo's does, except that another lift adds to it.
 
@@ -132,6 +134,7 @@ The proofs cover the rules, and not the page. So it's only tested that the page 
 - That a town comes back from its link, that a 100% perfect town looks the same when it's turned, the mix of ground on a film, the ranks, the wording of each history, and that each of the 367 cells has its own heading.
 - That a damaged town hides and loses no other, and is counted and kept aside (damaged_saves.tests, rules/save.tests).
 - That no control loses another tab's town (two_tabs.tests), that a double click spends at most one tile, and that melted towns come back to their places in the album.
+- That a finger only places or lifts when the page is asking it to, after each of 13 things that can come between two taps (fingers.tests). A page that Back restores from the browser's cache was checked by hand.
 - The rest of the page, in Chromium: the mouse, touch and keys, Lift, Undo, Redo, saving, the figures and lists, that its words fit a phone, and sample pixels of the canvas.
 - That a phone shows all that's needed for a move, with as large a bubble as that allows (layout.tests). It tries the smallest screens and about 60 others, with the wordiest forecasts that 6,000 random games gave, and with notices up.
 

@@ -44,11 +44,47 @@ fn cell_under(event: PointerEvent) -> Cell? {
   lens.cell_under(share * lens.picture_size)
 }
 
-// A finger can't hover, so its first tap on a cell only aims, and a second one places or lifts.
-fn press(cell: Cell, aims_first: Bool = false) {
-  was_aimed = game.aim == cell
+var is_finger_aiming = false
+
+// What the page asks of a finger, if there's a move to confirm at the cell that's aimed at.
+live prompt: Text? = if not @is_finger_aiming {
+  none
+} else if game.outlook is some(forecast) and forecast.taking() > 0 {
+  "Tap again to place"
+} else if game.prospect is some(:allowed(_)) {
+  "Tap again to lift"
+} else {
+  none
+}
+
+fn drop_finger_aim() {
+  if @is_finger_aiming { game.aim_at(none) }
+  @is_finger_aiming = false
+}
+
+// A finger's aim was for a placement or for a lift, and one tap mustn't confirm the other. Nor does
+// it outlast a look at another town.
+task aim_afresh {
+  restart on game.is_lifting, scene.screen
+
+  drop_finger_aim()
+}
+
+// A finger can't hover, so a tap only aims, unless the page is already asking for it.
+fn press_by_finger(cell: Cell) {
+  is_asked_for = @prompt is not none and game.aim == cell
+  @is_finger_aiming = true
   game.aim_at(cell)
-  if was_aimed or not aims_first { game.confirm() }
+  if not is_asked_for { return }
+  held = game.piece_in_hand
+  game.confirm()
+
+  // If that was the last of a piece, a finger has to aim the next one before it can place it.
+  if game.piece_in_hand != held { drop_finger_aim() }
+}
+
+fn press_enter() {
+  if game.aim is none { game.aim_at(hex.center) } else { game.confirm() }
 }
 
 fn press_key(event: KeyEvent) {
@@ -58,7 +94,7 @@ fn press_key(event: KeyEvent) {
     "ArrowDown" => step(0, 1)
     "ArrowLeft" => step(-1, 0)
     "ArrowRight" => step(1, 0)
-    "Enter" | " " => if not event.repeat { press(game.aim else hex.center, aims_first: true) }
+    "Enter" | " " => if not event.repeat { press_enter() }
     else => return
   }
 
@@ -90,24 +126,15 @@ pub view Stage() {
 // This lies over the canvas, and takes the player's aim.
 view BuildingSite() {
   var pressed: Cell? = none
-  var is_by_finger = false
-
-  // A finger's aim was for a placement or for a lift, and one tap mustn't confirm the other.
-  task aim_afresh {
-    restart on game.is_lifting
-
-    if @is_by_finger { game.aim_at(none) }
-  }
 
   // A mouse that's dragged to another cell places nothing. A finger is allowed to wobble.
   fn release(event: PointerEvent) {
     cell = @pressed.take() else return
-    @is_by_finger = event.touch
-    held = game.piece_in_hand
-    if event.touch or cell_under(event) == cell { press(cell, aims_first: event.touch) }
-
-    // If that was the last of a piece, a finger has to aim the next one before it can place it.
-    if event.touch and game.piece_in_hand != held { game.aim_at(none) }
+    if event.touch { return press_by_finger(cell) }
+    @is_finger_aiming = false
+    if cell_under(event) != cell { return }
+    game.aim_at(cell)
+    game.confirm()
   }
 
   <div
@@ -124,10 +151,8 @@ view BuildingSite() {
     on.pointerup={release(event)}
     on.pointercancel={@pressed = none}
     on.keydown={press_key(event)}
+    // Back can restore the page just as it was left, after a link to another town.
+    on.mount={window.on_pagehide(_ => drop_finger_aim())}
   ></div>
-  if @is_by_finger and game.outlook is some(forecast) and forecast.taking() > 0 {
-    <p class="tap-again">"Tap again to place"</p>
-  } else if @is_by_finger and game.prospect is some(:allowed(_)) {
-    <p class="tap-again">"Tap again to lift"</p>
-  }
+  if @prompt is some(prompt) { <p class="tap-again">{prompt}</p> }
 }
