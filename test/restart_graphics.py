@@ -16,11 +16,16 @@ import threading
 import time
 from pathlib import Path
 
-# The canvases have to be drawn by a GPU to be lost with it. This one is emulated.
 FLAGS = """--headless --no-sandbox --remote-debugging-pipe --force-prefers-reduced-motion
-    --window-size=900,700 --ignore-gpu-blocklist --enable-gpu --use-angle=swiftshader
-    --enable-unsafe-swiftshader --enable-gpu-rasterization --disable-gpu-process-crash-limit
-    --disable-background-networking""".split()
+    --window-size=640,480 --disable-background-networking""".split()
+
+# The canvases have to be drawn by a GPU to be lost with it. This one is emulated.
+WITH_GPU = """--ignore-gpu-blocklist --enable-gpu --use-angle=swiftshader
+    --enable-unsafe-swiftshader --enable-gpu-rasterization""".split()
+
+# After a crash, Chromium may draw some canvases without the GPU, which smooths edges differently.
+# That moves the mean of 16 by 16 pixels by up to 7. Losing just the sprites moves one by 14.
+SMOOTHING = 10
 
 DRIFTMERE = "cllslksljslislhslgslfsmfflesmesmdtldz"
 SLEETHOLLOW = "7-cllslksljslislhflgslfslesldslctmbskgtkcskismhsjjfjhsjitlbsmffnfsngfkefmdfkktmcfne"
@@ -39,18 +44,23 @@ HTMLCanvasElement.prototype.getContext = function (...options) {
   return getContext.apply(this, options)
 }
 
-// A copy is read, since a canvas that's read itself may be taken off the GPU.
-function pixelsOf(image) {
-  const pen = new OffscreenCanvas(image.width, image.height)
-    .getContext("2d", { willReadFrequently: true })
+// The mean red, green and blue of each square of 16 pixels, over black. A copy is read, since a
+// canvas that's read itself may be taken off the GPU.
+function meansOf(image) {
+  const { width, height } = image, across = Math.ceil(width / 16)
+  const pen = new OffscreenCanvas(width, height).getContext("2d", { willReadFrequently: true })
+  pen.fillRect(0, 0, width, height)
   pen.drawImage(image, 0, 0)
-  return pen.getImageData(0, 0, image.width, image.height).data
+  const bytes = pen.getImageData(0, 0, width, height).data
+  const means = Array(3 * across * Math.ceil(height / 16)).fill(0)
+  for (let pixel = 0; pixel < width * height; pixel++) {
+    const square = (pixel / width >> 4) * across + (pixel % width >> 4)
+    for (let color = 0; color < 3; color++) means[3 * square + color] += bytes[4 * pixel + color] / 256
+  }
+  return means
 }
 
-const shown = () => [...document.querySelectorAll("canvas")].map(pixelsOf)
 const frames = async () => { for (let i = 0; i < 3; i++) await new Promise(requestAnimationFrame) }
-const isSame = (these, those) => these.length == those.length && these.every((pixels, i) =>
-  pixels.length == those[i].length && pixels.every((byte, at) => byte == those[i][at]))
 """
 
 
@@ -103,15 +113,11 @@ class Page:
         self.run(f"""[...document.querySelectorAll("button")]
             .find(button => (button.ariaLabel ?? button.innerText).trim() == "{label}").click(), frames()""")
 
-    def remember_picture(self):
-        self.run("void (window.before = shown())")
-
     # The page is given frames, and not seconds, so that a slow machine doesn't fail it.
-    def has_same_picture(self):
-        return self.run("frames().then(() => isSame(shown(), before))")
+    def picture(self):
+        return self.run("frames().then(() => [...document.querySelectorAll('canvas')].flatMap(meansOf))")
 
     def restart_graphics(self):
-        self.run("restorations = 0")
         self.ask("Browser.crashGpuProcess")
         self.wait_for("restorations > 0 && lost.size == 0")
 
@@ -122,7 +128,7 @@ class QuietHandler(http.server.SimpleHTTPRequestHandler):
 
 
 @contextlib.contextmanager
-def open_page(chromium):
+def open_page(chromium, flags):
     handler = functools.partial(QuietHandler, directory=os.environ["SITE"])
     server = http.server.ThreadingHTTPServer(("127.0.0.1", 0), handler)
     threading.Thread(target=server.serve_forever, daemon=True).start()
@@ -130,7 +136,7 @@ def open_page(chromium):
         # DevTools reads descriptor 3 and writes descriptor 4.
         browser = subprocess.Popen(
             ["sh", "-c", 'exec "$@" 3<&0 4>&1 </dev/null >/dev/null 2>&1', "sh", chromium, *FLAGS,
-             f"--user-data-dir={profile}"],
+             *flags, f"--user-data-dir={profile}"],
             stdin=subprocess.PIPE, stdout=subprocess.PIPE)
         try:
             yield Page(browser.stdin, browser.stdout, f"http://127.0.0.1:{server.server_port}")
@@ -157,42 +163,81 @@ def press(page, *keys):
     page.run("frames()")
 
 
+def looks_the_same(picture, other):
+    return len(picture) == len(other) and all(abs(a - b) <= SMOOTHING for a, b in zip(picture, other))
+
+
+def expect_to_outlast_a_restart(page, screen):
+    before = page.picture()
+    page.restart_graphics()
+    assert looks_the_same(page.picture(), before), f"{screen} didn't come back"
+
+
+def the_first_screen_and_the_help_come_back(page):
+    page.visit("/")
+    page.click("How to play")
+    expect_to_outlast_a_restart(page, "the first screen or the help")
+
+
 def a_town_in_progress_comes_back(page):
-    def place_a_street():
+    def with_a_street():
         press(page, "ArrowUp", "ArrowUp", "ArrowUp", "ArrowUp", "ArrowRight", "Enter")
         assert page.run("document.querySelector('.count').innerText") == "186 sprites"
+        return page.picture()
 
     start_driftmere(page)
-    place_a_street()
-    with_street = page.run("shown().map(pixels => pixels.reduce((sum, byte) => sum + byte))")
+    expected = with_a_street()
     start_driftmere(page)
-    page.remember_picture()
-    page.restart_graphics()
-    assert page.has_same_picture(), "the town didn't come back"
-    place_a_street()
-    assert page.run("shown().map(pixels => pixels.reduce((sum, byte) => sum + byte))") == with_street
+    expect_to_outlast_a_restart(page, "the town")
+    assert looks_the_same(with_a_street(), expected), "the next move lost part of the picture"
 
 
 def a_finished_town_comes_back_and_saves_whole(page):
-    def save_picture():
-        page.run("window.picture = null")
+    def saved_picture():
+        page.run("window.saved = null")
         page.click("Save a picture")
-        page.wait_for("!!window.picture")
-        return page.run("""picture.arrayBuffer().then(bytes => crypto.subtle.digest("SHA-256", bytes))
-            .then(digest => new Uint8Array(digest).join())""")
+        page.wait_for("!!window.saved")
+        return page.run("createImageBitmap(saved, { resizeWidth: 400, resizeQuality: 'high' }).then(meansOf)")
 
     page.visit(f"/?town={SLEETHOLLOW}")
     page.ask("Browser.setDownloadBehavior", behavior="deny")
     page.run("""const addressOf = URL.createObjectURL
-        URL.createObjectURL = file => addressOf(window.picture = file)""")
-    saved = save_picture()
-    page.remember_picture()
-    page.restart_graphics()
-    assert page.has_same_picture(), "the finished town didn't come back"
-    assert save_picture() == saved, "the saved picture isn't whole"
+        URL.createObjectURL = file => addressOf(window.saved = file)""")
+    expected = saved_picture()
+    expect_to_outlast_a_restart(page, "the finished town")
+    assert looks_the_same(saved_picture(), expected), "the saved picture isn't whole"
 
 
-CHECKS = [a_town_in_progress_comes_back, a_finished_town_comes_back_and_saves_whole]
+def on_each_screen(page):
+    page.visit("/")
+    page.click("How to play")
+    yield "the first screen or the help"
+    start_driftmere(page)
+    yield "a town in progress"
+    page.visit(f"/?town={SLEETHOLLOW}")
+    yield "a finished town"
+
+
+# A browser needn't lose all the canvases, or restore them together. So each one that the page has
+# ever drawn on is wiped alone, as a restored one is. With no GPU, the picture has to match exactly.
+def every_canvas_comes_back_alone(page):
+    for screen in on_each_screen(page):
+        before = page.picture()
+        for number in range(page.run("all.size")):
+            page.run(f"""{{
+                const canvas = [...all][{number}]
+                canvas.getContext("2d").reset()
+                canvas.dispatchEvent(new Event("contextrestored"))
+            }}""")
+            assert page.picture() == before, f"canvas {number} of {screen} didn't come back"
+
+
+CHECKS = [
+    (every_canvas_comes_back_alone, ["--disable-gpu"]),
+    (the_first_screen_and_the_help_come_back, WITH_GPU),
+    (a_town_in_progress_comes_back, WITH_GPU),
+    (a_finished_town_comes_back_and_saves_whole, WITH_GPU),
+]
 
 
 def main():
@@ -201,8 +246,8 @@ def main():
     if chromium is None:
         Path(os.environ["SKIP_FILE"]).write_text("There's no Chromium.")
         return
-    with open_page(chromium) as page:
-        for check in CHECKS:
+    for check, flags in CHECKS:
+        with open_page(chromium, flags) as page:
             check(page)
 
 
