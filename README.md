@@ -6,6 +6,7 @@ It's a web page with no server, drawn on a 2D canvas and written in Stet. Stet's
 
     stet run --watch    # serves it at http://127.0.0.1:8080
     stet test           # runs the tests, which need Node 22.15 or later and Chromium
+    stet test --scripts # also runs test/, which needs Python 3
     stet prove          # proves the claims
     stet release        # writes the site to site/dist
 
@@ -26,6 +27,8 @@ A finger places or lifts only while the page is saying "Tap again" for that move
 Undo first puts back what you've just lifted, a lift at a time, each on its old turn. That gives nothing to redo. The chance ends just as Redo's does, except that another lift adds to it.
 
 Finish the town to learn its name, watch it grow again, and save a picture or a link. The wishes' marks follow the timeline, while the stars and the lists are always those of the whole town. The picture has the stars, but no marks. Your town and your album are kept in the browser, and every tab shares them. A tab only pops, replaces or finishes the town that it was showing when you pressed the button, so whatever you've built in another tab since then is kept.
+
+If the browser restarts its graphics, the whole picture comes back by itself, on every screen.
 
 A link such as `?town=x7ycllslkz` ends with a z, so one that's cut short opens no town, and the page warns of it. Old links, such as `?town=7-cllslk`, still open the same towns. But nothing marks their end, so one that's cut between two moves opens a smaller town, with no warning.
 
@@ -135,6 +138,7 @@ The proofs cover the rules, and not the page. So it's only tested that the page 
 - That a damaged town hides and loses no other, and is counted and kept aside (damaged_saves.tests, rules/save.tests).
 - That no control loses another tab's town (two_tabs.tests), that a double click spends at most one tile, and that melted towns come back to their places in the album.
 - That a finger only places or lifts when the page is asking it to, after each of 13 things that can come between two taps (fingers.tests). A page that Back restores from the browser's cache was checked by hand.
+- That the picture comes back when Chromium's GPU process is crashed, or any one canvas is wiped, and that a picture saved afterward is whole (test/restart_graphics.py). It allows three frames once the graphics are back.
 - The rest of the page, in Chromium: the mouse, touch and keys, Lift, Undo, Redo, saving, the figures and lists, that its words fit a phone, and sample pixels of the canvas.
 - That a phone shows all that's needed for a move, with as large a bubble as that allows (layout.tests). It tries the smallest screens and about 60 others, with the wordiest forecasts that 6,000 random games gave, and with notices up.
 

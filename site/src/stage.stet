@@ -9,10 +9,19 @@ import ./scene
 
 const max_canvas_pixels = 1800
 
+// Whether the browser has wiped one of the painter's layers since the last frame.
+var is_layer_wiped = false
+
 fn animate(canvas: HTMLCanvasElement) {
   var painter = Painter()
+  for layer in painter.layers() { layer.on_contextrestored(_ => @is_layer_wiped = true) }
   loop {
     now = await Window.next_frame()
+    if @is_layer_wiped {
+      @is_layer_wiped = false
+      painter.start_over()
+    }
+
     fit_to_screen(canvas)
     seconds = if scene.prefers_stillness() { none } else { some(now / 1000.0) }
     is_building = scene.screen == :building

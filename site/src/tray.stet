@@ -38,8 +38,16 @@ pub view Emblem(piece: Piece) {
     width="160"
     height="160"
     aria-hidden="true"
-    on.mount={draw_emblem(element, piece)}
+    on.mount={await keep_emblem_drawn(element, piece)}
   ></canvas>
+}
+
+// The browser wipes a canvas when it restarts its graphics.
+fn keep_emblem_drawn(canvas: HTMLCanvasElement, piece: Piece) {
+  loop {
+    draw_emblem(canvas, piece)
+    _ = await canvas.next_contextrestored()
+  }
 }
 
 fn draw_emblem(canvas: HTMLCanvasElement, piece: Piece) {

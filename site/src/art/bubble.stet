@@ -5,17 +5,19 @@ import random
 import ../rules/film { Film }
 import ../rules/hex { Cell }
 import ./lens { Point, bubble_radius, polar }
-import ./drawing { Pen, fill, glow, layer_from, show_layer, stroke, trace_circle, trace_polygon }
+import ./drawing { Pen, fill, fill_layer, glow, show_layer, stroke, trace_circle, trace_polygon }
 import ./pigment
 
 // Soap film is soft, so it can be worked out at a low resolution and stretched.
 const sheen_pixels = 320
 const patch_pixels = 560
 
-pub fn new_sheen() -> HTMLCanvasElement { layer_from(pigment.sheen(sheen_pixels), sheen_pixels) }
+pub fn paint_sheen(layer: HTMLCanvasElement) {
+  fill_layer(layer, pigment.sheen(sheen_pixels), sheen_pixels)
+}
 
-pub fn new_patches(film: Film) -> HTMLCanvasElement {
-  layer_from(pigment.patches(film, patch_pixels), patch_pixels)
+pub fn paint_patches(layer: HTMLCanvasElement, film: Film) {
+  fill_layer(layer, pigment.patches(film, patch_pixels), patch_pixels)
 }
 
 // The sheen drifts slowly around the bubble, under everything else.

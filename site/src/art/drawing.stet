@@ -12,15 +12,19 @@ pub fn pen_of(canvas: HTMLCanvasElement) -> Pen {
 // A square canvas that isn't on the page, for a layer that's drawn once and shown many times.
 pub fn new_layer(size: Int) -> HTMLCanvasElement {
   canvas = document.create_element("canvas")
-  canvas.width = size
-  canvas.height = size
+  resize(canvas, size)
   canvas
 }
 
-pub fn layer_from(pixels: [u8], size: Int) -> HTMLCanvasElement {
-  layer = new_layer(size)
+// Makes a canvas a square of this size, and wipes it.
+pub fn resize(canvas: HTMLCanvasElement, size: Int) {
+  canvas.width = size
+  canvas.height = size
+}
+
+pub fn fill_layer(layer: HTMLCanvasElement, pixels: [u8], size: Int) {
+  resize(layer, size)
   pen_of(layer).put_image_data(ImageData(Uint8ClampedArray(pixels), size), 0, 0)
-  layer
 }
 
 // Wipes a square canvas, and returns a pen that draws in the picture's units.

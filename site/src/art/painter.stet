@@ -8,7 +8,7 @@ import ../rules/wishes
 import ./bubble
 import ./charms
 import ./lens
-import ./drawing { Pen, glow, new_layer, show_layer, start_picture }
+import ./drawing { Pen, glow, new_layer, resize, show_layer, start_picture }
 import ./sprites { Errand }
 import ./tiles
 
@@ -40,13 +40,14 @@ pub type Painter {
 }
 
 pub fn Painter.new() -> Painter {
-  Painter {
-    sheen: bubble.new_sheen(),
-    stamp: sprites.new_stamp(),
-    patches: new_layer(1),
-    still: new_layer(1),
-  }
+  Painter { sheen: new_layer(1), stamp: new_layer(1), patches: new_layer(1), still: new_layer(1) }
 }
+
+// The browser wipes these if it restarts its graphics. A painter has the same ones all its life.
+pub fn Painter.layers(self) -> List<HTMLCanvasElement> { [@sheen, @stamp, @patches, @still] }
+
+// Has the next `paint` draw every layer again.
+pub fn Painter.start_over(edit self) { @subject = none }
 
 // Returns the pen, for drawing over the picture.
 pub fn Painter.paint(edit self, canvas: HTMLCanvasElement, town: Town, frame: Frame) -> Pen {
@@ -59,7 +60,12 @@ pub fn Painter.paint(edit self, canvas: HTMLCanvasElement, town: Town, frame: Fr
   }
 
   if subject != @subject {
-    if subject.film != @subject?.film { @patches = bubble.new_patches(town.film) }
+    if @subject is none {
+      bubble.paint_sheen(@sheen)
+      sprites.paint_stamp(@stamp)
+    }
+
+    if subject.film != @subject?.film { bubble.paint_patches(@patches, town.film) }
     @growth = if frame.seconds is some(now) and @is_one_turn_behind(subject) {
       growth_of(town, now)
     } else {
@@ -112,8 +118,7 @@ fn Painter.is_one_turn_behind(self, subject: Subject) -> Bool {
 fn Painter.paint_still(edit self, town: Town, subject: Subject) {
   @subject = subject
   @errands = sprites.errands_in(town)
-  @still.width = subject.size
-  @still.height = subject.size
+  resize(@still, subject.size)
   pen = start_picture(@still)
 
   // Once a town is finished, its ground fades so that the snowflake stands out.

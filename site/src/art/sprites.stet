@@ -3,7 +3,7 @@ import browser
 import math
 import ../rules/town { Town }
 import ./lens { Point, point_of }
-import ./drawing { Pen, fill, glow, new_layer, start_picture, trace_circle }
+import ./drawing { Pen, fill, glow, resize, start_picture, trace_circle }
 
 const cells_a_second = 0.55
 const sprite_size = 36.0
@@ -34,8 +34,8 @@ pub fn Errand.position(self, seconds: F64) -> Point {
 }
 
 // One sprite, which is drawn once and then stamped.
-pub fn new_stamp() -> HTMLCanvasElement {
-  stamp = new_layer(96)
+pub fn paint_stamp(stamp: HTMLCanvasElement) {
+  resize(stamp, 96)
   pen = start_picture(stamp)
   glow(pen, Point {}, 500.0, "255 225 150", 0.95)
   for side in [-1.0, 1.0] {
@@ -46,7 +46,6 @@ pub fn new_stamp() -> HTMLCanvasElement {
 
   trace_circle(pen, Point {}, 80.0)
   fill(pen, "#fffbe8")
-  stamp
 }
 
 pub fn draw(pen: Pen, errands: [Errand], stamp: HTMLCanvasElement, seconds: F64) {
