@@ -210,3 +210,23 @@ test "after a look at another town, a finger's first tap doesn't place" {
   tap(tab, 1, -3)
   expect sprites(tab) == "186 sprites"
 }
+
+fn open_driftmere(width: Int, height: Int, pixel_ratio: F64 = 1.0) -> BrowserTab {
+  tab = new_tab()
+  tab.resize(width, height, pixel_ratio: pixel_ratio)
+  tab.store(:local, "frost-town", save_of(building: driftmere))
+  tab.visit("/")
+  wait(1s)
+  tab
+}
+
+test "a bubble that opens 300 pixels wide is whole, and a click lands where its cell is drawn" {
+  set_time_limit(120s)
+  (width, height) = each((900, 308), (300, 700))
+  tab = open_driftmere(width, height)
+  expect tab.bounding_box(bubble).width == 300.0
+  expect tab.attribute(bubble, "height") == "300" and is_street(tab, 0, 3)
+  click_cell(tab, 1, -3)
+  wait(1s)
+  expect sprites(tab) == "186 sprites" and is_street(tab, 1, -3)
+}
