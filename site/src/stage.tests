@@ -1,7 +1,9 @@
+import random
 import test_tabs { BrowserTab, TestColor, css, wait }
 import ./player {
-  bubble, build_spokes, choose, click_cell, color_of, driftmere, is_street, new_tab, open_game,
-  open_save, point_to, save_of, sleethollow, spot_of, sprites, surface, tap, tiles_left, touch,
+  bubble, build_spokes, choose, click_cell, color_near, color_of, driftmere, is_street, new_tab,
+  open_game, open_save, point_to, save_of, sleethollow, spot_of, sprites, surface, tap, tiles_left,
+  touch,
 }
 import ./rules/hex { Cell }
 
@@ -226,6 +228,42 @@ test "a bubble that opens 300 pixels wide is whole, and a click lands where its 
   tab = open_driftmere(width, height)
   expect tab.bounding_box(bubble).width == 300.0
   expect tab.attribute(bubble, "height") == "300" and is_street(tab, 0, 3)
+  click_cell(tab, 1, -3)
+  wait(1s)
+  expect sprites(tab) == "186 sprites" and is_street(tab, 1, -3)
+}
+
+// Windows of any shape, and those whose bubble has a new canvas's width or height in real pixels.
+fn windows() -> List<(Int, Int, F64)> {
+  var rng = random.new(4), found = List<(Int, Int, F64)>()
+  for ratio in [0.5, 1.0, 1.25, 1.5, 2.0, 3.0] {
+    found.push((280 + rng.below(1200), 240 + rng.below(700), ratio))
+    found.push((280 + rng.below(300), 240 + rng.below(200), ratio))
+    for pixels in [300.0, 150.0] {
+      size = (pixels / ratio).to_int_clamped(0, 600)
+      if size >= 150 { found.push((940, size + 8, ratio)) }
+    }
+  }
+
+  found
+}
+
+test "in any window, the bubble opens whole and round, and a click lands where its cell is drawn" {
+  set_time_limit(120s)
+  (width, height, ratio) = each(windows())
+  tab = open_driftmere(width, height, pixel_ratio: ratio)
+  box = tab.bounding_box(bubble)
+  expect box.width.is_near(box.height, 0.1) and tab.bounding_box(surface) == box
+  expect 0.0 <= box.x <= F64(width) - box.width and 0.0 <= box.y <= F64(height) - box.height
+
+  // All the way around, there's film just inside the rim, and none a little outside it.
+  for eighth in 0..8 {
+    angle = F64(45 * eighth + 30).to_radians()
+    expect color_near(tab, 0, 0, lens.polar(lens.bubble_radius - 25.0, angle)).a == 255
+    expect color_near(tab, 0, 0, lens.polar(lens.bubble_radius + 35.0, angle)).a == 0
+  }
+
+  expect not is_street(tab, 1, -3)
   click_cell(tab, 1, -3)
   wait(1s)
   expect sprites(tab) == "186 sprites" and is_street(tab, 1, -3)
