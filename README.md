@@ -139,6 +139,7 @@ The proofs cover the rules, and not the page. So it's only tested that the page 
 - That no control loses another tab's town (two_tabs.tests), that a double click spends at most one tile, and that melted towns come back to their places in the album.
 - That a finger only places or lifts when the page is asking it to, after each of 13 things that can come between two taps (fingers.tests). A page that Back restores from the browser's cache was checked by hand.
 - That the picture comes back when Chromium's GPU process is crashed, or any one canvas is wiped, and that a picture saved afterward is whole (test/restart_graphics.py). It allows three frames once the graphics are back.
+- That the bubble opens whole and round, and a click lands on the cell that's drawn under it, in 19 windows at six pixel ratios (stage.tests).
 - The rest of the page, in Chromium: the mouse, touch and keys, Lift, Undo, Redo, saving, the figures and lists, that its words fit a phone, and sample pixels of the canvas.
 - That a phone shows all that's needed for a move, with as large a bubble as that allows (layout.tests). It tries the smallest screens and about 60 others, with the wordiest forecasts that 6,000 random games gave, and with notices up.
 

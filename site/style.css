@@ -145,6 +145,9 @@ h1 { margin: 0; font-weight: 400; letter-spacing: 0.01em }
     padding: 0.25rem 0 0;
   }
 
+  /* The whole bubble shows, however low the window is. */
+  .globe { justify-self: center; width: min(100%, 100dvh - var(--control-height) - 0.65rem) }
+
   /* The toolbar goes above the bubble, and the panel below it. */
   .sidebar { display: contents }
   .sidebar > nav { order: -1; padding: 0.4rem 0.5rem 0 1rem }
@@ -162,7 +165,7 @@ h1 { margin: 0; font-weight: 400; letter-spacing: 0.01em }
 
     .sidebar > nav { padding-top: clamp(0rem, var(--spare), 0.4rem) }
     .stage { padding-top: clamp(0rem, var(--spare) - 0.4rem, 0.25rem) }
-    .globe { justify-self: center; width: min(100%, var(--room)) }
+    .globe { width: min(100%, var(--room)) }
   }
 }
 

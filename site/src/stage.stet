@@ -1,6 +1,7 @@
 // The canvas that the bubble is drawn on.
 import browser
 import ./art/painter { Frame, Painter }
+import ./art/drawing
 import ./art/guides
 import ./art/lens { Point }
 import ./game
@@ -43,9 +44,7 @@ fn animate(canvas: HTMLCanvasElement) {
 // Gives the canvas one pixel for each of the screen's, so that its lines are sharp.
 fn fit_to_screen(canvas: HTMLCanvasElement) {
   size = (F64(canvas.client_width) * window.device_pixel_ratio).to_int_clamped(1, max_canvas_pixels)
-  if canvas.width == size { return }
-  canvas.width = size
-  canvas.height = size
+  if (canvas.width, canvas.height) != (size, size) { drawing.resize(canvas, size) }
 }
 
 fn cell_under(event: PointerEvent) -> Cell? {
