@@ -1,8 +1,11 @@
 // A town in the album that has a move which the rules refuse is just its moves before that one.
 import json
+import random
 import test_tabs { BrowserTab, css, wait }
 import ./player { open_save, record_of, sleethollow }
+import ./rules/film
 import ./rules/hex { Cell }
+import ./rules/pieces { Piece }
 import ./rules/record { Record }
 import ./rules/save { Saved }
 import ./rules/town { Move }
@@ -56,4 +59,65 @@ test "a town with a refused move is the town to beat, and can be melted and brou
   tab.click(css(".album a"))
   expect on_show(tab) == ["Lacegate", "29 sprites", "100% perfect"]
   expect tab.address() == "/?town=x7ycllslksljz"
+}
+
+// Adds a move that the rules refuse next, and then some that they might have accepted.
+fn with_refused_move(town: Record, edit rng: random.Rng) -> Record {
+  built = record.replay(film.blow(town.seed), town.moves)
+  cells = hex.all_cells()
+  loop {
+    move = Move { piece: Piece.all[rng.below(Piece.all.size)], cell: cells[rng.below(cells.size)] }
+    if built.refusal_of(move) is none { continue }
+    rest = record_of(sleethollow).moves[town.moves.size..]
+    return Record { ..town, moves: town.moves + [move] + rest[..rng.below(rest.size + 1)] }
+  }
+}
+
+// Opens each town, which has to be as the album gave it, and returns all that the page said.
+fn tour(tab: BrowserTab) -> List<Text> {
+  var said = entries(tab) + tab.texts(css(".to-beat, .alert"))
+  for row in 1..=tab.count(css(".album li")) {
+    given = tab.texts(css(".album li:nth-child({row}) :is(strong, small)")).join(", ")
+    stars = tab.name_of(css(".album li:nth-child({row}) .stars"))
+    tab.click(css(".album li:nth-child({row}) a"))
+    expect on_show(tab).join(", ") == given and tab.name_of(css("hgroup .stars")) == stars
+    said.push(tab.address())
+    tab.click("Your snowflakes")
+    wait(1s)
+  }
+
+  said
+}
+
+// Few lengths are used, so that two records are often the same town. One has no moves at all.
+test "every town in an album opens, and refused moves change nothing that the page says" {
+  set_time_limit(120s)
+  var rng = random.new(each(0..4)), clean = List<Record>(), spoiled = List<Record>()
+  for _ in 0..6 {
+    moves = record_of(sleethollow).moves[..[0, 3, 3, 27][rng.below(4)]]
+    town = Record { seed: [7, 7, 14][rng.below(3)], moves }
+    if not clean.has(town) { clean.push(town) }
+    spoiled.push(if rng.below(4) == 0 { town } else { with_refused_move(town, edit rng) })
+  }
+
+  [expected, found] = [clean, spoiled].map(album => {
+    tab = open_album(album, building: record_of("7-cllslkslj"))
+    var said = tour(tab)
+    tab.press_in(css(".album li:first-child button"), "enter")
+    said += entries(tab)
+    tab.press_in("Bring it back", "enter")
+    said += entries(tab)
+
+    // The town in progress may be one of the album's.
+    for button in ["Close", "Back to my town", "Finish", "Finish now", "Your snowflakes"] {
+      tab.press_in(button, "enter")
+    }
+
+    wait(1s)
+    said += tab.texts(css(".verdict")) + entries(tab)
+    tab.close()
+    said
+  }) else panic("there are two albums")
+
+  expect found == expected
 }
