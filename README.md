@@ -32,6 +32,8 @@ If the browser restarts its graphics, the whole picture comes back by itself, on
 
 A link such as `?town=x7ycllslkz` ends with a z, so one that's cut short opens no town, and the page warns of it. Old links, such as `?town=7-cllslk`, still open the same towns. But nothing marks their end, so one that's cut between two moves opens a smaller town, with no warning.
 
+A town in the album with a move that the rules refuse is just its moves before that one, with no notice. It has their name, figures and link, in the album, as the town to beat and on its own page. If that leaves no moves, it's a bare bubble with 0 sprites, and has a link such as `?town=x7yz`. If it leaves a town that the album already has, the album shows it once, and melting it melts both. A link that has a refused move opens nothing.
+
 A saved town that can't be read is left out, and the others are shown in their order. Until it next saves, the page says how many it left out, or that it could read none. That save keeps the damaged text under `frost-town.unread`, in place of any earlier one, if the browser has room. If the text isn't even JSON, as when it's cut short, the towns that are still whole are picked out of it, and the count covers only those that have left a trace. A field that the page doesn't know is skipped, so a misspelt `building`, `album` or `moves` reads as empty, and not as damage.
 
 ## The rules
@@ -82,7 +84,7 @@ The rival is the town on whose page you pressed "Build on this bubble". It outla
 
 Finish says whether you beat that town, tied with it or fell short, for as long as your town stays on show. The album marks your best on each bubble where it has two or more towns, the newest on a tie. Finishing a town that's already in the album doesn't make it newer.
 
-Each town is scored once after the page loads, a few at a time. So with hundreds on one bubble, the town to beat and the album's marks take a second or two to appear.
+Each town is scored once after the page loads, a few at a time. So with hundreds on one bubble, the town to beat and the album's marks take a second or two to appear, and a town that's there twice by a refused move takes as long to become one.
 
 ### The fine print
 
@@ -115,7 +117,7 @@ The proofs cover the rules, and not the page. So it's only tested that the page 
 - **A placement's forecast is right about which copies take, and about wishes.** It lists each copy once, and says that it takes exactly when placing the tile would freeze it. It names just the wishes that would be granted or lost, and is right about which. Its sprites, its reasons for a failure and its count of the copies that would wake are only tested. (forecast.stet)
 - **A wish is granted exactly when its piece is ice in its cell,** and is open exactly when there's no ice there. The stars are the granted wishes, and no placement changes a wish that's granted or lost. The turn on which it was settled is only tested. (wishes.stet, forecast.stet)
 - **Where a wish is.** Each is on ground that helps its piece, and none is on a copy of another's cell. The search for a wish's cell finds the one that the rules above give, if there is one. That all three wishes are searched for, in order, and which cell comes first clockwise, are only tested. (wishes.stet)
-- **The town to beat** is the best, by stars and then sprites, of the rival and the album's towns on this bubble. The rival wins a tie, and Finish's verdict compares towns in the same way. That each town is given its own score, that the newest wins any other tie, and which towns the album marks, are only tested. (contest.stet)
+- **The town to beat** is the best, by stars and then sprites, of the rival and the album's towns on this bubble. The rival wins a tie, and Finish's verdict compares towns in the same way. A saved town competes as just its moves before the first that's refused. That each town is given its own score, that the newest wins any other tie, and which towns the album marks, are only tested. (contest.stet)
 - **No link can crash or hang the rules.** Reading any text as a link, blowing a bubble, playing any moves, and working out the score, the percentage, a forecast or a lift all come to an end without crashing. That says nothing about how long they take, or running out of memory. A saved town is followed up to its first refused move. (link.stet, film.stet, town.stet, record.stet, census.stet, flaws.stet, forecast.stet, lift.stet)
 - **No new link that's cut short opens a town.** That the whole link opens the right town is only tested. (link.stet)
 - **A lift gives back exactly one tile, and costs no other placement.** It takes out the placement that put the ice in that cell. What's left is the town that the other placements build in their order, as after a reload, so their copies can still thaw or freeze. A lift is refused only for no ice, the first crystal, or a later placement that needs it, and the reason that it gives is true. (lift.stet, town.stet, history.stet)
@@ -136,6 +138,7 @@ The proofs cover the rules, and not the page. So it's only tested that the page 
 - That the rival lasts and ends as it should, that damage to it costs no town, and that it never joins the album (standings.tests, rules/save.tests).
 - That a town comes back from its link, that a 100% perfect town looks the same when it's turned, the mix of ground on a film, the ranks, the wording of each history, and that each of the 367 cells has its own heading.
 - That a damaged town hides and loses no other, and is counted and kept aside (damaged_saves.tests, rules/save.tests).
+- That every town in the album opens with the name and figures that the album gives it, and that a refused move and those after it change nothing that the page says (refused_moves.tests).
 - That no control loses another tab's town (two_tabs.tests), that a double click spends at most one tile, and that melted towns come back to their places in the album.
 - That a finger only places or lifts when the page is asking it to, after each of 13 things that can come between two taps (fingers.tests). A page that Back restores from the browser's cache was checked by hand.
 - That the picture comes back when Chromium's GPU process is crashed, or any one canvas is wiped, and that a picture saved afterward is whole (test/restart_graphics.py). It allows three frames once the graphics are back.

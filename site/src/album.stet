@@ -19,7 +19,8 @@ import ./standings
 import ./stars { Stars }
 
 pub view Album(on.close) {
-  live contested = contest.contested_in(game.album)
+  live towns = standings.each_once(game.album)
+  live contested = contest.contested_in(@towns)
   live best = contest.best_on_each_bubble(standings.once_scored(@contested) else [])
 
   task score_contested {
@@ -39,20 +40,21 @@ pub view Album(on.close) {
       <p class="muted">"Each town that you finish is kept here, in this browser."</p>
     }
     <ul tabindex="-1">
-      for finished in game.album key link.code_for(finished) {
-        <Entry finished={finished} is_best={@best.has(finished)} on.open={on.close()}/>
+      for saved in @towns key link.code_for(saved) {
+        <Entry saved={saved} is_best={@best.has(standings.as_built(saved))} on.open={on.close()}/>
       }
     </ul>
   </dialog.Dialog>
 }
 
-view Entry(finished: Record, is_best: Bool, on.open) {
-  live town = record.replay(film.blow(finished.seed), finished.moves)
-  live name = names.name_of(finished)
+view Entry(saved: Record, is_best: Bool, on.open) {
+  live town = record.replay(film.blow(saved.seed), saved.moves)
+  live finished = Record { seed: saved.seed, moves: @town.moves }
+  live name = names.name_of(@finished)
   live half = lens.picture_size / 2.0
 
   <li>
-    <a href={scene.address_of(finished)} on.click={on.open()}>
+    <a href={scene.address_of(@finished)} on.click={on.open()}>
       <svg viewBox="{-@half} {-@half} {lens.picture_size} {lens.picture_size}" aria-hidden="true">
         <circle r={lens.bubble_radius}/>
         <path d={skeleton(@town)}/>
@@ -62,21 +64,21 @@ view Entry(finished: Record, is_best: Bool, on.open) {
       <small>
         "{census.sprites_in(@town).with_noun("sprite", "sprites")}, {flaws.perfection(@town)}% perfect"
       </small>
-      if is_best { <span class="best">"Best on bubble {finished.seed}"</span> }
+      if is_best { <span class="best">"Best on bubble {saved.seed}"</span> }
     </a>
-    <button class="ghost icon small" aria-label="Melt {@name}" on.click={melt(finished)}>
+    <button class="ghost icon small" aria-label="Melt {@name}" on.click={melt(saved, @name)}>
       <Icon name={icons.trash_2}/>
     </button>
   </li>
 }
 
-action melt(finished: Record) {
+action melt(saved: Record, name: Text) {
   overlap if running
 
-  if not game.album.has(finished) { return }
-  game.remove_from_album(finished)
-  if await toasts.show_with_button("{names.name_of(finished)} has melted.", "Bring it back") {
-    game.restore_to_album(finished)
+  if not game.album.has(saved) { return }
+  game.remove_from_album(saved)
+  if await toasts.show_with_button("{name} has melted.", "Bring it back") {
+    game.restore_to_album(saved)
   }
 }
 

@@ -76,7 +76,7 @@ view Timeline() {
     <input
       type="range"
       aria-label="Turn"
-      min="1"
+      min={min(1, @turns)}
       max={@turns}
       value={scene.turn}
       on.input={scene.show_turn(value)}

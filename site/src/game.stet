@@ -134,14 +134,15 @@ pub fn abandon(seen: Record?) { _ = replace_town(seen, none) }
 
 // Moves `seen` to the album, and returns it. Any other town that's being built is left alone.
 pub fn finish(seen: Record) -> Record {
-  finished = Record { ..seen, moves: record.replay(film.blow(seen.seed), seen.moves).moves }
+  built = record.replay(film.blow(seen.seed), seen.moves)
+  finished = Record { ..seen, moves: built.moves }
   change_save(it => {
     if it.building == seen {
       it.building = none
       it.rival = none
     }
 
-    if not it.album.has(finished) { it.album.insert(0, copy finished) }
+    if not it.album.any(other => other.builds(seen.seed, built)) { it.album.insert(0, copy finished) }
   })
 
   @recent = none
@@ -149,11 +150,13 @@ pub fn finish(seen: Record) -> Record {
   finished
 }
 
+// Any other record of the same town goes with it.
 pub fn remove_from_album(finished: Record) {
   var order = copy @album
   for other in @order_with_melted { put_back(edit order, other, @order_with_melted) }
   @order_with_melted = order
-  change_save(it => it.album.retain(other => other != finished))
+  built = record.replay(film.blow(finished.seed), finished.moves)
+  change_save(it => it.album.retain(other => not other.builds(finished.seed, built)))
 }
 
 pub fn restore_to_album(finished: Record) {

@@ -2,15 +2,15 @@
 // do for a large album on each move. So each score is worked out once, between the player's moves,
 // and kept.
 import ./game
-import ./rules/contest { Contender, Score, Verdict }
+import ./rules/contest { Contender, Verdict }
 import ./rules/link
 import ./rules/record { Record }
 
 // These are scored in about one frame's time.
 const towns_at_a_time = 4
 
-// The keys are the towns' codes.
-var scores = Map<Text, Score>()
+// The keys are the codes of the towns as they were saved.
+var scored = Map<Text, Contender>()
 
 pub live field = if game.is_building {
   contest.field_for(game.seed, game.rival, game.album)
@@ -26,11 +26,26 @@ pub data Result { finished: Record, verdict: Verdict, against: Contender }
 
 // This doesn't wait, so it's right even if the towns are still being scored.
 pub fn result_for(finished: Record, towns: [Record]) -> Result? {
-  against = try contest.best_of(towns.map(town => Contender { town, score: score_now(town) }))
-  Result { finished, verdict: contest.verdict_on(score_now(finished), against.score), against }
+  against = try contest.best_of(towns.map(town => score_now(town)))
+  Result {
+    finished,
+    verdict: contest.verdict_on(score_now(finished).score, against.score),
+    against,
+  }
 }
 
-fn score_now(town: Record) -> Score { @scores.get(link.code_for(town)) else contest.score_of(town) }
+fn score_now(town: Record) -> Contender {
+  @scored.get(link.code_for(town)) else contest.contender_for(town)
+}
+
+// A saved town without its refused moves, once it's been scored. Until then, it's as it was saved.
+pub fn as_built(saved: Record) -> Record { @scored.get(link.code_for(saved))?.town else saved }
+
+// Leaves out any town that's the same as an earlier one, as far as scoring them has shown.
+pub fn each_once(towns: [Record]) -> List<Record> {
+  var seen = Set<Record>()
+  towns.filter(town => seen.add(as_built(town)))
+}
 
 task score_field {
   restart on @field
@@ -40,22 +55,19 @@ task score_field {
 
 // Returns none until `score` has got through all of them.
 pub fn once_scored(towns: [Record]) -> List<Contender>? {
-  var scored = List<Contender>()
-  for town in towns {
-    scored.push(Contender { town, score: try @scores.get(link.code_for(town)) })
-  }
-
-  scored
+  var contenders = List<Contender>()
+  for town in towns { contenders.push(try @scored.get(link.code_for(town))) }
+  contenders
 }
 
 pub fn score(towns: [Record]) {
-  var found = Map<Text, Score>()
+  var found = Map<Text, Contender>()
   for town in towns {
     code = link.code_for(town)
-    if @scores.has(code) { continue }
+    if @scored.has(code) { continue }
     if found.size > 0 and found.size % towns_at_a_time == 0 { await sleep(1ms) }
-    found[code] = contest.score_of(town)
+    found[code] = contest.contender_for(town)
   }
 
-  for code, figures in found { @scores[code] = figures }
+  for code, contender in found { @scored[code] = contender }
 }

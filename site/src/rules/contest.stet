@@ -8,12 +8,18 @@ pub data Score { stars: Int, sprites: Int }
 pub data Contender { town: Record, score: Score }
 pub type Verdict = beat | tied | fell_short
 
-pub fn score_of(finished: Record) -> Score {
+// A saved town competes as just its moves before the first that's refused.
+pub fn contender_for(saved: Record) -> Contender {
   claim terminates
   claim never panics
+  claim result.town.seed == saved.seed
+  claim result.town.moves == record.replay(film.blow(saved.seed), saved.moves).moves
 
-  town = record.replay(film.blow(finished.seed), finished.moves)
-  Score { stars: wishes.stars_in(town), sprites: census.sprites_in(town) }
+  built = record.replay(film.blow(saved.seed), saved.moves)
+  Contender {
+    town: Record { seed: saved.seed, moves: built.moves },
+    score: Score { stars: wishes.stars_in(built), sprites: census.sprites_in(built) },
+  }
 }
 
 fn Score.standing(self) -> (Int, Int) { (@stars, @sprites) }

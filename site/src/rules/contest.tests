@@ -14,9 +14,10 @@ test verdict_on {
 
 test "a saved town is scored up to its first refused move" {
   var town = link.read("x7ycllslksljslislhslgslfsmfflesmesmdtldz") else panic("it can't be read")
-  expect score_of(town) == score(3, 180)
+  expect contender_for(town) == Contender { town, score: score(3, 180) }
   town.moves.insert(8, Move { piece: :street, cell: at(0, -10) })
-  expect score_of(town) == score(1, 95)
+  built = Record { seed: 7, moves: town.moves[..8] }
+  expect contender_for(town) == Contender { town: built, score: score(1, 95) }
 }
 
 // With so few bubbles and scores, there are many ties.

@@ -49,7 +49,10 @@ pub fn read(code: Str) -> Record? {
   seed = try Seed.of(try digits.parse_digits(10))
   var moves = List<Move>()
   for move_letters in letters.bytes.chunks(3) { moves.push(try read_move(move_letters)) }
-  if moves.is_empty() or record.replay(film.blow(seed), moves).moves != moves { return none }
+  if record.replay(film.blow(seed), moves).moves != moves { return none }
+
+  // An album's town may have no moves, but an old code that has none has just been cut short.
+  if moves.is_empty() and not code.starts_with("x") { return none }
   Record { seed, moves }
 }
 

@@ -14,6 +14,10 @@ test "any town comes back from its code" (seed: Seed, choices: [u16; 16]) {
   expect read(code_for(built)) == built
 }
 
+test "a town with no moves has a code too, since an album can hold one" {
+  expect code_for(Record { seed: 7 }) == "x7yz" and read("x7yz") == Record { seed: 7 }
+}
+
 test "every move has letters of its own, which are safe in a link" {
   for piece in Piece.all {
     for cell in hex.all_cells() {
@@ -35,7 +39,10 @@ test "a code that's damaged, or that breaks the rules, isn't read" {
   illegal = ["7-slk", "7-cllslj", "7-cllcll", "7-cllslkslk"]
   expect read(each(damaged)) is none
   expect read(each(illegal)) is none
-  for code in damaged { expect read("x{code.replace("-", "y")}z") is none }
+  for code in damaged.filter(code => code != "7-") {
+    expect read("x{code.replace("-", "y")}z") is none
+  }
+
   for code in illegal { expect read("x{code.replace("-", "y")}z") is none }
 }
 

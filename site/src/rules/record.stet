@@ -22,3 +22,11 @@ pub fn replay(film: film.Film, moves: [Move]) -> Town {
 
   town
 }
+
+// Whether replaying the record gives `town`, which is on this bubble. It needs no replay, so it can
+// be asked of a whole album.
+pub fn Record.builds(self, seed: Seed, town: Town) -> Bool {
+  if @seed != seed or not @moves.starts_with(town.moves) { return false }
+  next = @moves.get(town.moves.size) else return true
+  town.refusal_of(next) is not none
+}
