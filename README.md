@@ -69,9 +69,7 @@ A wish is *granted* when its piece is ice in its cell, and *lost* when another p
 
 ### Lifting
 
-A lift takes back the placement that put the ice in a cell, with all its copies, frozen or failed. The town is then built again from the other placements, in their order, as if that one had never been made. So its flaws go, and later turns count one lower. The first crystal can't be lifted, and nor can a cell with no ice, even if it has dew or shards.
-
-The ticket left these open, so they're choices:
+A lift takes back the placement that put the ice in a cell, with all its copies, frozen or failed. The town is then built again from the other placements, in their order, as if that one had never been made. So its flaws go, and later turns count one lower. The first crystal can't be lifted, and nor can a cell with no ice, even if it has dew or shards. Two more rules hold:
 
 - **A lift is refused if a later placement would have been refused without it,** since that would cost a second tile. The page marks the later one, which has to be lifted first. This goes by the town as it was on the later one's turn, so it holds even if newer ice touches that tile now.
 - **The other placements stay in their cells, but each copy is judged again.** One that leaned on the lifted tile thaws to dew, as a bridge does without its brace. A failed copy that the lifted tile had replaced comes back. A later tile that only filled gaps, whether of the lifted tile or of one that thaws, gets each cell that would have been free on its turn. So a wish that the lifted tile settled is open again, unless another tile now settles it. The forecast shows all the ice and wishes that would change.
