@@ -141,8 +141,8 @@ The proofs cover the rules, and not the page. So it's only tested that the page 
 - That a finger only places or lifts when the page is asking it to, after each of 13 things that can come between two taps (fingers.tests). A page that Back restores from the browser's cache was checked by hand.
 - That the picture comes back when Chromium's GPU process is crashed, or any one canvas is wiped, and that a picture saved afterward is whole (test/restart_graphics.py). It allows three frames once the graphics are back.
 - That the bubble opens whole and round, and a click lands on the cell that's drawn under it, in 19 windows at six pixel ratios (stage.tests).
-- The rest of the page, in Chromium: the mouse, touch and keys, Lift, Undo, Redo, saving, the figures and lists, that its words fit a phone, and sample pixels of the canvas.
 - That a phone shows all that's needed for a move, with as large a bubble as that allows (layout.tests). It tries the smallest screens and about 60 others, with the wordiest forecasts that 6,000 random games gave, and with notices up.
+- The rest of the page, in Chromium: the mouse, touch and keys, Lift, Undo, Redo, saving, the figures and lists, that its words fit a phone, and sample pixels of the canvas.
 
 Speed was measured by hand, in Chromium on a desktop. An album of 365 full towns makes no difference to aiming, even if they're all on this bubble. It adds about 9 ms to a placement, since the whole save is written again. In a full town, aiming a lift takes about 2 ms, and making one about 4 ms, or 8 with that album.
 

@@ -142,7 +142,9 @@ pub fn finish(seen: Record) -> Record {
       it.rival = none
     }
 
-    if not it.album.any(other => other.builds(seen.seed, built)) { it.album.insert(0, copy finished) }
+    if not it.album.any(other => other.builds(seen.seed, built)) {
+      it.album.insert(0, copy finished)
+    }
   })
 
   @recent = none
