@@ -98,6 +98,18 @@ None of this changes which copies take. It settles the score, and how the ice is
 - **A knit** is a tile that, as it freezes, has ice around it in two or more separate stretches, which isn't all of one arm. It stays a knit, and no tile becomes one later.
 - **A knit can depend on the queue,** and so on which copy was aimed at. Old towns keeping their scores matters more than a few sprites in a rare game. For instance, `?town=2397735-clltlmsnlskktimsnnfpiskqtlqfogsjqsoisipshq` has 244 sprites, and would have 239 if each wave froze in the order that its copies were placed.
 
+## Known limits
+
+- On a desktop, the buttons drop on the first Undo in a full town.
+- Pop doesn't ask once a town is undone to its crystal, so what Redo had is lost.
+- The arrows aim only while the bubble has the focus.
+- One touch of a pen places or lifts, with no first touch to aim.
+- In a light high-contrast theme, the tile in hand can hardly be read.
+- A finished town's page has no way to today's bubble.
+- Different towns can share a name.
+- Damage just after `"building"` in a save moves the town in progress to the album.
+- "Tap again" covers the bubble's southernmost cells.
+
 ## What's proved
 
 These hold for every bubble and every sequence of placements. The claims are in site/src/rules/.
