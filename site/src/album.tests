@@ -1,8 +1,9 @@
 import random
 import test_tabs { BrowserTab, css }
 import ./names
-import ./player { build_spokes, open_game, open_save, record_of, rimecombe, save_of, silverholt }
+import ./player { build_spokes, open_game, open_save, save_of }
 import ./rules/hex { Coordinate }
+import ./rules/towns { one_street, record_of, rimecombe, silverholt, two_streets }
 
 with test_tabs
 
@@ -62,7 +63,7 @@ fn bring_back(tab: BrowserTab, name: Str) {
 fn names_in_album(tab: BrowserTab) -> List<Text> { tab.texts(css(".album strong")) }
 
 test "two towns that are melted and brought back don't change places" {
-  tab = open_save(save_of(album: ["7-cllslk", "7-cllslkslj", "7-cllslksljsli"]))
+  tab = open_save(save_of(album: [one_street, two_streets, "7-cllslksljsli"]))
   tab.click("Your snowflakes")
   for name in ["Flurryfell", "Lacegate"] { melt_named(tab, name) }
   for name in ["Flurryfell", "Lacegate"] { bring_back(tab, name) }
@@ -94,7 +95,7 @@ test "the album stays newest first as towns are melted, brought back and finishe
 }
 
 test "each town in the album shows its stars" {
-  tab = open_save(save_of(album: [silverholt, rimecombe, "7-cllslk"]))
+  tab = open_save(save_of(album: [silverholt, rimecombe, one_street]))
   tab.click("Your snowflakes")
   expect [1, 2, 3].map(n => tab.name_of(css(".album li:nth-child({n}) .stars")))
     == ["3 stars", "1 star", "0 stars"]

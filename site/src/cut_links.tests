@@ -1,7 +1,8 @@
 // That a link opens the town that was shared, or none.
 import test_tabs { BrowserTab, css, role }
-import ./player { new_tab, open_save, rimecombe, save_of, sleethollow }
+import ./player { new_tab, open_save, save_of }
 import ./rules/link
+import ./rules/towns { rimecombe, sleethollow }
 
 with test_tabs
 

@@ -3,16 +3,15 @@ import json
 import random
 import test_tabs { BrowserTab, css, role }
 import ./names
-import ./player {
-  click_cell, new_tab, open_save, record_of, rimecombe, save_of, sleethollow, sprites,
-}
+import ./player { click_cell, new_tab, open_save, save_of, sprites }
+import ./rules/towns { record_of, rimecombe, sleethollow, two_streets }
 
 with test_tabs
 
 const one_left_out = "1 saved town couldn't be read."
 
 fn whole_save() -> Text {
-  save_of(building: "7-cllslkslj", album: [sleethollow, rimecombe])
+  save_of(building: two_streets, album: [sleethollow, rimecombe])
 }
 
 fn names_in_album(tab: BrowserTab) -> List<Text> {
@@ -110,7 +109,7 @@ test "whichever towns are damaged, and however, the others are shown in order an
 
 test "a tab that hasn't heard of a damaged save keeps its other towns too" {
   set_time_limit(120s)
-  tab = open_save(save_of(building: "7-cllslkslj"))
+  tab = open_save(save_of(building: two_streets))
   damaged = whole_save().replace(`"seed":14`, `"seed":-14`)
   tab.store(:local, "frost-town", damaged, is_heard: false)
   click_cell(tab, 0, -3)

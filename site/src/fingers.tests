@@ -1,8 +1,9 @@
 // That a finger only places or lifts when the page has asked it to tap again.
 import test_tabs { BrowserTab, css }
-import ./player { driftmere, open_save, point_to, save_of, sleethollow, surface, tap, tiles_left }
+import ./player { open_save, point_to, save_of, surface, tap, tiles_left }
 import ./rules/hex { Cell }
 import ./rules/save
+import ./rules/towns { driftmere, lone_crystal, sleethollow }
 
 with test_tabs
 
@@ -83,7 +84,7 @@ test "whatever came since the last tap, a tap does just what the page was asking
 }
 
 test "a finger's first tap doesn't confirm what the mouse or the arrows aimed at" {
-  tab = open_save(save_of(building: "7-cll"), is_phone: true)
+  tab = open_save(save_of(building: lone_crystal), is_phone: true)
   if each(false, true) {
     point_to(tab, 0, -1)
   } else {

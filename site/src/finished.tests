@@ -2,9 +2,10 @@ import json
 import test_tabs { BrowserTab, becomes_true, css, role, wait }
 import ./player {
   badge_at, bubble, build_spokes, choose, click_cell, color_of, is_street, new_tab, open_game,
-  rimecombe, silverholt, sleethollow, sprites,
+  sprites,
 }
 import ./rules/link
+import ./rules/towns { lone_crystal, rimecombe, silverholt, sleethollow }
 import ./showcase { showcase }
 
 with test_tabs
@@ -141,7 +142,7 @@ test "a broken link says so, until a bubble is blown" {
 }
 
 test "a link can hold a town of just the first crystal" {
-  tab = open_town("/?town=7-cll", is_moving: true)
+  tab = open_town("/?town={lone_crystal}", is_moving: true)
   wait(1s)
   expect tab.texts(css(".summary")) == ["A camp of 1 sprite on bubble 7, and 100% perfect"]
   expect tab.is_visible("Turn 1 of 1") and tab.is_visible("No flaws")

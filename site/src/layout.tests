@@ -1,23 +1,23 @@
 // That the page's words have room, and that a phone shows what's needed to play.
 import random
 import test_tabs { BrowserTab, css, wait }
-import ./player {
-  bubble, choose, driftmere, new_tab, nine_streets, open_save, point_to, save_of, sleethollow,
-  sprites, tap,
-}
+import ./player { bubble, choose, new_tab, open_save, point_to, save_of, sprites, tap }
 import ./rules/hex { Coordinate }
+import ./rules/towns {
+  driftmere, five_streets, nine_streets, one_street, sleethollow, waiting_bridge,
+}
 
 with test_tabs
 
 test "the warning about a town that will be lost is clear of its question" {
-  tab = open_save(save_of(building: "7-cllslk"))
+  tab = open_save(save_of(building: one_street))
   tab.click("Pop the bubble")
   expect not tab.bounding_box(css("dialog h2")).overlaps(tab.bounding_box(css("dialog p")))
 }
 
 test "no two parts of a dialog overlap" {
   set_time_limit(120s)
-  tab = open_save(save_of(building: "7-cllslk"), is_phone: each(false, true))
+  tab = open_save(save_of(building: one_street), is_phone: each(false, true))
   for opener in ["Pop the bubble", "Finish", "How to play", "Your snowflakes"] {
     tab.click(opener)
     boxes = tab.bounding_boxes(css("dialog :is(h2, h3, button, p:not(li p), li)"))
@@ -81,8 +81,6 @@ fn expect_to_be_playable(tab: BrowserTab, width: Int, height: Int, lines: Str = 
   expect_to_fit(tab)
 }
 
-const five_streets = "7-cllslksljslislhslg"
-
 test "an upright phone shows why a copy would fail, with no scrolling" {
   tab = open_save(save_of(building: five_streets), is_phone: true)
   tap(tab, 0, -6)
@@ -106,7 +104,7 @@ test "a sideways phone has a bubble that a finger can aim at" {
 const wordy_turns: List<(Str, Str, Coordinate, Coordinate)> = [
   (busy_town, "2", -4, 5),
   ("7-cllflk", "2", 0, -2),
-  ("7-cllslksljslislhslgslf", "1", 1, -6),
+  (waiting_bridge, "1", 1, -6),
   ("99999999-cll", "3", 0, 0),
   (nine_streets, "1", -1, -5),
 ]

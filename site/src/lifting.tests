@@ -2,11 +2,15 @@
 import test_tabs { BrowserTab, TestColor, css, role, wait }
 import ./art/lens { Point }
 import ./player {
-  build_spokes, choose, click_cell, color_near, color_of, driftmere, new_tab, open_game, open_save,
-  point_to, record_of, save_of, sleethollow, sprites, stars, surface, tap, tiles_left,
+  build_spokes, click_cell, color_near, color_of, new_tab, open_game, open_save, point_to, save_of,
+  sprites, stars, surface, tap, tiles_left,
 }
 import ./rules/hex { Cell, Coordinate }
 import ./rules/save
+import ./rules/towns {
+  braced_bridge, driftmere, five_streets, one_street, record_of, sleethollow, two_streets,
+  waiting_bridge, wilted_garden,
+}
 
 with test_tabs
 
@@ -37,13 +41,7 @@ fn finish(tab: BrowserTab) {
   tab.click("Finish now")
 }
 
-// The garden of turn 5 has wilted at (-1, -2).
-const wilted_garden = "7-cllslksljslifkjslhslg"
-
-// The street at (1, -6) has braced the bridge.
-const braced_bridge = "7-cllslksljslislhslgslfsmf"
-
-// Then a spire at (0, -7) has sunk at (7, -7), and a garden has filled that gap.
+// After `braced_bridge`, a spire at (0, -7) has sunk at (7, -7), and a garden has filled that gap.
 const filled_gaps = "7-cllslksljslislhslgslfsmftlefse"
 
 test "a lifted garden is in hand, and the town is told as if it had never been placed" {
@@ -232,14 +230,14 @@ test "a lift can be put back after another tab changes the album, but not the to
   is_heard = each(true, false)
   tab = open_save(save_of(building: wilted_garden))
   lift(tab, 1, 2)
-  changed = save_of(building: "7-cllslksljslislhslg", album: ["8-cll"])
+  changed = save_of(building: five_streets, album: ["8-cll"])
   tab.store(:local, "frost-town", changed, is_heard: is_heard)
   tab.click("Undo")
   expect is_saved(tab, wilted_garden)
 
   // A tab that hasn't heard only catches up.
   lift(tab, 1, 2)
-  tab.store(:local, "frost-town", save_of(building: "7-cllslksljslislhslgslf"), is_heard: is_heard)
+  tab.store(:local, "frost-town", save_of(building: waiting_bridge), is_heard: is_heard)
   tab.click("Undo")
   expect sprites(tab) == if is_heard { "65 sprites" } else { "79 sprites" }
   expect report(tab).starts_with(if is_heard { "6 streets took." } else { "5 streets took." })
@@ -281,7 +279,7 @@ test "a double click lifts a tile, and doesn't place it again" {
 
 test "a finger's first tap never lifts or places, even where it had aimed before" {
   set_time_limit(120s)
-  tab = open_save(save_of(building: "7-cllslkslj"), is_phone: true)
+  tab = open_save(save_of(building: two_streets), is_phone: true)
   for _ in 0..2 { tap(tab, 0, -3) }
   tab.tap("Lift")
   tap(tab, 0, -3)
@@ -298,7 +296,7 @@ test "the keyboard aims and lifts" {
   tab = open_save(save_of(building: "7-cllslkflj"))
   tab.press_in(surface, "up")
   for keys in ["up", "up", "4", "enter"] { tab.press(keys) }
-  expect is_saved(tab, "7-cllslk")
+  expect is_saved(tab, one_street)
 }
 
 // A copy that would go has an arrow through its middle.

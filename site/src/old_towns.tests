@@ -12,6 +12,7 @@ import ./rules/flaws
 import ./rules/hex { Cell }
 import ./rules/link
 import ./rules/record
+import ./rules/towns { driftbridge, shiverholt }
 
 fn fingerprint(text: Str) -> Text { codec.hex(sha256.sha256(text)[..6]) }
 
@@ -96,14 +97,9 @@ fn reopened(code: Str) -> Text {
 
 fn name_of(cell: Cell) -> Text { "{cell.q},{cell.r}" }
 
-// This would have 239 sprites if each wave froze in the order that its copies were placed.
-const town_of_244 = "2397735-clltlmsnlskktimsnnfpiskqtlqfogsjqsoisipshq"
-
 test "old links open the same towns" {
-  expect reopened(town_of_244) == "Driftbridge 1+48+54+24+28+48+41=244 100% d148bf8a3edf"
-  expect reopened(
-    "0-clltlmsmmsjltmishnfogtgotoisoksoofhsfhiffnfkifnffhoskrsrksphsmesfrslssmrsigslgssm"
-  ) == "Shiverholt 1+89+72+69+56+112+44=443 96% 77b20f16ec09"
+  expect reopened(driftbridge) == "Driftbridge 1+48+54+24+28+48+41=244 100% d148bf8a3edf"
+  expect reopened(shiverholt) == "Shiverholt 1+89+72+69+56+112+44=443 96% 77b20f16ec09"
   expect reopened(
     "2-clltlksmjsokfohfnjtnnsjqfhoskpsgnsojfhksphfrjtoisnqthmfglfopstjsmqsfssepssgsdpsle"
   ) == "Thawhaven 1+85+37+61+28+83+47=342 88% 0c1f42471a88"
@@ -122,7 +118,7 @@ test "old links open the same towns" {
 test "an old link shows the same figures on the page" with test_tabs {
   set_time_limit(120s)
   tab = new_tab()
-  tab.visit("/?town={town_of_244}")
+  tab.visit("/?town={driftbridge}")
   expect tab.texts(css("h1")) == ["Driftbridge"]
   expect tab.texts(css(".summary"))
     == ["A hamlet of 244 sprites on bubble 2397735, and 100% perfect"]

@@ -4,27 +4,11 @@ import test_tabs { BrowserTab, TestColor, css, open_blank_tab, wait }
 import ./art/charms
 import ./art/lens { Point }
 import ./rules/hex { Cell, Coordinate }
-import ./rules/link
-import ./rules/record { Record }
+import ./rules/towns { record_of }
 
 pub const bubble = css("#bubble")
 
 pub const surface = css(".surface")
-
-// These two links are in the form that the page first made.
-pub const sleethollow =
-  "7-cllslksljslislhflgslfslesldslctmbskgtkcskismhsjjfjhsjitlbsmffnfsngfkefmdfkktmcfne"
-
-pub const rimecombe =
-  "14-cllflksljfmifkjtlitkjslhtlgtkhfmgskifjisngfiislffmeskgsmfslesldskeslcslbsmdsjesnc"
-
-pub const silverholt =
-  "x7ycllslksljsliflhslgslffleskgsletldsketjesifthfsmffmifkjsggtpbsocsmdsncfodsnefigfjhz"
-
-pub const driftmere = "x7ycllslksljslislhslgslfsmfflesmesmdtldz"
-
-// On bubble 22, a street at (-1, -5) would wake the copies that are on two wishes' cells.
-pub const nine_streets = "22-cllslksljslislhslgslfslesldslc"
 
 // The picture stands still unless it `is_moving`, so that its colors can be read.
 pub fn new_tab(is_phone: Bool = false, is_moving: Bool = false) -> BrowserTab {
@@ -43,8 +27,6 @@ pub fn open_game(is_phone: Bool = false) -> BrowserTab {
   tab.visit("/")
   tab
 }
-
-pub fn record_of(code: Str) -> Record { link.read(code) else panic("the link can't be read") }
 
 // What the page saves for these towns, which are given as the codes of their links.
 pub fn save_of(building: Str? = none, album: [Text] = []) -> Text {

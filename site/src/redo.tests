@@ -2,16 +2,17 @@
 import random
 import test_tabs { BrowserTab, css, role, wait }
 import ./player {
-  build_spokes, choose, click_cell, new_tab, open_game, open_save, point_to, record_of, save_of,
-  sprites, tiles_left,
+  build_spokes, choose, click_cell, new_tab, open_game, open_save, point_to, save_of, sprites,
+  tiles_left,
 }
 import ./rules/save
+import ./rules/towns { driftbridge, lone_crystal, one_street, record_of, two_streets }
 
 with test_tabs
 
 test "a town that's wiped out by holding Ctrl+Z comes back the same" {
   set_time_limit(120s)
-  tab = open_save(save_of(building: "2397735-clltlmsnlskktimsnnfpiskqtlqfogsjqsoisipshq"))
+  tab = open_save(save_of(building: driftbridge))
   for _ in 0..15 { tab.press("ctrl+z") }
   expect sprites(tab) == "0 sprites"
   for _ in 0..15 { tab.press("ctrl+shift+z") }
@@ -52,7 +53,7 @@ test "Redo outlasts a refused placement, but not one that's accepted" {
 test "Redo changes nothing once another tab has built, even if this one hasn't heard" {
   set_time_limit(120s)
   is_heard = each(true, false)
-  tab = open_save(save_of(building: "7-cllslkslj"))
+  tab = open_save(save_of(building: two_streets))
   tab.click("Undo")
   expect sprites(tab) == "13 sprites"
   if is_heard {
@@ -133,7 +134,7 @@ test "through any mix of steps, Redo puts back just what Undo took from this tow
 test "Redo doesn't carry over to the next town, even if that looks the same" {
   set_time_limit(120s)
   bare = `{"building": {"seed": 7}}`
-  tab = open_save(save_of(building: "7-cll", album: ["7-cll"]))
+  tab = open_save(save_of(building: lone_crystal, album: [lone_crystal]))
   tab.click("Undo")
   tab.click("Your snowflakes")
   tab.click(css(".album a"))
@@ -150,22 +151,22 @@ test "Redo doesn't carry over to the next town, even if that looks the same" {
   tab.click("Undo")
   tab.click("Finish")
   tab.click("Finish now")
-  tab.store(:local, "frost-town", save_of(building: "7-cllslk"))
+  tab.store(:local, "frost-town", save_of(building: one_street))
   tab.click("Back to my town")
   expect tab.is_disabled("Redo")
 
   // Another tab places a tile, and takes it back.
   tab.click("Undo")
   tab.store(:local, "frost-town", save_of(building: "7-cllflk"))
-  tab.store(:local, "frost-town", save_of(building: "7-cll"))
+  tab.store(:local, "frost-town", save_of(building: lone_crystal))
   expect tab.is_disabled("Redo")
 }
 
 test "Redo outlasts another tab's change to the album" {
   set_time_limit(120s)
-  tab = open_save(save_of(building: "7-cllslkslj"))
+  tab = open_save(save_of(building: two_streets))
   tab.click("Undo")
-  changed = save_of(building: "7-cllslk", album: ["8-cll"])
+  changed = save_of(building: one_street, album: ["8-cll"])
   tab.store(:local, "frost-town", changed, is_heard: each(true, false))
   tab.click("Undo")
   click_times(tab, "Redo", 2)
@@ -174,9 +175,9 @@ test "Redo outlasts another tab's change to the album" {
 
 test "a tab that only learns of another town as it melts one forgets its own tiles" {
   set_time_limit(120s)
-  tab = open_save(save_of(building: "7-cllslkslj", album: ["7-cllslk"]))
+  tab = open_save(save_of(building: two_streets, album: [one_street]))
   tab.click("Undo")
-  changed = save_of(building: "9-cllslk", album: ["7-cllslk"])
+  changed = save_of(building: "9-cllslk", album: [one_street])
   tab.store(:local, "frost-town", changed, is_heard: false)
   tab.click("Your snowflakes")
   tab.click("Melt Flurryfell")

@@ -2,13 +2,14 @@
 import json
 import random
 import test_tabs { BrowserTab, css, wait }
-import ./player { open_save, record_of, sleethollow }
+import ./player { open_save, stars }
 import ./rules/film
 import ./rules/hex { Cell }
 import ./rules/pieces { Piece }
 import ./rules/record { Record }
 import ./rules/save { Saved }
 import ./rules/town { Move }
+import ./rules/towns { one_street, record_of, sleethollow, two_streets }
 
 with test_tabs
 
@@ -26,7 +27,7 @@ fn on_show(tab: BrowserTab) -> List<Text> { tab.texts(css(".alert, hgroup h1, .s
 
 test "a town with a refused move opens as the moves before it, but a link with one doesn't" {
   set_time_limit(120s)
-  var town = record_of("7-cllslk")
+  var town = record_of(one_street)
   town.moves.push(Move { piece: :street, cell: Cell { q: 0, r: -5 } })
   tab = open_album([town])
   expect entries(tab) == ["Flurryfell", "13 sprites, 100% perfect"]
@@ -49,7 +50,7 @@ const lacegate: List<Text> = ["Lacegate", "29 sprites, 100% perfect"]
 
 test "a town with a refused move is the town to beat, and can be melted and brought back" {
   set_time_limit(120s)
-  tab = open_album([spoiled_sleethollow()], building: record_of("7-cllslk"))
+  tab = open_album([spoiled_sleethollow()], building: record_of(one_street))
   expect entries(tab) == lacegate and tab.count(css(".alert")) == 0
   expect tab.texts(css(".to-beat")) == ["To beat: Lacegate, 0 stars and 29 sprites"]
   tab.click("Melt Lacegate")
@@ -101,7 +102,7 @@ test "every town in an album opens, and refused moves change nothing that the pa
   }
 
   [expected, found] = [clean, spoiled].map(album => {
-    tab = open_album(album, building: record_of("7-cllslkslj"))
+    tab = open_album(album, building: record_of(two_streets))
     var said = tour(tab)
     tab.press_in(css(".album li:first-child button"), "enter")
     said += entries(tab)

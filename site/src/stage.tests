@@ -1,11 +1,11 @@
 import random
 import test_tabs { BrowserTab, TestColor, css, wait }
 import ./player {
-  bubble, build_spokes, choose, click_cell, color_near, color_of, driftmere, is_street, new_tab,
-  open_game, open_save, point_to, save_of, sleethollow, spot_of, sprites, surface, tap, tiles_left,
-  touch,
+  bubble, build_spokes, choose, click_cell, color_near, color_of, is_street, new_tab, open_game,
+  open_save, point_to, save_of, spot_of, sprites, surface, tap, tiles_left, touch,
 }
 import ./rules/hex { Cell }
+import ./rules/towns { driftmere, sleethollow }
 
 with test_tabs
 

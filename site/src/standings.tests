@@ -1,8 +1,9 @@
 import test_tabs { BrowserTab, css, wait }
 import ./names
-import ./player {
-  build_spokes, choose, click_cell, driftmere, new_tab, open_save, record_of, rimecombe, save_of,
-  silverholt, sleethollow, sprites,
+import ./player { build_spokes, choose, click_cell, new_tab, open_save, save_of, sprites }
+import ./rules/towns {
+  braced_bridge, driftmere, lone_crystal, one_street, record_of, rimecombe, silverholt, sleethollow,
+  two_streets,
 }
 
 with test_tabs
@@ -123,13 +124,11 @@ test "a town ties with its own copy in the album" {
   expect finish(tab)[2] == "You tied with Driftmere, which has 3 stars and 180 sprites."
 }
 
-const one_star_and_95 = "7-cllslksljslislhslgslfsmf"
-
 test "a town falls short by its sprites, and that's only said until the player moves on" {
   set_time_limit(120s)
   tab = challenge(sleethollow, album: [silverholt, driftmere])
   for name in ["Silverholt", "Driftmere"] { melt(tab, name) }
-  make_moves(tab, one_star_and_95)
+  make_moves(tab, braced_bridge)
   expect finish(tab)
     == ["95 sprites", "1 star", "You fell short of Sleethollow, which has 1 star and 707 sprites."]
   tab.back()
@@ -178,7 +177,7 @@ test "the album marks the best town on each bubble that has two or more" {
 }
 
 // These are the same snowflake, aimed at different copies, so they tie but have different names.
-const twins: List<Text> = ["7-cllslk", "7-cllsmk", "7-cllsml"]
+const twins: List<Text> = [one_street, "7-cllsmk", "7-cllsml"]
 
 test "a tie goes to the rival, and then to the newest" {
   set_time_limit(120s)
@@ -186,14 +185,14 @@ test "a tie goes to the rival, and then to the newest" {
   expect Set.of(called).size == 3
   tab = challenge(twins[2], album: twins)
   expect target(tab) == "To beat: {called[2]}, 0 stars and 13 sprites"
-  tab.store(:local, "frost-town", save_of(building: "7-cll", album: twins))
+  tab.store(:local, "frost-town", save_of(building: lone_crystal, album: twins))
   expect target(tab) == "To beat: {called[0]}, 0 stars and 13 sprites"
   tab.click("Your snowflakes")
   expect marked(tab) == [called[0], "Best on bubble 7"]
 }
 
 test "a save from before there were rivals opens with no notice, and has a town to beat" {
-  tab = open_save(save_of(building: "7-cllslkslj", album: [rimecombe, sleethollow]))
+  tab = open_save(save_of(building: two_streets, album: [rimecombe, sleethollow]))
   expect tab.count(css(".alert")) == 0 and sprites(tab) == "29 sprites"
   expect target(tab) == beat_sleethollow
 }
@@ -223,7 +222,7 @@ test "the best of 365 towns on one bubble is found, even if it's the oldest" {
     album.push("7-clls{letters[i % 6]}s{letters[6 + i / 6 % 6]}{piece}{thirds[i / 36 % 6]}")
   }
 
-  tab = open_save(save_of(building: "7-cll", album: album + [sleethollow]))
+  tab = open_save(save_of(building: lone_crystal, album: album + [sleethollow]))
   wait(1s)
   expect target(tab) == beat_sleethollow
 

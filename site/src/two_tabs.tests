@@ -1,12 +1,13 @@
 // What one tab may do to a town that's been changed in another.
 import test_tabs { css, wait }
 import ./player { build_spokes, click_cell, new_tab, open_save, save_of, sprites, surface }
+import ./rules/towns { lone_crystal, one_street, two_streets }
 
 with test_tabs
 
 test "a question about one town doesn't pop the next, which another tab has begun since" {
   set_time_limit(120s)
-  first = open_save(save_of(building: "7-cllslk"))
+  first = open_save(save_of(building: one_street))
   first.click("Pop the bubble")
   expect first.has_text(css("dialog"), "Its town of 13 sprites")
 
@@ -25,14 +26,14 @@ test "a question about one town doesn't pop the next, which another tab has begu
 
 test "a question is still answered if the other tab has only finished the town" {
   set_time_limit(120s)
-  finished = save_of(album: ["7-cllslk"])
-  tab = open_save(save_of(building: "7-cllslk"), address: friends_link)
+  finished = save_of(album: [one_street])
+  tab = open_save(save_of(building: one_street), address: friends_link)
   tab.click("Build on this bubble")
   tab.store(:local, "frost-town", finished)
   tab.click("Pop it")
   expect tab.texts(css("h1")) == ["Bubble 9"]
 
-  tab.store(:local, "frost-town", save_of(building: "7-cllslk"))
+  tab.store(:local, "frost-town", save_of(building: one_street))
   tab.click("Finish")
   tab.store(:local, "frost-town", finished)
   tab.click("Finish now")
@@ -46,7 +47,7 @@ test "a question is still answered if the other tab has only finished the town" 
 data Control {
   label: Text,
   asking: Text? = none,
-  building: Text? = "7-cllslk",
+  building: Text? = one_street,
   address: Text = "/",
 }
 
@@ -54,7 +55,7 @@ const friends_link = "/?town=9-cllslk"
 
 const controls = [
   Control { label: "Pop it", asking: "Pop the bubble" },
-  Control { label: "Pop the bubble", building: "7-cll" },
+  Control { label: "Pop the bubble", building: lone_crystal },
   Control { label: "Finish now", asking: "Finish" },
   Control { label: "Pop it", asking: "Build on this bubble", address: friends_link },
   Control { label: "Build on this bubble", building: none, address: friends_link },
@@ -71,7 +72,7 @@ test "no control changes a town that the player hasn't seen" {
   set_time_limit(120s)
   control = each(controls)
   tab = new_tab()
-  for (theirs, their_sprites) in [("7-cllslkslj", "29 sprites"), ("8-cll", "1 sprite")] {
+  for (theirs, their_sprites) in [(two_streets, "29 sprites"), ("8-cll", "1 sprite")] {
     for is_heard in [false, true] {
       if is_heard and control.asking is none { continue }
       tab.store(:local, "frost-town", save_of(building: control.building))

@@ -2,10 +2,11 @@
 import test_tabs { BrowserTab, css, role, wait }
 import ./art/lens { Point }
 import ./player {
-  badge_at, choose, click_cell, color_near, color_of, nine_streets, open_game, open_save, point_to,
-  save_of, sprites, stars,
+  badge_at, choose, click_cell, color_near, color_of, open_game, open_save, point_to, save_of,
+  sprites, stars,
 }
 import ./rules/hex { Coordinate }
+import ./rules/towns { braced_bridge, five_streets, nine_streets, waiting_bridge }
 
 with test_tabs
 
@@ -46,7 +47,7 @@ test "from the start, each wish is listed, and has its own outline around its gr
 
 test "a bridge is open while it waits, and granted when it's braced" {
   set_time_limit(120s)
-  tab = open_save(save_of(building: "7-cllslksljslislhslg"))
+  tab = open_save(save_of(building: five_streets))
   expect figures(tab) == "65 sprites, 0 stars"
   expect omen(tab, "Fern garden", 0, -6) == "Loses the bridge"
   expect omen(tab, "Street", 0, -6) == ""
@@ -67,7 +68,7 @@ test "a bridge is open while it waits, and granted when it's braced" {
 
 test "a garden is lost to a far copy that takes, but not to one that sinks" {
   set_time_limit(120s)
-  tab = open_save(save_of(building: "7-cllslksljslislhslgslfsmf"))
+  tab = open_save(save_of(building: braced_bridge))
   expect omen(tab, "Street", 0, -7) == "Loses the garden"
   click_cell(tab, 0, -7)
   expect figures(tab) == "107 sprites, 1 star"
@@ -96,7 +97,7 @@ test "one street grants a wish and loses another, by the copies that it wakes" {
 test "a granted wish lights up the film around it for a moment, unless motion is reduced" {
   set_time_limit(120s)
   is_moving = each(true, false)
-  tab = open_save(save_of(building: "7-cllslksljslislhslgslf"))
+  tab = open_save(save_of(building: waiting_bridge))
   tab.set_reduced_motion(not is_moving)
   wait(1s)
   click_cell(tab, 1, -6)

@@ -1,6 +1,6 @@
 import ./helpers { at }
-import ./link
 import ./town { Move }
+import ./towns { driftmere, record_of }
 
 fn score(stars: Int, sprites: Int) -> Score { Score { stars, sprites } }
 
@@ -13,7 +13,7 @@ test verdict_on {
 }
 
 test "a saved town is scored up to its first refused move" {
-  var town = link.read("x7ycllslksljslislhslgslfsmfflesmesmdtldz") else panic("it can't be read")
+  var town = record_of(driftmere)
   expect contender_for(town) == Contender { town, score: score(3, 180) }
   town.moves.insert(8, Move { piece: :street, cell: at(0, -10) })
   built = Record { seed: 7, moves: town.moves[..8] }

@@ -11,6 +11,7 @@ import ./link
 import ./model { Attempt, Frost, Model, Spot }
 import ./pieces { Piece, Trouble }
 import ./town { Move, Town }
+import ./towns { driftbridge, rimecombe }
 import ./wishes
 
 fn spot_of(cell: Cell) -> Spot { (cell.q, cell.r) }
@@ -290,7 +291,7 @@ fn play_link(code: Str) -> Model {
 
 // It would have 239 if each wave froze in the order that its copies were placed.
 test "a town whose knits turn on the order within a wave has 244 sprites" {
-  expect play_link("2397735-clltlmsnlskktimsnnfpiskqtlqfogsjqsoisipshq").population() == 244
+  expect play_link(driftbridge).population() == 244
 }
 
 // The second town has the first one's moves, but each is aimed a third of a turn further around.
@@ -307,8 +308,7 @@ test "the model agrees about a street that grants one wish and loses another, by
 }
 
 test "it gives the turns on which Rimecombe's wishes were settled" {
-  code = "14-cllflksljfmifkjtlitkjslhtlgtkhfmgskifjisngfiislffmeskgsmfslesldskeslcslbsmdsjesnc"
-  expect play_link(code).settled_wishes() == [(:street, true, 18), (:spire, false, 25)]
+  expect play_link(rimecombe).settled_wishes() == [(:street, true, 18), (:spire, false, 25)]
 }
 
 test "every cell has the model's nearest spoke and mirror cell" {

@@ -1,27 +1,18 @@
-import ./film
 import ./helpers { build, build_spokes, town_on }
-import ./link
 import ./hex { Coordinate }
-
-fn town_of(code: Str) -> Town {
-  found = link.read(code) else panic("the link can't be read")
-  record.replay(film.blow(found.seed), found.moves)
-}
+import ./towns { braced_bridge, five_streets, town_of, wilted_garden }
 
 fn lift_at(town: Town, q: Coordinate, r: Coordinate) -> Lift {
   :allowed(lift) = at(town, Cell { q, r }) else panic("the lift is refused")
   lift
 }
 
-// The garden of turn 5 has wilted at (-1, -2).
-const wilted_garden = "7-cllslksljslifkjslhslg"
-
 test "a lift takes a placement's frozen and failed copies, and leaves no trace of it" {
   lift = lift_at(town_of(wilted_garden), 1, 2)
   expect lift.plan == Plan { piece: :fern, turn: 5 } and lift.gain == -24
   expect Set.of(lift.going) == Set.of(Cell { q: 1, r: 2 }.copies())
   expect lift.thawing == [] and lift.freezing == []
-  expect lift.after == town_of("x7ycllslksljslislhslgz")
+  expect lift.after == town_of(five_streets)
 }
 
 test "the first crystal, an empty cell and shards can't be lifted" {
@@ -48,7 +39,7 @@ test "one that a later tile could have done without can be" {
 }
 
 test "lifting a brace thaws its bridge, which is open again" {
-  lift = lift_at(town_of("7-cllslksljslislhslgslfsmf"), 1, -6)
+  lift = lift_at(town_of(braced_bridge), 1, -6)
   expect lift.thawing == [Cell { q: 0, r: -6 }] and (lift.gain, lift.star_gain) == (-16, -1)
   expect lift.wishes.map(wish => (wish.kind, wish.state_in(lift.after))) == [(:bridge, :open)]
 }

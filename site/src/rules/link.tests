@@ -1,5 +1,6 @@
 import ./helpers { at, choose_move }
 import ./town { Town }
+import ./towns { shiverholt }
 
 test "a code spells out the seed and the moves" {
   moves = [Move { piece: :crystal, cell: at(0, 0) }, Move { piece: :street, cell: at(0, -1) }]
@@ -29,9 +30,8 @@ test "every move has letters of its own, which are safe in a link" {
 }
 
 test "a code isn't read if it goes on after the last tile, however far" {
-  full = "0-clltlmsmmsjltmishnfogtgotoisoksoofhsfhiffnfkifnffhoskrsrksphsmesfrslssmrsigslgssm"
-  expect read(full)?.moves.size == 27
-  expect read(full + "slb".repeat(each(1, 100_000))) is none
+  expect read(shiverholt)?.moves.size == 27
+  expect read(shiverholt + "slb".repeat(each(1, 100_000))) is none
 }
 
 test "a code that's damaged, or that breaks the rules, isn't read" {

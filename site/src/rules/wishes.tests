@@ -1,6 +1,5 @@
 import ./helpers { at, build, build_spokes, town_on }
-import ./link
-import ./record
+import ./towns { sleethollow, town_of }
 
 fn cells_on(film: Film) -> List<Cell> { on(film).map(wish => wish.cell) }
 
@@ -50,13 +49,10 @@ test "a spoiled or waiting copy leaves a wish open, and its other five copies co
 }
 
 fn fates_in(code: Str) -> List<(State, Int?)> {
-  found = link.read(code) else panic("the link can't be read")
-  town = record.replay(film.blow(found.seed), found.moves)
+  town = town_of(code)
   on(town.film).map(wish => (wish.state_in(town), wish.turn_settled_in(town)))
 }
 
 test "an old town's wishes were settled on the turns when their cells froze" {
-  expect fates_in(
-    "7-cllslksljslislhflgslfslesldslctmbskgtkcskismhsjjfjhsjitlbsmffnfsngfkefmdfkktmcfne"
-  ) == [(:granted, 12), (:lost, 8), (:lost, 9)]
+  expect fates_in(sleethollow) == [(:granted, 12), (:lost, 8), (:lost, 9)]
 }
