@@ -1,7 +1,7 @@
 import random
 import test_tabs { BrowserTab, css }
 import ./names
-import ./player { build_spokes, open_game, open_save, save_of }
+import ./player { bare_bubble, build_spokes, open_page, put_save, save_of }
 import ./rules/hex { Coordinate }
 import ./rules/towns { one_street, record_of, rimecombe, silverholt, two_streets }
 
@@ -17,7 +17,7 @@ fn captions(tab: BrowserTab) -> List<Text> { tab.texts(css(".album small")) }
 
 test "the album keeps each finished town once, newest first, and opens it" {
   set_time_limit(120s)
-  tab = open_game()
+  tab = open_page(bare_bubble)
   tab.click("Your snowflakes")
   expect tab.is_visible("Each town that you finish is kept here, in this browser.")
   tab.press("escape")
@@ -39,7 +39,7 @@ test "the album keeps each finished town once, newest first, and opens it" {
 
 test "a town that's melted by mistake can be brought back to its place" {
   set_time_limit(120s)
-  tab = open_game()
+  tab = open_page(bare_bubble)
   build_and_finish(tab, 1)
   name = tab.texts(css("h1"))[0]
   tab.click("Build on this bubble")
@@ -63,7 +63,7 @@ fn bring_back(tab: BrowserTab, name: Str) {
 fn names_in_album(tab: BrowserTab) -> List<Text> { tab.texts(css(".album strong")) }
 
 test "two towns that are melted and brought back don't change places" {
-  tab = open_save(save_of(album: [one_street, two_streets, "7-cllslksljsli"]))
+  tab = open_page(save_of(album: [one_street, two_streets, "7-cllslksljsli"]))
   tab.click("Your snowflakes")
   for name in ["Flurryfell", "Lacegate"] { melt_named(tab, name) }
   for name in ["Flurryfell", "Lacegate"] { bring_back(tab, name) }
@@ -74,13 +74,13 @@ test "the album stays newest first as towns are melted, brought back and finishe
   set_time_limit(120s)
   var rng = random.new(each(0..3))
   var codes = List.filled_by(4, seed => "{seed}-cllslk"), melted = List<Text>()
-  tab = open_save(save_of(album: codes))
+  tab = open_page(save_of(album: codes))
   tab.click("Your snowflakes")
   for _ in 0..24 {
     code = copy codes[rng.below(codes.size)]
     if rng.below(8) == 0 {
       codes.insert(0, "{codes.size}-cllslk")
-      tab.store(:local, "frost-town", save_of(album: codes.filter(other => not melted.has(other))))
+      put_save(tab, save_of(album: codes.filter(other => not melted.has(other))))
     } else if melted.has(code) {
       bring_back(tab, names.name_of(record_of(code)))
       melted.retain(other => other != code)
@@ -95,7 +95,7 @@ test "the album stays newest first as towns are melted, brought back and finishe
 }
 
 test "each town in the album shows its stars" {
-  tab = open_save(save_of(album: [silverholt, rimecombe, one_street]))
+  tab = open_page(save_of(album: [silverholt, rimecombe, one_street]))
   tab.click("Your snowflakes")
   expect [1, 2, 3].map(n => tab.name_of(css(".album li:nth-child({n}) .stars")))
     == ["3 stars", "1 star", "0 stars"]

@@ -1,6 +1,6 @@
 import test_tabs { css, role, wait }
 import ./player {
-  bubble, build_spokes, choose, click_cell, color_of, is_street, new_tab, open_game, point_to,
+  bare_bubble, bubble, build_spokes, choose, click_cell, color_of, is_street, open_page, point_to,
   sprites, surface, tiles_left,
 }
 import ./rules/hex { Cell }
@@ -8,7 +8,7 @@ import ./rules/hex { Cell }
 with test_tabs
 
 test "the bubble is round, and the night shows around it" {
-  tab = open_game()
+  tab = open_page(bare_bubble)
   wait(1s)
   size = tab.bounding_box(bubble).width
   expect tab.color_at(bubble, size / 2.0, size / 4.0).a == 255
@@ -16,7 +16,7 @@ test "the bubble is round, and the night shows around it" {
 }
 
 test "each kind of ground is drawn in its own cells" {
-  tab = open_game()
+  tab = open_page(bare_bubble)
   wait(1s)
   (rose, gold, thin) = (color_of(tab, 8, -8), color_of(tab, -9, 8), color_of(tab, 0, -6))
   expect rose.r > rose.g + 40 and rose.b > rose.g + 40
@@ -26,7 +26,7 @@ test "each kind of ground is drawn in its own cells" {
 }
 
 test "a spire is drawn on the four copies that take, and not on the two that are spoiled" {
-  tab = open_game()
+  tab = open_page(bare_bubble)
   build_spokes(tab, 5)
   choose(tab, "Spire")
   click_cell(tab, 0, -6)
@@ -40,7 +40,7 @@ test "a spire is drawn on the four copies that take, and not on the two that are
 }
 
 test "a click away from the ice, on the ice or off the bubble costs nothing" {
-  tab = open_game()
+  tab = open_page(bare_bubble)
   click_cell(tab, 0, -1)
   expect tab.is_disabled(css(".tile", showing: "Street"))
   build_spokes(tab, 1)
@@ -54,7 +54,7 @@ test "a click away from the ice, on the ice or off the bubble costs nothing" {
 
 test "an arm waits at thin film until it's braced, and the count follows" {
   set_time_limit(120s)
-  tab = open_game()
+  tab = open_page(bare_bubble)
   expect tab.texts(role(:status)) == ["Set the first crystal in the middle of the bubble."]
   click_cell(tab, 0, 0)
   expect sprites(tab) == "1 sprite"
@@ -82,7 +82,7 @@ test "an arm waits at thin film until it's braced, and the count follows" {
 }
 
 test "the legend says what each ground helps and spoils" {
-  expect open_game().texts(css(".legend p")) == [
+  expect open_page(bare_bubble).texts(css(".legend p")) == [
     "helps gardens, spoils spires",
     "helps spires, spoils gardens",
     "helps streets, spoils gardens",
@@ -91,19 +91,17 @@ test "the legend says what each ground helps and spoils" {
 }
 
 test "the showcase grows to its full size, or starts there for someone who prefers stillness" {
-  tab = new_tab(is_moving: true)
-  tab.visit("/")
+  tab = open_page(is_moving: true)
   expect tab.name_of(bubble) == "A snowflake of 67 tiles on a soap bubble"
   wait(5s)
   expect tab.name_of(bubble) == "A snowflake of 149 tiles on a soap bubble"
 
-  still = new_tab()
-  still.visit("/")
+  still = open_page()
   expect still.name_of(bubble) == "A snowflake of 149 tiles on a soap bubble"
 }
 
 test "a tile that has grown stays on the canvas, and one that's undone as it grows goes" {
-  tab = open_game()
+  tab = open_page(bare_bubble)
   tab.set_reduced_motion(false)
   click_cell(tab, 0, 0)
   wait(1s)
@@ -120,7 +118,7 @@ test "a tile that has grown stays on the canvas, and one that's undone as it gro
 }
 
 test "the keys don't reach the town while the rules are open" {
-  tab = open_game()
+  tab = open_page(bare_bubble)
   build_spokes(tab, 1)
   tab.click("How to play")
   expect tab.has_text(role(:dialog), "adds 4 to each copy that it helps")
@@ -132,7 +130,7 @@ test "the keys don't reach the town while the rules are open" {
 }
 
 test "sound stays off after a reload" {
-  tab = open_game()
+  tab = open_page(bare_bubble)
   tab.click("Turn sound off")
   tab.reload()
   expect tab.is_visible("Turn sound on")
@@ -140,7 +138,7 @@ test "sound stays off after a reload" {
 
 test "random clicks, keys and reloads break nothing" {
   set_time_limit(180s)
-  tab = open_game()
+  tab = open_page(bare_bubble)
   build_spokes(tab, 2)
   tab.run_random_steps(50)
   expect tab.is_visible(bubble)

@@ -1,5 +1,7 @@
 import test_tabs { css, wait }
-import ./player { build_spokes, choose, click_cell, new_tab, open_game, sprites, tiles_left }
+import ./player {
+  bare_bubble, build_spokes, choose, click_cell, new_tab, open_page, sprites, tiles_left,
+}
 
 with test_tabs
 
@@ -16,7 +18,7 @@ test "today's bubble is named for the date where the player is" {
 
 test "a town outlasts a reload, and can be undone to bare film" {
   set_time_limit(120s)
-  tab = open_game()
+  tab = open_page(bare_bubble)
   build_spokes(tab, 1)
   tab.press("2")
   click_cell(tab, 0, -2)
@@ -31,7 +33,7 @@ test "a town outlasts a reload, and can be undone to bare film" {
 
 test "when the last spire is placed, a street is picked up" {
   set_time_limit(120s)
-  tab = open_game()
+  tab = open_page(bare_bubble)
   build_spokes(tab, 4)
   choose(tab, "Spire")
   for row in 2..=5 { click_cell(tab, 1, -row) }
@@ -41,7 +43,7 @@ test "when the last spire is placed, a street is picked up" {
 }
 
 test "popping a bubble that has a town on it asks first" {
-  tab = open_game()
+  tab = open_page(bare_bubble)
   build_spokes(tab, 1)
   tab.click("Pop the bubble")
   tab.click("Keep it")
@@ -54,9 +56,8 @@ test "popping a bubble that has a town on it asks first" {
 
 test "two tabs build the same town" {
   set_time_limit(120s)
-  first = open_game()
-  second = new_tab()
-  second.visit("/")
+  first = open_page(bare_bubble)
+  second = open_page()
   build_spokes(first, 1)
   click_cell(second, 0, -2)
   click_cell(first, 0, -2)
@@ -66,15 +67,13 @@ test "two tabs build the same town" {
 }
 
 test "a saved town that's off the bubble is set aside" {
-  tab = new_tab()
   move = `{"piece": "street", "cell": {"q": 11, "r": 11}}`
-  tab.store(:local, "frost-town", `{"building": {"seed": 7, "moves": [` + move + "]}}")
-  tab.visit("/")
+  tab = open_page(`{"building": {"seed": 7, "moves": [` + move + "]}}")
   expect tab.is_visible("Blow a bubble")
 }
 
 test "a town can still be built when nothing can be saved" {
-  tab = open_game()
+  tab = open_page(bare_bubble)
   tab.set_storage_full(true)
   build_spokes(tab, 1)
   expect sprites(tab) == "13 sprites"

@@ -1,6 +1,6 @@
 // That a link opens the town that was shared, or none.
 import test_tabs { BrowserTab, css, role }
-import ./player { new_tab, open_save, save_of }
+import ./player { new_tab, open_page, save_of }
 import ./rules/link
 import ./rules/towns { rimecombe, sleethollow }
 
@@ -43,7 +43,7 @@ test "a copied link that has lost its last 24 letters opens no town" {
 
 test "a full town's link in the album opens it only when it's whole" {
   set_time_limit(120s)
-  tab = open_save(save_of(album: [rimecombe]))
+  tab = open_page(save_of(album: [rimecombe]))
   tab.click("Your snowflakes")
   code = code_in(tab.attribute(css(".album a"), "href"))
   expect opened(tab, code) == rimecombe_shown
@@ -63,7 +63,7 @@ test "an old link opens as it did, even when it's cut" {
 
 test "every link that the page makes opens its town, and no beginning of it opens any" {
   set_time_limit(120s)
-  tab = open_save(save_of(building: "14-cllflkslj"))
+  tab = open_page(save_of(building: "14-cllflkslj"))
   tab.click("Finish")
   tab.click("Finish now")
   tab.click("Copy a link")

@@ -3,7 +3,7 @@ import json
 import random
 import test_tabs { BrowserTab, css, role }
 import ./names
-import ./player { click_cell, new_tab, open_save, save_of, sprites }
+import ./player { click_cell, open_page, put_save, save_of, saved_text, sprites, unread_text }
 import ./rules/towns { record_of, rimecombe, sleethollow, two_streets }
 
 with test_tabs
@@ -26,7 +26,7 @@ test "a damaged town in the album is left out, and the rest outlast the next sav
   start = `"seed":14,"moves":[{"piece":"crystal","cell":{"q":0`
   damage = each(start.replace("14", "-14"), start.replace("0", "-30"))
   damaged = whole_save().replace_first(start, damage)
-  tab = open_save(damaged)
+  tab = open_page(damaged)
   expect sprites(tab) == "29 sprites" and tab.texts(role(:alert)) == [one_left_out]
   expect names_in_album(tab) == ["Sleethollow"]
 
@@ -35,28 +35,27 @@ test "a damaged town in the album is left out, and the rest outlast the next sav
   tab.reload()
   expect sprites(tab) == "41 sprites" and names_in_album(tab) == ["Sleethollow"]
   tab.click("Undo")
-  expect tab.stored(:local, "frost-town.unread") == damaged
+  expect unread_text(tab) == damaged
 }
 
 test "a damaged town in progress leaves the album whole" {
   set_time_limit(120s)
-  tab = open_save(whole_save().replace_first("street", "moat"))
+  tab = open_page(whole_save().replace_first("street", "moat"))
   expect tab.is_visible("Blow a bubble") and tab.texts(role(:alert)) == [one_left_out]
   expect names_in_album(tab) == ["Sleethollow", "Rimecombe"]
 }
 
 test "a save in which nothing can be read says so, and no save says nothing" {
   set_time_limit(120s)
-  tab = new_tab()
-  tab.visit("/")
+  tab = open_page()
   expect tab.count(css(".alert")) == 0
 
-  tab.store(:local, "frost-town", `{"building": {"se`)
+  put_save(tab, `{"building": {"se`)
   tab.reload()
   expect tab.texts(role(:alert)) == ["The saved towns couldn't be read."]
   tab.click("Blow a bubble")
   expect sprites(tab) == "0 sprites" and tab.count(css(".alert")) == 0
-  expect tab.stored(:local, "frost-town.unread") == `{"building": {"se`
+  expect unread_text(tab) == `{"building": {"se`
 }
 
 // Ways to spoil a town's text. With the last four, the save isn't even JSON.
@@ -81,7 +80,7 @@ test "whichever towns are damaged, and however, the others are shown in order an
   set_time_limit(120s)
   var rng = random.new(each(0..2))
   towns = List.filled_by(4, i => record_of("{i + 1}-cllslk"))
-  tab = open_save(save_of())
+  tab = open_page(save_of())
   tab.click("Your snowflakes")
   for way in 0..spoilings("town").size {
     // At least one town is whole, and at least one isn't.
@@ -94,7 +93,7 @@ test "whichever towns are damaged, and however, the others are shown in order an
     }
 
     damaged = "\{\"building\": {texts[0]}, \"album\": [{texts[1..].join(", ")}]}"
-    tab.store(:local, "frost-town", damaged)
+    put_save(tab, damaged)
     left_out = is_whole.count(it => not it).with_noun("saved town", "saved towns")
     title = if is_whole[0] { "Bubble 1" } else { "Six Sided Frost Town" }
     expect tab.texts(css("h1")) == [title] and tab.texts(css(".album strong")) == album
@@ -102,41 +101,41 @@ test "whichever towns are damaged, and however, the others are shown in order an
 
     tab.press_in("Melt {album.pop() else continue}", "enter")
     expect tab.texts(css("h1")) == [title] and tab.texts(css(".album strong")) == album
-    expect tab.stored(:local, "frost-town")?.count("seed") == is_whole.count(it => it) - 1
-    expect tab.stored(:local, "frost-town.unread") == damaged
+    expect saved_text(tab).count("seed") == is_whole.count(it => it) - 1
+    expect unread_text(tab) == damaged
   }
 }
 
 test "a tab that hasn't heard of a damaged save keeps its other towns too" {
   set_time_limit(120s)
-  tab = open_save(save_of(building: two_streets))
+  tab = open_page(save_of(building: two_streets))
   damaged = whole_save().replace(`"seed":14`, `"seed":-14`)
-  tab.store(:local, "frost-town", damaged, is_heard: false)
+  put_save(tab, damaged, is_heard: false)
   click_cell(tab, 0, -3)
   tab.reload()
   expect sprites(tab) == "41 sprites" and names_in_album(tab) == ["Sleethollow"]
-  expect tab.stored(:local, "frost-town.unread") == damaged
+  expect unread_text(tab) == damaged
 }
 
 test "the damaged text is still kept aside if there was no room at the first save" {
   set_time_limit(120s)
   damaged = whole_save().replace(`"seed":14`, `"seed":-14`)
-  tab = open_save(damaged)
+  tab = open_page(damaged)
   tab.set_storage_full(true)
   click_cell(tab, 0, -3)
   tab.set_storage_full(false)
   click_cell(tab, 0, -4)
   tab.reload()
   expect sprites(tab) == "53 sprites" and names_in_album(tab) == ["Sleethollow"]
-  expect tab.stored(:local, "frost-town.unread") == damaged
+  expect unread_text(tab) == damaged
 }
 
 test "damage that comes after this tab has saved is kept aside too" {
   set_time_limit(120s)
-  tab = open_save(whole_save())
+  tab = open_page(whole_save())
   click_cell(tab, 0, -3)
-  damaged = (tab.stored(:local, "frost-town") else "").replace(`"seed":14`, `"seed":-4`)
-  tab.store(:local, "frost-town", damaged, is_heard: false)
+  damaged = saved_text(tab).replace(`"seed":14`, `"seed":-4`)
+  put_save(tab, damaged, is_heard: false)
   click_cell(tab, 0, -4)
-  expect sprites(tab) == "53 sprites" and tab.stored(:local, "frost-town.unread") == damaged
+  expect sprites(tab) == "53 sprites" and unread_text(tab) == damaged
 }

@@ -1,8 +1,9 @@
 // That a finger only places or lifts when the page has asked it to tap again.
 import test_tabs { BrowserTab, css }
-import ./player { open_save, point_to, save_of, surface, tap, tiles_left }
+import ./player {
+  open_page, phone, point_to, put_save, save_of, saved_town, surface, tap, tiles_left,
+}
 import ./rules/hex { Cell }
-import ./rules/save
 import ./rules/towns { driftmere, lone_crystal, sleethollow }
 
 with test_tabs
@@ -33,7 +34,7 @@ fn go_through(tab: BrowserTab, interlude: Interlude, cell: Cell) {
     :mouse => point_to(tab, cell.q, cell.r)
     :arrows => for key in ["up", "down"] { tab.press_in(surface, key) }
     :help => for button in ["How to play", "Close"] { tab.click(button) }
-    :other_tab => tab.store(:local, "frost-town", both_towns())
+    :other_tab => put_save(tab, both_towns())
     :visit | :visit_and_back => {
       tab.click("Your snowflakes")
       tab.click(css(".album a"))
@@ -53,18 +54,14 @@ fn both_towns() -> Text { save_of(building: driftmere, album: [sleethollow]) }
 
 fn prompt(tab: BrowserTab) -> Text { tab.texts(css(".tap-again")).join("") }
 
-fn moves_made(tab: BrowserTab) -> Int {
-  save.read(tab.stored(:local, "frost-town") else "")?.building?.moves.size else panic("no town")
-}
-
 // In Driftmere, a tile can be placed at (1, -3), and lifted from (7, -7).
 test "whatever came since the last tap, a tap does just what the page was asking for" {
   set_time_limit(120s)
   (cell, is_for_lifting) = each((Cell { q: 1, r: -3 }, false), (Cell { q: 7, r: -7 }, true))
   second = each(Interlude.nothing, :lift_button, :mouse)
-  tab = open_save(both_towns(), is_phone: true)
+  tab = open_page(both_towns(), device: phone)
   for first in Interlude.all {
-    tab.store(:local, "frost-town", both_towns())
+    put_save(tab, both_towns())
     is_lifting = tab.attribute("Lift", "aria-pressed") == "true"
     if is_lifting != (is_for_lifting != (second == :lift_button)) { tab.press("4") }
     tap(tab, 0, 0)
@@ -77,14 +74,14 @@ test "whatever came since the last tap, a tap does just what the page was asking
       else => 0
     }
 
-    before = moves_made(tab)
+    before = saved_town(tab).moves.size
     tap(tab, cell.q, cell.r)
-    expect moves_made(tab) == before + change
+    expect saved_town(tab).moves.size == before + change
   }
 }
 
 test "a finger's first tap doesn't confirm what the mouse or the arrows aimed at" {
-  tab = open_save(save_of(building: lone_crystal), is_phone: true)
+  tab = open_page(save_of(building: lone_crystal), device: phone)
   if each(false, true) {
     point_to(tab, 0, -1)
   } else {

@@ -1,7 +1,7 @@
 import json
 import test_tabs { BrowserTab, becomes_true, css, role, wait }
 import ./player {
-  badge_at, bubble, build_spokes, choose, click_cell, color_of, is_street, new_tab, open_game,
+  badge_at, bare_bubble, bubble, build_spokes, choose, click_cell, color_of, is_street, open_page,
   sprites,
 }
 import ./rules/link
@@ -13,15 +13,9 @@ with test_tabs
 // This is five streets along the spokes of bubble 7, and then a spire on each tip.
 const short_town = "/?town=x7ycllslksljslislhslgtlfz"
 
-fn open_town(address: Str, is_moving: Bool = false) -> BrowserTab {
-  tab = new_tab(is_moving: is_moving)
-  tab.visit(address)
-  tab
-}
-
 test "finishing early asks first, and then shows the town's figures and flaws" {
   set_time_limit(120s)
-  tab = open_game()
+  tab = open_page(bare_bubble)
   expect tab.is_disabled("Finish")
   build_spokes(tab, 5)
   choose(tab, "Spire")
@@ -44,9 +38,7 @@ test "finishing early asks first, and then shows the town's figures and flaws" {
 }
 
 test "the last tile leaves nothing to place, and the town is finished without a question" {
-  tab = new_tab()
-  tab.store(:local, "frost-town", "\{\"building\": {json.encode(showcase)}}")
-  tab.visit("/")
+  tab = open_page("\{\"building\": {json.encode(showcase)}}")
   choose(tab, "Fern garden")
   click_cell(tab, 1, -6)
   expect tab.has_text(role(:status), "There's nothing left to place.")
@@ -58,7 +50,7 @@ test "the last tile leaves nothing to place, and the town is finished without a 
 }
 
 test "a finished town grows again, and can be paused or wound back" {
-  tab = open_town(short_town, is_moving: true)
+  tab = open_page(address: short_town, is_moving: true)
   expect tab.is_visible("Turn 1 of 7")
   wait(1s)
   tab.click("Pause")
@@ -73,7 +65,7 @@ test "a finished town grows again, and can be paused or wound back" {
 }
 
 test "a flaw's story picks it out on the bubble, and goes back to its turn" {
-  tab = open_town(short_town)
+  tab = open_page(address: short_town)
   tab.type("Turn", "6")
   wait(1s)
   expect is_street(tab, 0, -5) and is_street(tab, 0, 5)
@@ -90,7 +82,7 @@ fn figures_and_wishes(tab: BrowserTab) -> List<Text> {
 
 test "a finished town has its stars, and tells what came of each wish" {
   set_time_limit(120s)
-  tab = open_town("/?town={sleethollow}")
+  tab = open_page(address: "/?town={sleethollow}")
   expect figures_and_wishes(tab)
     == ["707 sprites", "1 star", "granted on turn 12", "lost on turn 8", "lost on turn 9"]
   expect tab.texts(css(".wishes strong")) == ["Bridge", "Blooming garden", "Gilded spire"]
@@ -102,7 +94,7 @@ test "a finished town has its stars, and tells what came of each wish" {
 
 test "the marks follow the timeline, and the stars and the list stay those of the whole town" {
   set_time_limit(120s)
-  tab = open_town("/?town={silverholt}")
+  tab = open_page(address: "/?town={silverholt}")
   for (turn, spire) in [("27", "full star"), ("10", "hollow star"), ("11", "full star")] {
     tab.type("Turn", turn)
     expect [badge_at(tab, 0, -6), badge_at(tab, 7, -7), badge_at(tab, 0, 8)]
@@ -113,14 +105,14 @@ test "the marks follow the timeline, and the stars and the list stay those of th
 }
 
 test "each of Rimecombe's flaws has a heading of its own" {
-  headings = open_town("/?town={rimecombe}").texts(css(".story strong"))
+  headings = open_page(address: "/?town={rimecombe}").texts(css(".story strong"))
   expect headings.size == 15 and Set.of(headings).size == 15
   expect headings.count(heading => heading.starts_with("Northwest, 5 steps out")) == 3
 }
 
 test "a friend's link leaves the town that's being built alone" {
   set_time_limit(120s)
-  tab = open_game()
+  tab = open_page(bare_bubble)
   build_spokes(tab, 1)
   tab.visit("/?town={link.code_for(showcase)}")
   tab.press("ctrl+z")
@@ -135,14 +127,14 @@ test "a friend's link leaves the town that's being built alone" {
 }
 
 test "a broken link says so, until a bubble is blown" {
-  tab = open_town("/?town=7-cllsl")
+  tab = open_page(address: "/?town=7-cllsl")
   expect tab.has_text(role(:alert), "couldn't be read")
   tab.click("Blow a bubble")
   expect tab.count(css(".alert")) == 0 and sprites(tab) == "0 sprites"
 }
 
 test "a link can hold a town of just the first crystal" {
-  tab = open_town("/?town={lone_crystal}", is_moving: true)
+  tab = open_page(address: "/?town={lone_crystal}", is_moving: true)
   wait(1s)
   expect tab.texts(css(".summary")) == ["A camp of 1 sprite on bubble 7, and 100% perfect"]
   expect tab.is_visible("Turn 1 of 1") and tab.is_visible("No flaws")
@@ -150,7 +142,7 @@ test "a link can hold a town of just the first crystal" {
 
 test "the picture and the link are of the whole town, even while it's wound back" {
   set_time_limit(120s)
-  tab = open_town(short_town)
+  tab = open_page(address: short_town)
   name = tab.texts(css("h1"))[0]
   tab.click("Save a picture")
   expect becomes_true(10s, () => tab.downloads().size == 1)

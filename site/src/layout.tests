@@ -1,7 +1,9 @@
 // That the page's words have room, and that a phone shows what's needed to play.
 import random
 import test_tabs { BrowserTab, css, wait }
-import ./player { bubble, choose, new_tab, open_save, point_to, save_of, sprites, tap }
+import ./player {
+  Device, bubble, choose, desktop, open_page, phone, point_to, put_save, save_of, sprites, tap,
+}
 import ./rules/hex { Coordinate }
 import ./rules/towns {
   driftmere, five_streets, nine_streets, one_street, sleethollow, waiting_bridge,
@@ -10,14 +12,14 @@ import ./rules/towns {
 with test_tabs
 
 test "the warning about a town that will be lost is clear of its question" {
-  tab = open_save(save_of(building: one_street))
+  tab = open_page(save_of(building: one_street))
   tab.click("Pop the bubble")
   expect not tab.bounding_box(css("dialog h2")).overlaps(tab.bounding_box(css("dialog p")))
 }
 
 test "no two parts of a dialog overlap" {
   set_time_limit(120s)
-  tab = open_save(save_of(building: one_street), is_phone: each(false, true))
+  tab = open_page(save_of(building: one_street), device: each(desktop, phone))
   for opener in ["Pop the bubble", "Finish", "How to play", "Your snowflakes"] {
     tab.click(opener)
     boxes = tab.bounding_boxes(css("dialog :is(h2, h3, button, p:not(li p), li)"))
@@ -28,7 +30,7 @@ test "no two parts of a dialog overlap" {
 }
 
 test "a long reason in the forecast fits a narrow phone" {
-  tab = open_save(save_of(building: "7-cllflk"))
+  tab = open_page(save_of(building: "7-cllflk"))
   tab.resize(320, 700)
   choose(tab, "Spire")
   point_to(tab, 0, -2)
@@ -46,7 +48,7 @@ const busy_town = "111-cllsmlfnlskjtnmfjpfiosjismjsqisomsgpshlsrifqmffnskstih"
 
 test "every screen fits a phone" {
   set_time_limit(120s)
-  tab = open_save(save_of(album: [busy_town]))
+  tab = open_page(save_of(album: [busy_town]))
   tab.resize(each(320, 360), 700)
   expect_to_fit(tab)
   for opener in ["How to play", "Your snowflakes"] {
@@ -56,7 +58,7 @@ test "every screen fits a phone" {
     wait(1s)
   }
 
-  tab.store(:local, "frost-town", save_of(building: busy_town))
+  put_save(tab, save_of(building: busy_town))
   choose(tab, "Spire")
   point_to(tab, -4, 5)
   expect tab.has_text(css(".fate"), "is gilded and knits")
@@ -82,7 +84,7 @@ fn expect_to_be_playable(tab: BrowserTab, width: Int, height: Int, lines: Str = 
 }
 
 test "an upright phone shows why a copy would fail, with no scrolling" {
-  tab = open_save(save_of(building: five_streets), is_phone: true)
+  tab = open_page(save_of(building: five_streets), device: phone)
   tap(tab, 0, -6)
   expect sprites(tab) == "65 sprites" and tab.is_visible("5 of 6 would take")
   expect tab.texts(css(".fate"))
@@ -92,7 +94,7 @@ test "an upright phone shows why a copy would fail, with no scrolling" {
 }
 
 test "a sideways phone has a bubble that a finger can aim at" {
-  tab = open_save(save_of(building: five_streets), is_phone: true)
+  tab = open_page(save_of(building: five_streets), device: phone)
   tab.resize(667, 375)
 
   // The bubble fills 96% of its canvas.
@@ -112,10 +114,10 @@ const wordy_turns: List<(Str, Str, Coordinate, Coordinate)> = [
 test "on any phone, all that's needed to play shows at once, and aiming moves nothing" {
   set_time_limit(120s)
   (width, height) = each((360, 740), (320, 700), (390, 844), (667, 375), (640, 360), (844, 390))
-  tab = open_save(save_of(), is_phone: true)
+  tab = open_page(save_of(), device: phone)
   tab.resize(width, height)
   for (code, tile_key, q, r) in wordy_turns {
-    tab.store(:local, "frost-town", save_of(building: code))
+    put_save(tab, save_of(building: code))
     tab.press(tile_key)
     fixed = css("#bubble, main button")
     before = tab.bounding_boxes(fixed)
@@ -136,7 +138,7 @@ test "a phone shows two wishes and six fates at once, and the report is no lower
   // The report's end was measured on the page as it was before there were wishes.
   (width, height, report_end) =
     each((360, 740, 731.2), (667, 375, 360.8), (320, 700, 691.2), (640, 360, 360.8))
-  tab = open_save(save_of(building: nine_streets), is_phone: true)
+  tab = open_page(save_of(building: nine_streets), device: phone)
   tab.resize(width, height)
   tap(tab, -1, -5)
   expect tab.texts(css(".omen")) == ["Grants the bridge, loses the spire"]
@@ -147,7 +149,7 @@ test "a phone shows two wishes and six fates at once, and the report is no lower
 }
 
 test "on a wide screen too, a forecast of wishes moves nothing" {
-  tab = open_save(save_of(building: nine_streets))
+  tab = open_page(save_of(building: nine_streets))
   before = tab.bounding_boxes(css("#bubble, main button, .legend"))
   point_to(tab, -1, -5)
   expect tab.is_visible("Grants the bridge, loses the spire")
@@ -157,11 +159,11 @@ test "on a wide screen too, a forecast of wishes moves nothing" {
 test "a town to beat takes no room from a move on a phone, and its verdict leaves the timeline" {
   set_time_limit(120s)
   (width, height) = each((360, 740), (320, 700), (667, 375))
-  tab = open_save(save_of(building: five_streets), is_phone: true)
+  tab = open_page(save_of(building: five_streets), device: phone)
   tab.resize(width, height)
   fixed = css("#bubble, main button, .outlook, .report")
   before = tab.bounding_boxes(fixed)
-  tab.store(:local, "frost-town", save_of(building: five_streets, album: [sleethollow]))
+  put_save(tab, save_of(building: five_streets, album: [sleethollow]))
   expect tab.is_visible(css(".to-beat")) and tab.bounding_boxes(fixed) == before
   expect_to_fit(tab)
   tab.click("Finish")
@@ -175,7 +177,7 @@ test "a notice leaves room to play on an upright phone" {
   set_time_limit(120s)
   (seed, address) = each(("-14", "/"), ("14", "/?town=x7"))
   saved = save_of(building: five_streets, album: ["14-cll"]).replace("14", seed)
-  tab = open_save(saved, address: address, is_phone: true)
+  tab = open_page(saved, address: address, device: phone)
   tap(tab, 0, -6)
   expect is_on_screen(tab, css(".alert"), 360, 740)
   expect_to_be_playable(tab, 360, 740)
@@ -187,7 +189,7 @@ test "on a phone, one tap shows what a lift would do, with no scrolling, and a s
   // The bubble and the report's end were measured on the page as it was before there was Lift.
   (width, height, bubble_width, report_end) =
     each((360, 740, 360.0, 731.2), (667, 375, 339.0, 360.8), (320, 700, 320.0, 691.2))
-  tab = open_save(save_of(building: driftmere), is_phone: true)
+  tab = open_page(save_of(building: driftmere), device: phone)
   tab.resize(width, height)
   tab.tap("Lift")
   tap(tab, 7, -7)
@@ -207,7 +209,7 @@ test "on a phone, one tap shows what a lift would do, with no scrolling, and a s
 test "with no tiles left, turning Lift on and aiming it moves nothing" {
   set_time_limit(120s)
   (width, height) = each((320, 700), (640, 360), (1366, 820))
-  tab = open_save(save_of(building: sleethollow))
+  tab = open_page(save_of(building: sleethollow))
   tab.resize(width, height)
   fixed = css("#bubble, main button, .outlook, .report")
   before = tab.bounding_boxes(fixed)
@@ -229,18 +231,10 @@ const short_phones: List<(Int, Int, F64)> = [
   (568, 320, 210.0),
 ]
 
-fn open_phone(width: Int, height: Int, save: Str, address: Str = "/") -> BrowserTab {
-  tab = new_tab(is_phone: true)
-  tab.resize(width, height)
-  tab.store(:local, "frost-town", save)
-  tab.visit(address)
-  tab
-}
-
 test "a short phone shows the whole forecast, down to the wish that would be lost" {
   set_time_limit(120s)
   (width, height, least_bubble) = each(short_phones)
-  tab = open_phone(width, height, save_of(building: five_streets))
+  tab = open_page(save_of(building: five_streets), device: Device { ..phone, width, height })
   choose(tab, "Fern garden")
   tap(tab, 0, -6)
   expect sprites(tab) == "65 sprites" and tab.is_visible("5 of 6 would take")
@@ -250,13 +244,13 @@ test "a short phone shows the whole forecast, down to the wish that would be los
   tap(tab, 0, -6)
   expect sprites(tab) == "99 sprites"
 
-  tab.store(:local, "frost-town", save_of(building: nine_streets))
+  put_save(tab, save_of(building: nine_streets))
   choose(tab, "Street")
   tap(tab, -1, -5)
   expect tab.count(css(".fate")) == 6 and tab.is_visible("Grants the bridge, loses the spire")
   expect_to_be_playable(tab, width, height, lines: css(".fate, .omen"))
 
-  tab.store(:local, "frost-town", save_of(building: driftmere))
+  put_save(tab, save_of(building: driftmere))
   tab.tap("Lift")
   tap(tab, 7, -7)
   expect tab.is_visible("−20 sprites, −1 star") and tab.is_visible("Reopens the garden")
@@ -335,7 +329,7 @@ test "every phone shows every forecast whole, with as large a bubble as that all
   set_time_limit(120s)
   number = each(0..wordiest_turns.size)
   (code, key, q, r) = wordiest_turns[number]
-  tab = open_phone(360, 740, save_of(building: code))
+  tab = open_page(save_of(building: code), device: phone)
   tab.press(key)
   for (width, height) in phones(number) {
     tab.resize(width, height)
@@ -348,7 +342,7 @@ test "on every phone, notices take their room from the bubble, and not from the 
   set_time_limit(120s)
   (seed, address) = each(("-14", "/"), ("14", "/?town=x7"), ("-14", "/?town=x7"))
   saved = save_of(building: nine_streets, album: ["14-cll"]).replace("14", seed)
-  tab = open_phone(360, 740, saved, address: address)
+  tab = open_page(saved, address: address, device: phone)
   for (width, height) in phones(seed.size + address.size) + [(740, 360), (667, 375)] {
     tab.resize(width, height)
     expect_room_to_aim(tab, width, height, -1, -5)
@@ -358,7 +352,7 @@ test "on every phone, notices take their room from the bubble, and not from the 
 
 // The first two are the shortest of their widths that had room before the bubble could shrink.
 test "a phone that has room for all of it keeps its bubble" {
-  tab = open_save(save_of(building: nine_streets), is_phone: true)
+  tab = open_page(save_of(building: nine_streets), device: phone)
   for (width, height, bubble_width) in [
     (360, 683, 360.0),
     (320, 643, 320.0),

@@ -2,11 +2,10 @@
 import test_tabs { BrowserTab, TestColor, css, role, wait }
 import ./art/lens { Point }
 import ./player {
-  build_spokes, click_cell, color_near, color_of, new_tab, open_game, open_save, point_to, save_of,
-  sprites, stars, surface, tap, tiles_left,
+  bare_bubble, build_spokes, click_cell, color_near, color_of, open_page, phone, point_to, put_save,
+  save_of, saved_town, sprites, stars, surface, tap, tiles_left,
 }
 import ./rules/hex { Cell, Coordinate }
-import ./rules/save
 import ./rules/towns {
   braced_bridge, driftmere, five_streets, one_street, record_of, sleethollow, two_streets,
   waiting_bridge, wilted_garden,
@@ -32,10 +31,6 @@ fn lift(tab: BrowserTab, q: Coordinate, r: Coordinate) {
   click_cell(tab, q, r)
 }
 
-fn is_saved(tab: BrowserTab, code: Str) -> Bool {
-  save.read(tab.stored(:local, "frost-town") else "")?.building == record_of(code)
-}
-
 fn finish(tab: BrowserTab) {
   tab.click("Finish")
   tab.click("Finish now")
@@ -46,7 +41,7 @@ const filled_gaps = "7-cllslksljslislhslgslfsmftlefse"
 
 test "a lifted garden is in hand, and the town is told as if it had never been placed" {
   set_time_limit(120s)
-  tab = open_save(save_of(building: wilted_garden))
+  tab = open_page(save_of(building: wilted_garden))
   expect sprites(tab) == "89 sprites" and tiles_left(tab) == ["10 left", "4 left", "6 left"]
   tab.click("Lift")
   point_to(tab, 1, 2)
@@ -64,7 +59,7 @@ test "a lifted garden is in hand, and the town is told as if it had never been p
 
 test "a lift that's refused says why, and changes nothing" {
   set_time_limit(120s)
-  tab = open_save(save_of(building: wilted_garden))
+  tab = open_page(save_of(building: wilted_garden))
   tab.click("Lift")
   expect forecast(tab)[0].ends_with("to see what lifting it would do.")
   refusals: List<(Coordinate, Coordinate, Str, Str)> = [
@@ -76,7 +71,9 @@ test "a lift that's refused says why, and changes nothing" {
   for (q, r, headline, reason) in refusals {
     click_cell(tab, q, r)
     expect forecast(tab)[0] == headline and forecast(tab)[1].starts_with(reason)
-    expect sprites(tab) == "89 sprites" and is_saved(tab, wilted_garden) and held(tab) == ["Lift"]
+    expect sprites(tab) == "89 sprites"
+      and saved_town(tab) == record_of(wilted_garden)
+      and held(tab) == ["Lift"]
   }
 
   tab.press("1")
@@ -85,7 +82,7 @@ test "a lift that's refused says why, and changes nothing" {
 
 test "the forecast tells of other tiles that would thaw or freeze, and it comes true" {
   set_time_limit(120s)
-  tab = open_save(save_of(building: braced_bridge))
+  tab = open_page(save_of(building: braced_bridge))
   tab.press("4")
   point_to(tab, 1, -6)
   expect forecast(tab) == [
@@ -95,7 +92,7 @@ test "the forecast tells of other tiles that would thaw or freeze, and it comes 
   click_cell(tab, 1, -6)
   expect figures(tab) == "79 sprites, 0 stars" and states(tab) == ["open", "open", "open"]
 
-  tab.store(:local, "frost-town", save_of(building: filled_gaps))
+  put_save(tab, save_of(building: filled_gaps))
   expect figures(tab) == "149 sprites, 2 stars"
   tab.press("4")
   point_to(tab, 0, -7)
@@ -111,7 +108,7 @@ test "the forecast tells of other tiles that would thaw or freeze, and it comes 
 
 // The garden at (0, -6) lost the bridge, and then a street filled the gaps where it had failed.
 test "a wish that the lifted tile lost can be granted by the tile that takes its cell" {
-  tab = open_save(save_of(building: "7-cllslksljslislhslgflfsmfslf"))
+  tab = open_page(save_of(building: "7-cllslksljslislhslgflfsmfslf"))
   expect states(tab)[0] == "lost"
   tab.press("4")
   point_to(tab, 0, -6)
@@ -122,7 +119,7 @@ test "a wish that the lifted tile lost can be granted by the tile that takes its
 
 test "Lift goes off when it's pressed again, when a tile comes to hand, and with its town" {
   set_time_limit(120s)
-  tab = open_game()
+  tab = open_page(bare_bubble)
   tab.press("4")
   expect tab.is_disabled("Lift")
   build_spokes(tab, 3)
@@ -138,22 +135,22 @@ test "Lift goes off when it's pressed again, when a tile comes to hand, and with
     tab.press("4")
     tab.click(button)
     tab.click(answer)
-    tab.store(:local, "frost-town", save_of(building: wilted_garden))
+    put_save(tab, save_of(building: wilted_garden))
     if button == "Finish" { tab.click("Back to my town") }
     expect held(tab) == ["Street"]
   }
 }
 
 test "Lift doesn't carry over to a town that another tab begins" {
-  tab = open_save(save_of(building: wilted_garden))
+  tab = open_page(save_of(building: wilted_garden))
   tab.press("4")
-  tab.store(:local, "frost-town", `{"building": {"seed": 8}}`)
+  put_save(tab, `{"building": {"seed": 8}}`)
   click_cell(tab, 0, 0)
   expect held(tab) == ["Street"]
 }
 
 test "holding 4 down turns Lift on once" {
-  tab = open_save(save_of(building: wilted_garden))
+  tab = open_page(save_of(building: wilted_garden))
   tab.key_down("4")
   tab.key_repeat("4")
   expect held(tab) == ["Lift"]
@@ -161,7 +158,7 @@ test "holding 4 down turns Lift on once" {
 
 test "lifting reopens a lost wish, and a placement ends the chance to put the lift back" {
   set_time_limit(120s)
-  tab = open_save(save_of(building: "7-cllslksljslislhslgflfsmi"))
+  tab = open_page(save_of(building: "7-cllslksljslislhslgflfsmi"))
   expect sprites(tab) == "105 sprites" and states(tab) == ["lost", "open", "open"]
   lift(tab, 0, -6)
   expect sprites(tab) == "71 sprites" and states(tab) == ["open", "open", "open"]
@@ -175,7 +172,7 @@ test "lifting reopens a lost wish, and a placement ends the chance to put the li
 
 test "Undo puts back two lifts, each on its old turn, and gives nothing to redo" {
   set_time_limit(120s)
-  tab = open_save(save_of(building: driftmere))
+  tab = open_page(save_of(building: driftmere))
   expect figures(tab) == "180 sprites, 3 stars"
   point_to(tab, 7, -7)
   tab.press("4")
@@ -197,7 +194,7 @@ test "Undo puts back two lifts, each on its old turn, and gives nothing to redo"
 
 test "a lift ends what could be redone, but one that's refused doesn't" {
   set_time_limit(120s)
-  tab = open_save(save_of(building: driftmere))
+  tab = open_page(save_of(building: driftmere))
   tab.click("Undo")
   lift(tab, 0, -1)
   expect sprites(tab) == "131 sprites" and not tab.is_disabled("Redo")
@@ -208,14 +205,13 @@ test "a lift ends what could be redone, but one that's refused doesn't" {
   click_cell(tab, 0, -10)
   lift(tab, 0, 0)
   tab.click("Undo")
-  expect is_saved(tab, driftmere.replace("tld", "")) and tab.is_disabled("Redo")
+  expect saved_town(tab) == record_of(driftmere.replace("tld", "")) and tab.is_disabled("Redo")
 }
 
 test "a second tab and a reload show the town after a lift, and then Undo takes the latest tile" {
   set_time_limit(120s)
-  tab = open_save(save_of(building: driftmere))
-  second = new_tab()
-  second.visit("/")
+  tab = open_page(save_of(building: driftmere))
+  second = open_page()
   lift(tab, 7, -7)
   wait(1s)
   expect figures(second) == "160 sprites, 2 stars"
@@ -228,39 +224,38 @@ test "a second tab and a reload show the town after a lift, and then Undo takes 
 test "a lift can be put back after another tab changes the album, but not the town" {
   set_time_limit(120s)
   is_heard = each(true, false)
-  tab = open_save(save_of(building: wilted_garden))
+  tab = open_page(save_of(building: wilted_garden))
   lift(tab, 1, 2)
   changed = save_of(building: five_streets, album: ["8-cll"])
-  tab.store(:local, "frost-town", changed, is_heard: is_heard)
+  put_save(tab, changed, is_heard: is_heard)
   tab.click("Undo")
-  expect is_saved(tab, wilted_garden)
+  expect saved_town(tab) == record_of(wilted_garden)
 
   // A tab that hasn't heard only catches up.
   lift(tab, 1, 2)
-  tab.store(:local, "frost-town", save_of(building: waiting_bridge), is_heard: is_heard)
+  put_save(tab, save_of(building: waiting_bridge), is_heard: is_heard)
   tab.click("Undo")
   expect sprites(tab) == if is_heard { "65 sprites" } else { "79 sprites" }
   expect report(tab).starts_with(if is_heard { "6 streets took." } else { "5 streets took." })
 }
 
 test "nothing is lifted from a town that the player hasn't seen" {
-  tab = open_save(save_of(building: wilted_garden))
-  tab.store(:local, "frost-town", save_of(building: driftmere), is_heard: false)
+  tab = open_page(save_of(building: wilted_garden))
+  put_save(tab, save_of(building: driftmere), is_heard: false)
   lift(tab, 1, 2)
   expect tab.is_visible("Your town has changed in another tab, so nothing was lifted.")
-  expect sprites(tab) == "180 sprites" and is_saved(tab, driftmere)
+  expect sprites(tab) == "180 sprites" and saved_town(tab) == record_of(driftmere)
 }
 
 test "a tile can be lifted when none is left, and the finished town's link opens the same town" {
   set_time_limit(120s)
-  tab = open_save(save_of(building: sleethollow))
+  tab = open_page(save_of(building: sleethollow))
   expect tiles_left(tab) == ["0 left", "0 left", "0 left"]
   lift(tab, 9, 1)
   expect sprites(tab) == "631 sprites" and tiles_left(tab) == ["0 left", "1 left", "0 left"]
   expect held(tab) == ["Spire"]
   finish(tab)
-  friend = new_tab()
-  friend.visit(tab.address())
+  friend = open_page(address: tab.address())
   for page in [tab, friend] {
     expect page.texts(css(".summary strong")) == ["631 sprites", "96% perfect"]
     expect stars(page) == "1 star" and page.is_visible("Turn 26 of 26")
@@ -270,7 +265,7 @@ test "a tile can be lifted when none is left, and the finished town's link opens
 }
 
 test "a double click lifts a tile, and doesn't place it again" {
-  tab = open_save(save_of(building: wilted_garden))
+  tab = open_page(save_of(building: wilted_garden))
   tab.press("4")
   point_to(tab, 1, 2)
   tab.double_click(surface)
@@ -279,7 +274,7 @@ test "a double click lifts a tile, and doesn't place it again" {
 
 test "a finger's first tap never lifts or places, even where it had aimed before" {
   set_time_limit(120s)
-  tab = open_save(save_of(building: two_streets), is_phone: true)
+  tab = open_page(save_of(building: two_streets), device: phone)
   for _ in 0..2 { tap(tab, 0, -3) }
   tab.tap("Lift")
   tap(tab, 0, -3)
@@ -293,10 +288,10 @@ test "a finger's first tap never lifts or places, even where it had aimed before
 }
 
 test "the keyboard aims and lifts" {
-  tab = open_save(save_of(building: "7-cllslkflj"))
+  tab = open_page(save_of(building: "7-cllslkflj"))
   tab.press_in(surface, "up")
   for keys in ["up", "up", "4", "enter"] { tab.press(keys) }
-  expect is_saved(tab, one_street)
+  expect saved_town(tab) == record_of(one_street)
 }
 
 // A copy that would go has an arrow through its middle.
@@ -308,7 +303,7 @@ fn arrows_around(tab: BrowserTab, q: Coordinate, r: Coordinate) -> List<Bool> {
 
 test "the bubble marks just the copies that would go, and their shards go with them" {
   set_time_limit(120s)
-  tab = open_save(save_of(building: filled_gaps))
+  tab = open_page(save_of(building: filled_gaps))
   tab.press("4")
   point_to(tab, 0, -7)
   expect arrows_around(tab, 0, -7) == [true, false, true, true, true, true]
@@ -317,7 +312,7 @@ test "the bubble marks just the copies that would go, and their shards go with t
   point_to(tab, 0, -2)
   expect not arrows_around(tab, 0, -2).has(true)
 
-  tab.store(:local, "frost-town", save_of(building: wilted_garden))
+  put_save(tab, save_of(building: wilted_garden))
   wait(500ms)
   shards = color_near(tab, -1, -2, Point { x: 8.0, y: 2.0 })
   point_to(tab, 1, 2)
@@ -330,7 +325,7 @@ test "the bubble marks just the copies that would go, and their shards go with t
 
 test "putting back an earlier tile doesn't celebrate the latest one's wish again" {
   set_time_limit(120s)
-  tab = open_save(save_of(building: "7-cllslksljslifkjslhslgslfsmf"))
+  tab = open_page(save_of(building: "7-cllslksljslifkjslhslgslfsmf"))
   tab.set_reduced_motion(false)
   lift(tab, 1, 2)
   wait(1s)
@@ -342,7 +337,7 @@ test "putting back an earlier tile doesn't celebrate the latest one's wish again
 }
 
 test "the help explains Lift, and gives its key" {
-  tab = open_game()
+  tab = open_page(bare_bubble)
   tab.click("How to play")
   expect tab.has_text(role(:dialog), "Lift takes back an earlier tile.")
   expect tab.has_text(css("dialog dl"), "Turn Lift on or off")

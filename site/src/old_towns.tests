@@ -5,7 +5,7 @@ import codec
 import sha256
 import test_tabs { css }
 import ./names
-import ./player { new_tab, sprites, tiles_left }
+import ./player { open_page, sprites, tiles_left }
 import ./rules/census { Attraction }
 import ./rules/film { Ground, Seed }
 import ./rules/flaws
@@ -117,8 +117,7 @@ test "old links open the same towns" {
 // The tests above run as native code. These run the JavaScript that a player gets.
 test "an old link shows the same figures on the page" with test_tabs {
   set_time_limit(120s)
-  tab = new_tab()
-  tab.visit("/?town={driftbridge}")
+  tab = open_page(address: "/?town={driftbridge}")
   expect tab.texts(css("h1")) == ["Driftbridge"]
   expect tab.texts(css(".summary"))
     == ["A hamlet of 244 sprites on bubble 2397735, and 100% perfect"]
@@ -138,9 +137,7 @@ const old_save = """
 
 test "an old save still has its town and its album" with test_tabs {
   set_time_limit(120s)
-  tab = new_tab()
-  tab.store(:local, "frost-town", old_save)
-  tab.visit("/")
+  tab = open_page(old_save)
   expect sprites(tab) == "29 sprites" and tiles_left(tab) == ["14 left", "3 left", "7 left"]
 
   // Dust and gold spoil two gardens. The other four house 6 each, and rose adds 4 to two of them.

@@ -4,29 +4,47 @@ import test_tabs { BrowserTab, TestColor, css, open_blank_tab, wait }
 import ./art/charms
 import ./art/lens { Point }
 import ./rules/hex { Cell, Coordinate }
+import ./rules/record { Record }
+import ./rules/save
 import ./rules/towns { record_of }
 
 pub const bubble = css("#bubble")
 
 pub const surface = css(".surface")
 
+// This is spelt out here, and not taken from the page, since people's towns are under it.
+const save_key = "frost-town"
+
+pub data Device { width: Int, height: Int, pixel_ratio: F64 = 1.0, is_touch: Bool = false }
+
+pub const desktop = Device { width: 1366, height: 820 }
+pub const phone = Device { width: 360, height: 740, is_touch: true }
+
 // The picture stands still unless it `is_moving`, so that its colors can be read.
-pub fn new_tab(is_phone: Bool = false, is_moving: Bool = false) -> BrowserTab {
+pub fn new_tab(device: Device = desktop, is_moving: Bool = false) -> BrowserTab {
   tab = open_blank_tab()
   tab.set_frame_rate(4)
   tab.set_reduced_motion(not is_moving)
-  if is_phone { tab.add_touch_screen() }
-  if is_phone { tab.resize(360, 740) } else { tab.resize(1366, 820) }
+  if device.is_touch { tab.add_touch_screen() }
+  tab.resize(device.width, device.height, pixel_ratio: device.pixel_ratio)
   tab
 }
 
-// Opens bubble 7. Its spokes cross thin film at (0, -6), and dust at (2, 0), (6, 0) and (0, -9).
-pub fn open_game(is_phone: Bool = false) -> BrowserTab {
-  tab = new_tab(is_phone: is_phone)
-  tab.store(:local, "frost-town", `{"building": {"seed": 7}}`)
-  tab.visit("/")
+// With no `saved` text, the tab finds whatever the test's other tabs have saved.
+pub fn open_page(
+  saved: Str? = none,
+  address: Str = "/",
+  device: Device = desktop,
+  is_moving: Bool = false,
+) -> BrowserTab {
+  tab = new_tab(device: device, is_moving: is_moving)
+  if saved is some(text) { put_save(tab, text) }
+  tab.visit(address)
   tab
 }
+
+// Bubble 7's spokes cross thin film at (0, -6), and dust at (2, 0), (6, 0) and (0, -9).
+pub const bare_bubble = `{"building": {"seed": 7}}`
 
 // What the page saves for these towns, which are given as the codes of their links.
 pub fn save_of(building: Str? = none, album: [Text] = []) -> Text {
@@ -34,12 +52,22 @@ pub fn save_of(building: Str? = none, album: [Text] = []) -> Text {
   "\{\"building\": {town}, \"album\": {json.encode(album.map(code => record_of(code)))}}"
 }
 
-pub fn open_save(save: Str, address: Str = "/", is_phone: Bool = false) -> BrowserTab {
-  tab = new_tab(is_phone: is_phone)
-  tab.store(:local, "frost-town", save)
-  tab.visit(address)
-  tab
+// Writes the save as another tab would. A tab that's frozen doesn't hear of that.
+pub fn put_save(tab: BrowserTab, text: Str, is_heard: Bool = true) {
+  tab.store(:local, save_key, text, is_heard: is_heard)
 }
+
+pub fn saved_text(tab: BrowserTab) -> Text {
+  tab.stored(:local, save_key) else panic("nothing is saved")
+}
+
+// The town in progress, as it's saved.
+pub fn saved_town(tab: BrowserTab) -> Record {
+  save.read(saved_text(tab))?.building else panic("no town is saved")
+}
+
+// The damaged save that the page has kept aside.
+pub fn unread_text(tab: BrowserTab) -> Text? { tab.stored(:local, "{save_key}.unread") }
 
 // Where a cell is on the canvas, in the screen's pixels.
 pub fn spot_of(tab: BrowserTab, q: Coordinate, r: Coordinate) -> (F64, F64) {

@@ -2,17 +2,16 @@
 import random
 import test_tabs { BrowserTab, css, role, wait }
 import ./player {
-  build_spokes, choose, click_cell, new_tab, open_game, open_save, point_to, save_of, sprites,
-  tiles_left,
+  bare_bubble, build_spokes, choose, click_cell, open_page, point_to, put_save, save_of, saved_town,
+  sprites, tiles_left,
 }
-import ./rules/save
 import ./rules/towns { driftbridge, lone_crystal, one_street, record_of, two_streets }
 
 with test_tabs
 
 test "a town that's wiped out by holding Ctrl+Z comes back the same" {
   set_time_limit(120s)
-  tab = open_save(save_of(building: driftbridge))
+  tab = open_page(save_of(building: driftbridge))
   for _ in 0..15 { tab.press("ctrl+z") }
   expect sprites(tab) == "0 sprites"
   for _ in 0..15 { tab.press("ctrl+shift+z") }
@@ -28,7 +27,7 @@ fn click_times(tab: BrowserTab, button: Str, times: Int) {
 
 test "Redo outlasts a refused placement, but not one that's accepted" {
   set_time_limit(120s)
-  tab = open_game()
+  tab = open_page(bare_bubble)
   build_spokes(tab, 7)
   expect sprites(tab) == "89 sprites" and tiles_left(tab)[0] == "8 left" and tab.is_disabled("Redo")
   click_times(tab, "Undo", 8)
@@ -53,16 +52,15 @@ test "Redo outlasts a refused placement, but not one that's accepted" {
 test "Redo changes nothing once another tab has built, even if this one hasn't heard" {
   set_time_limit(120s)
   is_heard = each(true, false)
-  tab = open_save(save_of(building: two_streets))
+  tab = open_page(save_of(building: two_streets))
   tab.click("Undo")
   expect sprites(tab) == "13 sprites"
   if is_heard {
-    second = new_tab()
-    second.visit("/")
+    second = open_page()
     choose(second, "Fern garden")
     click_cell(second, 0, -2)
   } else {
-    tab.store(:local, "frost-town", save_of(building: "7-cllslkflj"), is_heard: false)
+    put_save(tab, save_of(building: "7-cllslkflj"), is_heard: false)
   }
 
   wait(1s)
@@ -74,7 +72,7 @@ test "Redo changes nothing once another tab has built, even if this one hasn't h
 }
 
 test "the help tells of Redo" {
-  tab = open_game()
+  tab = open_page(bare_bubble)
   tab.click("How to play")
   expect tab.has_text(role(:dialog), "Redo puts back")
   expect tab.has_text(css("dialog dl"), "Redo") and tab.has_text(css("dialog dl"), "Shift")
@@ -87,7 +85,7 @@ test "through any mix of steps, Redo puts back just what Undo took from this tow
   set_time_limit(180s)
   var rng = random.new(each(0..2))
   var code = "7-cllslktmjsljfmi", undone = ""
-  tab = open_save(save_of(building: code))
+  tab = open_page(save_of(building: code))
   var steps =
     Step.all.flat_map(step => List.filled(if step is :undo | :redo { 12 } else { 2 }, step))
   rng.shuffle(edit steps)
@@ -117,24 +115,23 @@ test "through any mix of steps, Redo puts back just what Undo took from this tow
       }
       :album_changes => {
         changed = save_of(building: code, album: ["{i}-cll"])
-        tab.store(:local, "frost-town", changed, is_heard: rng.below(2) == 0)
+        put_save(tab, changed, is_heard: rng.below(2) == 0)
       }
       :town_changes => {
         code = if code == "7-cllslkfmjslj" { "7-cllslkslj" } else { "7-cllslkfmjslj" }
         undone = ""
-        tab.store(:local, "frost-town", save_of(building: code))
+        put_save(tab, save_of(building: code))
       }
     }
 
-    expect save.read(tab.stored(:local, "frost-town") else "")?.building == record_of(code)
+    expect saved_town(tab) == record_of(code)
     expect tab.is_disabled("Redo") == undone.is_empty()
   }
 }
 
 test "Redo doesn't carry over to the next town, even if that looks the same" {
   set_time_limit(120s)
-  bare = `{"building": {"seed": 7}}`
-  tab = open_save(save_of(building: lone_crystal, album: [lone_crystal]))
+  tab = open_page(save_of(building: lone_crystal, album: [lone_crystal]))
   tab.click("Undo")
   tab.click("Your snowflakes")
   tab.click(css(".album a"))
@@ -144,30 +141,30 @@ test "Redo doesn't carry over to the next town, even if that looks the same" {
   click_cell(tab, 0, 0)
   tab.click("Undo")
   tab.click("Pop the bubble")
-  tab.store(:local, "frost-town", bare)
+  put_save(tab, bare_bubble)
   expect tab.is_disabled("Redo")
 
   build_spokes(tab, 2)
   tab.click("Undo")
   tab.click("Finish")
   tab.click("Finish now")
-  tab.store(:local, "frost-town", save_of(building: one_street))
+  put_save(tab, save_of(building: one_street))
   tab.click("Back to my town")
   expect tab.is_disabled("Redo")
 
   // Another tab places a tile, and takes it back.
   tab.click("Undo")
-  tab.store(:local, "frost-town", save_of(building: "7-cllflk"))
-  tab.store(:local, "frost-town", save_of(building: lone_crystal))
+  put_save(tab, save_of(building: "7-cllflk"))
+  put_save(tab, save_of(building: lone_crystal))
   expect tab.is_disabled("Redo")
 }
 
 test "Redo outlasts another tab's change to the album" {
   set_time_limit(120s)
-  tab = open_save(save_of(building: two_streets))
+  tab = open_page(save_of(building: two_streets))
   tab.click("Undo")
   changed = save_of(building: one_street, album: ["8-cll"])
-  tab.store(:local, "frost-town", changed, is_heard: each(true, false))
+  put_save(tab, changed, is_heard: each(true, false))
   tab.click("Undo")
   click_times(tab, "Redo", 2)
   expect sprites(tab) == "29 sprites"
@@ -175,10 +172,10 @@ test "Redo outlasts another tab's change to the album" {
 
 test "a tab that only learns of another town as it melts one forgets its own tiles" {
   set_time_limit(120s)
-  tab = open_save(save_of(building: two_streets, album: [one_street]))
+  tab = open_page(save_of(building: two_streets, album: [one_street]))
   tab.click("Undo")
   changed = save_of(building: "9-cllslk", album: [one_street])
-  tab.store(:local, "frost-town", changed, is_heard: false)
+  put_save(tab, changed, is_heard: false)
   tab.click("Your snowflakes")
   tab.click("Melt Flurryfell")
   tab.click("Close")

@@ -2,7 +2,7 @@
 import json
 import random
 import test_tabs { BrowserTab, css, wait }
-import ./player { open_save, stars }
+import ./player { open_page, stars }
 import ./rules/film
 import ./rules/hex { Cell }
 import ./rules/pieces { Piece }
@@ -13,11 +13,10 @@ import ./rules/towns { one_street, record_of, sleethollow, two_streets }
 
 with test_tabs
 
-fn open_album(album: List<Record>, building: Record? = none) -> BrowserTab {
-  tab = open_save(json.encode(Saved { building, album }))
+// This waits for the album's towns to be scored.
+fn look_in_album(tab: BrowserTab) {
   tab.click("Your snowflakes")
   wait(1s)
-  tab
 }
 
 fn entries(tab: BrowserTab) -> List<Text> { tab.texts(css(".album :is(strong, small, .best)")) }
@@ -29,7 +28,8 @@ test "a town with a refused move opens as the moves before it, but a link with o
   set_time_limit(120s)
   var town = record_of(one_street)
   town.moves.push(Move { piece: :street, cell: Cell { q: 0, r: -5 } })
-  tab = open_album([town])
+  tab = open_page(json.encode(Saved { album: [town] }))
+  look_in_album(tab)
   expect entries(tab) == ["Flurryfell", "13 sprites, 100% perfect"]
   tab.click(css(".album a"))
   expect on_show(tab) == ["Flurryfell", "13 sprites", "100% perfect"]
@@ -50,7 +50,12 @@ const lacegate: List<Text> = ["Lacegate", "29 sprites, 100% perfect"]
 
 test "a town with a refused move is the town to beat, and can be melted and brought back" {
   set_time_limit(120s)
-  tab = open_album([spoiled_sleethollow()], building: record_of(one_street))
+  tab = open_page(json.encode(Saved {
+    building: record_of(one_street),
+    album: [spoiled_sleethollow()],
+  }))
+
+  look_in_album(tab)
   expect entries(tab) == lacegate and tab.count(css(".alert")) == 0
   expect tab.texts(css(".to-beat")) == ["To beat: Lacegate, 0 stars and 29 sprites"]
   tab.click("Melt Lacegate")
@@ -83,8 +88,7 @@ fn tour(tab: BrowserTab) -> List<Text> {
     tab.click(css(".album li:nth-child({row}) a"))
     expect on_show(tab).join(", ") == given and tab.name_of(css("hgroup .stars")) == stars
     said.push(tab.address())
-    tab.click("Your snowflakes")
-    wait(1s)
+    look_in_album(tab)
   }
 
   said
@@ -102,7 +106,8 @@ test "every town in an album opens, and refused moves change nothing that the pa
   }
 
   [expected, found] = [clean, spoiled].map(album => {
-    tab = open_album(album, building: record_of(two_streets))
+    tab = open_page(json.encode(Saved { building: record_of(two_streets), album }))
+    look_in_album(tab)
     var said = tour(tab)
     tab.press_in(css(".album li:first-child button"), "enter")
     said += entries(tab)

@@ -1,8 +1,8 @@
 import random
 import test_tabs { BrowserTab, TestColor, css, wait }
 import ./player {
-  bubble, build_spokes, choose, click_cell, color_near, color_of, is_street, new_tab, open_game,
-  open_save, point_to, save_of, spot_of, sprites, surface, tap, tiles_left, touch,
+  Device, bare_bubble, bubble, build_spokes, choose, click_cell, color_near, color_of, desktop,
+  is_street, open_page, phone, point_to, save_of, spot_of, sprites, surface, tap, tiles_left, touch,
 }
 import ./rules/hex { Cell }
 import ./rules/towns { driftmere, sleethollow }
@@ -12,14 +12,14 @@ with test_tabs
 fn headline(tab: BrowserTab) -> List<Text> { tab.texts(css(".outlook h2 span")) }
 
 test "pointing at the center forecasts one copy" {
-  tab = open_game()
+  tab = open_page(bare_bubble)
   point_to(tab, 0, 0)
   expect headline(tab) == ["The center is one copy", "+1"]
   expect tab.texts(css(".copy .place")) == ["Center"]
 }
 
 test "pointing at a cell lists each copy's ground and fate, until the pointer leaves" {
-  tab = open_game()
+  tab = open_page(bare_bubble)
   build_spokes(tab, 1)
   choose(tab, "Spire")
   point_to(tab, 2, 0)
@@ -38,7 +38,7 @@ test "pointing at a cell lists each copy's ground and fate, until the pointer le
 }
 
 test "the keyboard aims, stays on the bubble, and places" {
-  tab = open_game()
+  tab = open_page(bare_bubble)
   tab.press_in(surface, "enter")
   tab.press("enter")
   tab.press("right")
@@ -54,7 +54,7 @@ test "the keyboard aims, stays on the bubble, and places" {
 }
 
 test "a press that's dragged away, or made with the right button, places nothing" {
-  tab = open_game()
+  tab = open_page(bare_bubble)
   point_to(tab, 0, -1)
   tab.pointer_down()
   point_to(tab, 0, 0)
@@ -70,7 +70,7 @@ test "a press that's dragged away, or made with the right button, places nothing
 const one_spire_left = "7-cllslksljslislhslgtmjtmitmh"
 
 test "a double click with the last spire doesn't spend a street too" {
-  tab = open_save(save_of(building: one_spire_left))
+  tab = open_page(save_of(building: one_spire_left))
   choose(tab, "Spire")
   point_to(tab, 0, -6)
   tab.double_click(surface)
@@ -78,7 +78,7 @@ test "a double click with the last spire doesn't spend a street too" {
 }
 
 test "a finger aims with one tap and places with another, unless that's interrupted" {
-  tab = open_game(is_phone: true)
+  tab = open_page(bare_bubble, device: phone)
   tap(tab, 0, 0)
   tap(tab, 0, 0)
   tap(tab, 0, -1)
@@ -109,7 +109,7 @@ test "a double click or tap spends one tile, and a later press can spend the nex
   set_time_limit(120s)
   (title, code) = each(last_pieces)
   is_by_finger = each(false, true)
-  tab = open_save(save_of(building: code), is_phone: is_by_finger)
+  tab = open_page(save_of(building: code), device: if is_by_finger { phone } else { desktop })
   choose(tab, title)
   before = tiles_in_all(tab)
   if is_by_finger {
@@ -140,7 +140,7 @@ test "a double click that closes a dialog doesn't reach the bubble behind it" {
 
   // A street would take in the cell behind each button, and at (-9, 4), which is outside the
   // dialog.
-  tab = open_save(save_of(building: "7-cllslksljslislhslgslfslesldslcsuksujsui"))
+  tab = open_page(save_of(building: "7-cllslksljslislhslgslfslesldslcsuksujsui"))
   tab.click(opener)
   wait(1s)
   if closer == "" {
@@ -158,7 +158,7 @@ test "a double click that closes a dialog doesn't reach the bubble behind it" {
 }
 
 test "the canvas marks where a tile could go, and crosses out a copy that would be spoiled" {
-  tab = open_game()
+  tab = open_page(bare_bubble)
   build_spokes(tab, 1)
   choose(tab, "Spire")
   wait(1s)
@@ -173,8 +173,7 @@ test "the canvas marks where a tile could go, and crosses out a copy that would 
 
 test "a waiting copy is drawn as dew, a spoiled one isn't, and a helped one glitters" {
   // The spokes run out to thin film at (0, -6), and then a garden wilts at (0, 7).
-  tab = new_tab()
-  tab.visit("/?town=7-cllslksljslislhslgslffle")
+  tab = open_page(address: "/?town=7-cllslksljslislhslgslffle")
   wait(1s)
   expect color_of(tab, 0, -6).b > 100 and color_of(tab, 0, -7).b > 130
   expect color_of(tab, 0, 7).b < 110
@@ -189,7 +188,7 @@ fn look_at_sleethollow(tab: BrowserTab) {
 
 test "after a look at another town, a finger's first tap doesn't lift" {
   set_time_limit(120s)
-  tab = open_save(save_of(building: driftmere, album: [sleethollow]), is_phone: true)
+  tab = open_page(save_of(building: driftmere, album: [sleethollow]), device: phone)
   tap(tab, 7, -7)
   look_at_sleethollow(tab)
   tab.tap("Lift")
@@ -202,7 +201,7 @@ test "after a look at another town, a finger's first tap doesn't lift" {
 test "after a look at another town, a finger's first tap doesn't place" {
   set_time_limit(120s)
   was_lifting = each(false, true)
-  tab = open_save(save_of(building: driftmere, album: [sleethollow]), is_phone: true)
+  tab = open_page(save_of(building: driftmere, album: [sleethollow]), device: phone)
   if was_lifting { tab.tap("Lift") }
   tap(tab, 1, -3)
   look_at_sleethollow(tab)
@@ -213,19 +212,11 @@ test "after a look at another town, a finger's first tap doesn't place" {
   expect sprites(tab) == "186 sprites"
 }
 
-fn open_driftmere(width: Int, height: Int, pixel_ratio: F64 = 1.0) -> BrowserTab {
-  tab = new_tab()
-  tab.resize(width, height, pixel_ratio: pixel_ratio)
-  tab.store(:local, "frost-town", save_of(building: driftmere))
-  tab.visit("/")
-  wait(1s)
-  tab
-}
-
 test "a bubble that opens 300 pixels wide is whole, and a click lands where its cell is drawn" {
   set_time_limit(120s)
   (width, height) = each((900, 308), (300, 700))
-  tab = open_driftmere(width, height)
+  tab = open_page(save_of(building: driftmere), device: Device { width, height })
+  wait(1s)
   expect tab.bounding_box(bubble).width == 300.0
   expect tab.attribute(bubble, "height") == "300" and is_street(tab, 0, 3)
   click_cell(tab, 1, -3)
@@ -250,8 +241,9 @@ fn windows() -> List<(Int, Int, F64)> {
 
 test "in any window, the bubble opens whole and round, and a click lands where its cell is drawn" {
   set_time_limit(120s)
-  (width, height, ratio) = each(windows())
-  tab = open_driftmere(width, height, pixel_ratio: ratio)
+  (width, height, pixel_ratio) = each(windows())
+  tab = open_page(save_of(building: driftmere), device: Device { width, height, pixel_ratio })
+  wait(1s)
   box = tab.bounding_box(bubble)
   expect box.width.is_near(box.height, 0.1) and tab.bounding_box(surface) == box
   expect 0.0 <= box.x <= F64(width) - box.width and 0.0 <= box.y <= F64(height) - box.height

@@ -1,6 +1,8 @@
 import test_tabs { BrowserTab, css, wait }
 import ./names
-import ./player { build_spokes, choose, click_cell, new_tab, open_save, save_of, sprites }
+import ./player {
+  build_spokes, choose, click_cell, open_page, put_save, save_of, saved_text, sprites,
+}
 import ./rules/towns {
   braced_bridge, driftmere, lone_crystal, one_street, record_of, rimecombe, silverholt, sleethollow,
   two_streets,
@@ -12,11 +14,9 @@ const beat_sleethollow = "To beat: Sleethollow, 1 star and 707 sprites"
 
 fn target(tab: BrowserTab) -> Text { tab.texts(css(".to-beat")).join("") }
 
-fn saved_text(tab: BrowserTab) -> Text { tab.stored(:local, "frost-town") else "" }
-
 // Starts a town from a link's page.
 fn challenge(code: Str, album: [Text] = []) -> BrowserTab {
-  tab = open_save(save_of(album: album), address: "/?town={code}")
+  tab = open_page(save_of(album: album), address: "/?town={code}")
   tab.click("Build on this bubble")
   tab
 }
@@ -34,8 +34,7 @@ test "the rival outlasts Undo and a reload, shows in a second tab, and isn't in 
   build_spokes(tab, 1)
   for _ in 0..2 { tab.click("Undo") }
   tab.reload()
-  second = new_tab()
-  second.visit("/")
+  second = open_page()
   expect target(tab) == beat_sleethollow and target(second) == beat_sleethollow
   second.click("Your snowflakes")
   expect second.is_visible("Each town that you finish is kept here, in this browser.")
@@ -64,8 +63,7 @@ test "a town that's kept keeps its rival, whether the player or another tab keep
   set_time_limit(120s)
   tab = challenge(sleethollow)
   build_spokes(tab, 1)
-  second = new_tab()
-  second.visit("/?town={silverholt}")
+  second = open_page(address: "/?town={silverholt}")
   second.click("Build on this bubble")
   second.click("Keep it")
   second.click("Build on this bubble")
@@ -81,8 +79,7 @@ test "the town to beat is the best of the rival and the album as it is now" {
   expect target(tab) == "To beat: Silverholt, 3 stars and 741 sprites"
   melt(tab, "Silverholt")
   expect target(tab) == "To beat: Driftmere, 3 stars and 180 sprites"
-  second = new_tab()
-  second.visit("/")
+  second = open_page()
   melt(second, "Driftmere")
   expect target(tab) == beat_sleethollow
 }
@@ -137,7 +134,7 @@ test "a town falls short by its sprites, and that's only said until the player m
 }
 
 test "a town with none to beat isn't compared with itself" {
-  expect finish(open_save(save_of(building: driftmere, album: [rimecombe])))
+  expect finish(open_page(save_of(building: driftmere, album: [rimecombe])))
     == ["180 sprites", "3 stars"]
 }
 
@@ -148,9 +145,9 @@ test "the verdict follows another tab's melting, but not its finishing of the sa
     (save_of(album: [driftmere, silverholt, sleethollow]), "You fell short of Silverholt"),
   )
 
-  tab = open_save(save_of(building: driftmere, album: [silverholt, sleethollow]))
+  tab = open_page(save_of(building: driftmere, album: [silverholt, sleethollow]))
   tab.click("Finish")
-  tab.store(:local, "frost-town", meanwhile)
+  put_save(tab, meanwhile)
   tab.click("Finish now")
   expect tab.has_text(css(".verdict"), verdict)
 }
@@ -161,7 +158,7 @@ fn marked(tab: BrowserTab) -> List<Text> {
 
 test "the album marks the best town on each bubble that has two or more" {
   set_time_limit(120s)
-  tab = open_save(save_of(album: [
+  tab = open_page(save_of(album: [
     driftmere,
     "14-cll",
     "9-cllslk",
@@ -185,14 +182,14 @@ test "a tie goes to the rival, and then to the newest" {
   expect Set.of(called).size == 3
   tab = challenge(twins[2], album: twins)
   expect target(tab) == "To beat: {called[2]}, 0 stars and 13 sprites"
-  tab.store(:local, "frost-town", save_of(building: lone_crystal, album: twins))
+  put_save(tab, save_of(building: lone_crystal, album: twins))
   expect target(tab) == "To beat: {called[0]}, 0 stars and 13 sprites"
   tab.click("Your snowflakes")
   expect marked(tab) == [called[0], "Best on bubble 7"]
 }
 
 test "a save from before there were rivals opens with no notice, and has a town to beat" {
-  tab = open_save(save_of(building: two_streets, album: [rimecombe, sleethollow]))
+  tab = open_page(save_of(building: two_streets, album: [rimecombe, sleethollow]))
   expect tab.count(css(".alert")) == 0 and sprites(tab) == "29 sprites"
   expect target(tab) == beat_sleethollow
 }
@@ -204,7 +201,7 @@ test "a rival whose seed is damaged is dropped, and costs no other town" {
   build_spokes(tab, 2)
   whole = saved_text(tab)
   for damage in ["x-7y", "xy", "x14y", `x"y`] {
-    tab.store(:local, "frost-town", whole.replace("x7y", damage))
+    put_save(tab, whole.replace("x7y", damage))
     tab.reload()
     expect sprites(tab) == "29 sprites" and target(tab) == ""
     tab.click("Your snowflakes")
@@ -222,7 +219,7 @@ test "the best of 365 towns on one bubble is found, even if it's the oldest" {
     album.push("7-clls{letters[i % 6]}s{letters[6 + i / 6 % 6]}{piece}{thirds[i / 36 % 6]}")
   }
 
-  tab = open_save(save_of(building: lone_crystal, album: album + [sleethollow]))
+  tab = open_page(save_of(building: lone_crystal, album: album + [sleethollow]))
   wait(1s)
   expect target(tab) == beat_sleethollow
 

@@ -1,18 +1,19 @@
 // What one tab may do to a town that's been changed in another.
 import test_tabs { css, wait }
-import ./player { build_spokes, click_cell, new_tab, open_save, save_of, sprites, surface }
+import ./player {
+  build_spokes, click_cell, new_tab, open_page, put_save, save_of, sprites, surface,
+}
 import ./rules/towns { lone_crystal, one_street, two_streets }
 
 with test_tabs
 
 test "a question about one town doesn't pop the next, which another tab has begun since" {
   set_time_limit(120s)
-  first = open_save(save_of(building: one_street))
+  first = open_page(save_of(building: one_street))
   first.click("Pop the bubble")
   expect first.has_text(css("dialog"), "Its town of 13 sprites")
 
-  second = new_tab()
-  second.visit("/")
+  second = open_page()
   second.click("Finish")
   second.click("Finish now")
   second.click("Build on this bubble")
@@ -27,15 +28,15 @@ test "a question about one town doesn't pop the next, which another tab has begu
 test "a question is still answered if the other tab has only finished the town" {
   set_time_limit(120s)
   finished = save_of(album: [one_street])
-  tab = open_save(save_of(building: one_street), address: friends_link)
+  tab = open_page(save_of(building: one_street), address: friends_link)
   tab.click("Build on this bubble")
-  tab.store(:local, "frost-town", finished)
+  put_save(tab, finished)
   tab.click("Pop it")
   expect tab.texts(css("h1")) == ["Bubble 9"]
 
-  tab.store(:local, "frost-town", save_of(building: one_street))
+  put_save(tab, save_of(building: one_street))
   tab.click("Finish")
-  tab.store(:local, "frost-town", finished)
+  put_save(tab, finished)
   tab.click("Finish now")
   expect tab.address() == "/?town=x7ycllslkz"
   tab.click("Your snowflakes")
@@ -75,10 +76,10 @@ test "no control changes a town that the player hasn't seen" {
   for (theirs, their_sprites) in [(two_streets, "29 sprites"), ("8-cll", "1 sprite")] {
     for is_heard in [false, true] {
       if is_heard and control.asking is none { continue }
-      tab.store(:local, "frost-town", save_of(building: control.building))
+      put_save(tab, save_of(building: control.building))
       tab.visit(control.address)
       if control.asking is some(button) { tab.click(button) }
-      tab.store(:local, "frost-town", save_of(building: theirs), is_heard: is_heard)
+      put_save(tab, save_of(building: theirs), is_heard: is_heard)
       wait(1s)
       if control.label == surface { click_cell(tab, 1, -2) } else { tab.click(control.label) }
 

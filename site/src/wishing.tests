@@ -2,7 +2,7 @@
 import test_tabs { BrowserTab, css, role, wait }
 import ./art/lens { Point }
 import ./player {
-  badge_at, choose, click_cell, color_near, color_of, open_game, open_save, point_to, save_of,
+  badge_at, bare_bubble, choose, click_cell, color_near, color_of, open_page, point_to, save_of,
   sprites, stars,
 }
 import ./rules/hex { Coordinate }
@@ -26,7 +26,7 @@ fn states(tab: BrowserTab) -> List<Text> { tab.texts(css(".wishes .state")) }
 
 test "from the start, each wish is listed, and has its own outline around its ground" {
   set_time_limit(120s)
-  tab = open_game()
+  tab = open_page(bare_bubble)
   expect tab.texts(css(".wishes li")) == [
     "Bridge: a street on thin film North, 6 steps out open",
     "Blooming garden: a garden in a rose pool Northeast, 7 steps out open",
@@ -47,7 +47,7 @@ test "from the start, each wish is listed, and has its own outline around its gr
 
 test "a bridge is open while it waits, and granted when it's braced" {
   set_time_limit(120s)
-  tab = open_save(save_of(building: five_streets))
+  tab = open_page(save_of(building: five_streets))
   expect figures(tab) == "65 sprites, 0 stars"
   expect omen(tab, "Fern garden", 0, -6) == "Loses the bridge"
   expect omen(tab, "Street", 0, -6) == ""
@@ -68,7 +68,7 @@ test "a bridge is open while it waits, and granted when it's braced" {
 
 test "a garden is lost to a far copy that takes, but not to one that sinks" {
   set_time_limit(120s)
-  tab = open_save(save_of(building: braced_bridge))
+  tab = open_page(save_of(building: braced_bridge))
   expect omen(tab, "Street", 0, -7) == "Loses the garden"
   click_cell(tab, 0, -7)
   expect figures(tab) == "107 sprites, 1 star"
@@ -86,7 +86,7 @@ test "a garden is lost to a far copy that takes, but not to one that sinks" {
 
 test "one street grants a wish and loses another, by the copies that it wakes" {
   set_time_limit(120s)
-  tab = open_save(save_of(building: nine_streets))
+  tab = open_page(save_of(building: nine_streets))
   expect figures(tab) == "83 sprites, 0 stars" and states(tab) == ["open", "open", "open"]
   expect omen(tab, "Street", -1, -5) == "Grants the bridge, loses the spire"
   click_cell(tab, -1, -5)
@@ -97,7 +97,7 @@ test "one street grants a wish and loses another, by the copies that it wakes" {
 test "a granted wish lights up the film around it for a moment, unless motion is reduced" {
   set_time_limit(120s)
   is_moving = each(true, false)
-  tab = open_save(save_of(building: waiting_bridge))
+  tab = open_page(save_of(building: waiting_bridge))
   tab.set_reduced_motion(not is_moving)
   wait(1s)
   click_cell(tab, 1, -6)
@@ -109,7 +109,7 @@ test "a granted wish lights up the film around it for a moment, unless motion is
 }
 
 test "the help explains wishes" {
-  tab = open_game()
+  tab = open_page(bare_bubble)
   tab.click("How to play")
   expect tab.has_text(role(:dialog), "Gilded spire: a spire in a gold pool.")
   expect tab.has_text(role(:dialog), "A wish is granted when its piece is ice in its cell")
