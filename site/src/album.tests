@@ -1,7 +1,10 @@
 import random
 import test_tabs { BrowserTab, css }
 import ./names
-import ./player { bare_bubble, build_spokes, open_page, put_save, save_of }
+import ./player {
+  bare_bubble, build_spokes, captions_in_album, finish_early, names_in_album, open_page, put_save,
+  save_of,
+}
 import ./rules/hex { Coordinate }
 import ./rules/towns { one_street, record_of, rimecombe, silverholt, two_streets }
 
@@ -9,11 +12,8 @@ with test_tabs
 
 fn build_and_finish(tab: BrowserTab, length: Coordinate) {
   build_spokes(tab, length)
-  tab.click("Finish")
-  tab.click("Finish now")
+  finish_early(tab)
 }
-
-fn captions(tab: BrowserTab) -> List<Text> { tab.texts(css(".album small")) }
 
 test "the album keeps each finished town once, newest first, and opens it" {
   set_time_limit(120s)
@@ -29,7 +29,7 @@ test "the album keeps each finished town once, newest first, and opens it" {
 
   tab.reload()
   tab.click("Your snowflakes")
-  expect captions(tab) == ["29 sprites, 100% perfect", "13 sprites, 100% perfect"]
+  expect captions_in_album(tab) == ["29 sprites, 100% perfect", "13 sprites, 100% perfect"]
   lines = tab.attribute(css(".album li:last-child a > svg path"), "d") else ""
   expect lines.bytes.count(letter => letter == 'L') == 7 and lines.contains("M0 0L0 -50")
   tab.click(css(".album a", showing: "13 sprites"))
@@ -46,9 +46,9 @@ test "a town that's melted by mistake can be brought back to its place" {
   build_and_finish(tab, 2)
   tab.click("Your snowflakes")
   tab.click("Melt {name}")
-  expect captions(tab) == ["29 sprites, 100% perfect"]
+  expect captions_in_album(tab) == ["29 sprites, 100% perfect"]
   tab.click("Bring it back")
-  expect captions(tab) == ["29 sprites, 100% perfect", "13 sprites, 100% perfect"]
+  expect captions_in_album(tab) == ["29 sprites, 100% perfect", "13 sprites, 100% perfect"]
 }
 
 // These use the keyboard, since a pile of toasts can cover the album.
@@ -59,8 +59,6 @@ fn bring_back(tab: BrowserTab, name: Str) {
   row = toasts.find_where(text => text.starts_with(name)) else panic("{name} has no toast")
   tab.press_in(css("[data-kind]:nth-child({row + 1}) button", text: "Bring it back"), "enter")
 }
-
-fn names_in_album(tab: BrowserTab) -> List<Text> { tab.texts(css(".album strong")) }
 
 test "two towns that are melted and brought back don't change places" {
   tab = open_page(save_of(album: [one_street, two_streets, "7-cllslksljsli"]))

@@ -1,7 +1,7 @@
 import test_tabs { css, role, wait }
 import ./player {
-  bare_bubble, bubble, build_spokes, choose, click_cell, color_of, is_street, open_page, point_to,
-  sprites, surface, tiles_left,
+  bare_bubble, bubble, build_spokes, choose, click_cell, color_of, headline, is_street, open_page,
+  point_to, sprites, surface, tiles_left,
 }
 import ./rules/hex { Cell }
 
@@ -74,7 +74,7 @@ test "an arm waits at thin film until it's braced, and the count follows" {
 
   // The six streets add 10, as one is on dust. The bridge adds 6, and the street beyond it 2.
   point_to(tab, 1, -6)
-  expect tab.texts(css(".outlook h2 span")) == ["6 of 6 would take, and wake 2", "+18"]
+  expect headline(tab) == ["6 of 6 would take, and wake 2", "+18"]
   click_cell(tab, 1, -6)
   expect tab.texts(role(:status))
     == ["You granted the bridge. 6 streets took. 2 waiting copies froze."]

@@ -1,6 +1,6 @@
 // That a link opens the town that was shared, or none.
 import test_tabs { BrowserTab, css, role }
-import ./player { new_tab, open_page, save_of }
+import ./player { finish_early, new_tab, open_page, save_of }
 import ./rules/link
 import ./rules/towns { rimecombe, sleethollow }
 
@@ -64,8 +64,7 @@ test "an old link opens as it did, even when it's cut" {
 test "every link that the page makes opens its town, and no beginning of it opens any" {
   set_time_limit(120s)
   tab = open_page(save_of(building: "14-cllflkslj"))
-  tab.click("Finish")
-  tab.click("Finish now")
+  finish_early(tab)
   tab.click("Copy a link")
   tab.click("Your snowflakes")
   addresses = [some(tab.address()), tab.copied(), tab.attribute(css(".album a"), "href")]

@@ -3,7 +3,9 @@ import json
 import random
 import test_tabs { BrowserTab, css, role }
 import ./names
-import ./player { click_cell, open_page, put_save, save_of, saved_text, sprites, unread_text }
+import ./player {
+  click_cell, names_in_album, open_page, put_save, save_of, saved_text, sprites, unread_text,
+}
 import ./rules/towns { record_of, rimecombe, sleethollow, two_streets }
 
 with test_tabs
@@ -14,9 +16,10 @@ fn whole_save() -> Text {
   save_of(building: two_streets, album: [sleethollow, rimecombe])
 }
 
-fn names_in_album(tab: BrowserTab) -> List<Text> {
+// The album is closed again, so that the test can go on playing.
+fn peek_at_album(tab: BrowserTab) -> List<Text> {
   tab.click("Your snowflakes")
-  found = tab.texts(css(".album strong"))
+  found = names_in_album(tab)
   tab.click("Close")
   found
 }
@@ -28,12 +31,12 @@ test "a damaged town in the album is left out, and the rest outlast the next sav
   damaged = whole_save().replace_first(start, damage)
   tab = open_page(damaged)
   expect sprites(tab) == "29 sprites" and tab.texts(role(:alert)) == [one_left_out]
-  expect names_in_album(tab) == ["Sleethollow"]
+  expect peek_at_album(tab) == ["Sleethollow"]
 
   click_cell(tab, 0, -3)
   expect tab.count(css(".alert")) == 0
   tab.reload()
-  expect sprites(tab) == "41 sprites" and names_in_album(tab) == ["Sleethollow"]
+  expect sprites(tab) == "41 sprites" and peek_at_album(tab) == ["Sleethollow"]
   tab.click("Undo")
   expect unread_text(tab) == damaged
 }
@@ -42,7 +45,7 @@ test "a damaged town in progress leaves the album whole" {
   set_time_limit(120s)
   tab = open_page(whole_save().replace_first("street", "moat"))
   expect tab.is_visible("Blow a bubble") and tab.texts(role(:alert)) == [one_left_out]
-  expect names_in_album(tab) == ["Sleethollow", "Rimecombe"]
+  expect peek_at_album(tab) == ["Sleethollow", "Rimecombe"]
 }
 
 test "a save in which nothing can be read says so, and no save says nothing" {
@@ -96,11 +99,11 @@ test "whichever towns are damaged, and however, the others are shown in order an
     put_save(tab, damaged)
     left_out = is_whole.count(it => not it).with_noun("saved town", "saved towns")
     title = if is_whole[0] { "Bubble 1" } else { "Six Sided Frost Town" }
-    expect tab.texts(css("h1")) == [title] and tab.texts(css(".album strong")) == album
+    expect tab.texts(css("h1")) == [title] and names_in_album(tab) == album
     expect tab.texts(css(".alert")) == ["{left_out} couldn't be read."]
 
     tab.press_in("Melt {album.pop() else continue}", "enter")
-    expect tab.texts(css("h1")) == [title] and tab.texts(css(".album strong")) == album
+    expect tab.texts(css("h1")) == [title] and names_in_album(tab) == album
     expect saved_text(tab).count("seed") == is_whole.count(it => it) - 1
     expect unread_text(tab) == damaged
   }
@@ -113,7 +116,7 @@ test "a tab that hasn't heard of a damaged save keeps its other towns too" {
   put_save(tab, damaged, is_heard: false)
   click_cell(tab, 0, -3)
   tab.reload()
-  expect sprites(tab) == "41 sprites" and names_in_album(tab) == ["Sleethollow"]
+  expect sprites(tab) == "41 sprites" and peek_at_album(tab) == ["Sleethollow"]
   expect unread_text(tab) == damaged
 }
 
@@ -126,7 +129,7 @@ test "the damaged text is still kept aside if there was no room at the first sav
   tab.set_storage_full(false)
   click_cell(tab, 0, -4)
   tab.reload()
-  expect sprites(tab) == "53 sprites" and names_in_album(tab) == ["Sleethollow"]
+  expect sprites(tab) == "53 sprites" and peek_at_album(tab) == ["Sleethollow"]
   expect unread_text(tab) == damaged
 }
 

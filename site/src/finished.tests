@@ -1,8 +1,8 @@
 import json
 import test_tabs { BrowserTab, becomes_true, css, role, wait }
 import ./player {
-  badge_at, bare_bubble, bubble, build_spokes, choose, click_cell, color_of, is_street, open_page,
-  sprites,
+  badge_at, bare_bubble, bubble, build_spokes, choose, click_cell, color_of, finish_early,
+  is_street, open_page, sprites,
 }
 import ./rules/link
 import ./rules/towns { lone_crystal, rimecombe, silverholt, sleethollow }
@@ -23,8 +23,7 @@ test "finishing early asks first, and then shows the town's figures and flaws" {
   tab.click("Finish")
   expect tab.is_visible("Finish with 20 tiles left?")
   tab.click("Keep building")
-  tab.click("Finish")
-  tab.click("Finish now")
+  finish_early(tab)
   expect tab.address() == short_town
 
   // Two of the six spires are lost, so 35 of the 37 copies took. One street is on dust.

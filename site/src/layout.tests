@@ -2,7 +2,8 @@
 import random
 import test_tabs { BrowserTab, css, wait }
 import ./player {
-  Device, bubble, choose, desktop, open_page, phone, point_to, put_save, save_of, sprites, tap,
+  Device, bubble, choose, desktop, finish_early, open_page, phone, point_to, put_save, report,
+  save_of, sprites, tap,
 }
 import ./rules/hex { Coordinate }
 import ./rules/towns {
@@ -166,8 +167,7 @@ test "a town to beat takes no room from a move on a phone, and its verdict leave
   put_save(tab, save_of(building: five_streets, album: [sleethollow]))
   expect tab.is_visible(css(".to-beat")) and tab.bounding_boxes(fixed) == before
   expect_to_fit(tab)
-  tab.click("Finish")
-  tab.click("Finish now")
+  finish_early(tab)
   wait(1s)
   expect is_on_screen(tab, css("#bubble, .verdict, .timeline"), width, height)
   expect_to_fit(tab)

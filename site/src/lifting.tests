@@ -2,8 +2,9 @@
 import test_tabs { BrowserTab, TestColor, css, role, wait }
 import ./art/lens { Point }
 import ./player {
-  bare_bubble, build_spokes, click_cell, color_near, color_of, open_page, phone, point_to, put_save,
-  save_of, saved_town, sprites, stars, surface, tap, tiles_left,
+  bare_bubble, build_spokes, click_cell, color_near, color_of, figures, finish_early, headline,
+  open_page, phone, point_to, put_save, report, save_of, saved_town, sprites, stars, states,
+  surface, tap, tiles_left,
 }
 import ./rules/hex { Cell, Coordinate }
 import ./rules/towns {
@@ -12,12 +13,6 @@ import ./rules/towns {
 }
 
 with test_tabs
-
-fn figures(tab: BrowserTab) -> Text { "{sprites(tab)}, {stars(tab)}" }
-
-fn report(tab: BrowserTab) -> Text { tab.texts(role(:status)).join("") }
-
-fn states(tab: BrowserTab) -> List<Text> { tab.texts(css(".wishes .state")) }
 
 // The tile that's in hand, or Lift.
 fn held(tab: BrowserTab) -> List<Text> {
@@ -29,11 +24,6 @@ fn forecast(tab: BrowserTab) -> List<Text> { tab.texts(css(".outlook :is(h2, p)"
 fn lift(tab: BrowserTab, q: Coordinate, r: Coordinate) {
   tab.press("4")
   click_cell(tab, q, r)
-}
-
-fn finish(tab: BrowserTab) {
-  tab.click("Finish")
-  tab.click("Finish now")
 }
 
 // After `braced_bridge`, a spire at (0, -7) has sunk at (7, -7), and a garden has filled that gap.
@@ -51,7 +41,7 @@ test "a lifted garden is in hand, and the town is told as if it had never been p
   expect sprites(tab) == "65 sprites" and tiles_left(tab) == ["10 left", "4 left", "7 left"]
   expect held(tab) == ["Fern garden"]
   expect report(tab) == "You lifted the fern garden from turn 5. Undo puts it back."
-  finish(tab)
+  finish_early(tab)
   expect tab.address() == "/?town=x7ycllslksljslislhslgz"
   expect tab.is_visible("Turn 6 of 6") and tab.is_visible("No flaws")
   expect tab.texts(css(".summary strong")) == ["65 sprites", "100% perfect"]
@@ -187,7 +177,7 @@ test "Undo puts back two lifts, each on its old turn, and gives nothing to redo"
   expect figures(tab) == "160 sprites, 2 stars" and tab.is_disabled("Redo")
   tab.click("Undo")
   expect figures(tab) == "180 sprites, 3 stars" and tab.is_disabled("Redo")
-  finish(tab)
+  finish_early(tab)
   expect tab.texts(css("h1")) == ["Driftmere"] and tab.address() == "/?town={driftmere}"
   expect states(tab)[1] == "granted on turn 9"
 }
@@ -254,7 +244,7 @@ test "a tile can be lifted when none is left, and the finished town's link opens
   lift(tab, 9, 1)
   expect sprites(tab) == "631 sprites" and tiles_left(tab) == ["0 left", "1 left", "0 left"]
   expect held(tab) == ["Spire"]
-  finish(tab)
+  finish_early(tab)
   friend = open_page(address: tab.address())
   for page in [tab, friend] {
     expect page.texts(css(".summary strong")) == ["631 sprites", "96% perfect"]

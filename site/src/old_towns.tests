@@ -5,7 +5,7 @@ import codec
 import sha256
 import test_tabs { css }
 import ./names
-import ./player { open_page, sprites, tiles_left }
+import ./player { captions_in_album, figures, open_page, sprites, tiles_left }
 import ./rules/census { Attraction }
 import ./rules/film { Ground, Seed }
 import ./rules/flaws
@@ -142,5 +142,5 @@ test "an old save still has its town and its album" with test_tabs {
 
   // Dust and gold spoil two gardens. The other four house 6 each, and rose adds 4 to two of them.
   tab.click("Your snowflakes")
-  expect tab.texts(css(".album small")) == ["45 sprites, 84% perfect"]
+  expect captions_in_album(tab) == ["45 sprites, 84% perfect"]
 }

@@ -1,6 +1,6 @@
-// What the page tests do as a player would.
+// What the page tests share: opening the page, playing as a player would, and reading it back.
 import json
-import test_tabs { BrowserTab, TestColor, css, open_blank_tab, wait }
+import test_tabs { BrowserTab, TestColor, css, open_blank_tab, role, wait }
 import ./art/charms
 import ./art/lens { Point }
 import ./rules/hex { Cell, Coordinate }
@@ -105,22 +105,45 @@ pub fn build_spokes(tab: BrowserTab, length: Coordinate) {
   for ring in 0..=length { click_cell(tab, 0, -ring) }
 }
 
+// Finishes a town that has tiles left, so the page asks first.
+pub fn finish_early(tab: BrowserTab) {
+  tab.click("Finish")
+  tab.click("Finish now")
+}
+
 pub fn tiles_left(tab: BrowserTab) -> List<Text> { tab.texts(css(".tile small")) }
+
+pub fn sprites(tab: BrowserTab) -> Text { tab.texts(css(".count")).join("") }
+
+pub fn stars(tab: BrowserTab) -> Text { tab.name_of(css(".panel .stars")) }
+
+pub fn figures(tab: BrowserTab) -> Text { "{sprites(tab)}, {stars(tab)}" }
+
+pub fn report(tab: BrowserTab) -> Text { tab.texts(role(:status)).join("") }
+
+// What has become of each wish.
+pub fn states(tab: BrowserTab) -> List<Text> { tab.texts(css(".wishes .state")) }
+
+// The top line of a placement's forecast, and its gain if it has one.
+pub fn headline(tab: BrowserTab) -> List<Text> { tab.texts(css(".outlook h2 span")) }
+
+pub fn to_beat_line(tab: BrowserTab) -> Text { tab.texts(css(".to-beat")).join("") }
+
+// These two read an album that's open.
+pub fn names_in_album(tab: BrowserTab) -> List<Text> { tab.texts(css(".album strong")) }
+
+pub fn captions_in_album(tab: BrowserTab) -> List<Text> { tab.texts(css(".album small")) }
 
 pub fn color_of(tab: BrowserTab, q: Coordinate, r: Coordinate) -> TestColor {
   (x, y) = spot_of(tab, q, r)
   tab.color_at(bubble, x, y)
 }
 
-pub fn sprites(tab: BrowserTab) -> Text { tab.texts(css(".count")).join("") }
-
 // Whether a street is drawn in a cell. Its middle is a plain blue, which no ground is.
 pub fn is_street(tab: BrowserTab, q: Coordinate, r: Coordinate) -> Bool {
   color = color_of(tab, q, r)
   color.b >= 180 and color.b - color.r > 80
 }
-
-pub fn stars(tab: BrowserTab) -> Text { tab.name_of(css(".panel .stars")) }
 
 // The color at a point that's `offset` from a cell's middle, in the picture's units.
 pub fn color_near(tab: BrowserTab, q: Coordinate, r: Coordinate, offset: Point) -> TestColor {

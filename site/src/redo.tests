@@ -2,8 +2,8 @@
 import random
 import test_tabs { BrowserTab, css, role, wait }
 import ./player {
-  bare_bubble, build_spokes, choose, click_cell, open_page, point_to, put_save, save_of, saved_town,
-  sprites, tiles_left,
+  bare_bubble, build_spokes, choose, click_cell, finish_early, open_page, point_to, put_save,
+  save_of, saved_town, sprites, tiles_left,
 }
 import ./rules/towns { driftbridge, lone_crystal, one_street, record_of, two_streets }
 
@@ -16,8 +16,7 @@ test "a town that's wiped out by holding Ctrl+Z comes back the same" {
   expect sprites(tab) == "0 sprites"
   for _ in 0..15 { tab.press("ctrl+shift+z") }
   expect sprites(tab) == "244 sprites"
-  tab.click("Finish")
-  tab.click("Finish now")
+  finish_early(tab)
   expect tab.texts(css("h1")) == ["Driftbridge"]
 }
 
@@ -146,8 +145,7 @@ test "Redo doesn't carry over to the next town, even if that looks the same" {
 
   build_spokes(tab, 2)
   tab.click("Undo")
-  tab.click("Finish")
-  tab.click("Finish now")
+  finish_early(tab)
   put_save(tab, save_of(building: one_street))
   tab.click("Back to my town")
   expect tab.is_disabled("Redo")

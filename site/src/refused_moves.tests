@@ -2,7 +2,7 @@
 import json
 import random
 import test_tabs { BrowserTab, css, wait }
-import ./player { open_page, stars }
+import ./player { open_page, stars, to_beat_line }
 import ./rules/film
 import ./rules/hex { Cell }
 import ./rules/pieces { Piece }
@@ -57,7 +57,7 @@ test "a town with a refused move is the town to beat, and can be melted and brou
 
   look_in_album(tab)
   expect entries(tab) == lacegate and tab.count(css(".alert")) == 0
-  expect tab.texts(css(".to-beat")) == ["To beat: Lacegate, 0 stars and 29 sprites"]
+  expect to_beat_line(tab) == "To beat: Lacegate, 0 stars and 29 sprites"
   tab.click("Melt Lacegate")
   expect entries(tab) == [] and tab.is_visible("Lacegate has melted.")
   tab.click("Bring it back")

@@ -2,14 +2,13 @@ import random
 import test_tabs { BrowserTab, TestColor, css, wait }
 import ./player {
   Device, bare_bubble, bubble, build_spokes, choose, click_cell, color_near, color_of, desktop,
-  is_street, open_page, phone, point_to, save_of, spot_of, sprites, surface, tap, tiles_left, touch,
+  headline, is_street, open_page, phone, point_to, save_of, spot_of, sprites, surface, tap,
+  tiles_left, touch,
 }
 import ./rules/hex { Cell }
 import ./rules/towns { driftmere, sleethollow }
 
 with test_tabs
-
-fn headline(tab: BrowserTab) -> List<Text> { tab.texts(css(".outlook h2 span")) }
 
 test "pointing at the center forecasts one copy" {
   tab = open_page(bare_bubble)

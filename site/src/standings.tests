@@ -1,7 +1,8 @@
 import test_tabs { BrowserTab, css, wait }
 import ./names
 import ./player {
-  build_spokes, choose, click_cell, open_page, put_save, save_of, saved_text, sprites,
+  build_spokes, choose, click_cell, finish_early, names_in_album, open_page, put_save, save_of,
+  saved_text, sprites, to_beat_line,
 }
 import ./rules/towns {
   braced_bridge, driftmere, lone_crystal, one_street, record_of, rimecombe, silverholt, sleethollow,
@@ -11,8 +12,6 @@ import ./rules/towns {
 with test_tabs
 
 const beat_sleethollow = "To beat: Sleethollow, 1 star and 707 sprites"
-
-fn target(tab: BrowserTab) -> Text { tab.texts(css(".to-beat")).join("") }
 
 // Starts a town from a link's page.
 fn challenge(code: Str, album: [Text] = []) -> BrowserTab {
@@ -30,12 +29,12 @@ fn melt(tab: BrowserTab, name: Str) {
 test "the rival outlasts Undo and a reload, shows in a second tab, and isn't in the album" {
   set_time_limit(120s)
   tab = challenge(sleethollow)
-  expect target(tab) == beat_sleethollow and tab.address() == "/"
+  expect to_beat_line(tab) == beat_sleethollow and tab.address() == "/"
   build_spokes(tab, 1)
   for _ in 0..2 { tab.click("Undo") }
   tab.reload()
   second = open_page()
-  expect target(tab) == beat_sleethollow and target(second) == beat_sleethollow
+  expect to_beat_line(tab) == beat_sleethollow and to_beat_line(second) == beat_sleethollow
   second.click("Your snowflakes")
   expect second.is_visible("Each town that you finish is kept here, in this browser.")
 }
@@ -51,11 +50,10 @@ test "the rival ends when its town is popped, finished or replaced" {
   tab.visit("/?town={sleethollow}")
   expect saved_text(tab).contains(silverholt)
   tab.click("Build on this bubble")
-  expect target(tab) == beat_sleethollow
+  expect to_beat_line(tab) == beat_sleethollow
 
   build_spokes(tab, 1)
-  tab.click("Finish")
-  tab.click("Finish now")
+  finish_early(tab)
   expect not saved_text(tab).contains("rival")
 }
 
@@ -70,18 +68,18 @@ test "a town that's kept keeps its rival, whether the player or another tab keep
   build_spokes(tab, 2)
   second.click("Pop it")
   tab.reload()
-  expect sprites(tab) == "29 sprites" and target(tab) == beat_sleethollow
+  expect sprites(tab) == "29 sprites" and to_beat_line(tab) == beat_sleethollow
 }
 
 test "the town to beat is the best of the rival and the album as it is now" {
   set_time_limit(120s)
   tab = challenge(sleethollow, album: [rimecombe, driftmere, silverholt])
-  expect target(tab) == "To beat: Silverholt, 3 stars and 741 sprites"
+  expect to_beat_line(tab) == "To beat: Silverholt, 3 stars and 741 sprites"
   melt(tab, "Silverholt")
-  expect target(tab) == "To beat: Driftmere, 3 stars and 180 sprites"
+  expect to_beat_line(tab) == "To beat: Driftmere, 3 stars and 180 sprites"
   second = open_page()
   melt(second, "Driftmere")
-  expect target(tab) == beat_sleethollow
+  expect to_beat_line(tab) == beat_sleethollow
 }
 
 fn make_moves(tab: BrowserTab, code: Str) {
@@ -91,9 +89,7 @@ fn make_moves(tab: BrowserTab, code: Str) {
   }
 }
 
-fn finish(tab: BrowserTab) -> List<Text> {
-  tab.click("Finish")
-  tab.click("Finish now")
+fn outcome(tab: BrowserTab) -> List<Text> {
   tab.texts(css(".summary strong:first-child, hgroup .stars, .verdict"))
 }
 
@@ -101,24 +97,26 @@ test "three stars beat more sprites, and the next bubble has no town to beat" {
   set_time_limit(120s)
   tab = challenge(sleethollow)
   make_moves(tab, driftmere)
-  expect finish(tab)
+  finish_early(tab)
+  expect outcome(tab)
     == ["180 sprites", "3 stars", "You beat Sleethollow, which has 1 star and 707 sprites."]
   tab.click("Copy a link")
   expect tab.copied() is some(copied) and copied.ends_with("/?town={driftmere}")
   tab.click("Your snowflakes")
-  expect tab.texts(css(".album strong")) == ["Driftmere"] and marked(tab) == []
+  expect names_in_album(tab) == ["Driftmere"] and marked(tab) == []
   tab.press_in("Close", "enter")
   tab.press_in("Blow a new bubble", "enter")
-  expect sprites(tab) == "0 sprites" and target(tab) == ""
+  expect sprites(tab) == "0 sprites" and to_beat_line(tab) == ""
 }
 
 test "a town ties with its own copy in the album" {
   set_time_limit(120s)
   tab = challenge(sleethollow, album: [silverholt, driftmere])
-  expect target(tab) == "To beat: Silverholt, 3 stars and 741 sprites"
+  expect to_beat_line(tab) == "To beat: Silverholt, 3 stars and 741 sprites"
   melt(tab, "Silverholt")
   make_moves(tab, driftmere)
-  expect finish(tab)[2] == "You tied with Driftmere, which has 3 stars and 180 sprites."
+  finish_early(tab)
+  expect outcome(tab)[2] == "You tied with Driftmere, which has 3 stars and 180 sprites."
 }
 
 test "a town falls short by its sprites, and that's only said until the player moves on" {
@@ -126,7 +124,8 @@ test "a town falls short by its sprites, and that's only said until the player m
   tab = challenge(sleethollow, album: [silverholt, driftmere])
   for name in ["Silverholt", "Driftmere"] { melt(tab, name) }
   make_moves(tab, braced_bridge)
-  expect finish(tab)
+  finish_early(tab)
+  expect outcome(tab)
     == ["95 sprites", "1 star", "You fell short of Sleethollow, which has 1 star and 707 sprites."]
   tab.back()
   tab.forward()
@@ -134,8 +133,9 @@ test "a town falls short by its sprites, and that's only said until the player m
 }
 
 test "a town with none to beat isn't compared with itself" {
-  expect finish(open_page(save_of(building: driftmere, album: [rimecombe])))
-    == ["180 sprites", "3 stars"]
+  tab = open_page(save_of(building: driftmere, album: [rimecombe]))
+  finish_early(tab)
+  expect outcome(tab) == ["180 sprites", "3 stars"]
 }
 
 test "the verdict follows another tab's melting, but not its finishing of the same town" {
@@ -181,9 +181,9 @@ test "a tie goes to the rival, and then to the newest" {
   called = twins.map(code => names.name_of(record_of(code)))
   expect Set.of(called).size == 3
   tab = challenge(twins[2], album: twins)
-  expect target(tab) == "To beat: {called[2]}, 0 stars and 13 sprites"
+  expect to_beat_line(tab) == "To beat: {called[2]}, 0 stars and 13 sprites"
   put_save(tab, save_of(building: lone_crystal, album: twins))
-  expect target(tab) == "To beat: {called[0]}, 0 stars and 13 sprites"
+  expect to_beat_line(tab) == "To beat: {called[0]}, 0 stars and 13 sprites"
   tab.click("Your snowflakes")
   expect marked(tab) == [called[0], "Best on bubble 7"]
 }
@@ -191,7 +191,7 @@ test "a tie goes to the rival, and then to the newest" {
 test "a save from before there were rivals opens with no notice, and has a town to beat" {
   tab = open_page(save_of(building: two_streets, album: [rimecombe, sleethollow]))
   expect tab.count(css(".alert")) == 0 and sprites(tab) == "29 sprites"
-  expect target(tab) == beat_sleethollow
+  expect to_beat_line(tab) == beat_sleethollow
 }
 
 // Sleethollow's moves are allowed on bubble 14 too.
@@ -203,9 +203,9 @@ test "a rival whose seed is damaged is dropped, and costs no other town" {
   for damage in ["x-7y", "xy", "x14y", `x"y`] {
     put_save(tab, whole.replace("x7y", damage))
     tab.reload()
-    expect sprites(tab) == "29 sprites" and target(tab) == ""
+    expect sprites(tab) == "29 sprites" and to_beat_line(tab) == ""
     tab.click("Your snowflakes")
-    expect tab.texts(css(".album strong")) == ["Rimecombe"]
+    expect names_in_album(tab) == ["Rimecombe"]
   }
 }
 
@@ -221,11 +221,11 @@ test "the best of 365 towns on one bubble is found, even if it's the oldest" {
 
   tab = open_page(save_of(building: lone_crystal, album: album + [sleethollow]))
   wait(1s)
-  expect target(tab) == beat_sleethollow
+  expect to_beat_line(tab) == beat_sleethollow
 
   // No town is scored again, or there would be none to beat until the clock had moved.
   tab.press("up")
   tab.press("up")
   tab.press("enter")
-  expect sprites(tab) == "13 sprites" and target(tab) == beat_sleethollow
+  expect sprites(tab) == "13 sprites" and to_beat_line(tab) == beat_sleethollow
 }

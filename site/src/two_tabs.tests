@@ -1,7 +1,8 @@
 // What one tab may do to a town that's been changed in another.
 import test_tabs { css, wait }
 import ./player {
-  build_spokes, click_cell, new_tab, open_page, put_save, save_of, sprites, surface,
+  build_spokes, captions_in_album, click_cell, finish_early, new_tab, open_page, put_save, save_of,
+  sprites, surface,
 }
 import ./rules/towns { lone_crystal, one_street, two_streets }
 
@@ -14,8 +15,7 @@ test "a question about one town doesn't pop the next, which another tab has begu
   expect first.has_text(css("dialog"), "Its town of 13 sprites")
 
   second = open_page()
-  second.click("Finish")
-  second.click("Finish now")
+  finish_early(second)
   second.click("Build on this bubble")
   build_spokes(second, 3)
 
@@ -40,7 +40,7 @@ test "a question is still answered if the other tab has only finished the town" 
   tab.click("Finish now")
   expect tab.address() == "/?town=x7ycllslkz"
   tab.click("Your snowflakes")
-  expect tab.texts(css(".album small")) == ["13 sprites, 100% perfect"]
+  expect captions_in_album(tab) == ["13 sprites, 100% perfect"]
 }
 
 // A way to change the saved town. The page opens at `address` with `building` saved, and `asking`
@@ -91,7 +91,7 @@ test "no control changes a town that the player hasn't seen" {
 
       // The town that the player asked to finish is still kept.
       tab.click("Your snowflakes")
-      expect tab.texts(css(".album small"))
+      expect captions_in_album(tab)
         == if control.label == "Finish now" { ["13 sprites, 100% perfect"] } else { [] }
     }
   }

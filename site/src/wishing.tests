@@ -2,15 +2,13 @@
 import test_tabs { BrowserTab, css, role, wait }
 import ./art/lens { Point }
 import ./player {
-  badge_at, bare_bubble, choose, click_cell, color_near, color_of, open_page, point_to, save_of,
-  sprites, stars,
+  badge_at, bare_bubble, choose, click_cell, color_near, color_of, figures, open_page, point_to,
+  report, save_of, states,
 }
 import ./rules/hex { Coordinate }
 import ./rules/towns { braced_bridge, five_streets, nine_streets, waiting_bridge }
 
 with test_tabs
-
-fn figures(tab: BrowserTab) -> Text { "{sprites(tab)}, {stars(tab)}" }
 
 // What the forecast says of wishes, for a tile that's aimed at a cell.
 fn omen(tab: BrowserTab, title: Str, q: Coordinate, r: Coordinate) -> Text {
@@ -19,10 +17,6 @@ fn omen(tab: BrowserTab, title: Str, q: Coordinate, r: Coordinate) -> Text {
   expect tab.count(css(".copy")) == 6
   tab.texts(css(".omen")).join("")
 }
-
-fn report(tab: BrowserTab) -> Text { tab.texts(role(:status)).join("") }
-
-fn states(tab: BrowserTab) -> List<Text> { tab.texts(css(".wishes .state")) }
 
 test "from the start, each wish is listed, and has its own outline around its ground" {
   set_time_limit(120s)
