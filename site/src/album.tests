@@ -68,6 +68,20 @@ test "two towns that are melted and brought back don't change places" {
   expect names_in_album(tab) == ["Flurryfell", "Lacegate", "Lacebridge"]
 }
 
+test "a melted town that's been finished again since isn't brought back a second time" {
+  set_time_limit(120s)
+  tab = open_page(save_of(building: one_street, album: ["8-cllslk", one_street, "9-cllslk"]))
+  tab.click("Your snowflakes")
+  expect names_in_album(tab) == ["Thawminster", "Flurryfell", "Sleetmere"]
+  melt_named(tab, "Flurryfell")
+  tab.press_in("Close", "enter")
+  finish_early(tab)
+  expect tab.texts(css("h1")) == ["Flurryfell"] and tab.count(css(".verdict")) == 0
+  bring_back(tab, "Flurryfell")
+  tab.click("Your snowflakes")
+  expect names_in_album(tab) == ["Flurryfell", "Thawminster", "Sleetmere"]
+}
+
 test "the album stays newest first as towns are melted, brought back and finished elsewhere" {
   set_time_limit(120s)
   var rng = random.new(each(0..3))

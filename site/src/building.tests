@@ -1,7 +1,9 @@
 import test_tabs { css, wait }
 import ./player {
-  bare_bubble, build_spokes, choose, click_cell, new_tab, open_page, sprites, tiles_left,
+  bare_bubble, build_spokes, choose, click_cell, new_tab, open_page, put_save, save_of, sprites,
+  tiles_left,
 }
+import ./rules/towns { rimecombe, sleethollow }
 
 with test_tabs
 
@@ -40,6 +42,19 @@ test "when the last spire is placed, a street is picked up" {
   tab.press("2")
   expect tiles_left(tab)[1] == "0 left"
   expect tab.texts(css(".tile[aria-pressed=true] strong")) == ["Street"]
+}
+
+test "the rank says how far it is to the next, if there is one" {
+  set_time_limit(120s)
+  tab = open_page(save_of(building: rimecombe))
+  expect tab.texts(css(".rank")) == ["A town. 119 more for a city"]
+  put_save(tab, save_of(building: sleethollow))
+  expect tab.texts(css(".rank")) == ["A capital"]
+  tab.click("Undo")
+  expect sprites(tab) == "692 sprites"
+  expect tab.texts(css(".rank")) == ["A city. 8 more for a capital"]
+  tab.click("Finish")
+  expect tab.is_visible("Finish with 1 tile left?")
 }
 
 test "popping a bubble that has a town on it asks first" {

@@ -1,7 +1,8 @@
 // That a finger only places or lifts when the page has asked it to tap again.
 import test_tabs { BrowserTab, css }
 import ./player {
-  open_page, phone, point_to, put_save, save_of, saved_town, surface, tap, tiles_left,
+  headline, open_page, phone, point_to, put_save, save_of, saved_town, sprites, surface, tap,
+  tiles_left,
 }
 import ./rules/hex { Cell }
 import ./rules/towns { driftmere, lone_crystal, sleethollow }
@@ -93,4 +94,13 @@ test "a finger's first tap doesn't confirm what the mouse or the arrows aimed at
   expect tiles_left(tab)[0] == "15 left" and prompt(tab) == "Tap again to place"
   tap(tab, 0, -1)
   expect tiles_left(tab)[0] == "14 left"
+}
+
+test "picking another tile keeps a finger's aim, and one more tap places that tile" {
+  tab = open_page(save_of(building: driftmere), device: phone)
+  tap(tab, 1, -3)
+  tab.tap(css(".tile", showing: "Fern garden"))
+  expect prompt(tab) == "Tap again to place" and headline(tab) == ["5 of 6 would take", "+28"]
+  tap(tab, 1, -3)
+  expect sprites(tab) == "208 sprites" and tiles_left(tab)[2] == "5 left"
 }

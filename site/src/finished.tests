@@ -2,7 +2,7 @@ import json
 import test_tabs { BrowserTab, becomes_true, css, role, wait }
 import ./player {
   badge_at, bare_bubble, bubble, build_spokes, choose, click_cell, color_of, finish_early,
-  is_street, open_page, sprites,
+  is_street, open_page, sprites, to_beat_line,
 }
 import ./rules/link
 import ./rules/towns { lone_crystal, rimecombe, silverholt, sleethollow }
@@ -137,6 +137,19 @@ test "a link can hold a town of just the first crystal" {
   wait(1s)
   expect tab.texts(css(".summary")) == ["A camp of 1 sprite on bubble 7, and 100% perfect"]
   expect tab.is_visible("Turn 1 of 1") and tab.is_visible("No flaws")
+}
+
+test "a link can hold a bare bubble, which has no turns to watch, and can be the town to beat" {
+  tab = open_page(address: "/?town=x7yz")
+  expect tab.texts(css("h1, .summary"))
+    == ["Silverhollow", "A camp of 0 sprites on bubble 7, and 100% perfect"]
+  expect tab.is_visible("Turn 0 of 0") and tab.is_visible("No flaws")
+  expect tab.count(css(".alert")) == 0
+  tab.click("Watch it grow")
+  wait(1s)
+  expect tab.is_visible("Turn 0 of 0")
+  tab.click("Build on this bubble")
+  expect to_beat_line(tab) == "To beat: Silverhollow, 0 stars and 0 sprites"
 }
 
 test "the picture and the link are of the whole town, even while it's wound back" {

@@ -30,6 +30,21 @@ test "no two parts of a dialog overlap" {
   }
 }
 
+test "the panel is narrow, with Lift above the tiles, in a narrow window or on a low touch screen" {
+  (device, is_small) = each(
+    (Device { width: 961, height: 700 }, false),
+    (Device { width: 960, height: 700 }, true),
+    (Device { width: 1000, height: 592 }, false),
+    (Device { width: 1000, height: 593, is_touch: true }, false),
+    (Device { width: 1000, height: 592, is_touch: true }, true),
+  )
+
+  tab = open_page(save_of(building: driftmere), device: device)
+  expect tab.bounding_box(css(".panel")).width == if is_small { 304.0 } else { 400.0 }
+  (lift, tray) = (tab.bounding_box("Lift"), tab.bounding_box(css(".tray")))
+  expect if is_small { lift.y + lift.height <= tray.y } else { lift.y >= tray.y + tray.height }
+}
+
 test "a long reason in the forecast fits a narrow phone" {
   tab = open_page(save_of(building: "7-cllflk"))
   tab.resize(320, 700)

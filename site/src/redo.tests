@@ -157,6 +157,15 @@ test "Redo doesn't carry over to the next town, even if that looks the same" {
   expect tab.is_disabled("Redo")
 }
 
+test "a tab that's in the background hears of each change, even one that's taken back" {
+  tab = open_page(save_of(building: two_streets))
+  tab.click("Undo")
+  tab.hide()
+  for code in ["7-cllslkflj", one_street] { put_save(tab, save_of(building: code)) }
+  tab.show()
+  expect sprites(tab) == "13 sprites" and tab.is_disabled("Redo")
+}
+
 test "Redo outlasts another tab's change to the album" {
   set_time_limit(120s)
   tab = open_page(save_of(building: two_streets))

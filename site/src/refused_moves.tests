@@ -1,15 +1,17 @@
-// A town in the album that has a move which the rules refuse is just its moves before that one.
+// A saved town that has a move which the rules refuse is just its moves before that one.
 import json
 import random
 import test_tabs { BrowserTab, css, wait }
-import ./player { open_page, stars, to_beat_line }
+import ./player {
+  click_cell, open_page, save_of, saved_text, sprites, stars, tiles_left, to_beat_line,
+}
 import ./rules/film
 import ./rules/hex { Cell }
 import ./rules/pieces { Piece }
 import ./rules/record { Record }
 import ./rules/save { Saved }
 import ./rules/town { Move }
-import ./rules/towns { one_street, record_of, sleethollow, two_streets }
+import ./rules/towns { driftmere, one_street, record_of, sleethollow, two_streets }
 
 with test_tabs
 
@@ -126,4 +128,36 @@ test "every town in an album opens, and refused moves change nothing that the pa
   }) else panic("there are two albums")
 
   expect found == expected
+}
+
+// Its street at (0, -3) is at (0, -9), so it builds Lacegate, which the album has too.
+fn spoiled_driftmere_in_progress() -> Text {
+  save_of(building: driftmere, album: [two_streets]).replace_first(`"r":-3`, `"r":-9`)
+}
+
+test "a town in progress with a refused move is finished as the moves before it" {
+  set_time_limit(120s)
+  tab = open_page(spoiled_driftmere_in_progress())
+  expect sprites(tab) == "29 sprites" and tab.count(css(".alert")) == 0
+  expect to_beat_line(tab) == "To beat: Lacegate, 0 stars and 29 sprites"
+  tab.click("Finish")
+  expect tab.is_visible("Finish with 24 tiles left?")
+  tab.click("Finish now")
+  expect tab.texts(css("h1")) == ["Lacegate"] and tab.address() == "/?town=x7ycllslksljz"
+  expect tab.texts(css(".verdict")) == ["You tied with Lacegate, which has 0 stars and 29 sprites."]
+  look_in_album(tab)
+  expect entries(tab) == lacegate and saved_text(tab).count("seed") == 1
+}
+
+test "Undo, Redo and a placement go on from the moves before the refused one" {
+  set_time_limit(120s)
+  tab = open_page(spoiled_driftmere_in_progress())
+  tab.click("Undo")
+  expect sprites(tab) == "13 sprites"
+  tab.click("Redo")
+  expect sprites(tab) == "29 sprites" and tab.is_disabled("Redo")
+  click_cell(tab, 0, -3)
+  expect sprites(tab) == "41 sprites" and tiles_left(tab)[0] == "12 left"
+  tab.reload()
+  expect sprites(tab) == "41 sprites" and tiles_left(tab)[0] == "12 left"
 }
