@@ -6,8 +6,6 @@ import ./art/lens
 import ./game
 import ./names
 import ./rules/census
-import ./rules/contest
-import ./rules/film
 import ./rules/flaws
 import ./rules/hex { Cell }
 import ./rules/link
@@ -19,15 +17,7 @@ import ./standings
 import ./stars { Stars }
 
 pub view Album(on.close) {
-  live towns = standings.each_once(game.album)
-  live contested = contest.contested_in(@towns)
-  live best = contest.best_on_each_bubble(standings.once_scored(@contested) else [])
-
-  task score_contested {
-    restart on @contested
-
-    await standings.score(@contested)
-  }
+  live listing = standings.album_listing()
 
   <dialog.Dialog aria-label="Your snowflakes" class="album" on.close={on.close()}>
     <header>
@@ -40,29 +30,29 @@ pub view Album(on.close) {
       <p class="muted">"Each town that you finish is kept here, in this browser."</p>
     }
     <ul tabindex="-1">
-      for saved in @towns key link.code_for(saved) {
-        <Entry saved={saved} is_best={@best.has(standings.as_built(saved))} on.open={on.close()}/>
+      for saved in @listing.towns key link.code_for(saved) {
+        <Entry saved={saved} is_best={@listing.is_best(saved)} on.open={on.close()}/>
       }
     </ul>
   </dialog.Dialog>
 }
 
 view Entry(saved: Record, is_best: Bool, on.open) {
-  live town = record.replay(film.blow(saved.seed), saved.moves)
-  live finished = Record { seed: saved.seed, moves: @town.moves }
-  live name = names.name_of(@finished)
+  live replay = saved.replay()
+  live name = names.name_of(@replay.built)
   live half = lens.picture_size / 2.0
+  town = @replay.town
 
   <li>
-    <a href={scene.address_of(@finished)} on.click={on.open()}>
+    <a href={scene.address_of(@replay.built)} on.click={on.open()}>
       <svg viewBox="{-@half} {-@half} {lens.picture_size} {lens.picture_size}" aria-hidden="true">
         <circle r={lens.bubble_radius}/>
-        <path d={skeleton(@town)}/>
+        <path d={skeleton(town)}/>
       </svg>
       <strong>{@name}</strong>
-      <Stars count={wishes.stars_in(@town)} out_of={wishes.on(@town.film).size}/>
+      <Stars count={wishes.stars_in(town)} out_of={wishes.on(town.film).size}/>
       <small>
-        "{census.sprites_in(@town).with_noun("sprite", "sprites")}, {flaws.perfection(@town)}% perfect"
+        "{census.sprites_in(town).with_noun("sprite", "sprites")}, {flaws.perfection(town)}% perfect"
       </small>
       if is_best { <span class="best">"Best on bubble {saved.seed}"</span> }
     </a>

@@ -6,7 +6,7 @@ import ./player {
   save_of,
 }
 import ./rules/hex { Coordinate }
-import ./rules/towns { one_street, record_of, rimecombe, silverholt, two_streets }
+import ./rules/towns { built_from, one_street, rimecombe, silverholt, two_streets }
 
 with test_tabs
 
@@ -94,15 +94,15 @@ test "the album stays newest first as towns are melted, brought back and finishe
       codes.insert(0, "{codes.size}-cllslk")
       put_save(tab, save_of(album: codes.filter(other => not melted.has(other))))
     } else if melted.has(code) {
-      bring_back(tab, names.name_of(record_of(code)))
+      bring_back(tab, names.name_of(built_from(code)))
       melted.retain(other => other != code)
     } else {
-      melt_named(tab, names.name_of(record_of(code)))
+      melt_named(tab, names.name_of(built_from(code)))
       melted.push(code)
     }
 
     expect names_in_album(tab)
-      == codes.filter(other => not melted.has(other)).map(other => names.name_of(record_of(other)))
+      == codes.filter(other => not melted.has(other)).map(other => names.name_of(built_from(other)))
   }
 }
 

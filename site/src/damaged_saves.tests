@@ -92,7 +92,7 @@ test "whichever towns are damaged, and however, the others are shown in order an
     var texts = List<Text>(), album = List<Text>()
     for i, town in towns {
       texts.push(if is_whole[i] { json.encode(town) } else { spoilings(json.encode(town))[way] })
-      if i > 0 and is_whole[i] { album.push(names.name_of(town)) }
+      if i > 0 and is_whole[i] { album.push(names.name_of(town.replay().built)) }
     }
 
     damaged = "\{\"building\": {texts[0]}, \"album\": [{texts[1..].join(", ")}]}"

@@ -6,7 +6,7 @@ import ./names
 import ./rules/census { Attraction }
 import ./rules/film
 import ./rules/flaws { Flaw }
-import ./rules/record { Record }
+import ./rules/record { Built }
 import ./rules/wishes
 import ./scene
 import ./sharing { Sharing }
@@ -57,7 +57,7 @@ pub view Finished() {
   </div>
 }
 
-fn start_against(rival: Record) {
+fn start_against(rival: Built) {
   seen = game.building
   if await may_replace_town() { scene.start(rival.seed, replacing: seen, rival: copy rival) }
 }

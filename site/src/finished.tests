@@ -37,7 +37,7 @@ test "finishing early asks first, and then shows the town's figures and flaws" {
 }
 
 test "the last tile leaves nothing to place, and the town is finished without a question" {
-  tab = open_page("\{\"building\": {json.encode(showcase)}}")
+  tab = open_page("\{\"building\": {json.encode(showcase.record())}}")
   choose(tab, "Fern garden")
   click_cell(tab, 1, -6)
   expect tab.has_text(role(:status), "There's nothing left to place.")
@@ -113,7 +113,7 @@ test "a friend's link leaves the town that's being built alone" {
   set_time_limit(120s)
   tab = open_page(bare_bubble)
   build_spokes(tab, 1)
-  tab.visit("/?town={link.code_for(showcase)}")
+  tab.visit("/?town={link.code_for(showcase.record())}")
   tab.press("ctrl+z")
   tab.click("Build on this bubble")
   tab.click("Keep it")

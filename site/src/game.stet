@@ -9,7 +9,7 @@ import ./rules/history { History }
 import ./rules/lift { Prospect }
 import ./rules/link
 import ./rules/pieces { Piece }
-import ./rules/record { Record }
+import ./rules/record { Built, Record }
 import ./rules/save { Saved }
 import ./rules/town { Move }
 import ./rules/wishes
@@ -42,7 +42,7 @@ pub live towns_left_out = @saved.value.left_out
 pub live album = @saved.value.album
 pub live building = @saved.value.building
 live rival_code = @saved.value.rival
-pub live rival: Record? = if @rival_code is some(code) { link.read(code) } else { none }
+pub live rival: Built? = if @rival_code is some(code) { link.read(code) } else { none }
 pub live is_building = @building is not none
 pub live seed: Seed = @building?.seed else 0
 live ground = film.blow(@seed)
@@ -105,11 +105,11 @@ fn change_save<R: Owned>(make_change: pure fn(edit Saved) -> R) -> R {
 
 // Another tab can change the town while a question is up, or without this tab hearing of it. So
 // `seen` is the town that the player had in front of them, and any other is left alone.
-fn replace_town(seen: Record?, next: Record?, rival: Record? = none) -> Bool {
+fn replace_town(seen: Record?, next: Record?, rival: Built? = none) -> Bool {
   is_replaced = change_save(it => {
     if it.building is not none and it.building != seen { return false }
     it.building = copy next
-    it.rival = rival.map(town => link.code_for(town))
+    it.rival = rival.map(town => link.code_for(town.record()))
     true
   })
 
@@ -123,7 +123,7 @@ fn replace_town(seen: Record?, next: Record?, rival: Record? = none) -> Bool {
 }
 
 // Returns false if that would lose any town but `seen`.
-pub fn start(on_bubble: Seed, seen: Record?, rival: Record?) -> Bool {
+pub fn start(on_bubble: Seed, seen: Record?, rival: Built?) -> Bool {
   if not replace_town(seen, Record { seed: on_bubble }, rival: rival) { return false }
   @chosen = :street
   @aim = none
@@ -133,37 +133,36 @@ pub fn start(on_bubble: Seed, seen: Record?, rival: Record?) -> Bool {
 pub fn abandon(seen: Record?) { _ = replace_town(seen, none) }
 
 // Moves `seen` to the album, and returns it. Any other town that's being built is left alone.
-pub fn finish(seen: Record) -> Record {
-  built = record.replay(film.blow(seen.seed), seen.moves)
-  finished = Record { ..seen, moves: built.moves }
+pub fn finish(seen: Record) -> Built {
+  finished = seen.replay()
   change_save(it => {
     if it.building == seen {
       it.building = none
       it.rival = none
     }
 
-    if not it.album.any(other => other.builds(seen.seed, built)) {
-      it.album.insert(0, copy finished)
+    if not it.album.any(other => finished.is_of(other)) {
+      it.album.insert(0, finished.built.record())
     }
   })
 
   @recent = none
   @wants_to_lift = false
-  finished
+  finished.built
 }
 
 // Any other record of the same town goes with it.
-pub fn remove_from_album(finished: Record) {
+pub fn remove_from_album(saved: Record) {
   var order = copy @album
   for other in @order_with_melted { put_back(edit order, other, @order_with_melted) }
   @order_with_melted = order
-  built = record.replay(film.blow(finished.seed), finished.moves)
-  change_save(it => it.album.retain(other => not other.builds(finished.seed, built)))
+  melted = saved.replay()
+  change_save(it => it.album.retain(other => not melted.is_of(other)))
 }
 
-pub fn restore_to_album(finished: Record) {
+pub fn restore_to_album(saved: Record) {
   order = @order_with_melted
-  change_save(it => put_back(edit it.album, finished, order))
+  change_save(it => put_back(edit it.album, saved, order))
 }
 
 // Puts a town that's missing ahead of those that come after it in `order`.

@@ -11,7 +11,6 @@ import ./rules/film { Ground, Seed }
 import ./rules/flaws
 import ./rules/hex { Cell }
 import ./rules/link
-import ./rules/record
 import ./rules/towns { driftbridge, shiverholt }
 
 fn fingerprint(text: Str) -> Text { codec.hex(sha256.sha256(text)[..6]) }
@@ -78,7 +77,7 @@ test "so do 300 other bubbles, from the first to the last" {
 // The figures of a town's page, and a fingerprint of every tile and setback.
 fn reopened(code: Str) -> Text {
   found = link.read(code) else return "unreadable"
-  town = record.replay(film.blow(found.seed), found.moves)
+  town = found.record().replay().town
   var details = ""
   for cell in town.ice.tiles.keys().sorted_by(cell => (cell.q, cell.r)) {
     tile = town.ice.tiles[cell]

@@ -5,7 +5,6 @@ import test_tabs { BrowserTab, css, wait }
 import ./player {
   click_cell, open_page, save_of, saved_text, sprites, stars, tiles_left, to_beat_line,
 }
-import ./rules/film
 import ./rules/hex { Cell }
 import ./rules/pieces { Piece }
 import ./rules/record { Record }
@@ -71,7 +70,7 @@ test "a town with a refused move is the town to beat, and can be melted and brou
 
 // Adds a move that the rules refuse next, and then some that they might have accepted.
 fn with_refused_move(town: Record, edit rng: random.Rng) -> Record {
-  built = record.replay(film.blow(town.seed), town.moves)
+  built = town.replay().town
   cells = hex.all_cells()
   loop {
     move = Move { piece: Piece.all[rng.below(Piece.all.size)], cell: cells[rng.below(cells.size)] }

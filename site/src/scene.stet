@@ -4,7 +4,7 @@ import ./game
 import ./rules/film { Seed }
 import ./rules/hex { Cell }
 import ./rules/link
-import ./rules/record { Record }
+import ./rules/record { Built, Record }
 import ./showcase { showcase }
 import ./standings
 
@@ -16,7 +16,7 @@ const time_per_turn = 320ms
 
 // A finished town is shown from the page's address, so a reload, Back and a shared link all work.
 live code = router.query("town")
-live linked: Record? = if @code is some(code) { link.read(code) } else { none }
+live linked: Built? = if @code is some(code) { link.read(code) } else { none }
 pub live is_link_broken = @code is not none and @linked is none
 
 pub live screen: Screen = if @linked is not none {
@@ -47,14 +47,14 @@ pub live town = if @screen == :building { game.town } else { @exhibit_so_far }
 
 pub fn prefers_stillness() -> Bool { Window.matches_media("(prefers-reduced-motion: reduce)") }
 
-pub fn address_of(finished: Record) -> Href { "?town={link.code_for(finished)}" }
+pub fn address_of(finished: Built) -> Href { "?town={link.code_for(finished.record())}" }
 
 pub fn go_home() {
   if @code is not none { router.push("?") }
 }
 
 // `replacing` is the unfinished town that the player has agreed to lose.
-pub fn start(seed: Seed, replacing: Record? = none, rival: Record? = none) {
+pub fn start(seed: Seed, replacing: Record? = none, rival: Built? = none) {
   if game.start(seed, replacing, rival) { go_home() }
 }
 

@@ -28,7 +28,8 @@ fn save_picture() {
 }
 
 fn copy_link() {
-  address = "{window.origin}{window.location.pathname}?town={link.code_for(scene.exhibit)}"
+  code = link.code_for(scene.exhibit.record())
+  address = "{window.origin}{window.location.pathname}?town={code}"
   if await Clipboard.write(address) {
     toasts.show("The link is copied. Whoever opens it will see this town grow.", kind: :success)
   } else {

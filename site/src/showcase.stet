@@ -16,4 +16,4 @@ const plan: List<(Piece, Coordinate, Coordinate)> = [
 pub const showcase = Record {
   seed: 840,
   moves: plan.map(((piece, q, r)) => Move { piece, cell: Cell { q, r } }),
-}
+}.replay().built

@@ -5,8 +5,8 @@ import ./player {
   saved_text, sprites, to_beat_line,
 }
 import ./rules/towns {
-  braced_bridge, driftmere, lone_crystal, one_street, record_of, rimecombe, silverholt, sleethollow,
-  two_streets,
+  braced_bridge, built_from, driftmere, lone_crystal, one_street, record_of, rimecombe, silverholt,
+  sleethollow, two_streets,
 }
 
 with test_tabs
@@ -178,7 +178,7 @@ const twins: List<Text> = [one_street, "7-cllsmk", "7-cllsml"]
 
 test "a tie goes to the rival, and then to the newest" {
   set_time_limit(120s)
-  called = twins.map(code => names.name_of(record_of(code)))
+  called = twins.map(code => names.name_of(built_from(code)))
   expect Set.of(called).size == 3
   tab = challenge(twins[2], album: twins)
   expect to_beat_line(tab) == "To beat: {called[2]}, 0 stars and 13 sprites"

@@ -1,11 +1,11 @@
 // Which of two towns is better, and which town there is to beat.
 import ./census
 import ./film { Seed }
-import ./record { Record }
+import ./record { Built, Record }
 import ./wishes
 
 pub data Score { stars: Int, sprites: Int }
-pub data Contender { town: Record, score: Score }
+pub data Contender { town: Built, score: Score }
 pub type Verdict = beat | tied | fell_short
 
 // A saved town competes as just its moves before the first that's refused.
@@ -15,10 +15,10 @@ pub fn contender_for(saved: Record) -> Contender {
   claim result.town.seed == saved.seed
   claim result.town.moves == record.replay(film.blow(saved.seed), saved.moves).moves
 
-  built = record.replay(film.blow(saved.seed), saved.moves)
+  replay = saved.replay()
   Contender {
-    town: Record { seed: saved.seed, moves: built.moves },
-    score: Score { stars: wishes.stars_in(built), sprites: census.sprites_in(built) },
+    town: replay.built,
+    score: Score { stars: wishes.stars_in(replay.town), sprites: census.sprites_in(replay.town) },
   }
 }
 
@@ -72,7 +72,7 @@ pub fn contested_in(album: [Record]) -> List<Record> {
   album.filter(town => counts[town.seed] > 1)
 }
 
-pub fn best_on_each_bubble(field: [Contender]) -> List<Record> {
+pub fn best_on_each_bubble(field: [Contender]) -> List<Built> {
   var by_bubble = Map<Seed, List<Contender>>()
   for contender in field {
     by_bubble.get_or_insert(contender.town.seed, []).push(contender)

@@ -1,6 +1,6 @@
 import ./helpers { at }
 import ./town { Move }
-import ./towns { driftmere, record_of }
+import ./towns { braced_bridge, built_from, driftmere, record_of }
 
 fn score(stars: Int, sprites: Int) -> Score { Score { stars, sprites } }
 
@@ -14,9 +14,9 @@ test verdict_on {
 
 test "a saved town is scored up to its first refused move" {
   var town = record_of(driftmere)
-  expect contender_for(town) == Contender { town, score: score(3, 180) }
+  expect contender_for(town) == Contender { town: built_from(driftmere), score: score(3, 180) }
   town.moves.insert(8, Move { piece: :street, cell: at(0, -10) })
-  built = Record { seed: 7, moves: town.moves[..8] }
+  built = built_from(braced_bridge)
   expect contender_for(town) == Contender { town: built, score: score(1, 95) }
 }
 
@@ -26,11 +26,11 @@ type Few = Int where 0 <= it <= 2
 // Each town is told from the others by how many moves it has.
 fn numbered(number: Int, figures: (Few, Few, Few)) -> Contender {
   moves = List.filled(number, Move { piece: :crystal, cell: at(0, 0) })
-  Contender { town: Record { seed: figures.0, moves }, score: score(figures.1, figures.2) }
+  Contender { town: record.made_up(figures.0, moves), score: score(figures.1, figures.2) }
 }
 
 // Tries each score from the top down.
-fn first_with_top_score(field: [Contender], seed: Seed) -> Record? {
+fn first_with_top_score(field: [Contender], seed: Seed) -> Built? {
   for stars in reverse 0..=2 {
     for sprites in reverse 0..=2 {
       for it in field {
@@ -49,12 +49,12 @@ test "the town to beat and the album's best are those that a plain search finds"
   album = List.filled_by(mine.size, i => numbered(i + 1, mine[i]))
   rival = rivals.map(figures => numbered(0, figures))
   everyone = if rival is some(it) { [it] + album } else { album }
-  towns = album.map(it => it.town)
-  field =
-    field_for(1, rival?.town, towns).filter_map(town => everyone.first_where(it => it.town == town))
+  towns = album.map(it => it.town.record())
+  field = field_for(1, rival?.town.record(), towns)
+    .filter_map(town => everyone.first_where(it => it.town.record() == town))
   expect best_of(field)?.town == first_with_top_score(everyone, 1)
 
-  marked = best_on_each_bubble(album.filter(it => contested_in(towns).has(it.town)))
+  marked = best_on_each_bubble(album.filter(it => contested_in(towns).has(it.town.record())))
   for seed in 0..=2 {
     best = if towns.count(town => town.seed == seed) >= 2 {
       first_with_top_score(album, seed)

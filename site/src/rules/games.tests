@@ -7,11 +7,10 @@ import ./forecast { Fate }
 import ./hex { Cell, center }
 import ./ice { Plan }
 import ./lift { Lift }
-import ./link
 import ./model { Attempt, Frost, Model, Spot }
 import ./pieces { Piece, Trouble }
 import ./town { Move, Town }
-import ./towns { driftbridge, rimecombe }
+import ./towns { driftbridge, record_of, rimecombe }
 import ./wishes
 
 fn spot_of(cell: Cell) -> Spot { (cell.q, cell.r) }
@@ -283,7 +282,7 @@ test "so do these lifts, in which each of the rarer things happens" {
 }
 
 fn play_link(code: Str) -> Model {
-  found = link.read(code) else panic("the link can't be read")
+  found = record_of(code)
   var game = game_on(film.blow(found.seed))
   for move in found.moves { game.play(move) }
   game.model

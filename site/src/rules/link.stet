@@ -6,7 +6,7 @@
 import ./film { Seed }
 import ./hex { max_coordinate }
 import ./pieces { Piece }
-import ./record { Record }
+import ./record { Built, Record }
 import ./town { Move }
 
 table letter_for(piece: Piece) -> u8 {
@@ -32,7 +32,7 @@ pub fn code_for(record: Record) -> Text {
 }
 
 // Returns none unless the code is for a town that the rules allow, move for move.
-pub fn read(code: Str) -> Record? {
+pub fn read(code: Str) -> Built? {
   claim terminates
   claim never panics
   claim if result is not none {
@@ -49,11 +49,12 @@ pub fn read(code: Str) -> Record? {
   seed = try Seed.of(try digits.parse_digits(10))
   var moves = List<Move>()
   for move_letters in letters.bytes.chunks(3) { moves.push(try read_move(move_letters)) }
-  if record.replay(film.blow(seed), moves).moves != moves { return none }
+  town = Record { seed, moves }.replay().built
+  if town.moves != moves { return none }
 
   // An album's town may have no moves, but an old code that has none has just been cut short.
   if moves.is_empty() and not code.starts_with("x") { return none }
-  Record { seed, moves }
+  town
 }
 
 pub proof fn a_cut_code_opens_nothing(record: Record, cut: Str) {

@@ -5,18 +5,18 @@ import ./towns { shiverholt }
 test "a code spells out the seed and the moves" {
   moves = [Move { piece: :crystal, cell: at(0, 0) }, Move { piece: :street, cell: at(0, -1) }]
   expect code_for(Record { seed: 7, moves }) == "x7ycllslkz"
-  expect read(each("x7ycllslkz", "7-cllslk")) == Record { seed: 7, moves }
+  expect read(each("x7ycllslkz", "7-cllslk"))?.record() == Record { seed: 7, moves }
 }
 
 test "any town comes back from its code" (seed: Seed, choices: [u16; 16]) {
   var town = Town(film.blow(seed))
   for choice in choices { town.place(choose_move(town, choice) else continue) }
   built = Record { seed, moves: town.moves }
-  expect read(code_for(built)) == built
+  expect read(code_for(built))?.record() == built
 }
 
 test "a town with no moves has a code too, since an album can hold one" {
-  expect code_for(Record { seed: 7 }) == "x7yz" and read("x7yz") == Record { seed: 7 }
+  expect code_for(Record { seed: 7 }) == "x7yz" and read("x7yz")?.record() == Record { seed: 7 }
 }
 
 test "every move has letters of its own, which are safe in a link" {

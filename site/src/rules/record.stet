@@ -3,10 +3,37 @@ import json { Json }
 import ./film { Seed }
 import ./town { Move, Town }
 
+// A town as it's saved. It may have been changed by hand, so the rules may refuse one of its moves.
 pub data Record { seed: Seed, moves: List<Move> = [] }
 pub Record is Json
 
-// A record may have been changed by hand, so it's only followed up to a move that's refused.
+// A town as it's built, from a record's moves before the first that's refused. A town's name, link
+// and score go by this, and only `Record.replay` makes one.
+pub type Built { pub readonly seed: Seed, pub readonly moves: List<Move> }
+
+// What a record comes to: the moves that were accepted, and the town that they grew.
+pub type Replay { pub readonly built: Built, pub readonly town: Town }
+
+pub fn Record.replay(self) -> Replay {
+  claim terminates
+  claim never panics
+  claim identical(result.town, replay(film.blow(@seed), @moves))
+  claim result.built.seed == @seed and result.built.moves == result.town.moves
+
+  town = replay(film.blow(@seed), @moves)
+  Replay { built: Built { seed: @seed, moves: town.moves }, town }
+}
+
+pub fn Built.record(self) -> Record { Record { seed: @seed, moves: @moves } }
+
+// This is `other.replay().built == @built`, but quick enough to ask of a whole album.
+pub fn Replay.is_of(self, other: Record) -> Bool {
+  if other.seed != @built.seed or not other.moves.starts_with(@built.moves) { return false }
+  next = other.moves.get(@built.moves.size) else return true
+  @town.refusal_of(next) is not none
+}
+
+// Follows the moves up to one that's refused.
 pub fn replay(film: film.Film, moves: [Move]) -> Town {
   claim terminates
   claim never panics
@@ -21,12 +48,4 @@ pub fn replay(film: film.Film, moves: [Move]) -> Town {
   }
 
   town
-}
-
-// Whether replaying the record gives `town`, which is on this bubble. It needs no replay, so it can
-// be asked of a whole album.
-pub fn Record.builds(self, seed: Seed, town: Town) -> Bool {
-  if @seed != seed or not @moves.starts_with(town.moves) { return false }
-  next = @moves.get(town.moves.size) else return true
-  town.refusal_of(next) is not none
 }

@@ -1,6 +1,9 @@
 import ./film { Film }
 import ./helpers { at, choose_move }
 
+// For tests that only have to tell towns apart, and don't build them.
+pub fn made_up(seed: Seed, take moves: List<Move>) -> Built { Built { seed, moves } }
+
 test "a replay stops at the first move that's refused" {
   moves = [
     Move { piece: :crystal, cell: at(0, 0) },
@@ -20,11 +23,12 @@ test "a record builds just the town that replaying it gives" (
   for choice in choices { town.place(choose_move(town, choice) else continue) }
   for kept in 0..=town.moves.size {
     saved = Record { seed, moves: town.moves[..kept] + strays }
-    built = replay(town.film, saved.moves)
-    expect saved.builds(seed, built) and not saved.builds((seed + 1) % film.seed_count, built)
+    its_own = saved.replay()
+    expect its_own.is_of(saved)
+    expect not its_own.is_of(Record { ..saved, seed: (seed + 1) % film.seed_count })
     for size in 0..=town.moves.size {
-      other = replay(town.film, town.moves[..size])
-      expect saved.builds(seed, other) == (other.moves == built.moves)
+      other = Record { seed, moves: town.moves[..size] }.replay()
+      expect other.is_of(saved) == (other.built == its_own.built)
     }
   }
 }

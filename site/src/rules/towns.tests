@@ -1,8 +1,7 @@
 // The towns that several files of tests use, as the codes of their links. A code with a dash is in
 // the old form, and some tests rely on that.
-import ./film
 import ./link
-import ./record { Record }
+import ./record { Built, Record }
 import ./town { Town }
 
 // These are on bubble 7, with streets along its spokes. With one, the town is Flurryfell, and with
@@ -42,9 +41,8 @@ pub const silverholt =
 pub const shiverholt =
   "0-clltlmsmmsjltmishnfogtgotoisoksoofhsfhiffnfkifnffhoskrsrksphsmesfrslssmrsigslgssm"
 
-pub fn record_of(code: Str) -> Record { link.read(code) else panic("the link can't be read") }
+pub fn built_from(code: Str) -> Built { link.read(code) else panic("the link can't be read") }
 
-pub fn town_of(code: Str) -> Town {
-  found = record_of(code)
-  record.replay(film.blow(found.seed), found.moves)
-}
+pub fn record_of(code: Str) -> Record { built_from(code).record() }
+
+pub fn town_of(code: Str) -> Town { record_of(code).replay().town }
