@@ -3,7 +3,7 @@ import icons { Icon }
 import widgets/dialog
 import widgets/toasts
 import ./art/lens
-import ./game
+import ./melting
 import ./names
 import ./rules/census
 import ./rules/flaws
@@ -12,6 +12,7 @@ import ./rules/link
 import ./rules/record { Record }
 import ./rules/town { Town }
 import ./rules/wishes
+import ./saving
 import ./scene
 import ./standings
 import ./stars { Stars }
@@ -26,7 +27,7 @@ pub view Album(on.close) {
         <Icon name={icons.x}/>
       </button>
     </header>
-    if game.album.is_empty() {
+    if saving.album.is_empty() {
       <p class="muted">"Each town that you finish is kept here, in this browser."</p>
     }
     <ul tabindex="-1">
@@ -65,10 +66,10 @@ view Entry(saved: Record, is_best: Bool, on.open) {
 action melt(saved: Record, name: Text) {
   overlap if running
 
-  if not game.album.has(saved) { return }
-  game.remove_from_album(saved)
+  if not saving.album.has(saved) { return }
+  melting.melt(saved)
   if await toasts.show_with_button("{name} has melted.", "Bring it back") {
-    game.restore_to_album(saved)
+    melting.bring_back(saved)
   }
 }
 

@@ -6,7 +6,7 @@ import widgets/tooltips
 import ./building { Building }
 import ./commands
 import ./finished { Finished }
-import ./game
+import ./saving
 import ./scene
 import ./stage { Stage }
 import ./toolbar { Toolbar }
@@ -56,9 +56,9 @@ view Notices(on.resize: F64) {
         "The town in that link couldn't be read. Part of the link may be missing."
       </p>
     }
-    if game.is_save_unreadable {
+    if saving.is_unreadable {
       <p class="alert warning" role="alert">"The saved towns couldn't be read."</p>
-    } else if game.towns_left_out is some(count) {
+    } else if saving.towns_left_out is some(count) {
       <p class="alert warning" role="alert">{words.damage_report(count)}</p>
     }
   </div>

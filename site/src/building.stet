@@ -8,6 +8,7 @@ import ./outlook { Outlook }
 import ./population { Population }
 import ./rules/pieces { Piece }
 import ./rules/wishes
+import ./saving
 import ./scene
 import ./standings
 import ./tray { Tray }
@@ -88,7 +89,7 @@ view Buttons() {
 }
 
 fn finish() {
-  seen = game.building else return
+  seen = saving.building else return
   seen_field = standings.field
   left = Piece.all.sum(piece => game.town.left_of(piece))
   is_sure = game.is_complete
@@ -101,11 +102,11 @@ fn finish() {
   if not is_sure { return }
 
   // While the question was up, another tab may have changed the album, or ended this town.
-  scene.finish(seen, if game.building == seen { standings.field } else { seen_field })
+  scene.finish(seen, if saving.building == seen { standings.field } else { seen_field })
 }
 
 fn pop() {
-  seen = game.building
+  seen = saving.building
   if await may_replace_town() { game.abandon(seen) }
 }
 

@@ -8,6 +8,7 @@ import ./rules/film
 import ./rules/flaws { Flaw }
 import ./rules/record { Built }
 import ./rules/wishes
+import ./saving
 import ./scene
 import ./sharing { Sharing }
 import ./stars { Stars }
@@ -58,7 +59,7 @@ pub view Finished() {
 }
 
 fn start_against(rival: Built) {
-  seen = game.building
+  seen = saving.building
   if await may_replace_town() { scene.start(rival.seed, replacing: seen, rival: copy rival) }
 }
 

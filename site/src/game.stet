@@ -1,5 +1,4 @@
 // The town that's being built, and what the player has in hand.
-import storage
 import widgets/toasts
 import ./rules/census
 import ./rules/film { Seed }
@@ -10,15 +9,11 @@ import ./rules/lift { Prospect }
 import ./rules/link
 import ./rules/pieces { Piece }
 import ./rules/record { Built, Record }
-import ./rules/save { Saved }
 import ./rules/town { Move }
 import ./rules/wishes
+import ./saving
 import ./sound
 import ./tune
-
-const save_key = "frost-town"
-
-live saved = storage.slot(save_key, Saved {}, from_text: save.read, on.outside_change: catch_up())
 
 var chosen = Piece.street
 var wants_to_lift = false
@@ -27,26 +22,14 @@ var wants_to_lift = false
 // way.
 var recent: History? = none
 
-// The album as of the latest melt, with each town that this tab has melted still in its place.
-var order_with_melted: List<Record> = []
-
-// The save as this tab last left it, if it was whole. A large album is too slow to check on each
-// move.
-var whole_text: Text? = none
-
 // The cell that the player is aiming at.
 pub var aim: Cell? = none
 
-pub live is_save_unreadable = @saved.is_unreadable
-pub live towns_left_out = @saved.value.left_out
-pub live album = @saved.value.album
-pub live building = @saved.value.building
-live rival_code = @saved.value.rival
-pub live rival: Built? = if @rival_code is some(code) { link.read(code) } else { none }
-pub live is_building = @building is not none
-pub live seed: Seed = @building?.seed else 0
+pub live rival: Built? = if saving.rival_code is some(code) { link.read(code) } else { none }
+pub live is_building = saving.building is not none
+pub live seed: Seed = saving.building?.seed else 0
 live ground = film.blow(@seed)
-pub live town = record.replay(@ground, @building?.moves else [])
+pub live town = record.replay(@ground, saving.building?.moves else [])
 pub live sprites = census.sprites_in(@town)
 pub live wished = wishes.on(@ground)
 pub live stars = wishes.stars_in(@town)
@@ -86,27 +69,10 @@ pub live prospect: Prospect? = if @is_lifting {
 
 fn move_at(cell: Cell?) -> Move? { Move { piece: try @piece_in_hand, cell: try cell } }
 
-// Keeps a damaged text aside first, which the slot would only do if none of it could be read.
-fn change_save<R: Owned>(make_change: pure fn(edit Saved) -> R) -> R {
-  var is_whole = true
-  if Storage.get(:local, save_key) is some(text) and @whole_text != text and save.is_damaged(text) {
-    _ = Storage.set(:local, "{save_key}.unread", text)
-    is_whole = false
-  }
-
-  answer = @saved.change(it => {
-    it.left_out = none
-    make_change(edit it)
-  })
-
-  if is_whole { @whole_text = Storage.get(:local, save_key) }
-  answer
-}
-
 // Another tab can change the town while a question is up, or without this tab hearing of it. So
 // `seen` is the town that the player had in front of them, and any other is left alone.
 fn replace_town(seen: Record?, next: Record?, rival: Built? = none) -> Bool {
-  is_replaced = change_save(it => {
+  is_replaced = saving.change(it => {
     if it.building is not none and it.building != seen { return false }
     it.building = copy next
     it.rival = rival.map(town => link.code_for(town.record()))
@@ -135,7 +101,7 @@ pub fn abandon(seen: Record?) { _ = replace_town(seen, none) }
 // Moves `seen` to the album, and returns it. Any other town that's being built is left alone.
 pub fn finish(seen: Record) -> Built {
   finished = seen.replay()
-  change_save(it => {
+  saving.change(it => {
     if it.building == seen {
       it.building = none
       it.rival = none
@@ -149,27 +115,6 @@ pub fn finish(seen: Record) -> Built {
   @recent = none
   @wants_to_lift = false
   finished.built
-}
-
-// Any other record of the same town goes with it.
-pub fn remove_from_album(saved: Record) {
-  var order = copy @album
-  for other in @order_with_melted { put_back(edit order, other, @order_with_melted) }
-  @order_with_melted = order
-  melted = saved.replay()
-  change_save(it => it.album.retain(other => not melted.is_of(other)))
-}
-
-pub fn restore_to_album(saved: Record) {
-  order = @order_with_melted
-  change_save(it => put_back(edit it.album, saved, order))
-}
-
-// Puts a town that's missing ahead of those that come after it in `order`.
-fn put_back(edit towns: List<Record>, missing: Record, order: [Record]) {
-  if towns.has(missing) { return }
-  older = order[(order.find(missing) else panic("the town was never in the album"))..]
-  towns.insert(towns.find_where(other => older.has(other)) else towns.size, copy missing)
 }
 
 pub fn aim_at(cell: Cell?) {
@@ -197,7 +142,7 @@ pub fn confirm() {
 fn place() {
   move = @aimed_move else return
   if @town.refusal_of(move) is not none { return }
-  _ = save_town(@building, Record { seed: @seed, moves: @town.moves + [move] })
+  _ = save_town(saving.building, Record { seed: @seed, moves: @town.moves + [move] })
   @recent = none
   sound.play(tune.of_latest_turn(@town))
 }
@@ -207,7 +152,7 @@ fn lift_tile() {
   plan = shown.plan
   var next = history_so_far()
   next.lift(plan.turn)
-  if save_town(@building, next.town) {
+  if save_town(saving.building, next.town) {
     @recent = next
     pick_up(plan.piece)
   } else {
@@ -229,7 +174,7 @@ pub fn undo() {
 
   var next = history_so_far()
   next.undo()
-  @recent = if save_town(@building, next.town) { next } else { none }
+  @recent = if save_town(saving.building, next.town) { next } else { none }
 }
 
 // Puts back the tile that was most recently taken back.
@@ -241,15 +186,17 @@ pub fn redo() {
   if save_town(seen, next.town) { @recent = next }
 }
 
-// Drops what no longer fits the town, once another tab has saved.
-fn catch_up() {
-  if @recent?.town != @building { @recent = none }
+// Drops what no longer fits the town, whichever tab has changed it.
+task catch_up {
+  restart on saving.building
+
+  if @recent?.town != saving.building { @recent = none }
   if @town.moves.is_empty() { @wants_to_lift = false }
 }
 
 // Returns false if another tab has changed the town from `seen`, and that tab's change stands.
 fn save_town(seen: Record?, changed: Record) -> Bool {
-  change_save(it => {
+  saving.change(it => {
     if it.building is none or it.building != seen { return false }
     it.building = copy changed
     true

@@ -5,6 +5,7 @@ import ./game
 import ./rules/contest { Contender, Verdict }
 import ./rules/link
 import ./rules/record { Built, Record }
+import ./saving
 
 // These are scored in about one frame's time.
 const towns_at_a_time = 4
@@ -15,7 +16,7 @@ var scored = Map<Text, Contender>()
 fn if_scored(saved: Record) -> Contender? { @scored.get(link.code_for(saved)) }
 
 pub live field = if game.is_building {
-  contest.field_for(game.seed, game.rival?.record(), game.album)
+  contest.field_for(game.seed, game.rival?.record(), saving.album)
 } else {
   []
 }
@@ -47,7 +48,7 @@ fn score_now(town: Record) -> Contender { if_scored(town) else contest.contender
 // What the album shows. It scores the towns that share a bubble, for two reasons: to mark the best,
 // and to find any two records that build the same town. Until that's done, both are listed.
 pub helper album_listing() {
-  pub live towns = each_once(game.album)
+  pub live towns = each_once(saving.album)
   live contested = contest.contested_in(@towns)
   live best = contest.best_on_each_bubble(once_scored(@contested) else [])
 
