@@ -2,9 +2,11 @@
 import icons { Icon }
 import widgets/dialog
 import ./game
+import ./hand
 import ./legend { Legend }
 import ./names
 import ./outlook { Outlook }
+import ./play
 import ./population { Population }
 import ./rules/pieces { Piece }
 import ./rules/wishes
@@ -12,6 +14,7 @@ import ./saving
 import ./scene
 import ./standings
 import ./tray { Tray }
+import ./undoing
 import ./wish_list { WishList }
 import ./words
 
@@ -30,7 +33,7 @@ pub view Building() {
     <Population sprites={game.sprites} stars={game.stars} wishes={game.wished.size}/>
     <p class="report" role="status">
       <span>
-        if game.latest_lift is some(lifted) {
+        if undoing.latest_lift is some(lifted) {
           {words.lift_report(lifted)}
         } else {
           if not @outcomes.is_empty() {
@@ -58,18 +61,18 @@ view Buttons() {
   <div class="row buttons">
     <div class="steps">
       <button
-        aria-pressed={game.is_lifting}
+        aria-pressed={hand.is_lifting}
         disabled={game.town.moves.is_empty()}
-        on.click={game.toggle_lift()}
+        on.click={hand.toggle_lift()}
       >
         <Icon name={icons.arrow_up_from_line}/>
         "Lift"
       </button>
-      <button disabled={game.town.moves.is_empty()} on.click={game.undo()}>
+      <button disabled={game.town.moves.is_empty()} on.click={undoing.undo()}>
         <Icon name={icons.undo_2}/>
         "Undo"
       </button>
-      <button disabled={not game.can_redo} on.click={game.redo()}>
+      <button disabled={not undoing.can_redo} on.click={undoing.redo()}>
         <Icon name={icons.redo_2}/>
         "Redo"
       </button>
@@ -107,7 +110,7 @@ fn finish() {
 
 fn pop() {
   seen = saving.building
-  if await may_replace_town() { game.abandon(seen) }
+  if await may_replace_town() { play.pop(seen) }
 }
 
 // Asks before anything that would lose a town that isn't finished.

@@ -1,7 +1,8 @@
 // The keyboard's shortcuts. The keys that aim and place belong to the canvas.
 import widgets/shortcuts { Command }
-import ./game
+import ./hand
 import ./rules/pieces { Piece }
+import ./undoing
 
 pub type Action = choose(Piece) | lift | undo | redo
 
@@ -16,9 +17,9 @@ pub const while_building: List<Command<Action>> = [
 
 pub fn run(action: Action) {
   match action {
-    :choose(piece) => game.choose(piece)
-    :lift => game.toggle_lift()
-    :undo => game.undo()
-    :redo => game.redo()
+    :choose(piece) => hand.choose(piece)
+    :lift => hand.toggle_lift()
+    :undo => undoing.undo()
+    :redo => undoing.redo()
   }
 }

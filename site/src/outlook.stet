@@ -1,5 +1,6 @@
 // Lists what would become of each copy of the tile that's being aimed, or what a lift would do.
 import ./game
+import ./hand
 import ./rules/forecast { Forecast, Landing }
 import ./rules/lift { Prospect }
 import ./rules/pieces
@@ -7,7 +8,7 @@ import ./words
 
 pub view Outlook() {
   <section class="outlook" aria-label="Where the copies land" aria-live="polite">
-    if game.outlook is some(forecast) {
+    if hand.forecast is some(forecast) {
       <h2>
         <span>{words.forecast_headline(forecast)}</span>
         if forecast.taking() > 0 { <span class="gain">{words.signed(forecast.gain)}</span> }
@@ -20,9 +21,9 @@ pub view Outlook() {
       <p class="omen" class.grants={forecast.outcomes.all(outcome => outcome.is_granted)}>
         {words.wish_forecast(forecast.outcomes)}
       </p>
-    } else if game.prospect is some(prospect) {
+    } else if hand.prospect is some(prospect) {
       <Lifting prospect={prospect}/>
-    } else if game.is_lifting {
+    } else if hand.is_lifting {
       <p class="idle">
         "Point at a street, spire or garden, or tap one, to see what lifting it would do."
       </p>

@@ -1,6 +1,7 @@
 // Which screen is up, and which town is on the bubble.
 import router
 import ./game
+import ./play
 import ./rules/film { Seed }
 import ./rules/hex { Cell }
 import ./rules/link
@@ -55,12 +56,12 @@ pub fn go_home() {
 
 // `replacing` is the unfinished town that the player has agreed to lose.
 pub fn start(seed: Seed, replacing: Record? = none, rival: Built? = none) {
-  if game.start(seed, replacing, rival) { go_home() }
+  if play.start(seed, replacing, rival) { go_home() }
 }
 
 // `field` is the towns that `seen` was up against.
 pub fn finish(seen: Record, field: [Record]) {
-  finished = game.finish(seen)
+  finished = play.finish(seen)
   @result = standings.result_for(finished, field)
   router.push(address_of(finished))
 }

@@ -5,6 +5,8 @@ import ./art/drawing
 import ./art/guides
 import ./art/lens { Point }
 import ./game
+import ./hand
+import ./play
 import ./rules/hex { Cell }
 import ./scene
 
@@ -30,9 +32,9 @@ fn animate(canvas: HTMLCanvasElement) {
     pen = painter.paint(canvas, scene.town, frame)
     if scene.screen != :welcome { painter.mark_wishes(pen, scene.town, frame) }
     if is_building {
-      guides.draw_openings(pen, game.openings, seconds else 0.0)
-      if game.outlook is some(forecast) { guides.draw_forecast(pen, forecast) }
-      if game.prospect is some(prospect) and game.aim is some(aim) {
+      guides.draw_openings(pen, hand.openings, seconds else 0.0)
+      if hand.forecast is some(forecast) { guides.draw_forecast(pen, forecast) }
+      if hand.prospect is some(prospect) and hand.aim is some(aim) {
         guides.draw_prospect(pen, game.town, prospect, aim)
       }
     } else if scene.spotlight is some(cell) {
@@ -57,42 +59,42 @@ var is_finger_aiming = false
 // What the page asks of a finger, if there's a move to confirm at the cell that's aimed at.
 live prompt: Text? = if not @is_finger_aiming {
   none
-} else if game.outlook is some(forecast) and forecast.taking() > 0 {
+} else if hand.forecast is some(forecast) and forecast.taking() > 0 {
   "Tap again to place"
-} else if game.prospect is some(:allowed(_)) {
+} else if hand.prospect is some(:allowed(_)) {
   "Tap again to lift"
 } else {
   none
 }
 
 fn drop_finger_aim() {
-  if @is_finger_aiming { game.aim_at(none) }
+  if @is_finger_aiming { hand.aim_at(none) }
   @is_finger_aiming = false
 }
 
 // A finger's aim was for a placement or for a lift, and one tap mustn't confirm the other. Nor does
 // it outlast a look at another town.
 task aim_afresh {
-  restart on game.is_lifting, scene.screen
+  restart on hand.is_lifting, scene.screen
 
   drop_finger_aim()
 }
 
 // A finger can't hover, so a tap only aims, unless the page is already asking for it.
 fn press_by_finger(cell: Cell) {
-  is_asked_for = @prompt is not none and game.aim == cell
+  is_asked_for = @prompt is not none and hand.aim == cell
   @is_finger_aiming = true
-  game.aim_at(cell)
+  hand.aim_at(cell)
   if not is_asked_for { return }
-  held = game.piece_in_hand
-  game.confirm()
+  held = hand.piece
+  play.confirm()
 
   // If that was the last of a piece, a finger has to aim the next one before it can place it.
-  if game.piece_in_hand != held { drop_finger_aim() }
+  if hand.piece != held { drop_finger_aim() }
 }
 
 fn press_enter() {
-  if game.aim is none { game.aim_at(hex.center) } else { game.confirm() }
+  if hand.aim is none { hand.aim_at(hex.center) } else { play.confirm() }
 }
 
 fn press_key(event: KeyEvent) {
@@ -111,10 +113,10 @@ fn press_key(event: KeyEvent) {
 
 // Rows of hexagons zigzag, so a step sideways goes up and down by turns to stay level.
 fn step(across: Int, down: Int) {
-  from = game.aim else return game.aim_at(hex.center)
+  from = hand.aim else return hand.aim_at(hex.center)
   q = from.q + across
   r = from.r + down + from.q.floor_div(2) - q.floor_div(2)
-  game.aim_at(hex.cell_at(q, r) else from)
+  hand.aim_at(hex.cell_at(q, r) else from)
 }
 
 pub view Stage() {
@@ -141,8 +143,8 @@ view BuildingSite() {
     if event.touch { return press_by_finger(cell) }
     @is_finger_aiming = false
     if cell_under(event) != cell { return }
-    game.aim_at(cell)
-    game.confirm()
+    hand.aim_at(cell)
+    play.confirm()
   }
 
   <div
@@ -154,8 +156,8 @@ view BuildingSite() {
     on.pointerdown={@pressed = if event.button == 0 { cell_under(event) } else { none }}
     // The first half of a double click may have closed a dialog, or used the last of a piece.
     on.mousedown={if event.click_count > 1 { @pressed = none }}
-    on.pointermove={if not event.touch { game.aim_at(cell_under(event)) }}
-    on.pointerleave={if not event.touch { game.aim_at(none) }}
+    on.pointermove={if not event.touch { hand.aim_at(cell_under(event)) }}
+    on.pointerleave={if not event.touch { hand.aim_at(none) }}
     on.pointerup={release(event)}
     on.pointercancel={@pressed = none}
     on.keydown={press_key(event)}

@@ -4,6 +4,7 @@ import math { pi }
 import ./art/drawing
 import ./art/shapes
 import ./game
+import ./hand
 import ./rules/pieces { Piece }
 import ./words
 
@@ -14,9 +15,9 @@ pub view Tray() {
       <button
         class="plain tile"
         aria-label="{piece.title}, {left} left"
-        aria-pressed={game.piece_in_hand == piece}
+        aria-pressed={hand.piece == piece}
         disabled={left == 0 or game.town.moves.is_empty()}
-        on.click={game.choose(piece)}
+        on.click={hand.choose(piece)}
       >
         <Emblem piece={piece}/>
         <strong>{piece.title}</strong>
@@ -24,10 +25,10 @@ pub view Tray() {
       </button>
     }
   </div>
-  if game.piece_in_hand is some(piece) { <p class="rule">{words.rule_for(piece)}</p> }
+  if hand.piece is some(piece) { <p class="rule">{words.rule_for(piece)}</p> }
 
   // This only stands in for a piece's rule, so that the buttons don't move as Lift goes on.
-  if game.is_lifting and Piece.all.any(piece => game.town.left_of(piece) > 0) {
+  if hand.is_lifting and Piece.all.any(piece => game.town.left_of(piece) > 0) {
     <p class="rule">{words.lift_rule}</p>
   }
 }
