@@ -1,4 +1,4 @@
-// The keyboard's shortcuts. The keys that aim and place belong to the canvas.
+// The keyboard's shortcuts. The keys that aim and place are in aiming.stet.
 import widgets/shortcuts { Command }
 import ./hand
 import ./rules/pieces { Piece }

@@ -7,6 +7,7 @@ import ./player {
 }
 import ./rules/hex { Cell }
 import ./rules/towns { driftmere, sleethollow }
+import ./art/lens
 
 with test_tabs
 
