@@ -3,7 +3,6 @@ import ./game
 import ./hand
 import ./rules/forecast { Forecast, Landing }
 import ./rules/lift { Prospect }
-import ./rules/pieces
 import ./words
 
 pub view Outlook() {
@@ -49,19 +48,8 @@ view Lifting(prospect: Prospect) {
   }
 }
 
-type Tone = built | takes | thrives | waits | spoiled
-
-fn tone_of(landing: Landing, forecast: Forecast) -> Tone {
-  match landing.fate {
-    :already_ice(_) => :built
-    :takes => if pieces.helps(landing.ground, forecast.move.piece) { :thrives } else { :takes }
-    :fails_by(:spoiled) => :spoiled
-    :fails_by(_) => :waits
-  }
-}
-
 view Copy(landing: Landing, forecast: Forecast) {
-  <li class="copy {tone_of(landing, forecast).name}">
+  <li class="copy {forecast.tone_of(landing).name}">
     <span class="place">{words.capitalized(words.place_name(landing.cell))}</span>
     <span class="ground">
       <i class="swatch swatch-{landing.ground.name}"></i>{landing.ground.title}

@@ -55,7 +55,7 @@ pub fn fate_text(landing: Landing, forecast: Forecast) -> Text {
     :already_ice(standing) => "{standing.label}"
     :fails_by(trouble) => trouble_text(trouble, landing.ground)
     :takes => {
-      verb = if pieces.helps(landing.ground, piece) { thriving(piece) } else { "takes" }
+      verb = if forecast.tone_of(landing) == :thrives { thriving(piece) } else { "takes" }
       if forecast.after.ice.tiles[landing.cell].is_knit { "{verb} and knits" } else { verb }
     }
   }

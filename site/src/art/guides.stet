@@ -1,10 +1,9 @@
 // Draws what helps the player to aim: where a tile can go, what would become of its copies, and
 // what a lift would change.
 import browser
-import ../rules/forecast { Forecast, Landing }
+import ../rules/forecast { Forecast, Landing, Tone }
 import ../rules/hex { Cell }
 import ../rules/lift { Lift, Prospect }
-import ../rules/pieces
 import ../rules/town { Town }
 import ./shapes
 import ./lens { Point, corners_of, point_of }
@@ -37,25 +36,26 @@ pub fn draw_forecast(pen: Pen, forecast: Forecast) {
   for landing in forecast.landings { draw_landing(pen, landing, forecast) }
 }
 
+table color_of(tone: Tone) -> Str {
+  :built   => "rgb(255 255 255 / 0.5)"
+  :takes   => takes_color
+  :thrives => thrives_color
+  :waits   => tiles.dew
+  :spoiled => tiles.ember
+}
+
 fn draw_landing(pen: Pen, landing: Landing, forecast: Forecast) {
   middle = point_of(landing.cell)
-  thrives = pieces.helps(landing.ground, forecast.move.piece)
-  color = match landing.fate {
-    :takes => if thrives { thrives_color } else { takes_color }
-    :fails_by(:spoiled) => tiles.ember
-    :fails_by(_) => tiles.dew
-    :already_ice(_) => "rgb(255 255 255 / 0.5)"
-  }
-
-  trace_polygon(pen, corners_of(landing.cell, size: 0.98))
-  if landing.fate is :fails_by(_) { pen.set_line_dash([4.0, 6.0]) }
-  stroke(pen, color, if landing.cell == forecast.move.cell { 3.4 } else { 1.8 })
+  tone = forecast.tone_of(landing)
+  color = color_of(tone)
+  if tone is :waits | :spoiled { pen.set_line_dash([4.0, 6.0]) }
+  draw_border(pen, landing.cell, color, if landing.cell == forecast.move.cell { 3.4 } else { 1.8 })
   pen.set_line_dash(List<F64>())
-  match landing.fate {
-    :takes => draw_label(pen, "+{landing.sprites}", middle + Point { y: -35.0 }, color)
-    :fails_by(:spoiled) => draw_cross(pen, middle)
-    :fails_by(_) if forecast.taking() > 0 => tiles.draw_dew(pen, middle)
-    else => {}
+  match tone {
+    :takes | :thrives => draw_label(pen, "+{landing.sprites}", middle + Point { y: -35.0 }, color)
+    :spoiled => draw_cross(pen, middle)
+    :waits => if forecast.taking() > 0 { tiles.draw_dew(pen, middle) }
+    :built => {}
   }
 }
 

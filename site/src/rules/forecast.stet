@@ -100,3 +100,16 @@ fn landing(before: Town, after: Town, piece: Piece, cell: Cell) -> Landing {
 }
 
 pub fn Forecast.taking(self) -> Int { @landings.count(landing => landing.fate == :takes) }
+
+// How a copy is shown, in the list and on the bubble. One that thrives takes on ground that helps
+// it.
+pub type Tone = built | takes | thrives | waits | spoiled
+
+pub fn Forecast.tone_of(self, landing: Landing) -> Tone {
+  match landing.fate {
+    :already_ice(_) => :built
+    :takes => if pieces.helps(landing.ground, @move.piece) { :thrives } else { :takes }
+    :fails_by(:spoiled) => :spoiled
+    :fails_by(_) => :waits
+  }
+}

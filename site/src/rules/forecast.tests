@@ -17,6 +17,19 @@ test "the landings start from the north, wherever the tile is placed" {
   expect forecast.gain == 19 and forecast.taking() == 5
 }
 
+test "a copy's tone goes by its fate, and by its ground if it takes" {
+  var town = town_on([(at(2, -2), :gold), (at(0, 2), :rose), (at(-2, 0), :thin)])
+  build_spokes(edit town, 1)
+  (piece, cell, tones) = each<(Piece, Cell, List<Tone>)>(
+    (:spire, at(0, -2), [:takes, :thrives, :takes, :spoiled, :takes, :spoiled]),
+    (:street, at(0, -2), [:takes, :takes, :takes, :takes, :takes, :waits]),
+    (:street, at(0, -1), List.filled(6, Tone.built)),
+  )
+
+  forecast = of(town, Move { piece, cell })
+  expect forecast.landings.map(landing => forecast.tone_of(landing)) == tones
+}
+
 test "a brace is forecast to wake the arm that's waiting for it" {
   var town = town_on([(at(0, 2), :thin)])
   build_spokes(edit town, 3)
