@@ -7,7 +7,7 @@
   --font-heading: "Iowan Old Style", "Palatino Linotype", Palatino, Georgia, "Liberation Serif", serif;
   --ice: #e6f4ff;
   --mist: #a3b8d6;
-  --lamp: #ffd98a;
+  --lamp: #ffd98a; /* This is paler than the canvas's gold, which is in art/colors.stet. */
   --ember: #ff9a85;
   --glass: rgb(150 190 255 / 0.07);
   --edge: rgb(170 205 255 / 0.16);

@@ -5,10 +5,10 @@ import math { pi, tau }
 import ../rules/hex { Cell }
 import ../rules/town { Town }
 import ../rules/wishes { Kind, State }
+import ./colors
 import ./drawing { Pen, fill, glow, stroke, trace_circle, trace_polygon }
 import ./lens { Point, point_of, polar }
 import ./shapes
-import ./tiles
 
 // These are SVG paths, in the picture's units: an arch under a deck, a flower and a steeple.
 pub table outline_of(kind: Kind) -> Str {
@@ -18,13 +18,12 @@ pub table outline_of(kind: Kind) -> Str {
 }
 
 pub const badge_offset = Point { x: 24.0, y: 22.0 }
-pub const gold = "#ffd473"
 const shadow = "rgb(8 14 36 / 0.8)"
 
 table color_of(state: State) -> Str {
   :open    => "white"
-  :granted => gold
-  :lost    => tiles.ember
+  :granted => colors.gold
+  :lost    => colors.ember
 }
 
 // On a finished town the outlines are faint and the badges small, so that the snowflake stands out.
@@ -69,7 +68,7 @@ fn draw_badge(pen: Pen, state: State) {
   } else {
     trace_star(pen, Point {}, if state == :granted { 16.0 } else { 14.0 })
     stroke(pen, shadow, 6.0)
-    fill(pen, if state == :granted { gold } else { "#080e24" })
+    fill(pen, if state == :granted { colors.gold } else { "#080e24" })
     stroke(pen, color_of(state), 2.2)
   }
 }
@@ -85,13 +84,13 @@ pub fn trace_star(pen: Pen, middle: Point, radius: F64) {
 pub fn draw_burst(pen: Pen, cell: Cell, progress: F64) {
   middle = point_of(cell)
   reach = 120.0 * (1.0 - (1.0 - progress).powi(3))
-  glow(pen, middle, 40.0 + reach, shapes.lamp_light, 0.9 * (1.0 - progress))
+  glow(pen, middle, 40.0 + reach, shapes.gold_light, 0.9 * (1.0 - progress))
   trace_circle(pen, middle, reach * 0.8)
-  stroke(pen, "rgb({shapes.lamp_light} / {1.0 - progress})", 3.0)
+  stroke(pen, "rgb({shapes.gold_light} / {1.0 - progress})", 3.0)
   for ray in 0..12 {
     share = if ray % 2 == 0 { 1.0 } else { 0.6 }
     spot = middle + polar(reach * share, F64(ray) * tau / 12.0 + progress * 0.7)
     trace_star(pen, spot, 16.0 * share * (1.0 - progress * progress))
-    fill(pen, gold)
+    fill(pen, colors.gold)
   }
 }

@@ -5,13 +5,11 @@ import ../rules/forecast { Forecast, Landing, Tone }
 import ../rules/hex { Cell }
 import ../rules/lift { Lift, Prospect }
 import ../rules/town { Town }
+import ./colors
 import ./shapes
 import ./lens { Point, corners_of, point_of }
 import ./drawing { Pen, fill, stroke, trace_circle, trace_polygon }
 import ./tiles
-
-const takes_color = "#b9ffe9"
-const thrives_color = "#ffd473"
 
 // `openings` are the cells where the tile in hand would take.
 pub fn draw_openings(pen: Pen, openings: [Cell], seconds: F64) {
@@ -38,10 +36,10 @@ pub fn draw_forecast(pen: Pen, forecast: Forecast) {
 
 table color_of(tone: Tone) -> Str {
   :built   => "rgb(255 255 255 / 0.5)"
-  :takes   => takes_color
-  :thrives => thrives_color
-  :waits   => tiles.dew
-  :spoiled => tiles.ember
+  :takes   => colors.mint
+  :thrives => colors.gold
+  :waits   => colors.dew
+  :spoiled => colors.ember
 }
 
 fn draw_landing(pen: Pen, landing: Landing, forecast: Forecast) {
@@ -63,7 +61,7 @@ pub fn draw_prospect(pen: Pen, town: Town, prospect: Prospect, aim: Cell) {
   match prospect {
     :allowed(it) => draw_lift(pen, it)
     :refused(:needed_by(later)) => for cell in lift.cells_of(town, later) {
-      draw_border(pen, cell, thrives_color, 4.0)
+      draw_border(pen, cell, colors.gold, 4.0)
     }
     :refused(_) => {}
   }
@@ -81,16 +79,16 @@ fn draw_lift(pen: Pen, it: Lift) {
   pen.global_alpha = 0.6
   tiles.draw_tiles(pen, it.after, it.freezing, _ => 1.0)
   pen.global_alpha = 1.0
-  for cell in it.freezing { draw_border(pen, cell, takes_color, 3.0) }
+  for cell in it.freezing { draw_border(pen, cell, colors.mint, 3.0) }
   pen.set_line_dash([4.0, 6.0])
-  for cell in it.thawing { draw_border(pen, cell, tiles.dew, 3.0) }
+  for cell in it.thawing { draw_border(pen, cell, colors.dew, 3.0) }
   pen.set_line_dash(List<F64>())
   for cell in it.thawing {
     if it.after.failed.has(cell) { tiles.draw_failure(pen, it.after, cell) }
   }
 
   for cell in it.going {
-    draw_border(pen, cell, tiles.ember, 3.0)
+    draw_border(pen, cell, colors.ember, 3.0)
     draw_arrow(pen, point_of(cell))
   }
 }
@@ -108,7 +106,7 @@ fn draw_arrow(pen: Pen, middle: Point) {
   }
 
   stroke(pen, "rgb(10 10 35 / 0.7)", 9.0)
-  stroke(pen, tiles.ember, 4.5)
+  stroke(pen, colors.ember, 4.5)
 }
 
 // Dims the bubble but for a flaw, and rings its five fellows for comparison.
@@ -123,7 +121,7 @@ pub fn draw_spotlight(pen: Pen, flaw: Cell) {
   for cell in flaw.copies() {
     trace_circle(pen, point_of(cell), 34.0)
     if cell == flaw {
-      stroke(pen, thrives_color, 3.0)
+      stroke(pen, colors.gold, 3.0)
     } else {
       stroke(pen, "rgb(255 255 255 / 0.6)", 1.5)
     }
@@ -137,7 +135,7 @@ fn draw_cross(pen: Pen, middle: Point) {
   }
 
   stroke(pen, "rgb(10 10 35 / 0.7)", 8.0)
-  stroke(pen, tiles.ember, 3.5)
+  stroke(pen, colors.ember, 3.5)
 }
 
 fn draw_label(pen: Pen, text: Str, middle: Point, color: Str) {

@@ -4,6 +4,7 @@ import random
 import ../rules/town { Town }
 import ../rules/wishes
 import ./charms
+import ./colors
 import ./drawing { Pen, fill, glow, new_layer, pen_of, stroke }
 import ./lens { Point }
 import ./painter { Frame, Painter }
@@ -38,8 +39,8 @@ fn draw_stars(pen: Pen, earned: Int, out_of: Int) {
   for i in 0..out_of {
     x = F64(width / 2 + 38 * (2 * i + 1 - out_of))
     charms.trace_star(pen, Point { x, y: F64(height - 148) }, 28.0)
-    if i < earned { fill(pen, charms.gold) }
-    stroke(pen, if i < earned { charms.gold } else { "#6f82a6" }, 3.0)
+    if i < earned { fill(pen, colors.gold) }
+    stroke(pen, if i < earned { colors.gold } else { "#6f82a6" }, 3.0)
   }
 }
 

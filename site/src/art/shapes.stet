@@ -3,13 +3,13 @@
 import browser
 import math { pi, tau }
 import ../rules/pieces { Piece }
+import ./colors
 import ./lens { Point, polar }
 import ./drawing { Pen, fill, glow, stroke, trace_circle, trace_polygon }
 
 pub const frost = "#eef8ff"
 pub const frost_light = "150 210 255"
-pub const lamp_light = "255 205 110"
-const lamp = "#ffd473"
+pub const gold_light = "255 205 110"
 const wall = "#4a76bd"
 const leaf = "#d6fff4"
 
@@ -64,8 +64,8 @@ fn draw_crystal(pen: Pen) {
   }
 
   trace_hexagon(pen, 0.13)
-  fill(pen, lamp)
-  glow(pen, Point {}, 0.5, lamp_light, 0.9)
+  fill(pen, colors.gold)
+  glow(pen, Point {}, 0.5, gold_light, 0.9)
 }
 
 // A street's houses lean outward in pairs, like the barbs on a snowflake's arm.
@@ -85,7 +85,7 @@ fn draw_street(pen: Pen, thrives: Bool) {
   fill(pen, wall)
   stroke(pen, frost, 0.04)
   if thrives {
-    glow(pen, Point {}, 0.6, lamp_light, 0.7)
+    glow(pen, Point {}, 0.6, gold_light, 0.7)
     draw_sparkle(pen, Point {}, 0.22, "#fff3cf")
   }
 }
@@ -96,8 +96,8 @@ fn draw_house(pen: Pen) {
   stroke(pen, frost, 0.022)
   trace_polygon(pen, [at(0.32, -0.13), at(0.5, 0.0), at(0.32, 0.13)])
   fill(pen, frost)
-  glow(pen, at(0.22, 0.0), 0.24, lamp_light, 0.45)
-  pen.fill_style = lamp
+  glow(pen, at(0.22, 0.0), 0.24, gold_light, 0.45)
+  pen.fill_style = colors.gold
   pen.fill_rect(0.17, -0.045, 0.1, 0.09)
 }
 
@@ -120,7 +120,7 @@ fn draw_spire(pen: Pen, thrives: Bool) {
     pen.restore()
   }
 
-  glow(pen, at(0.7, 0.0), 0.4, if thrives { lamp_light } else { frost_light }, 0.8)
+  glow(pen, at(0.7, 0.0), 0.4, if thrives { gold_light } else { frost_light }, 0.8)
   draw_sparkle(pen, at(0.7, 0.0), 0.17, "white")
 }
 
@@ -141,7 +141,7 @@ fn draw_tower(pen: Pen, is_gilded: Bool) {
   trace_polygon(pen, [
     at(0.44, -0.045), at(0.58, -0.045), at(0.66, 0.0), at(0.58, 0.045), at(0.44, 0.045),
   ])
-  fill(pen, if is_gilded { "white" } else { lamp })
+  fill(pen, if is_gilded { "white" } else { colors.gold })
   stroke(pen, "rgb(60 70 140 / 0.5)", 0.014)
 }
 

@@ -5,12 +5,11 @@ import ../rules/hex { Cell }
 import ../rules/ice { Tile }
 import ../rules/pieces
 import ../rules/town { Town }
+import ./colors
 import ./lens { Point, point_of, polar }
 import ./drawing { Pen, fill, glow, stroke, trace_circle, trace_polygon }
 import ./shapes { add_line }
 
-pub const ember = "#ff9a85"
-pub const dew = "#a9d4ff"
 const knit_light = "120 255 225"
 
 // Draws these tiles of the town. `growth_of` says how far each has grown, from 0 to 1.
@@ -70,11 +69,11 @@ fn root_of(town: Town, cell: Cell) -> Point {
   tile = town.ice.tiles[cell]
   parent = town.ice.tiles[tile.parent]
   twin = town.ice.icy_neighbors(cell).first_where(other => {
-    rival = town.ice.tiles[other]
+    neighbor = town.ice.tiles[other]
     other.touches(tile.parent)
       and town.ice.is_paved(other)
-      and rival.depth == parent.depth
-      and rival.froze.turn < tile.froze.turn
+      and neighbor.depth == parent.depth
+      and neighbor.froze.turn < tile.froze.turn
   })
 
   (point_of(tile.parent) + point_of(twin else tile.parent)) / 2.0
@@ -111,7 +110,7 @@ pub fn draw_shards(pen: Pen, middle: Point) {
 pub fn draw_dew(pen: Pen, middle: Point) {
   trace_circle(pen, middle, 8.0)
   fill(pen, "rgb(120 180 255 / 0.35)")
-  stroke(pen, dew, 1.3)
+  stroke(pen, colors.dew, 1.3)
   trace_circle(pen, middle + Point { x: -2.6, y: -2.8 }, 1.9)
   fill(pen, "white")
 }

@@ -6,12 +6,12 @@ pub const seed_count = 100_000_000
 
 pub type Seed = Int where 0 <= it < seed_count
 
-pub table Ground | title: Str   | label: Str {
-  clear          | "Clear film" | "clear film"
-  thin           | "Thin film"  | "thin film"
-  dust           | "Dust"       | "dust"
-  rose           | "Rose pool"  | "a rose pool"
-  gold           | "Gold pool"  | "a gold pool"
+pub table Ground | title: Str {
+  clear          | "Clear film"
+  thin           | "Thin film"
+  dust           | "Dust"
+  rose           | "Rose pool"
+  gold           | "Gold pool"
 }
 
 // The film is clear wherever it has no mark.
