@@ -1,5 +1,5 @@
-// The canvas's colors that mean something, and that several files draw in. The style sheets give the
-// same meanings the same colors, except that their --lamp is a paler gold.
+// The canvas's colors that mean something, and that several files draw in. The style sheets give
+// the same meanings the same colors, except that their --lamp is a paler gold.
 
 // Stars, lit windows and whatever thrives.
 pub const gold = "#ffd473"
