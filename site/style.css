@@ -1,4 +1,5 @@
 @import "stet/look";
+@import "./small_screens.css";
 
 @palette { color: #7cc4f5; gray: cool }
 
@@ -119,76 +120,6 @@ h1 { margin: 0; font-weight: 400; letter-spacing: 0.01em }
 .notices { display: grid; gap: 0.8rem }
 .notices:empty { display: none }
 .notices > .alert { margin: 0 }
-
-/* On a small screen, the panel gives up room to the bubble. */
-@media (orientation: portrait), (max-width: 960px), (pointer: coarse) and (max-height: 592px) {
-  main { grid-template-columns: minmax(0, 100dvh) 19rem; gap: 0 0.5rem; padding-inline: 0 0.5rem }
-  .stage { padding: 0.25rem }
-  .sidebar { padding-top: 0 }
-  .panel:has(.building) { gap: 0 }
-  .panel:has(.building) > .notices { gap: 0.375rem; padding-bottom: 0.375rem }
-  .notices > .alert { padding: 0.3rem 0.65rem; font-size: 0.8125rem; line-height: 1.125rem }
-  .tap-again { padding-block: 0.1rem; font-size: 0.8125rem }
-}
-
-@media (orientation: portrait), (max-width: 567px) {
-  main {
-    --column: min(100vw, 44rem, max(65dvh, 24rem));
-    grid-template-columns: minmax(0, var(--column));
-    align-content: start;
-    padding: 0;
-  }
-
-  .stage {
-    position: relative;
-    height: auto;
-    padding: 0.25rem 0 0;
-  }
-
-  /* The whole bubble shows, however low the window is. */
-  .globe { justify-self: center; width: min(100%, 100dvh - var(--control-height) - 0.65rem) }
-
-  /* The toolbar goes above the bubble, and the panel below it. */
-  .sidebar { display: contents }
-  .sidebar > nav { order: -1; padding: 0.4rem 0.5rem 0 1rem }
-  .panel { padding: 0.25rem 1rem 2rem }
-}
-
-/* An upright phone gives the bubble what the toolbar, the notices and the controls leave. The space
-   around the toolbar goes first. Below this height, the bubble would be too small to aim at. */
-@media (orientation: portrait) and (min-height: 34rem) {
-  main:has(.building) {
-    /* From the foot of the bubble to the foot of the forecast, less the notices. */
-    --controls: 17.175rem;
-    --room: calc(100dvh - var(--control-height) - var(--notices) - var(--controls));
-    --spare: calc(var(--room) - var(--column));
-
-    .sidebar > nav { padding-top: clamp(0rem, var(--spare), 0.4rem) }
-    .stage { padding-top: clamp(0rem, var(--spare) - 0.4rem, 0.25rem) }
-    .globe { width: min(100%, var(--room)) }
-  }
-}
-
-/* A sideways phone moves the notices above the bubble where they would push the forecast off the
-   screen. The three heights are for one line of them, two lines and both notices. */
-@media (orientation: landscape) and (min-width: 568px) and (max-height: 397px) {
-  main:has(.building) {
-    --above: 0px;
-    position: relative;
-
-    @media (max-height: 345px) { --above: var(--notices); --notices-position: absolute }
-
-    @media (max-height: 363px) {
-      &:has(.broken-link) { --above: var(--notices); --notices-position: absolute }
-    }
-
-    &:has(.alert + .alert) { --above: var(--notices); --notices-position: absolute }
-
-    .notices { position: var(--notices-position, static); grid-area: 1 / 1 / 2 / 2; inset: 0.25rem 0.25rem auto }
-    .stage { padding-top: calc(0.25rem + var(--above)) }
-    .globe { justify-self: center; width: min(100%, 100dvh - 0.5rem - var(--above)) }
-  }
-}
 
 /* A sample of each kind of ground. */
 .swatch {

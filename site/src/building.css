@@ -1,3 +1,5 @@
+/* small_screens.css rearranges and resizes these. */
+
 header { display: flex; flex-wrap: wrap; gap: 0 0.75rem; justify-content: space-between; margin-bottom: -0.35rem }
 h1, .to-beat { margin: 0; color: var(--mist); font: 400 0.8125rem/1rem var(--font-sans) }
 .to-beat strong { color: var(--ice); font-weight: 600 }
@@ -14,33 +16,3 @@ h2 { margin: 0 0 0.15rem; color: var(--mist); font: 400 0.8125rem/1rem var(--fon
 .endings { flex: 1; justify-content: space-between }
 button { gap: 0.25rem; padding-inline: 0.5rem; font-size: 0.875rem }
 .steps button[aria-pressed="true"]:enabled { border-color: var(--lamp); color: #0b1531; background: var(--lamp) }
-
-/* On a small screen, what's needed for each move comes first. The other views name their areas. */
-@media (orientation: portrait), (max-width: 960px), (pointer: coarse) and (max-height: 592px) {
-  .building {
-    grid-template-columns: minmax(0, 1fr) auto;
-    grid-template-areas:
-      "title steps"
-      "count steps"
-      "progress progress"
-      "tray tray"
-      "outlook outlook"
-      "report report"
-      "rule rule"
-      "endings endings"
-      "rival rival"
-      "goals goals"
-      "legend legend";
-    gap: 0.375rem;
-  }
-
-  h1 { grid-area: title; margin-bottom: -0.375rem; font-size: 0.75rem; line-height: 1rem }
-  header, .buttons { display: contents }
-  .to-beat { grid-area: rival; font-size: 0.875rem; line-height: 1.125rem }
-  .steps { grid-area: steps; align-items: center }
-  .steps button { flex-direction: column; gap: 0; min-width: 3.125rem; padding: 0.15rem 0.25rem; font-size: 0.8125rem; line-height: 1rem }
-  .report { grid-area: report; min-height: 2.25rem; margin: 0; font-size: 0.875rem; line-height: 1.125rem }
-  .endings { grid-area: endings; margin-block: 0.4rem }
-  .goals { grid-area: goals; margin-bottom: 0.4rem }
-  footer { grid-area: legend }
-}

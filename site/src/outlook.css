@@ -1,3 +1,5 @@
+/* small_screens.css rearranges and resizes these. */
+
 /* The height is fixed, so that nothing below jumps as the pointer moves over the bubble. */
 .outlook {
   display: grid;
@@ -49,30 +51,3 @@ ul { margin: 0; padding: 0; list-style: none }
 .lifting p, .refusal { margin: 0; line-height: 1.3rem }
 .cost, .wished-for { color: var(--lamp); font-weight: 600 }
 .refusal { color: var(--ember) }
-
-@media (orientation: portrait), (max-width: 960px), (pointer: coarse) and (max-height: 592px) {
-  .outlook {
-    grid-area: outlook;
-    grid-template-columns: minmax(0, 1fr);
-    gap: 0;
-    min-height: 9.125rem;
-    padding: 0.375rem 0.65rem;
-    container-type: inline-size;
-  }
-
-  h2 { font-size: 0.875rem; line-height: 1.25rem }
-
-  /* Each copy keeps to one line. If a wide font leaves no room, the ground's name gives way. */
-  .copy {
-    grid-template-columns: 5.4em minmax(0, 6.8em) 1fr auto;
-    font-size: min(0.8125rem, 4.4cqi);
-    line-height: 1rem;
-  }
-
-  .omen { margin: 0; font-size: min(0.8125rem, 4.2cqi); line-height: 1rem }
-  .lifting p, .refusal { font-size: 0.8125rem; line-height: 1.125rem }
-
-  .ground { overflow: hidden }
-  .ground .swatch { width: 0.75rem; height: 0.75rem; margin-inline-start: 1px }
-  .fate { white-space: nowrap }
-}

@@ -1,3 +1,5 @@
+/* small_screens.css rearranges and resizes these. */
+
 .population {
   display: grid;
   grid-template-columns: auto auto 1fr;
@@ -18,14 +20,4 @@ strong { color: var(--lamp); font: 400 2.2rem/1 var(--font-heading); font-varian
 
 @media (prefers-reduced-motion: no-preference) {
   .wished :global(.earned) { animation: twinkle 0.7s }
-}
-
-@media (orientation: portrait), (max-width: 960px), (pointer: coarse) and (max-height: 592px) {
-  .population { display: contents }
-  .count { grid-area: count; line-height: 1 }
-  strong { font-size: 1.75rem }
-  .progress { display: flex; grid-area: progress; gap: 0.6rem; align-items: center }
-  .rank { font-size: 0.75rem; line-height: 1rem }
-  .meter { flex: 1 }
-  .wished { display: flex; font-size: 1rem }
 }

@@ -1,3 +1,5 @@
+/* small_screens.css rearranges and resizes these. */
+
 .tray {
   display: grid;
   grid-template-columns: repeat(3, 1fr);
@@ -10,7 +12,7 @@
   justify-content: center;
   justify-items: center;
   padding: 0.4rem 0.25rem 0.5rem;
-  border: 1px solid var(--edge);
+  border: 1px solid var(--edge); /* --tray-height, in small_screens.css, counts this. */
   border-radius: var(--radius);
   background: var(--glass);
   text-align: center;
@@ -30,20 +32,3 @@
 .emblem { flex: none; width: 3.25rem; height: 3.25rem }
 
 .rule { min-height: 2.5rem; margin: -0.3rem 0 -0.2rem; color: var(--mist); font-size: 0.875rem; line-height: 1.25rem }
-
-@media (orientation: portrait), (max-width: 960px), (pointer: coarse) and (max-height: 592px) {
-  .tray { grid-area: tray; grid-template-columns: repeat(2, minmax(0, 1fr)) minmax(0, 1.4fr); gap: 0.375rem }
-
-  .tile {
-    grid-template-columns: minmax(0, 2.2rem) auto;
-    justify-items: start;
-    padding: 0.3rem 0.5rem 0.3rem 0;
-    font-size: 0.8125rem;
-    line-height: 1.1rem;
-    white-space: nowrap;
-  }
-
-  .tile small { font-size: 0.75rem; line-height: inherit }
-  .tile .emblem { grid-row: span 2; width: 100%; height: 2.2rem; object-fit: cover }
-  .rule { grid-area: rule; margin: 0 }
-}
