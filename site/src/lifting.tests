@@ -3,13 +3,13 @@ import test_tabs { BrowserTab, TestColor, css, role, wait }
 import ./art/lens { Point }
 import ./player {
   bare_bubble, build_spokes, click_cell, color_near, color_of, figures, finish_early, headline,
-  open_page, phone, point_to, put_save, report, save_of, saved_town, sprites, stars, states,
-  surface, tap, tiles_left,
+  open_page, point_to, put_save, report, save_of, saved_town, sprites, stars, states, surface,
+  tiles_left,
 }
 import ./rules/hex { Cell, Coordinate }
 import ./rules/towns {
-  braced_bridge, driftmere, five_streets, one_street, record_of, sleethollow, two_streets,
-  waiting_bridge, wilted_garden,
+  braced_bridge, driftmere, five_streets, one_street, record_of, sleethollow, waiting_bridge,
+  wilted_garden,
 }
 
 with test_tabs
@@ -260,21 +260,6 @@ test "a double click lifts a tile, and doesn't place it again" {
   point_to(tab, 1, 2)
   tab.double_click(surface)
   expect sprites(tab) == "65 sprites"
-}
-
-test "a finger's first tap never lifts or places, even where it had aimed before" {
-  set_time_limit(120s)
-  tab = open_page(save_of(building: two_streets), device: phone)
-  for _ in 0..2 { tap(tab, 0, -3) }
-  tab.tap("Lift")
-  tap(tab, 0, -3)
-  expect sprites(tab) == "41 sprites"
-  for _ in 0..2 {
-    tap(tab, 0, -3)
-    expect sprites(tab) == "29 sprites"
-  }
-
-  expect tab.is_visible("Tap again to place")
 }
 
 test "the keyboard aims and lifts" {

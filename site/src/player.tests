@@ -113,6 +113,10 @@ pub fn finish_early(tab: BrowserTab) {
 
 pub fn tiles_left(tab: BrowserTab) -> List<Text> { tab.texts(css(".tile small")) }
 
+pub fn tiles_in_all(tab: BrowserTab) -> Int {
+  tiles_left(tab).sum(text => text.cut(' ').0.to_int() else panic("that isn't a count"))
+}
+
 pub fn sprites(tab: BrowserTab) -> Text { tab.texts(css(".count")).join("") }
 
 pub fn stars(tab: BrowserTab) -> Text { tab.name_of(css(".panel .stars")) }

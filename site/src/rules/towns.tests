@@ -18,6 +18,17 @@ pub const braced_bridge = "7-cllslksljslislhslgslfsmf"
 // The garden of turn 5 has wilted at (-1, -2).
 pub const wilted_garden = "7-cllslksljslifkjslhslg"
 
+// This has five streets along the spokes of bubble 7, and one spire left. At (0, -6), two copies of
+// a spire are spoiled, and leave gaps that another piece could fill.
+pub const one_spire_left = "7-cllslksljslislhslgtmjtmitmh"
+
+// Each town has one left of the piece that it names, and some of its copies fail at (0, -6).
+pub const last_pieces: List<(Str, Str)> = [
+  ("Spire", one_spire_left),
+  ("Fern garden", "7-cllslksljslislhslgfmjfmifmhfmgfkjfki"),
+  ("Street", "7-cllslksljslislhslgtmjtmitmhtmgskjskiskhsnhsngsjisofsnfsjh"),
+]
+
 // On bubble 22, a street at (-1, -5) would wake the copies that are on two wishes' cells.
 pub const nine_streets = "22-cllslksljslislhslgslfslesldslc"
 
