@@ -32,6 +32,9 @@ pub const last_pieces: List<(Str, Str)> = [
 // On bubble 22, a street at (-1, -5) would wake the copies that are on two wishes' cells.
 pub const nine_streets = "22-cllslksljslislhslgslfslesldslc"
 
+// In this town, the forecast for a spire at (-4, 5) has its longest words beside two digits.
+pub const busy_town = "111-cllsmlfnlskjtnmfjpfiosjismjsqisomsgpshlsrifqmffnskstih"
+
 // This has 3 stars and 180 sprites on bubble 7, with 15 tiles left.
 pub const driftmere = "x7ycllslksljslislhslgslfsmfflesmesmdtldz"
 
