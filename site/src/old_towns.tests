@@ -67,7 +67,12 @@ test "bubble 7 has the ground that it has always had" {
     """
 }
 
-test "so do 300 other bubbles, from the first to the last" {
+test "its marks are in the order that they have always had" {
+  marks = film.blow(7).marks.map((cell, ground) => (cell.q, cell.r, ground))
+  expect marks.size == 77 and marks[0] == (3, 2, :rose) and marks.last() == (6, -3, :dust)
+}
+
+test "300 other bubbles, from the first to the last, have the ground that they have always had" {
   set_time_limit(120s)
   var pictures = ""
   for step in 0..300 { pictures += picture_of(step * 99_999_999 / 299) }

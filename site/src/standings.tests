@@ -188,7 +188,7 @@ test "a tie goes to the rival, and then to the newest" {
   expect marked(tab) == [called[0], "Best on bubble 7"]
 }
 
-test "a save from before there were rivals opens with no notice, and has a town to beat" {
+test "a save with no rival opens with no notice, and has a town to beat" {
   tab = open_page(save_of(building: two_streets, album: [rimecombe, sleethollow]))
   expect tab.count(css(".alert")) == 0 and sprites(tab) == "29 sprites"
   expect to_beat_line(tab) == beat_sleethollow

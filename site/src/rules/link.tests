@@ -54,9 +54,3 @@ test "a code that has lost its start, or mixes the two forms, isn't read" {
 test "no text makes the reader panic" (text: Text) {
   if read("7-cll{text}") is some(found) { expect found.seed == 7 }
 }
-
-// Links and saved towns only hold a seed, so a change to how film is blown would ruin them.
-test "a seed's film stays as it was when links were first made" {
-  marks = film.blow(7).marks.map((cell, ground) => (cell.q, cell.r, ground))
-  expect marks.size == 77 and marks[0] == (3, 2, :rose) and marks.last() == (6, -3, :dust)
-}

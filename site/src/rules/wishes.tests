@@ -3,7 +3,7 @@ import ./towns { sleethollow, town_of }
 
 fn cells_on(film: Film) -> List<Cell> { on(film).map(wish => wish.cell) }
 
-test "the wishes on four bubbles are where the ticket says" {
+test "on real bubbles, each wish is on the nearest ground that suits it and is free" {
   expect on(film.blow(7)).map(wish => wish.kind) == [:bridge, :garden, :spire]
   expect cells_on(film.blow(7)) == [at(0, -6), at(7, -7), at(0, 8)]
   expect cells_on(film.blow(14)) == [at(6, -6), at(3, -7), at(1, -8)]
