@@ -1,7 +1,7 @@
 import test_tabs { css, role, wait }
 import ./player {
-  bare_bubble, bubble, build_spokes, choose, click_cell, color_of, headline, is_street, open_page,
-  point_to, sprites, surface, tiles_left,
+  bare_bubble, bubble, build_spokes, choose, click_cell, color_of, figures, finish_early, headline,
+  is_street, open_page, point_to, sprites, surface, tiles_left,
 }
 import ./rules/hex { Cell }
 
@@ -79,6 +79,26 @@ test "an arm waits at thin film until it's braced, and the count follows" {
   expect tab.texts(role(:status))
     == ["You granted the bridge. 6 streets took. 2 waiting copies froze."]
   expect sprites(tab) == "107 sprites"
+}
+
+test "README.md's first town goes as it says" {
+  set_time_limit(120s)
+  tab = open_page(address: "/?town=x7yz")
+  tab.click("Build on this bubble")
+  build_spokes(tab, 1)
+  expect sprites(tab) == "13 sprites"
+  for ring in 2..=5 { click_cell(tab, 0, -ring) }
+  expect sprites(tab) == "65 sprites"
+  point_to(tab, 0, -6)
+  expect headline(tab)[0] == "5 of 6 would take" and tab.texts(css(".fate"))[0] == "needs a brace"
+  click_cell(tab, 0, -6)
+  point_to(tab, 1, -6)
+  expect tab.is_visible("Grants the bridge")
+  click_cell(tab, 1, -6)
+  expect figures(tab) == "95 sprites, 1 star"
+  finish_early(tab)
+  expect tab.texts(css("h1, .summary"))
+    == ["Lacehaven", "A hamlet of 95 sprites on bubble 7, and 100% perfect"]
 }
 
 test "the legend says what each ground helps and spoils" {
