@@ -100,7 +100,7 @@ Three things are checked as the page runs: that the rules accept every move in a
 - **Whole games agree with a slow model** that shares no code with the rules (rules/games.tests). They include refused moves and lifts, and compare the whole town and its forecast after each move. That's what checks the number of each tile, and that no copy leans on ice that froze after it. Smaller tests cover the ranks, the mix of ground, a perfect town's symmetry, the wording, and that no two cells share a heading.
 - **Old links and albums stay as they were** (old_towns.tests). That pins 301 films, six towns and one save, and no others.
 - **All of a bubble's wishes can be granted in one town.** rules/genie.stet has found such a town on all 5.7 million bubbles that it's tried, of the 100 million. Those are 0 to 4,999,999, and each day's bubble from 20270101 to 21001231. The tests try a few hundred, and slow/grant_wishes.stet tries any range.
-- **The page plays, saves, words and draws the rules correctly.** Tests in Chromium cover the first town above, the controls, the figures and lists, and sample pixels. They cover the edge cases below too, but for the known limits.
+- **The page plays, saves, words and draws the rules correctly.** Tests in Chromium cover the first town above, the controls, the figures and lists, and sample pixels. They also try the edge cases below, with two tabs, damaged saves and 19 shapes of window.
 - **A phone shows all that's needed for a move** (phones.tests). That tries about 90 screens, with notices, and with the wordiest forecasts from 6,000 random games.
 - **If the browser restarts its graphics, the whole picture comes back by itself,** on every screen, and can be saved (test/restart_graphics.py).
 
